@@ -1,0 +1,61 @@
+// Sums of money, each with the first day on which it can be spent.
+import time { Date }
+import ./money { Grains }
+
+pub data Parcel { free_on: Date, grains: Grains }
+
+pub fn total(parcels: [Parcel]) -> i128 { parcels.sum(parcel => parcel.grains) }
+
+// Returns the money that can be spent on a day.
+pub fn free_by(parcels: [Parcel], day: Date) -> i128 {
+  claim result == sum_free_by(parcels, day)
+
+  parcels.sum(parcel => if parcel.free_on <= day { parcel.grains } else { 0 })
+}
+
+pub spec fn sum_of(parcels: [Parcel]) -> Int { parcels.sum(parcel => parcel.grains) }
+
+pub spec fn sum_free_by(parcels: [Parcel], day: Date) -> Int {
+  parcels.sum(parcel => if day < parcel.free_on { 0 } else { parcel.grains })
+}
+
+pub spec fn is_locked_beyond(locked_until: Date?, day: Date) -> Bool {
+  locked_until is some(end) and day < end
+}
+
+// Returns when money is free, if it's also under this lock.
+pub fn after_lock(free_on: Date, locked_until: Date?) -> Date {
+  if locked_until is some(end) and end > free_on { end } else { free_on }
+}
+
+// Puts parcels under one more lock, and merges those that then come free on the same day. Without
+// that, funds that share their parts would double the parcels at each level.
+pub fn lock(parcels: [Parcel], locked_until: Date?) -> List<Parcel> {
+  claim sum_of(result) == sum_of(parcels)
+
+  // A lock holds back everything until it ends, and never frees anything sooner.
+  claim every day: Date {
+    sum_free_by(result, day)
+      == if is_locked_beyond(locked_until, day) { 0 } else { sum_free_by(parcels, day) }
+  }
+
+  sorted = parcels.sorted_by(parcel => parcel.free_on)
+  var merged = List<Parcel>()
+  for at, parcel in sorted {
+    invariant sum_of(merged) == sum_of(sorted[..at])
+    invariant every day: Date {
+      sum_free_by(merged, day)
+        == if is_locked_beyond(locked_until, day) { 0 } else { sum_free_by(sorted[..at], day) }
+    }
+
+    if parcel.grains == 0 { continue }
+    free_on = after_lock(parcel.free_on, locked_until)
+    if merged.last() is some(last) and last.free_on == free_on {
+      merged[merged.size - 1].grains += parcel.grains
+    } else {
+      merged.push(Parcel { free_on, grains: parcel.grains })
+    }
+  }
+
+  merged
+}
