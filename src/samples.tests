@@ -1,5 +1,6 @@
 // Short ways to build the inputs that several modules' tests need.
 import time { Date }
+import ./bank { Bank, ClassCriteria, Criteria, Profile, Profiles, Scenario, Terms }
 import ./catalog { Asset, Product }
 import ./money { Percent }
 
@@ -11,4 +12,45 @@ pub fn asset(class: Str, issuer: Str, locked_until: Date? = none) -> Product {
 
 pub fn fund(parts: [(Text, Percent)], locked_until: Date? = none) -> Product {
   Product { contents: :fund(Map.of_pairs(parts)), locked_until }
+}
+
+// Its limits on concentration are 100%, so that a test only meets those that it sets.
+pub fn sample_terms() -> Terms {
+  Terms {
+    products: Map.of_pairs([
+      ("acme", asset("equity", "Acme")),
+      ("globex", asset("equity", "Globex")),
+      ("bund", asset("bond", "Germany")),
+      ("deposit", asset("deposit", "Bank")),
+      ("deposit_2032", asset("deposit", "Bank", locked_until: date("2032-01-01"))),
+      ("shares", fund([("acme", 50), ("globex", 50)])),
+      ("mixed", fund([("shares", 50), ("bund", 50)])),
+      ("part_locked", fund([("deposit", 75), ("deposit_2032", 25)])),
+    ]),
+    criteria: Criteria {
+      classes: Map.of_pairs([
+        ("deposit", ClassCriteria { knowledge: :unfamiliar }),
+        ("bond", ClassCriteria { knowledge: :informed }),
+        ("equity", ClassCriteria { knowledge: :experienced }),
+      ]),
+      profiles: Profiles {
+        cautious: Profile { min_loss: 0, max_loss: 10, objectives: [:preservation, :income] },
+        balanced: Profile { min_loss: 5, max_loss: 30, objectives: [:income, :growth] },
+        adventurous: Profile { min_loss: 20, max_loss: 100, objectives: [:growth, :speculation] },
+      },
+      reserve_months: 3,
+      max_issuer_share: 100,
+      trades_for_experience: 5,
+    },
+    scenarios: [
+      Scenario {
+        name: "crash",
+        class_losses: Map.of_pairs([("deposit", 0), ("bond", 0), ("equity", 40)]),
+      },
+      Scenario {
+        name: "rates",
+        class_losses: Map.of_pairs([("deposit", 0), ("bond", 20), ("equity", 10)]),
+      },
+    ],
+  }
 }

@@ -1,0 +1,131 @@
+// The bank's side of a check: its products, its criteria and its loss scenarios.
+import json { Json }
+import ./catalog { Asset, Catalog, Product }
+import ./money { Percent }
+
+// How well a customer knows a class of assets, from least to most.
+pub type Knowledge = unfamiliar | informed | experienced
+
+pub type Objective = preservation | income | growth | speculation
+pub type Attitude = cautious | balanced | adventurous
+
+// The other answers that go with an attitude to risk.
+pub data Profile { min_loss: Percent, max_loss: Percent, objectives: List<Objective> }
+  where min_loss <= max_loss, "has a min_loss above its max_loss"
+
+pub data Profiles { cautious: Profile, balanced: Profile, adventurous: Profile }
+
+pub fn Profiles.of(self, attitude: Attitude) -> Profile {
+  match attitude {
+    :cautious => @cautious
+    :balanced => @balanced
+    :adventurous => @adventurous
+  }
+}
+
+pub data ClassCriteria { knowledge: Knowledge, max_share: Percent = 100 }
+
+// Each `max_share` is of all the customer's money, including her cash.
+pub data Criteria {
+  classes: Map<Text, ClassCriteria>,
+  profiles: Profiles,
+  reserve_months: u8,  // how many months of spending have to stay in cash
+  max_issuer_share: Percent,
+  issuer_exceptions: Map<Text, Percent> = Map(),  // in place of max_issuer_share
+  trades_for_experience: u16 = 1,
+
+  // A part of a purchase that's no larger than this needs no knowledge, and may outlast the
+  // horizon.
+  negligible_share: Percent = 0,
+}
+
+// What each class of assets would lose, and any issuers that would fare worse than their class.
+pub data Scenario {
+  name: Text,
+  class_losses: Map<Text, Percent>,
+  issuer_losses: Map<Text, Percent> = Map(),
+}
+
+pub fn Scenario.loss_rate(self, asset: Asset) -> Percent {
+  class_loss = @class_losses.get(asset.class) else panic("a Bank's scenarios cover every class")
+  if @issuer_losses.get(asset.issuer) is some(issuer_loss) and issuer_loss > class_loss {
+    return issuer_loss
+  }
+
+  class_loss
+}
+
+// All that the bank provides, before it has been checked.
+pub data Terms { products: Map<Text, Product>, criteria: Criteria, scenarios: List<Scenario> }
+
+pub Terms is Json
+
+// Each of these would let a risk go untested, so none has a default.
+pub type TermsError =
+  | no_scenarios
+  | unknown_class(class: Text)
+  | unknown_issuer(issuer: Text)
+  | missing_loss(scenario: Text, class: Text)
+
+TermsError is Shown {
+  fn text(self) -> Text {
+    match self {
+      :no_scenarios => "there has to be at least one loss scenario"
+      :unknown_class(class) => "the criteria don't list the class {class}"
+      :unknown_issuer(issuer) => "no product has the issuer {issuer}"
+      :missing_loss(scenario, class) => "scenario {scenario} gives no loss for the class {class}"
+    }
+  }
+}
+
+// Terms that have been checked. One Bank can serve any number of assessments.
+pub type Bank {
+  pub readonly catalog: Catalog,
+  pub readonly criteria: Criteria,
+  pub readonly scenarios: List<Scenario>,
+}
+  // Goals are tested once for each scenario, so with none they wouldn't be tested at all.
+  claim @scenarios.size > 0
+
+pub fn Bank.new(take terms: Terms) -> Bank {
+  if terms.scenarios.is_empty() { fail TermsError.no_scenarios }
+  check_classes(terms)
+  check_issuers(terms)
+  Bank {
+    catalog: Catalog.new(terms.products),
+    criteria: terms.criteria,
+    scenarios: terms.scenarios,
+  }
+}
+
+fn check_classes(terms: Terms) {
+  classes = terms.criteria.classes
+  for _, product in terms.products {
+    if product.contents is :asset(asset) and not classes.has(asset.class) {
+      fail TermsError.unknown_class(asset.class)
+    }
+  }
+
+  for scenario in terms.scenarios {
+    for class, _ in scenario.class_losses {
+      if not classes.has(class) { fail TermsError.unknown_class(class) }
+    }
+
+    for class, _ in classes {
+      if not scenario.class_losses.has(class) { fail TermsError.missing_loss(scenario.name, class) }
+    }
+  }
+}
+
+fn check_issuers(terms: Terms) {
+  var known = Set<Text>()
+  for _, product in terms.products {
+    if product.contents is :asset(asset) { known.add(asset.issuer) }
+  }
+
+  named = terms.criteria.issuer_exceptions.keys()
+    + terms.scenarios.flat_map(scenario => scenario.issuer_losses.keys())
+  for issuer in named {
+    if not known.has(issuer) { fail TermsError.unknown_issuer(issuer) }
+  }
+}
