@@ -1,0 +1,102 @@
+// Tests that depend on the amount bought. Each compares two straight lines, so the amounts that
+// pass them all are one range, which is solved for and not searched for.
+import ./money { Amount, Money, grains_per_cent, max_amount, to_grains }
+
+// A number of grains, and how many are added to it by each cent of the purchase.
+pub data Line { fixed: i128 = 0, per_cent: i128 = 0 }
+
+pub fn Line.constant(money: Money) -> Line { Line { fixed: to_grains(money) } }
+
+pub const purchase_amount = Line { per_cent: grains_per_cent }
+
+pub fn Line.plus(self, other: Line) -> Line {
+  Line { fixed: @fixed + other.fixed, per_cent: @per_cent + other.per_cent }
+}
+
+pub fn Line.minus(self, other: Line) -> Line {
+  Line { fixed: @fixed - other.fixed, per_cent: @per_cent - other.per_cent }
+}
+
+pub fn Line.at(self, amount: Amount) -> i128 { @fixed + @per_cent * amount.units }
+
+// What a limit tests. Each comment says which figure mustn't be above which bound.
+pub type Check =
+  | minimum_purchase                  // the product's minimum; the amount
+  | cash                              // the amount; her cash
+  | reserve                           // her emergency reserve; the cash that's left
+  | goal(name: Text, scenario: Text)  // all that she needs by then; what's free after the loss
+  | bearable_loss(scenario: Text)     // her loss; the loss that she can bear
+  | tolerated_loss(scenario: Text)    // her loss; the loss that she's willing to take
+  | issuer_share(issuer: Text)        // her exposure; the bank's limit
+  | class_share(class: Text)          // her exposure; the bank's limit
+  | goal_before_horizon(name: Text)   // all that she needs by then; her other money
+
+pub data Limit { check: Check, figure: Line, bound: Line }
+
+pub spec fn is_met(limit: Limit, amount: Amount) -> Bool {
+  limit.figure.fixed + limit.figure.per_cent * amount.units
+    <= limit.bound.fixed + limit.bound.per_cent * amount.units
+}
+
+pub spec fn are_met(limits: [Limit], amount: Amount) -> Bool {
+  every limit in limits { is_met(limit, amount) }
+}
+
+pub fn Limit.holds(self, amount: Amount) -> Bool {
+  claim result == is_met(self, amount)
+
+  @figure.at(amount) <= @bound.at(amount)
+}
+
+// A limit's two sides for one amount, in cents.
+pub data Measurement { check: Check, figure: Money, bound: Money }
+
+// The figure is rounded up and the bound down, so that a broken limit never looks met. One side of
+// every limit is whole cents, so a limit that's met doesn't look broken either.
+pub fn Limit.measure(self, amount: Amount) -> Measurement {
+  Measurement {
+    check: @check,
+    figure: Money.units(-Int((-@figure.at(amount)).floor_div(grains_per_cent))),
+    bound: Money.units(Int(@bound.at(amount).floor_div(grains_per_cent))),
+  }
+}
+
+// Both ends are included.
+pub data Range { min: Amount, max: Amount } where min <= max
+
+pub spec fn includes(range: Range?, amount: Amount) -> Bool {
+  range is some(ends) and ends.min <= amount <= ends.max
+}
+
+// Returns the amounts that meet all the limits, or none if no amount does.
+pub fn range_meeting(limits: [Limit]) -> Range? {
+  claim every amount: Amount { includes(result, amount) == are_met(limits, amount) }
+
+  var range: Range? = Range { min: 0, max: max_amount }
+  for at, limit in limits {
+    invariant every amount: Amount { includes(range, amount) == are_met(limits[..at], amount) }
+
+    if range is some(so_far) { range = so_far.narrowed_by(limit) }
+  }
+
+  range
+}
+
+fn Range.narrowed_by(self, limit: Limit) -> Range? {
+  claim every amount: Amount {
+    includes(result, amount) == (@min <= amount <= @max and is_met(limit, amount))
+  }
+
+  room = limit.bound.minus(limit.figure)
+  var low = i128(@min.units), high = i128(@max.units)
+  if room.per_cent < 0 {
+    high = min(high, room.fixed.floor_div(-room.per_cent))
+  } else if room.per_cent > 0 {
+    low = max(low, -room.fixed.floor_div(room.per_cent))
+  } else if room.fixed < 0 {
+    return none
+  }
+
+  if low > high { return none }
+  Range { min: Money.units(Int(low)), max: Money.units(Int(high)) }
+}
