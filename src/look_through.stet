@@ -2,7 +2,7 @@
 import time { Date }
 import ./catalog { Asset, Catalog, Entry }
 import ./money
-import ./parcels { Parcel, is_locked_beyond, lock, sum_free_by, sum_of }
+import ./parcels { Parcel, after_lock, is_locked_beyond, merge, sum_free_by, sum_of }
 
 // Money in one of the catalog's products.
 pub data Stake { place: Size, parcel: Parcel }
@@ -18,24 +18,33 @@ pub spec fn exposed_free_by(exposures: [Exposure], day: Date) -> Int {
   exposures.sum(exposure => sum_free_by(exposure.parcels, day))
 }
 
+// A stake's money, or 0 if the stake or its product is locked beyond a day.
+pub spec fn stake_free_by(catalog: Catalog, stake: Stake, day: Date) -> Int {
+  entry = catalog.entries.get(stake.place) else return 0
+  if day < stake.parcel.free_on or is_locked_beyond(entry.product.locked_until, day) { return 0 }
+  stake.parcel.grains
+}
+
+// For each place in the catalog, the money that has reached it and is still to be traced.
+type Waiting = List<List<Parcel>>
+
 pub fn trace_stakes(catalog: Catalog, stakes: [Stake]) -> List<Exposure> {
   // The exposures add up exactly to the money invested.
   claim sum_exposed(result) == stakes.sum(stake => stake.parcel.grains)
 
-  // Tracing never frees money sooner.
+  // Money in a locked stake or a locked product never comes out as free.
   claim every day: Date {
-    exposed_free_by(result, day) <= stakes.sum(stake => stake_free_by(stake, day))
+    exposed_free_by(result, day) <= stakes.sum(stake => stake_free_by(catalog, stake, day))
   }
 
-  // The money that has reached each product, and is still to be traced.
-  var waiting = List.filled(catalog.entries.size, List<Parcel>())
+  var waiting: Waiting = List.filled(catalog.entries.size, List<Parcel>())
   for at, stake in stakes {
     invariant sum_waiting(waiting) == stakes[..at].sum(each => each.parcel.grains)
     invariant every day: Date {
-      waiting_free_by(waiting, day) == stakes[..at].sum(each => stake_free_by(each, day))
+      waiting_free_by(waiting, day) == stakes[..at].sum(each => stake_free_by(catalog, each, day))
     }
 
-    waiting[stake.place].push(stake.parcel)
+    deliver(catalog, stake, edit waiting)
   }
 
   spec invested = waiting
@@ -48,74 +57,59 @@ pub fn trace_stakes(catalog: Catalog, stakes: [Stake]) -> List<Exposure> {
     }
 
     if arrived.is_empty() { continue }
-    open(catalog.entries[waiting.size], arrived, edit waiting, edit exposures)
+    entry = catalog.entries[waiting.size]
+    parcels = merge(arrived)
+    match entry.product.contents {
+      :asset(asset) => exposures.push(Exposure { id: entry.id, asset, parcels })
+      :fund(_) => pass_down(catalog, entry, parcels, edit waiting)
+    }
   }
 
   exposures
 }
 
-// Takes the money in one product a step further down.
-fn open(
-  entry: Entry,
-  arrived: [Parcel],
-  edit waiting: List<List<Parcel>>,
-  edit exposures: List<Exposure>,
-) {
-  claim sum_exposed(exposures) + sum_waiting(waiting)
-    == sum_exposed(old exposures) + sum_waiting(old waiting) + sum_of(arrived)
+// This is the only way that money enters a product, whether from the customer or from a fund.
+fn deliver(catalog: Catalog, stake: Stake, edit waiting: Waiting) {
+  claim sum_waiting(waiting) == sum_waiting(old waiting) + stake.parcel.grains
 
-  // None of the money that passes through a product is free until the product's lock ends.
-  claim every day: Date {
-    exposed_free_by(exposures, day) + waiting_free_by(waiting, day)
-      == exposed_free_by(old exposures, day)
-        + waiting_free_by(old waiting, day)
-        + if is_locked_beyond(entry.product.locked_until, day) {
-          0
-        } else {
-          sum_free_by(arrived, day)
-        }
-  }
-
-  parcels = lock(arrived, entry.product.locked_until)
-  match entry.product.contents {
-    :asset(asset) => if not parcels.is_empty() {
-      exposures.push(Exposure { id: entry.id, asset, parcels })
-    }
-    :fund(_) => for at, parcel in parcels {
-      invariant sum_waiting(waiting) == sum_waiting(old waiting) + sum_of(parcels[..at])
-      invariant every day: Date {
-        waiting_free_by(waiting, day)
-          == waiting_free_by(old waiting, day) + sum_free_by(parcels[..at], day)
-      }
-
-      share_out(entry, parcel, edit waiting)
-    }
-  }
-}
-
-// Divides a parcel among a fund's parts.
-fn share_out(fund: Entry, parcel: Parcel, edit waiting: List<List<Parcel>>) {
-  claim sum_waiting(waiting) == sum_waiting(old waiting) + parcel.grains
+  // It keeps the locks that it has met so far, and comes under the product's too.
   claim every day: Date {
     waiting_free_by(waiting, day)
-      == waiting_free_by(old waiting, day) + if day < parcel.free_on { 0 } else { parcel.grains }
+      == waiting_free_by(old waiting, day) + stake_free_by(catalog, stake, day)
   }
 
-  pieces = money.split(parcel.grains, fund.weights)
-  for at, grains in pieces {
-    invariant sum_waiting(waiting) == sum_waiting(old waiting) + pieces[..at].sum()
-    invariant every day: Date {
-      waiting_free_by(waiting, day)
-        == waiting_free_by(old waiting, day)
-          + if day < parcel.free_on { 0 } else { pieces[..at].sum() }
-    }
-
-    waiting[fund.places[at]].push(Parcel { free_on: parcel.free_on, grains })
-  }
+  if stake.parcel.grains == 0 { return }
+  free_on = after_lock(stake.parcel.free_on, catalog.entries[stake.place].product.locked_until)
+  waiting[stake.place].push(Parcel { ..stake.parcel, free_on })
 }
 
-pub spec fn stake_free_by(stake: Stake, day: Date) -> Int {
-  if day < stake.parcel.free_on { 0 } else { stake.parcel.grains }
+// Moves all the money in a fund into the fund's parts.
+fn pass_down(catalog: Catalog, fund: Entry, parcels: [Parcel], edit waiting: Waiting) {
+  claim sum_waiting(waiting) == sum_waiting(old waiting) + sum_of(parcels)
+  claim every day: Date {
+    waiting_free_by(waiting, day) <= waiting_free_by(old waiting, day) + sum_free_by(parcels, day)
+  }
+
+  for done, parcel in parcels {
+    invariant sum_waiting(waiting) == sum_waiting(old waiting) + sum_of(parcels[..done])
+    invariant every day: Date {
+      waiting_free_by(waiting, day)
+        <= waiting_free_by(old waiting, day) + sum_free_by(parcels[..done], day)
+    }
+
+    spec before = waiting
+    pieces = money.split(parcel.grains, fund.weights)
+    for at, grains in pieces {
+      invariant sum_waiting(waiting) == sum_waiting(before) + pieces[..at].sum()
+      invariant every day: Date {
+        waiting_free_by(waiting, day) - waiting_free_by(before, day)
+          <= if day < parcel.free_on { 0 } else { pieces[..at].sum() }
+      }
+
+      piece = Stake { place: fund.places[at], parcel: Parcel { ..parcel, grains } }
+      deliver(catalog, piece, edit waiting)
+    }
+  }
 }
 
 spec fn sum_waiting(waiting: [List<Parcel>]) -> Int { waiting.sum(parcels => sum_of(parcels)) }

@@ -28,32 +28,22 @@ pub fn after_lock(free_on: Date, locked_until: Date?) -> Date {
   if locked_until is some(end) and end > free_on { end } else { free_on }
 }
 
-// Puts parcels under one more lock, and merges those that then come free on the same day. Without
-// that, funds that share their parts would double the parcels at each level.
-pub fn lock(parcels: [Parcel], locked_until: Date?) -> List<Parcel> {
+// Merges the parcels that come free on the same day. Without that, funds that share their parts
+// would double the parcels at each level.
+pub fn merge(parcels: [Parcel]) -> List<Parcel> {
   claim sum_of(result) == sum_of(parcels)
-
-  // A lock holds back everything until it ends, and never frees anything sooner.
-  claim every day: Date {
-    sum_free_by(result, day)
-      == if is_locked_beyond(locked_until, day) { 0 } else { sum_free_by(parcels, day) }
-  }
+  claim every day: Date { sum_free_by(result, day) == sum_free_by(parcels, day) }
 
   sorted = parcels.sorted_by(parcel => parcel.free_on)
   var merged = List<Parcel>()
   for at, parcel in sorted {
     invariant sum_of(merged) == sum_of(sorted[..at])
-    invariant every day: Date {
-      sum_free_by(merged, day)
-        == if is_locked_beyond(locked_until, day) { 0 } else { sum_free_by(sorted[..at], day) }
-    }
+    invariant every day: Date { sum_free_by(merged, day) == sum_free_by(sorted[..at], day) }
 
-    if parcel.grains == 0 { continue }
-    free_on = after_lock(parcel.free_on, locked_until)
-    if merged.last() is some(last) and last.free_on == free_on {
+    if merged.last() is some(last) and last.free_on == parcel.free_on {
       merged[merged.size - 1].grains += parcel.grains
     } else {
-      merged.push(Parcel { free_on, grains: parcel.grains })
+      merged.push(parcel)
     }
   }
 
