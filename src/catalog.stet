@@ -64,6 +64,10 @@ pub fn Catalog.new(products: Map<Text, Product>) -> Catalog {
 
 pub fn Catalog.place_of(self, id: Str) -> Size? { @places.get(id) }
 
+pub fn Catalog.find(self, id: Str) -> read Product? {
+  (try @entries.get(try @place_of(id))).product
+}
+
 // Orders the ids so that each fund comes after its parts.
 fn parts_first(products: Map<Text, Product>) -> List<Text> {
   var edges = List<(Text, Text)>()

@@ -1,9 +1,7 @@
 import ./catalog { Product }
 import ./money { Grains, Percent }
 import ./parcels { free_by, total }
-import ./samples { asset, date, fund }
-
-const today = date("2027-01-09")
+import ./samples { asset, date, fund, today }
 
 fn trace_ids(products: Map<Text, Product>, amounts: [(Text, Grains)]) -> List<Exposure> {
   catalog = Catalog.new(products)

@@ -2,7 +2,10 @@
 import time { Date }
 import ./bank { Bank, ClassCriteria, Criteria, Profile, Profiles, Scenario, Terms }
 import ./catalog { Asset, Product }
-import ./money { Percent }
+import ./money { Amount, Percent }
+import ./portfolio { Holding, Portfolio }
+
+pub const today = date("2027-01-09")
 
 pub fn date(text: Str) -> Date { Date.read(text) else panic("a test's dates are valid") }
 
@@ -53,4 +56,10 @@ pub fn sample_terms() -> Terms {
       },
     ],
   }
+}
+
+// Her money under the sample terms, if she buys `product`.
+pub fn sample_portfolio(cash: Amount, holdings: [Holding], product: Str) -> Portfolio {
+  catalog = Bank.new(sample_terms()).catalog
+  Portfolio.new(catalog, today, cash, holdings, Holding { product, amount: 0.01 })
 }

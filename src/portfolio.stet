@@ -1,0 +1,171 @@
+// All of a customer's money as it would be after a purchase, for any amount that she might buy.
+import time { Date }
+import ./catalog { Catalog }
+import ./limits { Line, purchase_amount }
+import ./look_through { Exposure, Stake, exposed_free_by, stake_free_by, sum_exposed, trace_stakes }
+import ./money { Amount, Grains, Money, Percent, grains_per_cent, max_amount, to_grains }
+import ./parcels { Parcel, after_lock, is_locked_beyond, total }
+
+// Money in a product, at today's value. `locked_until` is on top of any lock of the product's own.
+pub data Holding { product: Text, amount: Amount, locked_until: Date? = none }
+
+pub type PortfolioError = unknown_product(id: Text) | too_large
+
+PortfolioError is Shown {
+  fn text(self) -> Text {
+    match self {
+      :unknown_product(id) => "{id} isn't among the bank's products"
+      :too_large => "the cash and holdings add up to more than {max_amount.text().with_commas()}"
+    }
+  }
+}
+
+pub data Portfolio {
+  cash: Amount,    // before the purchase
+  wealth: Amount,  // cash and holdings, which a purchase doesn't change
+  held: List<Exposure>,
+  bought: List<Exposure>,  // of each cent of the purchase
+}
+
+// The cents in a holding, or 0 if it or its product is locked beyond a day.
+pub spec fn unlocked_cents(catalog: Catalog, holding: Holding, day: Date) -> Int {
+  if is_locked_beyond(holding.locked_until, day) { return 0 }
+  if catalog.find(holding.product) is some(product)
+      and is_locked_beyond(product.locked_until, day) {
+    return 0
+  }
+
+  holding.amount.units
+}
+
+// `one_cent` is the purchase, for an amount of 0.01.
+pub fn Portfolio.new(
+  catalog: Catalog,
+  today: Date,
+  cash: Amount,
+  holdings: [Holding],
+  one_cent: Holding,
+) -> Portfolio {
+  require one_cent.amount == 0.01
+
+  claim if succeeds {
+    result.cash == cash
+      and sum_exposed(result.held)
+        == holdings.sum(holding => holding.amount.units) * grains_per_cent
+      and sum_exposed(result.bought) == grains_per_cent
+  }
+
+  claim if succeeds {
+    every day: Date {
+      exposed_free_by(result.held, day)
+          <= holdings.sum(holding => unlocked_cents(catalog, holding, day)) * grains_per_cent
+        and exposed_free_by(result.bought, day)
+          <= unlocked_cents(catalog, one_cent, day) * grains_per_cent
+    }
+  }
+
+  var wealth = cash
+  for holding in holdings {
+    wealth = Amount.of(wealth + holding.amount) else fail PortfolioError.too_large
+  }
+
+  Portfolio {
+    cash,
+    wealth,
+    held: trace_holdings(catalog, today, holdings),
+    bought: trace_holdings(catalog, today, [one_cent]),
+  }
+}
+
+fn trace_holdings(catalog: Catalog, today: Date, holdings: [Holding]) -> List<Exposure> {
+  claim if succeeds {
+    sum_exposed(result) == holdings.sum(holding => holding.amount.units) * grains_per_cent
+  }
+
+  claim if succeeds {
+    every day: Date {
+      exposed_free_by(result, day)
+        <= holdings.sum(holding => unlocked_cents(catalog, holding, day)) * grains_per_cent
+    }
+  }
+
+  var stakes = List<Stake>()
+  for at, holding in holdings {
+    invariant stakes.sum(stake => stake.parcel.grains)
+      == holdings[..at].sum(each => each.amount.units) * grains_per_cent
+    invariant every day: Date {
+      stakes.sum(stake => stake_free_by(catalog, stake, day))
+        <= holdings[..at].sum(each => unlocked_cents(catalog, each, day)) * grains_per_cent
+    }
+
+    place =
+      catalog.place_of(holding.product) else fail PortfolioError.unknown_product(holding.product)
+    free_on = after_lock(today, holding.locked_until)
+    stakes.push(Stake { place, parcel: Parcel { free_on, grains: to_grains(holding.amount) } })
+  }
+
+  trace_stakes(catalog, stakes)
+}
+
+pub fn Portfolio.cash_left(self) -> Line { Line.constant(@cash).minus(purchase_amount) }
+
+// Returns a share of all her money, rounded down to a cent.
+pub fn Portfolio.share_of_wealth(self, share: Percent) -> Money {
+  @wealth.mul_div(share.units, money.whole, :floor) else panic("a share is at most the whole")
+}
+
+// The ways of adding exposures together.
+pub type Grouping = asset | class | issuer
+
+fn Grouping.name_for(self, exposure: Exposure) -> Str {
+  match self {
+    :asset => exposure.id
+    :class => exposure.asset.class
+    :issuer => exposure.asset.issuer
+  }
+}
+
+// The money in one asset, class or issuer.
+pub data Group { held: Grains = 0, bought_per_cent: Grains = 0 }
+
+pub fn Group.line(self) -> Line { Line { fixed: @held, per_cent: @bought_per_cent } }
+
+pub fn Portfolio.groups(self, grouping: Grouping) -> Map<Text, Group> {
+  claim result.values().sum(group => group.held) == sum_exposed(@held)
+  claim result.values().sum(group => group.bought_per_cent) == sum_exposed(@bought)
+
+  var groups = Map<Text, Group>()
+  for at, exposure in @held {
+    invariant groups.values().sum(group => group.held) == sum_exposed(@held[..at])
+    invariant groups.values().sum(group => group.bought_per_cent) == 0
+
+    groups.get_or_insert(grouping.name_for(exposure), Group {}).held += total(exposure.parcels)
+  }
+
+  for at, exposure in @bought {
+    invariant groups.values().sum(group => group.held) == sum_exposed(@held)
+    invariant groups.values().sum(group => group.bought_per_cent) == sum_exposed(@bought[..at])
+
+    groups.get_or_insert(grouping.name_for(exposure), Group {}).bought_per_cent += total(
+      exposure.parcels
+    )
+  }
+
+  groups
+}
+
+// A group in cents: what she has in it already, and what the purchase adds.
+pub data Row { name: Text, held: Money, added: Money }
+
+// Returns the groups for one amount, largest first.
+pub fn Portfolio.rows(self, grouping: Grouping, amount: Amount) -> List<Row> {
+  claim result.sum(row => row.held.units) == sum_exposed(@held) / grains_per_cent
+  claim result.sum(row => row.added.units) == sum_exposed(@bought) * amount.units / grains_per_cent
+
+  groups = @groups(grouping)
+  names = groups.keys()
+  held = money.round_together(groups.values().map(group => group.held))
+  added = money.round_together(groups.values().map(group => group.bought_per_cent * amount.units))
+  rows = List.filled_by(names.size, i => Row { name: names[i], held: held[i], added: added[i] })
+  rows.sorted_by(row => (-(row.held + row.added).units, row.name[..]))
+}
