@@ -47,6 +47,8 @@ pub data Scenario {
 }
 
 pub fn Scenario.loss_rate(self, asset: Asset) -> Percent {
+  claim result == max(@class_losses[asset.class], @issuer_losses.get(asset.issuer) else 0)
+
   class_loss = @class_losses.get(asset.class) else panic("a Bank's scenarios cover every class")
   if @issuer_losses.get(asset.issuer) is some(issuer_loss) and issuer_loss > class_loss {
     return issuer_loss

@@ -1,0 +1,131 @@
+// Whether a customer can afford a purchase and its losses. Nothing here is told how willing she is
+// to take risks, so that can't make up for anything.
+import time { Date }
+import ./bank { Scenario }
+import ./goals { Goal, cents_due, due_by }
+import ./limits { Limit, Line, are_met, purchase_amount }
+import ./money { Amount, Money, grains_per_cent }
+import ./portfolio { Portfolio }
+import ./stress { Stressed, free_after, lost_in }
+
+// What her money has to provide for.
+pub data Needs {
+  today: Date,
+  goals: List<Goal>,
+  reserve: Money,
+  bearable_loss: Amount?,  // none until she has answered
+}
+
+// Returns all that she needs by a day. Earlier goals and the reserve are part of it, so that no
+// money is counted twice.
+pub fn Needs.by_day(self, day: Date) -> Money {
+  claim result.units == cents_needed(self, day)
+
+  @reserve + due_by(@goals, @today, day)
+}
+
+pub spec fn cents_needed(needs: Needs, day: Date) -> Int {
+  needs.reserve.units + cents_due(needs.goals, needs.today, day)
+}
+
+pub spec fn can_bear(
+  portfolio: Portfolio,
+  needs: Needs,
+  scenarios: [Scenario],
+  amount: Amount,
+) -> Bool {
+  amount.units + max(needs.reserve.units, 0) <= portfolio.cash.units
+    and every scenario in scenarios { survives(portfolio, needs, scenario, amount) }
+}
+
+pub spec fn survives(
+  portfolio: Portfolio,
+  needs: Needs,
+  scenario: Scenario,
+  amount: Amount,
+) -> Bool {
+  is_bearable(portfolio, needs, scenario, amount)
+    and every goal in needs.goals { is_covered(portfolio, needs, scenario, amount, goal.date) }
+}
+
+spec fn is_bearable(
+  portfolio: Portfolio,
+  needs: Needs,
+  scenario: Scenario,
+  amount: Amount,
+) -> Bool {
+  bearable = needs.bearable_loss else return true
+  lost_in(portfolio, scenario, amount) <= bearable.units * grains_per_cent
+}
+
+pub spec fn is_covered(
+  portfolio: Portfolio,
+  needs: Needs,
+  scenario: Scenario,
+  amount: Amount,
+  day: Date,
+) -> Bool {
+  day < needs.today
+    or cents_needed(needs, day) * grains_per_cent <= free_after(portfolio, scenario, amount, day)
+}
+
+pub fn limits_for(portfolio: Portfolio, needs: Needs, scenarios: [Scenario]) -> List<Limit> {
+  claim every amount: Amount {
+    are_met(result, amount) == can_bear(portfolio, needs, scenarios, amount)
+  }
+
+  var found: List<Limit> = [
+    Limit { check: :cash, figure: purchase_amount, bound: Line.constant(portfolio.cash) },
+  ]
+  if needs.reserve > 0 {
+    found.push(Limit {
+      check: :reserve,
+      figure: Line.constant(needs.reserve),
+      bound: portfolio.cash_left(),
+    })
+  }
+
+  for at, scenario in scenarios {
+    invariant every amount: Amount {
+      are_met(found, amount) == can_bear(portfolio, needs, scenarios[..at], amount)
+    }
+
+    found.append(scenario_limits(portfolio, needs, scenario))
+  }
+
+  found
+}
+
+fn scenario_limits(portfolio: Portfolio, needs: Needs, scenario: Scenario) -> List<Limit> {
+  claim every amount: Amount {
+    are_met(result, amount) == survives(portfolio, needs, scenario, amount)
+  }
+
+  stressed = Stressed.new(portfolio, scenario)
+  var found = List<Limit>()
+  if needs.bearable_loss is some(bearable) {
+    found.push(Limit {
+      check: :bearable_loss(scenario.name),
+      figure: stressed.loss,
+      bound: Line.constant(bearable),
+    })
+  }
+
+  for at, goal in needs.goals {
+    invariant every amount: Amount {
+      are_met(found, amount)
+        == (is_bearable(portfolio, needs, scenario, amount) and every earlier in needs.goals[..at] {
+          is_covered(portfolio, needs, scenario, amount, earlier.date)
+        })
+    }
+
+    if goal.is_past(needs.today) { continue }
+    found.push(Limit {
+      check: :goal(goal.name, scenario.name),
+      figure: Line.constant(needs.by_day(goal.date)),
+      bound: stressed.free_by(goal.date),
+    })
+  }
+
+  found
+}

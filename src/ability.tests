@@ -1,0 +1,54 @@
+import ./limits { range_meeting }
+import ./portfolio { Holding }
+import ./samples { date, sample_portfolio, sample_terms, today }
+
+const no_needs = Needs { today, goals: [], reserve: 0, bearable_loss: none }
+
+// Returns the most that she can buy, with 10,000 in cash.
+fn most(product: Str, needs: Needs, holdings: [Holding] = []) -> Amount? {
+  portfolio = sample_portfolio(10_000, holdings, product)
+  range_meeting(limits_for(portfolio, needs, sample_terms().scenarios))?.max
+}
+
+fn with_goals(goals: [(Str, Amount)]) -> Needs {
+  Needs {
+    ..no_needs,
+    goals: goals.map(((day, amount)) => Goal { name: day, date: date(day), amount }),
+  }
+}
+
+test "she pays from her cash, and keeps her reserve in cash" {
+  deposit = Holding { product: "deposit", amount: 50_000 }
+  expect most("shares", no_needs, [deposit]) == 10_000
+  expect most("deposit", Needs { ..no_needs, reserve: 3000 }, [deposit]) == 7000
+}
+
+test "the worst scenario counts, with the loss on what she already holds" {
+  needs = Needs { ..no_needs, bearable_loss: 1000 }
+  expect most("shares", needs) == 2500
+  expect most("bund", needs) == 5000
+  expect most("bund", needs, [Holding { product: "shares", amount: 2000 }]) == 4000
+  expect most("deposit", needs, [Holding { product: "shares", amount: 2500.01 }]) is none
+}
+
+test "a goal has to be covered after the loss" {
+  expect most("shares", with_goals([("2030-01-01", 9000)])) == 2500
+  expect most("shares", with_goals([("2030-01-01", 10_000.01)])) is none
+}
+
+test "goals and the reserve don't share money" {
+  needs = Needs { ..with_goals([("2031-01-01", 4000), ("2030-01-01", 4000)]), reserve: 1000 }
+  expect most("shares", needs) == 2500
+}
+
+test "a locked purchase counts only toward goals on or after the day that it's free" {
+  expect most("deposit_2032", with_goals([("2031-12-31", 9000)])) == 1000
+  expect most("deposit_2032", with_goals([("2032-01-01", 9000)])) == 10_000
+  expect most("part_locked", with_goals([("2031-12-31", 9000)])) == 4000
+}
+
+test "a large locked holding does nothing for an earlier goal" {
+  pension = Holding { product: "deposit", amount: 1_000_000, locked_until: date("2050-01-01") }
+  expect most("shares", with_goals([("2030-01-01", 9000), ("2050-01-01", 900_000)]), [pension])
+    == 2500
+}
