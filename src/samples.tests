@@ -4,6 +4,7 @@ import ./bank { Bank, ClassCriteria, Criteria, Profile, Profiles, Scenario, Term
 import ./catalog { Asset, Product }
 import ./money { Amount, Percent }
 import ./portfolio { Holding, Portfolio }
+import ./questionnaire { Experience, Questionnaire, Willingness }
 
 pub const today = date("2027-01-09")
 
@@ -62,4 +63,18 @@ pub fn sample_terms() -> Terms {
 pub fn sample_portfolio(cash: Amount, holdings: [Holding], product: Str) -> Portfolio {
   catalog = Bank.new(sample_terms()).catalog
   Portfolio.new(catalog, today, cash, holdings, Holding { product, amount: 0.01 })
+}
+
+// Answers that raise no question for a customer with 10,000 and no goals.
+pub fn sample_answers() -> Questionnaire {
+  Questionnaire {
+    willingness: Willingness { attitude: :balanced, objective: :growth, tolerated_loss: 20 },
+    bearable_loss: 1000,
+    monthly_spending: 500,
+    invest_until: date("2030-01-09"),
+    experience: Map.of_pairs([
+      ("bond", Experience { knowledge: :informed }),
+      ("equity", Experience { knowledge: :experienced, trades: 5 }),
+    ]),
+  }
 }

@@ -1,0 +1,57 @@
+import ./samples { date, sample_answers, sample_terms, today }
+
+fn ask(answers: Questionnaire, goals: [Goal] = []) -> List<Question> {
+  answers.questions(sample_terms().criteria, today, goals, 10_000)
+}
+
+fn ask_willing(
+  attitude: Attitude,
+  objective: Objective,
+  tolerated_loss: Percent,
+) -> List<Question> {
+  ask(Questionnaire {
+    ..sample_answers(),
+    willingness: Willingness { attitude, objective, tolerated_loss },
+  })
+}
+
+test "answers that agree raise no question" { expect ask(sample_answers()) == [] }
+
+test "every missing answer is asked for at once" {
+  questions = ask(Questionnaire {})
+  expect questions.size == Topic.all.size
+    and Topic.all.all(topic => questions.has(:unanswered(topic)))
+}
+
+test "her objective and her tolerated loss have to go with her attitude" {
+  expect ask_willing(:cautious, :speculation, 10)
+    == [:objective_against_attitude(:speculation, :cautious)]
+  expect ask_willing(:cautious, :income, 10.0001) == [:loss_against_attitude(10.0001, :cautious)]
+  expect ask_willing(:adventurous, :growth, 19) == [:loss_against_attitude(19, :adventurous)]
+  expect ask_willing(:balanced, :income, each(5, 30)) == []
+}
+
+test "she can't bear to lose money that her goals and her reserve need" {
+  goal = Goal { name: "car", date: date("2030-01-01"), amount: 7500 }
+  expect ask(sample_answers(), [goal]) == []
+  expect ask(sample_answers(), [Goal { ..goal, amount: 7500.01 }])
+    == [:bearable_above_spare(1000, 999.99)]
+  expect ask(sample_answers(), [goal, goal]) == [:bearable_above_spare(1000, 0)]
+}
+
+test "experience takes trades" {
+  var answers = sample_answers()
+  answers.experience["equity"].trades = 4
+  expect ask(answers) == [:experience_without_trades("equity", 4)]
+}
+
+test "dates in the past are asked about, and today isn't past" {
+  yesterday = date("2027-01-08")
+  expect ask(Questionnaire { ..sample_answers(), invest_until: yesterday })
+    == [:horizon_is_past(yesterday)]
+  expect ask(sample_answers(), [Goal { name: "trip", date: yesterday, amount: 9999 }])
+    == [:goal_is_past("trip", yesterday)]
+  expect ask(Questionnaire { ..sample_answers(), invest_until: today }, [
+    Goal { name: "trip", date: today, amount: 1 },
+  ]) == []
+}
