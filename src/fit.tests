@@ -1,0 +1,104 @@
+import ./goals { Goal }
+import ./limits { range_meeting }
+import ./money { Amount }
+import ./portfolio { Holding }
+import ./questionnaire { Experience }
+import ./samples { date, fund, sample_answers, sample_portfolio, sample_terms, today }
+
+const criteria = sample_terms().criteria
+
+fn buying(product: Str, holdings: [Holding] = []) -> Portfolio {
+  sample_portfolio(10_000, holdings, product)
+}
+
+fn most(found: [Limit]) -> Amount? { range_meeting(found)?.max }
+
+test "she has to know each class that's inside the fund, unless it's a negligible part" {
+  var answers = sample_answers()
+  expect knowledge_mismatches(buying("mixed"), criteria, answers) == []
+
+  answers.experience["equity"] = Experience { knowledge: :informed }
+  lacking: List<Mismatch> = [:lacks_knowledge("equity", :experienced, :informed)]
+  expect knowledge_mismatches(buying("mixed"), criteria, answers) == lacking
+  expect knowledge_mismatches(
+    buying("mixed"),
+    Criteria { ..criteria, negligible_share: 49.9999 },
+    answers,
+  ) == lacking
+  expect knowledge_mismatches(
+    buying("mixed"),
+    Criteria { ..criteria, negligible_share: 50 },
+    answers,
+  ) == []
+}
+
+test "she's asked only about classes that the purchase needs her to know" {
+  held = [Holding { product: "shares", amount: 100 }]
+  expect knowledge_questions(buying("bund", held), criteria, Questionnaire {})
+    == [:knowledge_unanswered("bond")]
+  expect knowledge_questions(buying("deposit"), criteria, Questionnaire {}) == []
+  expect knowledge_questions(buying("mixed"), criteria, sample_answers()) == []
+}
+
+test "no more than a negligible part may be locked past her horizon" {
+  portfolio = buying("part_locked")
+  product = sample_terms().products["part_locked"]
+  free_on = date("2032-01-01")
+  before = date("2031-12-31")
+  expect horizon_mismatches(portfolio, criteria, product, today, free_on) == []
+  expect horizon_mismatches(portfolio, criteria, product, today, before)
+    == [:locked_past_horizon(free_on, before)]
+  expect horizon_mismatches(
+    portfolio,
+    Criteria { ..criteria, negligible_share: 25 },
+    product,
+    today,
+    before,
+  ) == []
+}
+
+test "her horizon has to last for the recommended holding period" {
+  product = Product { ..fund([]), recommended_months: 36 }
+  portfolio = buying("shares")
+  expect horizon_mismatches(portfolio, criteria, product, today, date("2030-01-09")) == []
+  expect horizon_mismatches(portfolio, criteria, product, today, date("2030-01-08"))
+    == [:horizon_too_short(36, 35)]
+  expect horizon_mismatches(portfolio, criteria, product, date("2028-02-29"), date("2031-02-28"))
+    == []
+  expect horizon_mismatches(portfolio, criteria, product, date("9999-01-01"), date("9999-12-31"))
+    == [:horizon_too_short(36, 11)]
+}
+
+test "a goal before her horizon has to be payable from her other free money" {
+  house = Goal { name: "house", date: date("2030-01-01"), amount: 8000 }
+  needs = Needs { today, goals: [house], reserve: 500, bearable_loss: none }
+  portfolio = buying("shares", [Holding { product: "part_locked", amount: 400 }])
+  expect most(horizon_limits(portfolio, needs, date("2030-01-02"))) == 1800
+  expect horizon_limits(portfolio, needs, house.date) == []
+}
+
+test "the tolerated loss is a share of all her money" {
+  scenarios = sample_terms().scenarios
+  shares = [Holding { product: "shares", amount: 2000 }]
+  expect most(tolerance_limits(buying("shares", shares), scenarios, 10)) == 1000
+  expect most(tolerance_limits(buying("shares", shares), scenarios, 5)) is none
+  expect tolerance_limits(buying("deposit", shares), scenarios, 5) == []
+}
+
+test "an issuer's share counts what's hidden in her other funds" {
+  var strict = Criteria { ..criteria, max_issuer_share: 10 }
+  portfolio = buying("mixed", [Holding { product: "shares", amount: 2000 }])
+  expect most(concentration_limits(portfolio, strict)) == 800
+
+  strict.issuer_exceptions["Germany"] = 1
+  expect most(concentration_limits(portfolio, strict)) == 240
+}
+
+test "a class's share is limited, but only where the purchase adds to it" {
+  var strict = copy criteria
+  strict.classes["equity"].max_share = 25
+  held = [Holding { product: "acme", amount: 10_000 }]
+  expect most(concentration_limits(buying("mixed"), strict)) == 5000
+  expect most(concentration_limits(buying("mixed", held), strict)) is none
+  expect most(concentration_limits(buying("bund", held), strict)) == 20_000
+}
