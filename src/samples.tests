@@ -5,6 +5,7 @@ import ./catalog { Asset, Product }
 import ./money { Amount, Percent }
 import ./portfolio { Holding, Portfolio }
 import ./questionnaire { Experience, Questionnaire, Willingness }
+import ./review { Customer }
 
 pub const today = date("2027-01-09")
 
@@ -78,3 +79,5 @@ pub fn sample_answers() -> Questionnaire {
     ]),
   }
 }
+
+pub fn sample_customer() -> Customer { Customer { cash: 10_000, questionnaire: sample_answers() } }

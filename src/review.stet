@@ -1,0 +1,115 @@
+// Everything that can be said about buying a product before the amount is known. The verdict on an
+// amount, and the range of amounts that pass, both come from one Review.
+import time { Date }
+import ./ability { Needs, can_bear }
+import ./bank { Bank }
+import ./fit { Mismatch }
+import ./goals { Goal }
+import ./limits { Limit, Line, Range, are_met, includes, purchase_amount, range_meeting }
+import ./money { Amount }
+import ./portfolio { Holding, Portfolio }
+import ./questionnaire { Question, Questionnaire, is_clear }
+
+pub data Customer {
+  cash: Amount,
+  holdings: List<Holding> = [],
+  goals: List<Goal> = [],
+  questionnaire: Questionnaire = Questionnaire {},
+}
+
+pub fn Customer.needs(self, bank: Bank, today: Date) -> Needs {
+  Needs {
+    today,
+    goals: @goals,
+    reserve: @questionnaire.reserve(bank.criteria),
+    bearable_loss: @questionnaire.bearable_loss,
+  }
+}
+
+pub type Verdict = suitable | unsuitable | needs_clarification
+
+pub data Review {
+  mismatches: List<Mismatch>,
+  limits: List<Limit>,
+  questions: List<Question>,
+  doubts: List<Limit>,  // breaking one raises a question, and doesn't rule the amount out
+}
+
+pub fn Review.new(
+  bank: Bank,
+  today: Date,
+  customer: Customer,
+  portfolio: Portfolio,
+  product_id: Str,
+) -> Review {
+  claim every amount: Amount {
+    if are_met(result.limits, amount) {
+      can_bear(portfolio, customer.needs(bank, today), bank.scenarios, amount)
+    }
+  }
+
+  claim if result.questions.is_empty() {
+    is_clear(customer.questionnaire, bank.criteria, today, customer.goals, portfolio.wealth)
+  }
+
+  answers = customer.questionnaire
+  criteria = bank.criteria
+  needs = customer.needs(bank, today)
+  product = bank.catalog.find(product_id) else panic("the portfolio was made with this product")
+
+  minimum = Line.constant(max(product.minimum_purchase, 0.01))
+  var others: List<Limit> = [
+    Limit { check: :minimum_purchase, figure: minimum, bound: purchase_amount },
+  ]
+  if answers.willingness.settled_loss(criteria.profiles) is some(tolerated) {
+    others.append(fit.tolerance_limits(portfolio, bank.scenarios, tolerated))
+  }
+
+  others.append(fit.concentration_limits(portfolio, criteria))
+
+  var mismatches = fit.knowledge_mismatches(portfolio, criteria, answers), doubts = List<Limit>()
+  if answers.horizon(today) is some(horizon) {
+    mismatches.append(fit.horizon_mismatches(portfolio, criteria, product, today, horizon))
+    doubts = fit.horizon_limits(portfolio, needs, horizon)
+  }
+
+  Review {
+    mismatches,
+    limits: ability.limits_for(portfolio, needs, bank.scenarios) + others,
+    questions: answers.questions(criteria, today, customer.goals, portfolio.wealth)
+      + fit.knowledge_questions(portfolio, criteria, answers),
+    doubts,
+  }
+}
+
+// A failed test comes before an open question, so that she isn't asked to clarify one thing and
+// then refused for another.
+pub fn Review.verdict(self, amount: Amount) -> Verdict {
+  claim (result is not :unsuitable) == (@mismatches.is_empty() and are_met(@limits, amount))
+
+  if not (@mismatches.is_empty() and @limits.all(limit => limit.holds(amount))) {
+    return :unsuitable
+  }
+
+  if @questions.is_empty() and @doubts.all(limit => limit.holds(amount)) {
+    :suitable
+  } else {
+    :needs_clarification
+  }
+}
+
+pub fn Review.passing(self) -> Range? {
+  claim every amount: Amount { includes(result, amount) == (@verdict(amount) is :suitable) }
+
+  if not (@mismatches.is_empty() and @questions.is_empty()) { return none }
+  range_meeting(@limits + @doubts)
+}
+
+// Returns the amounts that pass, or that have only questions against them.
+pub fn Review.not_ruled_out(self) -> Range? {
+  claim every amount: Amount {
+    includes(result, amount) == (@verdict(amount) is not :unsuitable)
+  }
+
+  if @mismatches.is_empty() { range_meeting(@limits) } else { none }
+}
