@@ -1,0 +1,75 @@
+// The library's entry point: judges whether a purchase suits a customer.
+//
+//     bank = Bank.new(terms)
+//     assessment = suitability.assess(bank, application)
+import json { Json }
+import time { Date }
+import ./bank { Bank }
+import ./fit { Mismatch }
+import ./goals
+import ./limits { Measurement, Range }
+import ./portfolio { Holding, Portfolio, Row }
+import ./questionnaire { Question }
+import ./review { Customer, Review, Verdict }
+
+// `date` is the day of the check. The purchase is paid for from the customer's cash.
+pub data Application { date: Date, customer: Customer, purchase: Holding }
+
+pub Application is Json
+
+// Each list covers all of her holdings and the purchase, but not her cash.
+pub data Exposures { assets: List<Row>, classes: List<Row>, issuers: List<Row> }
+
+pub data Assessment {
+  verdict: Verdict,
+
+  // Why it's unsuitable.
+  mismatches: List<Mismatch>,
+  broken: List<Measurement>,
+
+  // What she has to clarify.
+  questions: List<Question>,
+  doubts: List<Measurement>,
+
+  met: List<Measurement>,  // the limits that this amount keeps
+  passing: Range?,         // the amounts that would be suitable
+  not_ruled_out: Range?,   // those, and the amounts that would need clarification
+  exposures: Exposures,
+}
+
+// Fails if a product is unknown, or if her money or her goals add up to more than `max_amount`.
+pub fn assess(bank: Bank, application: Application) -> Assessment {
+  Application { date, customer, purchase } = application
+  goals.check_total(customer.goals)
+  portfolio = portfolio_for(bank, application)
+  review = Review.new(bank, date, customer, portfolio, purchase.product)
+
+  amount = purchase.amount
+  Assessment {
+    verdict: review.verdict(amount),
+    mismatches: review.mismatches,
+    broken: review.limits
+      .filter(limit => not limit.holds(amount))
+      .map(limit => limit.measure(amount)),
+    questions: review.questions,
+    doubts: review.doubts
+      .filter(limit => not limit.holds(amount))
+      .map(limit => limit.measure(amount)),
+    met: review.limits.filter(limit => limit.holds(amount)).map(limit => limit.measure(amount)),
+    passing: review.passing(),
+    not_ruled_out: review.not_ruled_out(),
+    exposures: Exposures {
+      assets: portfolio.rows(:asset, amount),
+      classes: portfolio.rows(:class, amount),
+      issuers: portfolio.rows(:issuer, amount),
+    },
+  }
+}
+
+pub fn portfolio_for(bank: Bank, application: Application) -> Portfolio {
+  Application { date, customer, purchase } = application
+  Portfolio.new(bank.catalog, date, customer.cash, customer.holdings, Holding {
+    ..purchase,
+    amount: 0.01,
+  })
+}

@@ -1,0 +1,62 @@
+import ./goals { Goal }
+import ./money
+import ./samples { date, sample_customer, sample_terms, today }
+
+fn assess_purchase(customer: Customer, purchase: Holding) -> Assessment {
+  assess(Bank.new(sample_terms()), Application { date: today, customer, purchase })
+}
+
+test "an assessment has the verdict, its reasons, the range and the exposures" {
+  customer = Customer {
+    ..sample_customer(),
+    holdings: [Holding { product: "mixed", amount: 1000 }],
+  }
+
+  assessment = assess_purchase(customer, Holding { product: "shares", amount: 3000 })
+  expect assessment.verdict == :unsuitable
+  expect assessment.broken
+    == [Measurement { check: :bearable_loss("crash"), figure: 1400, bound: 1000 }]
+  expect assessment.met.has(Measurement { check: :reserve, figure: 1500, bound: 7000 })
+  expect assessment.passing == Range { min: 0.01, max: 2000 }
+  expect assessment.exposures.classes
+    == [Row { name: "equity", held: 500, added: 3000 }, Row { name: "bond", held: 500, added: 0 }]
+}
+
+test "a lock on the purchase itself keeps it from an earlier goal" {
+  var customer = sample_customer()
+  customer.goals = [Goal { name: "house", date: date("2030-01-09"), amount: 7000 }]
+  customer.questionnaire.invest_until = date("2040-01-01")
+  purchase = Holding { product: "deposit", amount: 2000, locked_until: date("2030-01-10") }
+  assessment = assess_purchase(customer, purchase)
+  expect assessment.broken[0]
+    == Measurement { check: :goal("house", "crash"), figure: 8500, bound: 8000 }
+  expect assessment.doubts
+    == [Measurement { check: :goal_before_horizon("house"), figure: 8500, bound: 8000 }]
+  expect assessment.passing == Range { min: 0.01, max: 1500 }
+}
+
+test "a customer with nothing, who has answered nothing, can't buy" {
+  assessment = assess_purchase(Customer { cash: 0 }, Holding { product: "shares", amount: 1 })
+  expect assessment.verdict == :unsuitable and assessment.not_ruled_out is none
+  expect assessment.broken[0] == Measurement { check: :cash, figure: 1, bound: 0 }
+}
+
+test "the largest amounts don't overflow" {
+  most = money.max_amount
+  var terms = sample_terms(), customer = sample_customer()
+  terms.criteria.reserve_months = 255
+  terms.products["mixed"].minimum_purchase = most
+  customer.cash = each(0, most)
+  customer.holdings = [Holding { product: "mixed", amount: most - customer.cash }]
+  customer.goals = [
+    Goal { name: "all", date: date(each("2027-01-09", "9999-12-31")), amount: most },
+  ]
+  customer.questionnaire.monthly_spending = most
+  customer.questionnaire.bearable_loss = most
+  purchase = Holding { product: "mixed", amount: most }
+  expect assess(Bank.new(terms), Application { date: today, customer, purchase }).verdict
+    == :unsuitable
+
+  customer.goals.push(customer.goals[0])
+  expect assess_purchase(customer, purchase) fails goals.GoalsTooLarge {}
+}
