@@ -10,10 +10,11 @@ import ./money { Amount }
 import ./portfolio { Holding, Portfolio }
 import ./questionnaire { Question, Questionnaire, is_clear }
 
+// The lists have no defaults, since one that was forgotten would let too much pass.
 pub data Customer {
   cash: Amount,
-  holdings: List<Holding> = [],
-  goals: List<Goal> = [],
+  holdings: List<Holding>,
+  goals: List<Goal>,
   questionnaire: Questionnaire = Questionnaire {},
 }
 

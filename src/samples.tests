@@ -80,4 +80,6 @@ pub fn sample_answers() -> Questionnaire {
   }
 }
 
-pub fn sample_customer() -> Customer { Customer { cash: 10_000, questionnaire: sample_answers() } }
+pub fn sample_customer() -> Customer {
+  Customer { cash: 10_000, holdings: [], goals: [], questionnaire: sample_answers() }
+}

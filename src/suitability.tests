@@ -36,7 +36,10 @@ test "a lock on the purchase itself keeps it from an earlier goal" {
 }
 
 test "a customer with nothing, who has answered nothing, can't buy" {
-  assessment = assess_purchase(Customer { cash: 0 }, Holding { product: "shares", amount: 1 })
+  assessment = assess_purchase(
+    Customer { cash: 0, holdings: [], goals: [] },
+    Holding { product: "shares", amount: 1 },
+  )
   expect assessment.verdict == :unsuitable and assessment.not_ruled_out is none
   expect assessment.broken[0] == Measurement { check: :cash, figure: 1, bound: 0 }
 }
