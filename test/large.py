@@ -1,0 +1,94 @@
+#!/usr/bin/env python3
+"""Runs the built program on a large bank and on very deep nesting, and checks its sums and range."""
+import json
+import os
+import random
+import subprocess
+import time
+from decimal import Decimal
+from pathlib import Path
+
+EXAMPLES = Path(__file__).resolve().parent.parent / "examples"
+CLASSES = ["bond", "equity", "property"]
+rng = random.Random(1)
+
+
+def asset(number):
+    return {"contents": {"asset": {"class": CLASSES[number % 3], "issuer": f"i{number % 9000}"}}}
+
+
+def fund(parts):
+    cuts = [0, *sorted(rng.sample(range(1, 1_000_000), len(parts) - 1)), 1_000_000]
+    weights = [(high - low) / 10_000 for low, high in zip(cuts, cuts[1:])]
+    return {"contents": {"fund": dict(zip(parts, weights))}}
+
+
+def wide_products():
+    """50,000 assets, in 2,000 funds of 300 each, under four levels of funds of funds."""
+    products = {f"a{n}": asset(n) for n in range(50_000)}
+    below = list(products)
+    for level, (count, size) in enumerate([(2000, 300), (200, 40), (50, 20), (20, 20), (1, 20)]):
+        funds = {f"f{level}-{n}": fund(rng.sample(below, size)) for n in range(count)}
+        for name in rng.sample(list(funds), count // 50):
+            funds[name]["locked_until"] = f"{rng.randrange(2028, 2034)}-01-01"
+        products.update(funds)
+        below = list(funds)
+    return products
+
+
+def deep_products():
+    """100,000 funds, each of which holds the two before it."""
+    products = {"f0": asset(0), "f1": asset(1)}
+    for n in range(2, 100_002):
+        products[f"f{n}"] = fund([f"f{n - 1}", f"f{n - 2}"])
+    return products
+
+
+def run(*options):
+    command = [os.environ["PROGRAM"], "bank.json", "application.json", "--json", *options]
+    done = subprocess.run(command, capture_output=True, text=True, timeout=120)
+    assert done.stderr == "", done.stderr
+    return json.loads(done.stdout, parse_float=Decimal)
+
+
+def check(name, products):
+    bank = json.loads((EXAMPLES / "bank.json").read_text())
+    bank["products"] = products
+    bank["criteria"].update(issuer_exceptions={}, max_issuer_share=100)
+    bank["scenarios"] = [
+        {"name": f"s{n}", "class_losses": {each: rng.randrange(60) for each in CLASSES}}
+        for n in range(30)
+    ]
+
+    top_funds = list(products)[-200:]
+    application = json.loads((EXAMPLES / "application.json").read_text())
+    application["purchase"] = {"product": top_funds[-1], "amount": 1_000_000_000_000}
+    customer = application["customer"]
+    customer["cash"] = 8_000_000_000_000
+    customer["holdings"] = [{"product": each, "amount": 10_000_000_000} for each in top_funds]
+    customer["goals"] = [
+        {"name": f"g{n}", "date": f"{2040 + n}-01-01", "amount": 100_000_000_000} for n in range(50)
+    ]
+    customer["questionnaire"].update(
+        bearable_loss=2_000_000_000_000,
+        invest_until="2040-01-01",
+        experience={each: {"knowledge": "experienced", "trades": 9} for each in CLASSES},
+    )
+
+    Path("bank.json").write_text(json.dumps(bank))
+    Path("application.json").write_text(json.dumps(application))
+    start = time.monotonic()
+    report = run()
+    print(f"{name}: {time.monotonic() - start:.1f} s")
+
+    for rows in report["exposures"].values():
+        assert sum(row["held"] for row in rows) == 2_000_000_000_000
+        assert sum(row["added"] for row in rows) == 1_000_000_000_000
+
+    most = report["passing"]["max"]
+    assert run("--amount", str(most))["verdict"] == "suitable"
+    assert run("--amount", str(most + Decimal("0.01")))["verdict"] == "unsuitable"
+
+
+check("wide", wide_products())
+check("deep", deep_products())
