@@ -50,6 +50,7 @@ pub fn Portfolio.new(
 
   claim if succeeds {
     result.cash == cash
+      and result.wealth.units == cash.units + holdings.sum(holding => holding.amount.units)
       and sum_exposed(result.held)
         == holdings.sum(holding => holding.amount.units) * grains_per_cent
       and sum_exposed(result.bought) == grains_per_cent
