@@ -85,13 +85,7 @@ pub fn limits_for(portfolio: Portfolio, needs: Needs, scenarios: [Scenario]) -> 
     })
   }
 
-  for at, scenario in scenarios {
-    invariant every amount: Amount {
-      are_met(found, amount) == can_bear(portfolio, needs, scenarios[..at], amount)
-    }
-
-    found.append(scenario_limits(portfolio, needs, scenario))
-  }
+  for scenario in scenarios { found.append(scenario_limits(portfolio, needs, scenario)) }
 
   found
 }

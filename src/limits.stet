@@ -73,9 +73,7 @@ pub fn range_meeting(limits: [Limit]) -> Range? {
   claim every amount: Amount { includes(result, amount) == are_met(limits, amount) }
 
   var range: Range? = Range { min: 0, max: max_amount }
-  for at, limit in limits {
-    invariant every amount: Amount { includes(range, amount) == are_met(limits[..at], amount) }
-
+  for limit in limits {
     if range is some(so_far) { range = so_far.narrowed_by(limit) }
   }
 

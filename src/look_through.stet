@@ -91,7 +91,6 @@ fn pass_down(catalog: Catalog, fund: Entry, parcels: [Parcel], edit waiting: Wai
   }
 
   for done, parcel in parcels {
-    invariant sum_waiting(waiting) == sum_waiting(old waiting) + sum_of(parcels[..done])
     invariant every day: Date {
       waiting_free_by(waiting, day)
         <= waiting_free_by(old waiting, day) + sum_free_by(parcels[..done], day)

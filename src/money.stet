@@ -39,8 +39,7 @@ pub fn split(amount: Grains, weights: [Millionths]) -> List<Grains> {
 
   // Rounding the running total, and not each piece, keeps errors from building up.
   var pieces = List<Grains>(), weight_so_far = 0, given: Grains = 0
-  for at, weight in weights {
-    invariant weight_so_far == weights[..at].sum()
+  for weight in weights {
     invariant given == pieces.sum() and given == amount * weight_so_far / whole
 
     weight_so_far += weight

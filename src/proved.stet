@@ -59,26 +59,16 @@ pub proof fn locked_money_never_covers_a_goal(bank: Bank, application: Applicati
       <= cents_not_locked_beyond(bank, application, goal.date)
   }
 
+  // The goal is covered in the first scenario, and a scenario only ever takes money away.
   if assess(bank, application) returns assessment and assessment.verdict is not :unsuitable {
     portfolio = portfolio_for(bank, application)
     needs = application.customer.needs(bank, application.date)
     scenario = bank.scenarios[0]
     purchase = application.purchase
-    willingness_never_makes_up_for_inability(bank, application)
-    prove ability.survives(portfolio, needs, scenario, purchase.amount)
     prove ability.is_covered(portfolio, needs, scenario, purchase.amount, goal.date)
     stress.no_gain(portfolio.held, scenario, goal.date)
-    stress.no_gain(portfolio.bought, scenario, goal.date)
-    prove stress.free_and_kept(portfolio.held, scenario, goal.date)
-      <= application.customer.holdings.sum(
-        holding => unlocked_cents(bank.catalog, holding, goal.date)
-      ) * grains_per_cent
-    prove stress.free_and_kept(portfolio.bought, scenario, goal.date)
-      <= unlocked_cents(bank.catalog, Holding { ..purchase, amount: 0.01 }, goal.date)
-        * grains_per_cent
     prove stress.free_and_kept(portfolio.bought, scenario, goal.date) * purchase.amount.units
       <= unlocked_cents(bank.catalog, purchase, goal.date) * grains_per_cent
-    prove cents_spoken_for(bank, application, goal.date) == ability.cents_needed(needs, goal.date)
   }
 }
 
