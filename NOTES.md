@@ -13,3 +13,16 @@ SPEC.md is a brief, so these were decided here, each on the side that is safer f
 4. The same money is never counted toward two goals, or toward a goal and my emergency reserve.
 5. Every amount in the range that I'm given would pass, and no amount outside it would.
 6. I'm never told "suitable" while my answers are missing or contradict each other, and I'm never refused without a reason.
+
+## Other rules that a user would notice
+- Cash loses nothing in any scenario, and has no issuer. Holdings are never sold to pay for the purchase, and don't count toward the reserve.
+- A scenario's whole loss applies to every goal, however near or far, and locked money takes the loss too. An issuer's loss applies only where it's worse than its class's.
+- The willingness and concentration tests ignore a scenario, class or issuer that the purchase adds nothing to.
+- An answer that's in question doesn't refuse her: there's no willingness test until those three answers agree, no horizon test without a usable date, and no reserve until she gives her spending. A past goal is asked about, and not tested.
+- A class, or a part locked past her horizon, that's at most the bank's `negligible_share` of the purchase is let through the knowledge and horizon tests. Goals never ignore a lock.
+- Only the purchased product's own `minimum_purchase` and `recommended_months` apply, and not those of its parts. The smallest purchase is 0.01.
+- Exactly meeting a limit passes. A limit that's a share of her money is rounded down to a cent.
+- Money is traced in units of 10^-18 of a cent, and rounded to cents only to be shown. So a row of exposures may be a cent away from the same money in another table.
+- Input is refused, with no verdict, for an unknown field, product, class or issuer, a fund that holds itself or whose weights aren't exactly 100%, a scenario that leaves out a class, or no scenarios. Her experience in a class that the bank doesn't list is accepted.
+- Names are compared exactly, so "Acme" and "ACME" are two issuers. There are no negative weights or gains: a bank lists a leveraged product as an asset, in a class of its own.
+- Any one amount, all her money, and all her goals together may each be at most 10,000,000,000,000, which keeps the arithmetic from overflowing.
