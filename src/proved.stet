@@ -1,25 +1,46 @@
 // The rules in NOTES.md, stated about what `assess` returns.
 import time { Date }
-import ./ability { can_bear }
+import ./ability
 import ./bank { Bank }
 import ./goals { Goal }
 import ./limits { includes }
 import ./money { Amount, grains_per_cent }
-import ./portfolio { Holding, Row, unlocked_cents }
+import ./portfolio { Holding, Portfolio, Row, unlocked_cents }
 import ./questionnaire { is_clear }
-import ./stress
+import ./stress { free_after, lost_in }
 import ./suitability { Application, assess, portfolio_for }
 
-// `can_bear` reads her money, her goals, her reserve and the loss that she can bear. It doesn't
-// read her willingness.
+// The reserve is 0 until she says what she spends.
+spec fn cents_in_reserve(bank: Bank, application: Application) -> Int {
+  (application.customer.questionnaire.monthly_spending else 0).units * bank.criteria.reserve_months
+}
+
+spec fn cents_spoken_for(bank: Bank, application: Application, day: Date) -> Int {
+  cents_in_reserve(bank, application)
+    + goals.cents_due(application.customer.goals, application.date, day)
+}
+
+// The tests of her reserve, her goals and her ability. They read her own answers, and not the
+// code's `Needs`, and they don't read her willingness.
+spec fn is_affordable(bank: Bank, application: Application, portfolio: Portfolio) -> Bool {
+  customer = application.customer
+  amount = application.purchase.amount
+  amount.units + cents_in_reserve(bank, application) <= customer.cash.units
+    and every scenario in bank.scenarios {
+      (if customer.questionnaire.bearable_loss is some(bearable) {
+        lost_in(portfolio, scenario, amount) <= bearable.units * grains_per_cent
+      })
+        and every goal in customer.goals {
+          goal.date < application.date
+            or cents_spoken_for(bank, application, goal.date) * grains_per_cent
+              <= free_after(portfolio, scenario, amount, goal.date)
+        }
+    }
+}
+
 pub proof fn willingness_never_makes_up_for_inability(bank: Bank, application: Application) {
   claim if assess(bank, application) returns assessment and assessment.verdict is not :unsuitable {
-    can_bear(
-      portfolio_for(bank, application),
-      application.customer.needs(bank, application.date),
-      bank.scenarios,
-      application.purchase.amount,
-    )
+    is_affordable(bank, application, portfolio_for(bank, application))
   }
 }
 
@@ -42,11 +63,6 @@ spec fn cents_not_locked_beyond(bank: Bank, application: Application, day: Date)
     - application.purchase.amount.units
     + application.customer.holdings.sum(holding => unlocked_cents(bank.catalog, holding, day))
     + unlocked_cents(bank.catalog, application.purchase, day)
-}
-
-spec fn cents_spoken_for(bank: Bank, application: Application, day: Date) -> Int {
-  (application.customer.questionnaire.monthly_spending else 0).units * bank.criteria.reserve_months
-    + goals.cents_due(application.customer.goals, application.date, day)
 }
 
 // Unless she's refused, the money that isn't locked on a goal's date is enough for that goal, every
