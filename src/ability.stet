@@ -6,7 +6,7 @@ import ./goals { Goal, cents_due, due_by }
 import ./limits { Limit, Line, are_met, purchase_amount }
 import ./money { Amount, Money, grains_per_cent }
 import ./portfolio { Portfolio }
-import ./stress { Stressed, free_after, lost_in }
+import ./stress { Stressed, applies_to, free_after, lost_in }
 
 // What her money has to provide for.
 pub data Needs {
@@ -70,6 +70,7 @@ pub spec fn is_covered(
 }
 
 pub fn limits_for(portfolio: Portfolio, needs: Needs, scenarios: [Scenario]) -> List<Limit> {
+  proved require every scenario in scenarios { applies_to(scenario, portfolio) }
   claim every amount: Amount {
     are_met(result, amount) == can_bear(portfolio, needs, scenarios, amount)
   }
@@ -91,6 +92,7 @@ pub fn limits_for(portfolio: Portfolio, needs: Needs, scenarios: [Scenario]) -> 
 }
 
 fn scenario_limits(portfolio: Portfolio, needs: Needs, scenario: Scenario) -> List<Limit> {
+  proved require applies_to(scenario, portfolio)
   claim every amount: Amount {
     are_met(result, amount) == survives(portfolio, needs, scenario, amount)
   }

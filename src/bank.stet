@@ -1,7 +1,7 @@
 // The bank's side of a check: its products, its criteria and its loss scenarios.
 import json { Json }
 import ./catalog { Asset, Catalog, Product }
-import ./money { Percent }
+import ./money { Percent, whole }
 
 // How well a customer knows a class of assets, from least to most.
 pub type Knowledge = unfamiliar | informed | experienced
@@ -46,8 +46,19 @@ pub data Scenario {
   issuer_losses: Map<Text, Percent> = Map(),
 }
 
+// The millionths of an asset that a scenario takes. A Bank's scenarios leave out no class, but if
+// one did, the claims would count that class as a total loss.
+pub spec fn millionths_lost(scenario: Scenario, asset: Asset) -> Int {
+  claim 0 <= result <= whole
+
+  class_loss = scenario.class_losses.get(asset.class) else return whole
+  max(class_loss.units, (scenario.issuer_losses.get(asset.issuer) else 0).units)
+}
+
 pub fn Scenario.loss_rate(self, asset: Asset) -> Percent {
-  claim result == max(@class_losses[asset.class], @issuer_losses.get(asset.issuer) else 0)
+  proved require @class_losses.has(asset.class)
+  claim never panics
+  claim result.units == millionths_lost(self, asset)
 
   class_loss = @class_losses.get(asset.class) else panic("a Bank's scenarios cover every class")
   if @issuer_losses.get(asset.issuer) is some(issuer_loss) and issuer_loss > class_loss {
@@ -88,8 +99,23 @@ pub type Bank {
 }
   // Goals are tested once for each scenario, so with none they wouldn't be tested at all.
   claim @scenarios.size > 0
+  // The criteria list each asset's class, and each scenario gives a loss for each class.
+  claim every entry in @catalog.entries { has_listed_class(entry.product, @criteria) }
+  claim every scenario in @scenarios { covers_every_class(scenario, @criteria) }
+
+spec fn has_listed_class(product: Product, criteria: Criteria) -> Bool {
+  if product.contents is :asset(asset) { criteria.classes.has(asset.class) }
+}
+
+spec fn covers_every_class(scenario: Scenario, criteria: Criteria) -> Bool {
+  every class, _ in criteria.classes { scenario.class_losses.has(class) }
+}
 
 pub fn Bank.new(take terms: Terms) -> Bank {
+  claim if succeeds {
+    identical(result.criteria, terms.criteria) and identical(result.scenarios, terms.scenarios)
+  }
+
   if terms.scenarios.is_empty() { fail TermsError.no_scenarios }
   check_classes(terms)
   check_issuers(terms)
@@ -101,6 +127,11 @@ pub fn Bank.new(take terms: Terms) -> Bank {
 }
 
 fn check_classes(terms: Terms) {
+  claim if succeeds {
+    (every _, product in terms.products { has_listed_class(product, terms.criteria) })
+      and every scenario in terms.scenarios { covers_every_class(scenario, terms.criteria) }
+  }
+
   classes = terms.criteria.classes
   for _, product in terms.products {
     if product.contents is :asset(asset) and not classes.has(asset.class) {

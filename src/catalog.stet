@@ -42,6 +42,11 @@ pub type Catalog { pub readonly entries: List<Entry>, places: Map<Text, Size> }
   where every place, entry in entries { entry.places.all(part => part < place) }
 
 pub fn Catalog.new(products: Map<Text, Product>) -> Catalog {
+  // Each entry is the product that the bank gave for its id.
+  claim if succeeds {
+    every entry in result.entries { identical(products.get(entry.id), entry.product) }
+  }
+
   var entries = List<Entry>(), places = Map<Text, Size>()
   for id in parts_first(products) {
     var entry = Entry { id, product: products[id], places: [], weights: [] }

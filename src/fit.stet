@@ -9,7 +9,7 @@ import ./money { Grains, Percent, grains_per_cent }
 import ./parcels { free_by }
 import ./portfolio { Portfolio }
 import ./questionnaire { Question, Questionnaire }
-import ./stress { Stressed }
+import ./stress { Stressed, applies_to }
 
 // What makes a purchase unsuitable at any amount.
 pub type Mismatch =
@@ -104,6 +104,8 @@ pub fn tolerance_limits(
   scenarios: [Scenario],
   tolerated: Percent,
 ) -> List<Limit> {
+  proved require every scenario in scenarios { applies_to(scenario, portfolio) }
+
   bound = Line.constant(portfolio.share_of_wealth(tolerated))
   scenarios
     .map(scenario => Limit {

@@ -25,12 +25,25 @@ pub spec fn stake_free_by(catalog: Catalog, stake: Stake, day: Date) -> Int {
   stake.parcel.grains
 }
 
+// Each exposure is to one of the catalog's assets, under that asset's own id.
+pub spec fn are_in_catalog(exposures: [Exposure], catalog: Catalog) -> Bool {
+  every exposure in exposures {
+    catalog.entries.any(entry => {
+      entry.id == exposure.id
+        and entry.product.contents is :asset(asset)
+        and asset == exposure.asset
+    })
+  }
+}
+
 // For each place in the catalog, the money that has reached it and is still to be traced.
 type Waiting = List<List<Parcel>>
 
 pub fn trace_stakes(catalog: Catalog, stakes: [Stake]) -> List<Exposure> {
   // The exposures add up exactly to the money invested.
   claim sum_exposed(result) == stakes.sum(stake => stake.parcel.grains)
+
+  claim are_in_catalog(result, catalog)
 
   // Money in a locked stake or a locked product never comes out as free.
   claim every day: Date {
@@ -50,6 +63,7 @@ pub fn trace_stakes(catalog: Catalog, stakes: [Stake]) -> List<Exposure> {
   spec invested = waiting
   var exposures = List<Exposure>()
   while waiting.pop() is some(arrived) {
+    invariant are_in_catalog(exposures, catalog)
     invariant sum_exposed(exposures) + sum_waiting(waiting) == sum_waiting(invested)
     invariant every day: Date {
       exposed_free_by(exposures, day) + waiting_free_by(waiting, day)

@@ -2,7 +2,9 @@
 import time { Date }
 import ./catalog { Catalog }
 import ./limits { Line, purchase_amount }
-import ./look_through { Exposure, Stake, exposed_free_by, stake_free_by, sum_exposed, trace_stakes }
+import ./look_through {
+  Exposure, Stake, are_in_catalog, exposed_free_by, stake_free_by, sum_exposed, trace_stakes,
+}
 import ./money { Amount, Grains, Money, Percent, grains_per_cent, max_amount, to_grains }
 import ./parcels { Parcel, after_lock, is_locked_beyond, total }
 
@@ -54,6 +56,8 @@ pub fn Portfolio.new(
       and sum_exposed(result.held)
         == holdings.sum(holding => holding.amount.units) * grains_per_cent
       and sum_exposed(result.bought) == grains_per_cent
+      and are_in_catalog(result.held, catalog)
+      and are_in_catalog(result.bought, catalog)
   }
 
   claim if succeeds {
@@ -81,6 +85,7 @@ pub fn Portfolio.new(
 fn trace_holdings(catalog: Catalog, today: Date, holdings: [Holding]) -> List<Exposure> {
   claim if succeeds {
     sum_exposed(result) == holdings.sum(holding => holding.amount.units) * grains_per_cent
+      and are_in_catalog(result, catalog)
   }
 
   claim if succeeds {

@@ -9,6 +9,7 @@ import ./limits { Limit, Line, Range, are_met, includes, purchase_amount, range_
 import ./money { Amount }
 import ./portfolio { Holding, Portfolio }
 import ./questionnaire { Question, Questionnaire, is_clear }
+import ./stress { applies_to }
 
 // The lists have no defaults, since one that was forgotten would let too much pass.
 pub data Customer {
@@ -43,6 +44,7 @@ pub fn Review.new(
   portfolio: Portfolio,
   product_id: Str,
 ) -> Review {
+  proved require every scenario in bank.scenarios { applies_to(scenario, portfolio) }
   claim every amount: Amount {
     if are_met(result.limits, amount) {
       can_bear(portfolio, customer.needs(bank, today), bank.scenarios, amount)

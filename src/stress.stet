@@ -1,6 +1,6 @@
 // What a loss scenario does to a customer's money. Cash loses nothing, and nothing recovers.
 import time { Date }
-import ./bank { Scenario }
+import ./bank { Scenario, millionths_lost }
 import ./limits { Line }
 import ./look_through { Exposure, exposed_free_by, sum_exposed }
 import ./money { Amount, grains_per_cent, whole }
@@ -9,7 +9,7 @@ import ./portfolio { Portfolio }
 
 // What some grains of an exposure are worth after a scenario.
 spec fn kept(grains: Int, exposure: Exposure, scenario: Scenario) -> Int {
-  grains * (whole - scenario.loss_rate(exposure.asset).units) / whole
+  grains * (whole - millionths_lost(scenario, exposure.asset)) / whole
 }
 
 spec fn all_kept(exposures: [Exposure], scenario: Scenario) -> Int {
@@ -36,9 +36,19 @@ pub spec fn free_after(portfolio: Portfolio, scenario: Scenario, amount: Amount,
     + free_and_kept(portfolio.bought, scenario, day) * amount.units
 }
 
+spec fn has_losses_for(scenario: Scenario, exposures: [Exposure]) -> Bool {
+  every exposure in exposures { scenario.class_losses.has(exposure.asset.class) }
+}
+
+// The scenario gives a loss for everything that she holds or buys.
+pub spec fn applies_to(scenario: Scenario, portfolio: Portfolio) -> Bool {
+  has_losses_for(scenario, portfolio.held) and has_losses_for(scenario, portfolio.bought)
+}
+
 pub data Stressed { loss: Line, cash_left: Line, held: List<Parcel>, bought: List<Parcel> }
 
 pub fn Stressed.new(portfolio: Portfolio, scenario: Scenario) -> Stressed {
+  proved require applies_to(scenario, portfolio)
   claim every amount: Amount {
     result.loss.fixed + result.loss.per_cent * amount.units == lost_in(portfolio, scenario, amount)
   }
@@ -67,6 +77,7 @@ pub fn Stressed.free_by(self, day: Date) -> Line {
 }
 
 fn after_losses(exposures: [Exposure], scenario: Scenario) -> List<Parcel> {
+  proved require has_losses_for(scenario, exposures)
   claim sum_of(result) == all_kept(exposures, scenario)
   claim every day: Date {
     sum_free_by(result, day) == free_and_kept(exposures, scenario, day)
