@@ -40,6 +40,21 @@ pub data Entry { id: Text, product: Product, places: List<Size>, weights: List<M
 // Each fund comes after all that it holds, so one pass from the end can trace any nesting.
 pub type Catalog { pub readonly entries: List<Entry>, places: Map<Text, Size> }
   where every place, entry in entries { entry.places.all(part => part < place) }
+  // Each entry is found by its own id, and by no other.
+  claim every place, entry in @entries { @places.get(entry.id) == place }
+  claim every id, place in @places { place < @entries.size and @entries[place].id == id }
+  claim every entry in @entries { has_its_parts(entry, @places) }
+
+// A fund's entry has the places and the weights of just the parts that its product lists.
+spec fn has_its_parts(entry: Entry, places: Map<Text, Size>) -> Bool {
+  :fund(parts) = entry.product.contents else return true
+  entry.places.size == parts.size
+    and entry.weights.size == parts.size
+    and entry.weights.sum() == money.whole
+    and every at, part in parts.entry_list() {
+      places.get(part.key) == entry.places[at] and entry.weights[at] == part.value.units
+    }
+}
 
 pub fn Catalog.new(products: Map<Text, Product>) -> Catalog {
   // Each entry is the product that the bank gave for its id.
@@ -49,22 +64,31 @@ pub fn Catalog.new(products: Map<Text, Product>) -> Catalog {
 
   var entries = List<Entry>(), places = Map<Text, Size>()
   for id in parts_first(products) {
-    var entry = Entry { id, product: products[id], places: [], weights: [] }
-    if products[id].contents is :fund(parts) {
-      for part_id, weight in parts {
-        entry.places.push(places[part_id])
-        entry.weights.push(weight.units)
-      }
+    invariant every entry in entries { identical(products.get(entry.id), entry.product) }
+    invariant every place, entry in entries { places.get(entry.id) == place }
+    invariant every known, place in places { place < entries.size and entries[place].id == known }
+    invariant every entry in entries { has_its_parts(entry, places) }
 
-      // Scaling the weights up would hide whatever the missing part holds.
-      if entry.weights.sum() != money.whole { fail CatalogError.bad_weights(id) }
-    }
-
-    places[id] = entries.size
-    entries.push(entry)
+    if places.has(id) { panic("the order lists each product once") }
+    entries.push(Entry.new(id, products[id], places))
+    places[id] = entries.size - 1
   }
 
   Catalog { entries, places }
+}
+
+// `places` has to have all of the product's parts.
+fn Entry.new(id: Str, product: Product, places: Map<Text, Size>) -> Entry {
+  claim if succeeds {
+    result.id == id and identical(result.product, product) and has_its_parts(result, places)
+  }
+
+  :fund(parts) = product.contents else return Entry { id, product, places: [], weights: [] }
+  weights: List<Millionths> = parts.map((_, weight) => weight.units)
+
+  // Scaling the weights up would hide whatever the missing part holds.
+  if weights.sum() != money.whole { fail CatalogError.bad_weights(id) }
+  Entry { id, product, places: parts.map((part_id, _) => places[part_id]), weights }
 }
 
 pub fn Catalog.place_of(self, id: Str) -> Size? { @places.get(id) }
