@@ -65,7 +65,6 @@ pub fn Catalog.new(products: Map<Text, Product>) -> Catalog {
   var entries = List<Entry>(), places = Map<Text, Size>()
   for id in parts_first(products) {
     invariant every entry in entries { identical(products.get(entry.id), entry.product) }
-    invariant every place, entry in entries { places.get(entry.id) == place }
     invariant every known, place in places { place < entries.size and entries[place].id == known }
     invariant every entry in entries { has_its_parts(entry, places) }
 
@@ -95,6 +94,21 @@ pub fn Catalog.place_of(self, id: Str) -> Size? { @places.get(id) }
 
 pub fn Catalog.find(self, id: Str) -> read Product? {
   (try @entries.get(try @place_of(id))).product
+}
+
+// A fund has a higher rank than its parts, so a recursion through them ends.
+pub spec fn Catalog.rank(self, id: Str) -> Int {
+  opaque
+
+  claim result >= 0
+
+  @place_of(id) else 0
+}
+
+pub proof fn Catalog.parts_come_first(self, id: Str) {
+  claim if @find(id) is some(product) and product.contents is :fund(parts) {
+    every part in parts.entry_list() { @rank(part.key) < @rank(id) }
+  }
 }
 
 // Orders the ids so that each fund comes after its parts.

@@ -1,8 +1,15 @@
 // Traces money through funds, and the funds that they hold, to the assets at the bottom.
+part proofs/look_through
+
 import time { Date }
 import ./catalog { Asset, Catalog, Entry }
-import ./money
-import ./parcels { Parcel, after_lock, is_locked_beyond, merge, sum_free_by, sum_of }
+import ./money { Grains, whole }
+import ./parcels {
+  Parcel, after_lock, has_rising_dates, is_locked_beyond, merge, sum_free_by, sum_of,
+}
+import ./shares {
+  Measure, full_share, is_within, per_millionth, rounding_allowance, roundings_in, share_of, traced,
+}
 
 // Money in one of the catalog's products.
 pub data Stake { place: Size, parcel: Parcel }
@@ -25,6 +32,13 @@ pub spec fn stake_free_by(catalog: Catalog, stake: Stake, day: Date) -> Int {
   stake.parcel.grains
 }
 
+// The grains of a stake that a measure should count, times `full_share()`.
+pub spec fn stake_share(catalog: Catalog, measure: Measure, stake: Stake) -> Int {
+  entry = catalog.entries.get(stake.place) else return 0
+  if measure.is_held_back_by(stake.parcel.free_on) { return 0 }
+  stake.parcel.grains * share_of(catalog, measure, entry.id)
+}
+
 // Each exposure is to one of the catalog's assets, under that asset's own id.
 pub spec fn are_in_catalog(exposures: [Exposure], catalog: Catalog) -> Bool {
   every exposure in exposures {
@@ -42,20 +56,31 @@ type Waiting = List<List<Parcel>>
 pub fn trace_stakes(catalog: Catalog, stakes: [Stake]) -> List<Exposure> {
   // The exposures add up exactly to the money invested.
   claim sum_exposed(result) == stakes.sum(stake => stake.parcel.grains)
-
   claim are_in_catalog(result, catalog)
+
+  // The money reaches the right assets, under every lock on its way, apart from rounding.
+  claim every measure: Measure {
+    is_within(
+      rounding_allowance(catalog, stakes.size) * full_share(),
+      traced(result, measure),
+      stakes.sum(stake => stake_share(catalog, measure, stake)),
+    )
+  }
 
   // Money in a locked stake or a locked product never comes out as free.
   claim every day: Date {
     exposed_free_by(result, day) <= stakes.sum(stake => stake_free_by(catalog, stake, day))
   }
 
+  spec dates = possible_dates(catalog, stakes)
   var waiting: Waiting = List.filled(catalog.entries.size, List<Parcel>())
   for at, stake in stakes {
     invariant sum_waiting(waiting) == stakes[..at].sum(each => each.parcel.grains)
     invariant every day: Date {
       waiting_free_by(waiting, day) == stakes[..at].sum(each => stake_free_by(catalog, each, day))
     }
+
+    invariant holds_stakes(catalog, dates, stakes[..at], waiting)
 
     deliver(catalog, stake, edit waiting)
   }
@@ -70,13 +95,23 @@ pub fn trace_stakes(catalog: Catalog, stakes: [Stake]) -> List<Exposure> {
         <= waiting_free_by(invested, day)
     }
 
-    if arrived.is_empty() { continue }
+    invariant is_on_course(catalog, dates, invested, exposures, waiting)
+
+    spec step = Step { exposures, arrived, waiting }
+    if arrived.is_empty() {
+      proof stays_on_course(catalog, dates, invested, step, [], exposures, waiting)
+      continue
+    }
+
     entry = catalog.entries[waiting.size]
     parcels = merge(arrived)
+    spec merged = parcels
     match entry.product.contents {
       :asset(asset) => exposures.push(Exposure { id: entry.id, asset, parcels })
       :fund(_) => pass_down(catalog, entry, parcels, edit waiting)
     }
+
+    proof stays_on_course(catalog, dates, invested, step, merged, exposures, waiting)
   }
 
   exposures
@@ -92,19 +127,26 @@ fn deliver(catalog: Catalog, stake: Stake, edit waiting: Waiting) {
       == waiting_free_by(old waiting, day) + stake_free_by(catalog, stake, day)
   }
 
+  claim has_gained(catalog, stake, old waiting, waiting)
+
   if stake.parcel.grains == 0 { return }
   free_on = after_lock(stake.parcel.free_on, catalog.entries[stake.place].product.locked_until)
   waiting[stake.place].push(Parcel { ..stake.parcel, free_on })
+  proof pushing_gains(catalog, stake, free_on, old waiting, waiting)
 }
 
 // Moves all the money in a fund into the fund's parts.
 fn pass_down(catalog: Catalog, fund: Entry, parcels: [Parcel], edit waiting: Waiting) {
+  proved require catalog.entries.get(waiting.size) is some(entry) and identical(entry, fund)
+  proved require fund.product.contents is :fund(_)
+  claim has_passed_down(catalog, parcels, old waiting, waiting)
   claim sum_waiting(waiting) == sum_waiting(old waiting) + sum_of(parcels)
   claim every day: Date {
     waiting_free_by(waiting, day) <= waiting_free_by(old waiting, day) + sum_free_by(parcels, day)
   }
 
   for done, parcel in parcels {
+    invariant has_passed_down(catalog, parcels[..done], old waiting, waiting)
     invariant every day: Date {
       waiting_free_by(waiting, day)
         <= waiting_free_by(old waiting, day) + sum_free_by(parcels[..done], day)
@@ -113,6 +155,7 @@ fn pass_down(catalog: Catalog, fund: Entry, parcels: [Parcel], edit waiting: Wai
     spec before = waiting
     pieces = money.split(parcel.grains, fund.weights)
     for at, grains in pieces {
+      invariant has_gained_pieces(catalog, fund, parcel.free_on, pieces, at, before, waiting)
       invariant sum_waiting(waiting) == sum_waiting(before) + pieces[..at].sum()
       invariant every day: Date {
         waiting_free_by(waiting, day) - waiting_free_by(before, day)
@@ -122,11 +165,7 @@ fn pass_down(catalog: Catalog, fund: Entry, parcels: [Parcel], edit waiting: Wai
       piece = Stake { place: fund.places[at], parcel: Parcel { ..parcel, grains } }
       deliver(catalog, piece, edit waiting)
     }
+
+    proof pieces_pass_down(catalog, parcel, pieces, before, waiting)
   }
-}
-
-spec fn sum_waiting(waiting: [List<Parcel>]) -> Int { waiting.sum(parcels => sum_of(parcels)) }
-
-spec fn waiting_free_by(waiting: [List<Parcel>], day: Date) -> Int {
-  waiting.sum(parcels => sum_free_by(parcels, day))
 }

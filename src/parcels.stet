@@ -28,17 +28,30 @@ pub fn after_lock(free_on: Date, locked_until: Date?) -> Date {
   if locked_until is some(end) and end > free_on { end } else { free_on }
 }
 
+pub spec fn has_rising_dates(parcels: [Parcel]) -> Bool {
+  every later in 0..parcels.size {
+    every earlier in 0..later { parcels[earlier].free_on < parcels[later].free_on }
+  }
+}
+
 // Merges the parcels that come free on the same day. Without that, funds that share their parts
 // would double the parcels at each level.
 pub fn merge(parcels: [Parcel]) -> List<Parcel> {
   claim sum_of(result) == sum_of(parcels)
   claim every day: Date { sum_free_by(result, day) == sum_free_by(parcels, day) }
 
+  // There's one parcel for each date.
+  claim has_rising_dates(result)
+  claim every parcel in result { parcels.any(given => given.free_on == parcel.free_on) }
+
   sorted = parcels.sorted_by(parcel => parcel.free_on)
   var merged = List<Parcel>()
   for at, parcel in sorted {
     invariant sum_of(merged) == sum_of(sorted[..at])
     invariant every day: Date { sum_free_by(merged, day) == sum_free_by(sorted[..at], day) }
+    invariant has_rising_dates(merged)
+    invariant every each in merged { parcels.any(given => given.free_on == each.free_on) }
+    invariant if merged.last() is some(last) { at > 0 and last.free_on == sorted[at - 1].free_on }
 
     if merged.last() is some(last) and last.free_on == parcel.free_on {
       merged[merged.size - 1].grains += parcel.grains
