@@ -3,10 +3,12 @@ import time { Date }
 import ./catalog { Catalog }
 import ./limits { Line, purchase_amount }
 import ./look_through {
-  Exposure, Stake, are_in_catalog, exposed_free_by, stake_free_by, sum_exposed, trace_stakes,
+  Exposure, Stake, are_in_catalog, exposed_free_by, stake_free_by, stake_share, sum_exposed,
+  trace_stakes,
 }
 import ./money { Amount, Grains, Money, Percent, grains_per_cent, max_amount, to_grains }
-import ./parcels { Parcel, after_lock, is_locked_beyond, total }
+import ./parcels { Parcel, after_lock, is_locked_beyond, sum_of, total }
+import ./shares { Measure, full_share, group_name, is_within, rounding_allowance, share_of, traced }
 
 // Money in a product, at today's value. `locked_until` is on top of any lock of the product's own.
 pub data Holding { product: Text, amount: Amount, locked_until: Date? = none }
@@ -40,6 +42,29 @@ pub spec fn unlocked_cents(catalog: Catalog, holding: Holding, day: Date) -> Int
   holding.amount.units
 }
 
+// The grains of a holding that a measure should count, times `full_share()`.
+pub spec fn holding_share(catalog: Catalog, measure: Measure, holding: Holding) -> Int {
+  if measure.is_held_back_by(holding.locked_until) { return 0 }
+  holding.amount.units * grains_per_cent * share_of(catalog, measure, holding.product)
+}
+
+// From today on, the exposures are what the holdings contain, apart from rounding.
+pub spec fn are_traced_from(
+  exposures: [Exposure],
+  catalog: Catalog,
+  today: Date,
+  holdings: [Holding],
+) -> Bool {
+  every measure: Measure {
+    measure.is_held_back_by(today)
+      or is_within(
+        rounding_allowance(catalog, holdings.size) * full_share(),
+        traced(exposures, measure),
+        holdings.sum(holding => holding_share(catalog, measure, holding)),
+      )
+  }
+}
+
 // `one_cent` is the purchase, for an amount of 0.01.
 pub fn Portfolio.new(
   catalog: Catalog,
@@ -58,6 +83,8 @@ pub fn Portfolio.new(
       and sum_exposed(result.bought) == grains_per_cent
       and are_in_catalog(result.held, catalog)
       and are_in_catalog(result.bought, catalog)
+      and are_traced_from(result.held, catalog, today, holdings)
+      and are_traced_from(result.bought, catalog, today, [one_cent])
   }
 
   claim if succeeds {
@@ -86,6 +113,7 @@ fn trace_holdings(catalog: Catalog, today: Date, holdings: [Holding]) -> List<Ex
   claim if succeeds {
     sum_exposed(result) == holdings.sum(holding => holding.amount.units) * grains_per_cent
       and are_in_catalog(result, catalog)
+      and are_traced_from(result, catalog, today, holdings)
   }
 
   claim if succeeds {
@@ -102,6 +130,13 @@ fn trace_holdings(catalog: Catalog, today: Date, holdings: [Holding]) -> List<Ex
     invariant every day: Date {
       stakes.sum(stake => stake_free_by(catalog, stake, day))
         <= holdings[..at].sum(each => unlocked_cents(catalog, each, day)) * grains_per_cent
+    }
+
+    invariant stakes.size == at
+    invariant every measure: Measure {
+      measure.is_held_back_by(today)
+        or stakes.sum(stake => stake_share(catalog, measure, stake))
+          == holdings[..at].sum(each => holding_share(catalog, measure, each))
     }
 
     place =
@@ -131,19 +166,50 @@ fn Grouping.name_for(self, exposure: Exposure) -> Str {
   }
 }
 
+pub spec fn grains_in_group(exposures: [Exposure], grouping: Grouping, name: Str) -> Int {
+  exposures.sum(exposure => {
+    if group_name(grouping, exposure.id, exposure.asset) == name {
+      sum_of(exposure.parcels)
+    } else {
+      0
+    }
+  })
+}
+
+pub spec fn has_group(exposures: [Exposure], grouping: Grouping, name: Str) -> Bool {
+  exposures.any(exposure => group_name(grouping, exposure.id, exposure.asset) == name)
+}
+
 // The money in one asset, class or issuer.
 pub data Group { held: Grains = 0, bought_per_cent: Grains = 0 }
 
 pub fn Group.line(self) -> Line { Line { fixed: @held, per_cent: @bought_per_cent } }
 
+// There's a group for each name among the exposures, with just the money under that name.
+pub spec fn are_groups_of(
+  groups: Map<Text, Group>,
+  grouping: Grouping,
+  held: [Exposure],
+  bought: [Exposure],
+) -> Bool {
+  every name: Text {
+    group = groups.get(name) else Group {}
+    groups.has(name) == (has_group(held, grouping, name) or has_group(bought, grouping, name))
+      and group.held == grains_in_group(held, grouping, name)
+      and group.bought_per_cent == grains_in_group(bought, grouping, name)
+  }
+}
+
 pub fn Portfolio.groups(self, grouping: Grouping) -> Map<Text, Group> {
   claim result.values().sum(group => group.held) == sum_exposed(@held)
   claim result.values().sum(group => group.bought_per_cent) == sum_exposed(@bought)
+  claim are_groups_of(result, grouping, @held, @bought)
 
   var groups = Map<Text, Group>()
   for at, exposure in @held {
     invariant groups.values().sum(group => group.held) == sum_exposed(@held[..at])
     invariant groups.values().sum(group => group.bought_per_cent) == 0
+    invariant are_groups_of(groups, grouping, @held[..at], [])
 
     groups.get_or_insert(grouping.name_for(exposure), Group {}).held += total(exposure.parcels)
   }
@@ -151,6 +217,7 @@ pub fn Portfolio.groups(self, grouping: Grouping) -> Map<Text, Group> {
   for at, exposure in @bought {
     invariant groups.values().sum(group => group.held) == sum_exposed(@held)
     invariant groups.values().sum(group => group.bought_per_cent) == sum_exposed(@bought[..at])
+    invariant are_groups_of(groups, grouping, @held, @bought[..at])
 
     groups.get_or_insert(grouping.name_for(exposure), Group {}).bought_per_cent += total(
       exposure.parcels
@@ -163,10 +230,33 @@ pub fn Portfolio.groups(self, grouping: Grouping) -> Map<Text, Group> {
 // A group in cents: what she has in it already, and what the purchase adds.
 pub data Row { name: Text, held: Money, added: Money }
 
+// Both of a row's amounts are less than a cent from the traced money.
+pub spec fn Portfolio.rounds_to(self, row: Row, grouping: Grouping, amount: Amount) -> Bool {
+  is_within(
+    grains_per_cent - 1,
+    row.held.units * grains_per_cent,
+    grains_in_group(@held, grouping, row.name),
+  )
+    and is_within(
+      grains_per_cent - 1,
+      row.added.units * grains_per_cent,
+      grains_in_group(@bought, grouping, row.name) * amount.units,
+    )
+}
+
 // Returns the groups for one amount, largest first.
 pub fn Portfolio.rows(self, grouping: Grouping, amount: Amount) -> List<Row> {
   claim result.sum(row => row.held.units) == sum_exposed(@held) / grains_per_cent
   claim result.sum(row => row.added.units) == sum_exposed(@bought) * amount.units / grains_per_cent
+
+  // Each name has one row, or else has no money.
+  claim result.all_distinct(row => row.name)
+  claim every row in result { @rounds_to(row, grouping, amount) }
+  claim every name: Text {
+    result.any(row => row.name == name)
+      or (grains_in_group(@held, grouping, name) == 0
+        and grains_in_group(@bought, grouping, name) == 0)
+  }
 
   groups = @groups(grouping)
   names = groups.keys()

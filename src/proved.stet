@@ -4,9 +4,14 @@ import ./ability
 import ./bank { Bank }
 import ./goals { Goal }
 import ./limits { includes }
+import ./look_through { Exposure }
 import ./money { Amount, grains_per_cent }
-import ./portfolio { Holding, Portfolio, Row, unlocked_cents }
+import ./portfolio {
+  Grouping, Holding, Portfolio, Row, are_traced_from, grains_in_group, holding_share,
+  unlocked_cents,
+}
 import ./questionnaire { is_clear }
+import ./shares { Measure, full_share, is_within, rounding_allowance, traced }
 import ./stress { free_after, lost_in }
 import ./suitability { Application, assess, portfolio_for }
 
@@ -56,6 +61,121 @@ pub proof fn exposures_add_up_to_the_money_invested(bank: Bank, application: App
       and adds_up(assessment.exposures.classes, application)
       and adds_up(assessment.exposures.issuers, application)
   }
+}
+
+// What her holdings contain, by the weights in the funds. It's in grains, times `full_share()`.
+spec fn in_holdings(bank: Bank, application: Application, measure: Measure) -> Int {
+  application.customer.holdings.sum(holding => holding_share(bank.catalog, measure, holding))
+}
+
+spec fn in_purchase(bank: Bank, application: Application, measure: Measure) -> Int {
+  holding_share(bank.catalog, measure, application.purchase)
+}
+
+// The most that rounding can misplace, in the same unit. The purchase is traced as one cent.
+spec fn holdings_allowance(bank: Bank, application: Application) -> Int {
+  rounding_allowance(bank.catalog, application.customer.holdings.size) * full_share()
+}
+
+spec fn purchase_allowance(bank: Bank, application: Application) -> Int {
+  rounding_allowance(bank.catalog, 1) * full_share() * application.purchase.amount.units
+}
+
+spec fn one_cent() -> Int { grains_per_cent * full_share() }
+
+// The portfolio has her own cash and wealth, and what her holdings and her purchase contain.
+spec fn is_her_money(portfolio: Portfolio, bank: Bank, application: Application) -> Bool {
+  customer = application.customer
+  portfolio.cash == customer.cash
+    and portfolio.wealth.units
+      == customer.cash.units + customer.holdings.sum(holding => holding.amount.units)
+    and every measure: Measure {
+      measure.is_held_back_by(application.date)
+        or (is_within(
+          holdings_allowance(bank, application),
+          traced(portfolio.held, measure),
+          in_holdings(bank, application, measure),
+        )
+          and is_within(
+            purchase_allowance(bank, application),
+            traced(portfolio.bought, measure) * application.purchase.amount.units,
+            in_purchase(bank, application, measure),
+          ))
+    }
+}
+
+// The other rules speak of this portfolio as "the traced money".
+pub proof fn the_traced_money_is_hers(bank: Bank, application: Application) {
+  claim if portfolio_for(bank, application) returns portfolio {
+    is_her_money(portfolio, bank, application)
+  }
+}
+
+spec fn is_right(row: Row, grouping: Grouping, bank: Bank, application: Application) -> Bool {
+  measure = Measure { selection: :group(grouping, row.name) }
+  is_within(
+    one_cent() + holdings_allowance(bank, application),
+    row.held.units * one_cent(),
+    in_holdings(bank, application, measure),
+  )
+    and is_within(
+      one_cent() + purchase_allowance(bank, application),
+      row.added.units * one_cent(),
+      in_purchase(bank, application, measure),
+    )
+}
+
+// No name has two rows, and a name without one counts as a row of zeros.
+spec fn are_right(rows: [Row], grouping: Grouping, bank: Bank, application: Application) -> Bool {
+  rows.all_distinct(row => row.name)
+    and (every row in rows { is_right(row, grouping, bank, application) })
+    and every name: Text {
+      rows.any(row => row.name == name)
+        or is_right(Row { name, held: 0, added: 0 }, grouping, bank, application)
+    }
+}
+
+pub proof fn each_exposure_is_what_the_funds_hold(bank: Bank, application: Application) {
+  claim if assess(bank, application) returns assessment {
+    are_right(assessment.exposures.assets, :asset, bank, application)
+      and are_right(assessment.exposures.classes, :class, bank, application)
+      and are_right(assessment.exposures.issuers, :issuer, bank, application)
+  }
+
+  if portfolio_for(bank, application) returns portfolio {
+    the_traced_money_is_hers(bank, application)
+    prove every grouping: Grouping {
+      every row: Row {
+        if portfolio.rounds_to(row, grouping, application.purchase.amount) {
+          is_right(row, grouping, bank, application)
+        }
+      }
+    } by {
+      rounded_rows_are_right(portfolio, grouping, bank, application)
+    }
+  }
+}
+
+proof fn rounded_rows_are_right(
+  portfolio: Portfolio,
+  grouping: Grouping,
+  bank: Bank,
+  application: Application,
+) {
+  require is_her_money(portfolio, bank, application)
+  claim every row: Row {
+    if portfolio.rounds_to(row, grouping, application.purchase.amount) {
+      is_right(row, grouping, bank, application)
+    }
+  } by {
+    group_is_traced(portfolio.held, grouping, row.name)
+    group_is_traced(portfolio.bought, grouping, row.name)
+  }
+}
+
+proof fn group_is_traced(exposures: [Exposure], grouping: Grouping, name: Text) {
+  claim traced(exposures, Measure { selection: :group(grouping, name) })
+    == grains_in_group(exposures, grouping, name) * full_share()
 }
 
 spec fn cents_not_locked_beyond(bank: Bank, application: Application, day: Date) -> Int {
