@@ -1,7 +1,9 @@
 // The rules in NOTES.md, stated about what `assess` returns.
+part proofs/proved
+
 import time { Date }
 import ./ability
-import ./bank { Bank }
+import ./bank { Bank, Scenario }
 import ./goals { Goal }
 import ./limits { includes }
 import ./look_through { Exposure }
@@ -156,26 +158,68 @@ pub proof fn each_exposure_is_what_the_funds_hold(bank: Bank, application: Appli
   }
 }
 
-proof fn rounded_rows_are_right(
-  portfolio: Portfolio,
-  grouping: Grouping,
+// What her holdings and her purchase contain, with the whole allowance for rounding.
+spec fn at_most(bank: Bank, application: Application, measure: Measure) -> Int {
+  in_holdings(bank, application, measure)
+    + holdings_allowance(bank, application)
+    + in_purchase(bank, application, measure)
+    + purchase_allowance(bank, application)
+}
+
+// The harm that rule 1 is about, from the funds' own weights and with no word of the traced money.
+pub proof fn no_scenario_takes_more_than_she_can_bear(
   bank: Bank,
   application: Application,
+  scenario: Scenario,
 ) {
-  require is_her_money(portfolio, bank, application)
-  claim every row: Row {
-    if portfolio.rounds_to(row, grouping, application.purchase.amount) {
-      is_right(row, grouping, bank, application)
-    }
-  } by {
-    group_is_traced(portfolio.held, grouping, row.name)
-    group_is_traced(portfolio.bought, grouping, row.name)
+  require bank.scenarios.any(each => identical(each, scenario))
+
+  spec invested = application.customer.holdings.sum(holding => holding.amount.units)
+    + application.purchase.amount.units
+  spec left = at_most(bank, application, Measure { selection: :left_after(scenario) })
+
+  claim if assess(bank, application) returns assessment
+      and assessment.verdict is not :unsuitable
+      and application.customer.questionnaire.bearable_loss is some(bearable) {
+    invested * one_cent() - left <= bearable.units * one_cent()
+  }
+
+  if assess(bank, application) returns assessment and assessment.verdict is not :unsuitable {
+    portfolio = portfolio_for(bank, application)
+    willingness_never_makes_up_for_inability(bank, application)
+    the_traced_money_is_hers(bank, application)
+    what_is_left(portfolio, bank, application, scenario, none)
+    prove look_through.sum_exposed(portfolio.bought) == grains_per_cent
   }
 }
 
-proof fn group_is_traced(exposures: [Exposure], grouping: Grouping, name: Text) {
-  claim traced(exposures, Measure { selection: :group(grouping, name) })
-    == grains_in_group(exposures, grouping, name) * full_share()
+// Unless she's refused, each goal is covered after each scenario without any money that's locked
+// beyond its date, however deep in a fund the lock is.
+pub proof fn no_lock_or_loss_leaves_a_goal_short(
+  bank: Bank,
+  application: Application,
+  scenario: Scenario,
+  goal: Goal,
+) {
+  require bank.scenarios.any(each => identical(each, scenario))
+  require application.customer.goals.has(goal), goal.date >= application.date
+
+  spec cash_left = application.customer.cash.units - application.purchase.amount.units
+  spec free =
+    at_most(bank, application, Measure { selection: :left_after(scenario), free_by: goal.date })
+
+  claim if assess(bank, application) returns assessment and assessment.verdict is not :unsuitable {
+    cents_spoken_for(bank, application, goal.date) * one_cent() <= cash_left * one_cent() + free
+  }
+
+  if assess(bank, application) returns assessment and assessment.verdict is not :unsuitable {
+    portfolio = portfolio_for(bank, application)
+    willingness_never_makes_up_for_inability(bank, application)
+    the_traced_money_is_hers(bank, application)
+    what_is_left(portfolio, bank, application, scenario, goal.date)
+    prove cents_spoken_for(bank, application, goal.date) * grains_per_cent
+      <= free_after(portfolio, scenario, application.purchase.amount, goal.date)
+  }
 }
 
 spec fn cents_not_locked_beyond(bank: Bank, application: Application, day: Date) -> Int {

@@ -6,13 +6,14 @@ import ./look_through { Exposure, exposed_free_by, sum_exposed }
 import ./money { Amount, grains_per_cent, whole }
 import ./parcels { Parcel, sum_free_by, sum_of, total }
 import ./portfolio { Portfolio }
+import ./shares { Measure, full_share, traced }
 
 // What some grains of an exposure are worth after a scenario.
 spec fn kept(grains: Int, exposure: Exposure, scenario: Scenario) -> Int {
   grains * (whole - millionths_lost(scenario, exposure.asset)) / whole
 }
 
-spec fn all_kept(exposures: [Exposure], scenario: Scenario) -> Int {
+pub spec fn all_kept(exposures: [Exposure], scenario: Scenario) -> Int {
   exposures.sum(exposure => exposure.parcels.sum(parcel => kept(parcel.grains, exposure, scenario)))
 }
 
@@ -103,4 +104,40 @@ fn after_losses(exposures: [Exposure], scenario: Scenario) -> List<Parcel> {
 // A scenario never leaves her with more to spend than she had.
 pub proof fn no_gain(exposures: [Exposure], scenario: Scenario, day: Date) {
   claim free_and_kept(exposures, scenario, day) <= exposed_free_by(exposures, day)
+}
+
+// Losses are rounded up, so what's kept is never more than the traced money's exact share.
+pub proof fn kept_is_rounded_down(exposures: [Exposure], scenario: Scenario, day: Date?) {
+  spec left = if day is some(date) {
+    free_and_kept(exposures, scenario, date)
+  } else {
+    all_kept(exposures, scenario)
+  }
+
+  claim left * full_share()
+    <= traced(exposures, Measure { selection: :left_after(scenario), free_by: day })
+
+  last = exposures.last() else return
+  kept_is_rounded_down(exposures[..exposures.size - 1], scenario, day)
+  parcels_round_down(last.parcels, last, scenario, day)
+}
+
+proof fn parcels_round_down(parcels: [Parcel], exposure: Exposure, scenario: Scenario, day: Date?) {
+  spec measure = Measure { selection: :left_after(scenario), free_by: day }
+  spec left = if day is some(date) {
+    parcels.sum(parcel => if date < parcel.free_on {
+      0
+    } else {
+      kept(parcel.grains, exposure, scenario)
+    })
+  } else {
+    parcels.sum(parcel => kept(parcel.grains, exposure, scenario))
+  }
+
+  claim left * whole
+    <= measure.grains_in(parcels) * measure.millionths_of(exposure.id, exposure.asset)
+
+  if parcels.size > 0 {
+    parcels_round_down(parcels[..parcels.size - 1], exposure, scenario, day)
+  }
 }

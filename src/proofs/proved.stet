@@ -1,0 +1,60 @@
+// The lemmas for the proofs in proved.stet.
+part of proved
+
+proof fn rounded_rows_are_right(
+  portfolio: Portfolio,
+  grouping: Grouping,
+  bank: Bank,
+  application: Application,
+) {
+  require is_her_money(portfolio, bank, application)
+  claim every row: Row {
+    if portfolio.rounds_to(row, grouping, application.purchase.amount) {
+      is_right(row, grouping, bank, application)
+    }
+  } by {
+    group_is_traced(portfolio.held, grouping, row.name)
+    group_is_traced(portfolio.bought, grouping, row.name)
+  }
+}
+
+proof fn group_is_traced(exposures: [Exposure], grouping: Grouping, name: Text) {
+  claim traced(exposures, Measure { selection: :group(grouping, name) })
+    == grains_in_group(exposures, grouping, name) * full_share()
+}
+
+proof fn what_is_left(
+  portfolio: Portfolio,
+  bank: Bank,
+  application: Application,
+  scenario: Scenario,
+  day: Date?,
+) {
+  require is_her_money(portfolio, bank, application),
+    (day else application.date) >= application.date
+
+  spec amount = application.purchase.amount.units
+  spec left = if day is some(date) {
+    stress.free_and_kept(portfolio.held, scenario, date)
+      + stress.free_and_kept(portfolio.bought, scenario, date) * amount
+  } else {
+    stress.all_kept(portfolio.held, scenario) + stress.all_kept(portfolio.bought, scenario) * amount
+  }
+
+  claim left * full_share()
+    <= at_most(bank, application, Measure { selection: :left_after(scenario), free_by: day })
+
+  stress.kept_is_rounded_down(portfolio.held, scenario, day)
+  stress.kept_is_rounded_down(portfolio.bought, scenario, day)
+  measure = Measure { selection: :left_after(scenario), free_by: day }
+  prove not measure.is_held_back_by(application.date)
+  bought = if day is some(date) {
+    stress.free_and_kept(portfolio.bought, scenario, date)
+  } else {
+    stress.all_kept(portfolio.bought, scenario)
+  }
+
+  prove bought * full_share() * amount <= traced(portfolio.bought, measure) * amount
+  prove traced(portfolio.held, measure) + traced(portfolio.bought, measure) * amount
+    <= at_most(bank, application, measure)
+}
