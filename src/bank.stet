@@ -16,6 +16,9 @@ pub data Profile { min_loss: Percent, max_loss: Percent, objectives: List<Object
 pub data Profiles { cautious: Profile, balanced: Profile, adventurous: Profile }
 
 pub fn Profiles.of(self, attitude: Attitude) -> Profile {
+  // The claims about her answers use this too, so it's held to the order of the attitudes.
+  claim result == [@cautious, @balanced, @adventurous][Int(attitude)]
+
   match attitude {
     :cautious => @cautious
     :balanced => @balanced

@@ -1,13 +1,14 @@
 // Whether a purchase fits what a customer knows, how long she can wait, how much risk she wants,
 // and the bank's limits on concentration.
 import time { Date }
-import ./ability { Needs }
+import ./ability { Needs, cents_needed }
 import ./bank { Criteria, Knowledge, Scenario }
 import ./catalog { Product }
-import ./limits { Limit, Line }
-import ./money { Grains, Percent, grains_per_cent }
+import ./limits { Limit, Line, are_met }
+import ./look_through { exposed_free_by }
+import ./money { Amount, Percent, grains_per_cent, whole }
 import ./parcels { free_by }
-import ./portfolio { Portfolio }
+import ./portfolio { Portfolio, grains_in_group }
 import ./questionnaire { Question, Questionnaire }
 import ./stress { Stressed, applies_to }
 
@@ -17,12 +18,49 @@ pub type Mismatch =
   | locked_past_horizon(free_on: Date, horizon: Date)
   | horizon_too_short(recommended_months: Int, months: Int)
 
+// This much of each cent of the purchase is more than the bank's negligible share.
+spec fn is_material(grains_in_a_cent: Int, criteria: Criteria) -> Bool {
+  grains_in_a_cent * whole > grains_per_cent * criteria.negligible_share.units
+}
+
 fn is_negligible(grains_in_a_cent: i128, criteria: Criteria) -> Bool {
+  claim result == not is_material(grains_in_a_cent, criteria)
+
   grains_in_a_cent <= money.portion(grains_per_cent, criteria.negligible_share.units)
+}
+
+// The knowledge of a class that the purchase takes, which is none if it has too little of it.
+spec fn knowledge_taken(portfolio: Portfolio, criteria: Criteria, class: Str) -> Knowledge {
+  listed = criteria.classes.get(class) else return :unfamiliar
+  if is_material(grains_in_group(portfolio.bought, :class, class), criteria) {
+    listed.knowledge
+  } else {
+    :unfamiliar
+  }
+}
+
+// She has said how well she knows each class that the purchase takes any knowledge of.
+pub spec fn has_stated_knowledge(
+  portfolio: Portfolio,
+  criteria: Criteria,
+  answers: Questionnaire,
+) -> Bool {
+  every class: Text {
+    knowledge_taken(portfolio, criteria, class) is :unfamiliar or answers.experience.has(class)
+  }
 }
 
 // Returns each class inside the purchase that takes some knowledge, and how much.
 fn knowledge_needed(portfolio: Portfolio, criteria: Criteria) -> List<(Text, Knowledge)> {
+  claim every (class, knowledge) in result {
+    knowledge is not :unfamiliar and knowledge == knowledge_taken(portfolio, criteria, class)
+  }
+
+  claim every class: Text {
+    knowledge_taken(portfolio, criteria, class) is :unfamiliar
+      or result.any(each => each.0 == class)
+  }
+
   var needed = List<(Text, Knowledge)>()
   for class, group in portfolio.groups(:class) {
     knowledge = criteria.classes[class].knowledge
@@ -38,6 +76,8 @@ pub fn knowledge_questions(
   criteria: Criteria,
   answers: Questionnaire,
 ) -> List<Question> {
+  claim result.is_empty() == has_stated_knowledge(portfolio, criteria, answers)
+
   knowledge_needed(portfolio, criteria)
     .filter(((class, _)) => not answers.experience.has(class))
     .map(((class, _)) => Question.knowledge_unanswered(class))
@@ -86,9 +126,30 @@ fn lasts(from: Date, to: Date, months: Int) -> Bool {
   from.plus_months(months) is some(end) and end <= to
 }
 
+// Each goal before her horizon can be paid without the purchase's money, or any that's locked.
+pub spec fn can_wait_until(
+  horizon: Date,
+  portfolio: Portfolio,
+  needs: Needs,
+  amount: Amount,
+) -> Bool {
+  every goal in needs.goals {
+    if needs.today <= goal.date and goal.date < horizon {
+      cents_needed(needs, goal.date) * grains_per_cent
+        <= (portfolio.cash.units - amount.units) * grains_per_cent
+          + exposed_free_by(portfolio.held, goal.date)
+    }
+  }
+}
+
 // She says that she won't need the purchase's money before her horizon. An amount that breaks one
 // of these limits contradicts that, since an earlier goal couldn't be paid without it.
 pub fn horizon_limits(portfolio: Portfolio, needs: Needs, horizon: Date) -> List<Limit> {
+  claim every amount: Amount {
+    are_met(result, amount) == can_wait_until(horizon, portfolio, needs, amount)
+  }
+
+  proof look_through.parcels_together(portfolio.held)
   held = parcels.merge(portfolio.held.flat_map(exposure => exposure.parcels))
   needs.goals
     .filter(goal => not goal.is_past(needs.today) and goal.date < horizon)

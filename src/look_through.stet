@@ -25,6 +25,14 @@ pub spec fn exposed_free_by(exposures: [Exposure], day: Date) -> Int {
   exposures.sum(exposure => sum_free_by(exposure.parcels, day))
 }
 
+pub proof fn parcels_together(exposures: [Exposure]) {
+  spec parcels = exposures.flat_map(exposure => exposure.parcels)
+  claim sum_of(parcels) == sum_exposed(exposures)
+  claim every day: Date { sum_free_by(parcels, day) == exposed_free_by(exposures, day) }
+
+  if exposures.size > 0 { parcels_together(exposures[..exposures.size - 1]) }
+}
+
 // A stake's money, or 0 if the stake or its product is locked beyond a day.
 pub spec fn stake_free_by(catalog: Catalog, stake: Stake, day: Date) -> Int {
   entry = catalog.entries.get(stake.place) else return 0

@@ -4,9 +4,10 @@ part proofs/proved
 import time { Date }
 import ./ability
 import ./bank { Bank, Scenario }
+import ./fit
 import ./goals { Goal }
 import ./limits { includes }
-import ./look_through { Exposure }
+import ./look_through { Exposure, exposed_free_by }
 import ./money { Amount, grains_per_cent }
 import ./portfolio {
   Grouping, Holding, Portfolio, Row, are_traced_from, grains_in_group, holding_share,
@@ -264,17 +265,24 @@ pub proof fn the_ranges_are_exact(bank: Bank, application: Application, amount: 
   }
 }
 
-pub proof fn suitable_takes_clear_answers(bank: Bank, application: Application) {
-  spec customer = application.customer
+// No answer is missing, and there's none of the four contradictions.
+spec fn has_clear_answers(bank: Bank, application: Application, portfolio: Portfolio) -> Bool {
+  Application { date, customer, purchase } = application
+  answers = customer.questionnaire
+  is_clear(answers, bank.criteria, date, customer.goals, portfolio.wealth)
+    and fit.has_stated_knowledge(portfolio, bank.criteria, answers)
+    and answers.invest_until is some(horizon)
+    and every goal in customer.goals {
+      goal.date >= horizon
+        or cents_spoken_for(bank, application, goal.date) * grains_per_cent
+          <= (customer.cash.units - purchase.amount.units) * grains_per_cent
+            + exposed_free_by(portfolio.held, goal.date)
+    }
+}
 
+pub proof fn suitable_takes_clear_answers(bank: Bank, application: Application) {
   claim if assess(bank, application) returns assessment and assessment.verdict is :suitable {
-    is_clear(
-      customer.questionnaire,
-      bank.criteria,
-      application.date,
-      customer.goals,
-      portfolio_for(bank, application).wealth,
-    )
+    has_clear_answers(bank, application, portfolio_for(bank, application))
   }
 }
 

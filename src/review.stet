@@ -51,8 +51,17 @@ pub fn Review.new(
     }
   }
 
-  claim if result.questions.is_empty() {
-    is_clear(customer.questionnaire, bank.criteria, today, customer.goals, portfolio.wealth)
+  claim result.questions.is_empty()
+    == (is_clear(customer.questionnaire, bank.criteria, today, customer.goals, portfolio.wealth)
+      and fit.has_stated_knowledge(portfolio, bank.criteria, customer.questionnaire))
+
+  claim every amount: Amount {
+    are_met(result.doubts, amount)
+      == if customer.questionnaire.invest_until is some(horizon) {
+        fit.can_wait_until(horizon, portfolio, customer.needs(bank, today), amount)
+      } else {
+        true
+      }
   }
 
   answers = customer.questionnaire
