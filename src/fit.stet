@@ -5,12 +5,12 @@ import ./ability { Needs, cents_needed }
 import ./bank { Criteria, Knowledge, Scenario }
 import ./catalog { Product }
 import ./limits { Limit, Line, are_met }
-import ./look_through { exposed_free_by }
+import ./look_through { exposed_free_by, sum_exposed }
 import ./money { Amount, Percent, grains_per_cent, whole }
 import ./parcels { free_by }
-import ./portfolio { Portfolio, grains_in_group }
+import ./portfolio { Grouping, Portfolio, grains_in_group }
 import ./questionnaire { Question, Questionnaire }
-import ./stress { Stressed, applies_to }
+import ./stress { Stressed, applies_to, lost_in }
 
 // What makes a purchase unsuitable at any amount.
 pub type Mismatch =
@@ -83,19 +83,51 @@ pub fn knowledge_questions(
     .map(((class, _)) => Question.knowledge_unanswered(class))
 }
 
+// None of her answers falls short of the knowledge that the purchase takes.
+pub spec fn knows_enough(portfolio: Portfolio, criteria: Criteria, answers: Questionnaire) -> Bool {
+  every class, stated in answers.experience {
+    match knowledge_taken(portfolio, criteria, class) {
+      :unfamiliar => true
+      :informed => stated.knowledge is :informed | :experienced
+      :experienced => stated.knowledge is :experienced
+    }
+  }
+}
+
 pub fn knowledge_mismatches(
   portfolio: Portfolio,
   criteria: Criteria,
   answers: Questionnaire,
 ) -> List<Mismatch> {
+  claim result.is_empty() == knows_enough(portfolio, criteria, answers)
+
   var mismatches = List<Mismatch>()
-  for (class, needed) in knowledge_needed(portfolio, criteria) {
+  classes = knowledge_needed(portfolio, criteria)
+  for at, (class, needed) in classes {
+    invariant mismatches.is_empty() == every (earlier, knowledge) in classes[..at] {
+      if answers.experience.get(earlier) is some(stated) { Int(stated.knowledge) >= Int(knowledge) }
+    }
+
     if answers.experience.get(class) is some(stated) and Int(stated.knowledge) < Int(needed) {
       mismatches.push(:lacks_knowledge(class, needed, stated.knowledge))
     }
   }
 
   mismatches
+}
+
+// By her horizon, the purchase is free and has been held for as long as is recommended.
+pub spec fn ends_by(
+  horizon: Date,
+  portfolio: Portfolio,
+  criteria: Criteria,
+  product: Product,
+  today: Date,
+) -> Bool {
+  locked = sum_exposed(portfolio.bought) - exposed_free_by(portfolio.bought, horizon)
+  not is_material(locked, criteria)
+    and today.plus_months(product.recommended_months) is some(end)
+    and end <= horizon
 }
 
 pub fn horizon_mismatches(
@@ -105,6 +137,9 @@ pub fn horizon_mismatches(
   today: Date,
   horizon: Date,
 ) -> List<Mismatch> {
+  claim result.is_empty() == ends_by(horizon, portfolio, criteria, product, today)
+
+  proof look_through.parcels_together(portfolio.bought)
   var mismatches = List<Mismatch>()
   late = portfolio.bought
     .flat_map(exposure => exposure.parcels)
@@ -160,12 +195,32 @@ pub fn horizon_limits(portfolio: Portfolio, needs: Needs, horizon: Date) -> List
     })
 }
 
+spec fn is_at_most(grains: Int, share: Percent, portfolio: Portfolio) -> Bool {
+  grains <= portfolio.wealth.units * share.units / whole * grains_per_cent
+}
+
+// She's willing to take her loss in each scenario where the purchase adds to it.
+pub spec fn is_tolerated(
+  portfolio: Portfolio,
+  scenarios: [Scenario],
+  tolerated: Percent,
+  amount: Amount,
+) -> Bool {
+  every scenario in scenarios {
+    lost_in(portfolio, scenario, 0.01) <= lost_in(portfolio, scenario, 0)
+      or is_at_most(lost_in(portfolio, scenario, amount), tolerated, portfolio)
+  }
+}
+
 pub fn tolerance_limits(
   portfolio: Portfolio,
   scenarios: [Scenario],
   tolerated: Percent,
 ) -> List<Limit> {
   proved require every scenario in scenarios { applies_to(scenario, portfolio) }
+  claim every amount: Amount {
+    are_met(result, amount) == is_tolerated(portfolio, scenarios, tolerated, amount)
+  }
 
   bound = Line.constant(portfolio.share_of_wealth(tolerated))
   scenarios
@@ -177,7 +232,38 @@ pub fn tolerance_limits(
     .filter(is_added_to)
 }
 
+// The purchase adds nothing to a group, or leaves it within a share of all her money.
+spec fn keeps_within(
+  share: Percent,
+  portfolio: Portfolio,
+  grouping: Grouping,
+  name: Str,
+  amount: Amount,
+) -> Bool {
+  per_cent = grains_in_group(portfolio.bought, grouping, name)
+  per_cent <= 0
+    or is_at_most(
+      grains_in_group(portfolio.held, grouping, name) + per_cent * amount.units,
+      share,
+      portfolio,
+    )
+}
+
+pub spec fn is_diversified(portfolio: Portfolio, criteria: Criteria, amount: Amount) -> Bool {
+  (every class, listed in criteria.classes {
+    keeps_within(listed.max_share, portfolio, :class, class, amount)
+  })
+    and every issuer: Text {
+      share = criteria.issuer_exceptions.get(issuer) else criteria.max_issuer_share
+      keeps_within(share, portfolio, :issuer, issuer, amount)
+    }
+}
+
 pub fn concentration_limits(portfolio: Portfolio, criteria: Criteria) -> List<Limit> {
+  claim every amount: Amount {
+    are_met(result, amount) == is_diversified(portfolio, criteria, amount)
+  }
+
   classes = portfolio.groups(:class).map((class, group) => Limit {
     check: :class_share(class),
     figure: group.line(),
@@ -193,6 +279,18 @@ pub fn concentration_limits(portfolio: Portfolio, criteria: Criteria) -> List<Li
       )
     ),
   })
+
+  prove every amount: Amount {
+    if is_diversified(portfolio, criteria, amount) {
+      every limit in classes { limit.figure.per_cent <= 0 or limits.is_met(limit, amount) }
+    }
+  }
+
+  prove every amount: Amount {
+    if is_diversified(portfolio, criteria, amount) {
+      every limit in issuers { limit.figure.per_cent <= 0 or limits.is_met(limit, amount) }
+    }
+  }
 
   (classes + issuers).filter(is_added_to)
 }

@@ -152,6 +152,8 @@ pub fn Portfolio.cash_left(self) -> Line { Line.constant(@cash).minus(purchase_a
 
 // Returns a share of all her money, rounded down to a cent.
 pub fn Portfolio.share_of_wealth(self, share: Percent) -> Money {
+  claim result.units == @wealth.units * share.units / money.whole
+
   @wealth.mul_div(share.units, money.whole, :floor) else panic("a share is at most the whole")
 }
 

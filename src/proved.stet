@@ -14,6 +14,7 @@ import ./portfolio {
   unlocked_cents,
 }
 import ./questionnaire { is_clear }
+import ./review { Review, Verdict, fits }
 import ./shares { Measure, full_share, is_within, rounding_allowance, traced }
 import ./stress { free_after, lost_in }
 import ./suitability { Application, assess, portfolio_for }
@@ -50,6 +51,8 @@ pub proof fn willingness_never_makes_up_for_inability(bank: Bank, application: A
   claim if assess(bank, application) returns assessment and assessment.verdict is not :unsuitable {
     is_affordable(bank, application, portfolio_for(bank, application))
   }
+
+  the_tests_decide_the_verdict(bank, application)
 }
 
 spec fn adds_up(rows: [Row], application: Application) -> Bool {
@@ -283,6 +286,31 @@ spec fn has_clear_answers(bank: Bank, application: Application, portfolio: Portf
 pub proof fn suitable_takes_clear_answers(bank: Bank, application: Application) {
   claim if assess(bank, application) returns assessment and assessment.verdict is :suitable {
     has_clear_answers(bank, application, portfolio_for(bank, application))
+  }
+
+  the_tests_decide_the_verdict(bank, application)
+}
+
+spec fn meets_every_test(bank: Bank, application: Application, portfolio: Portfolio) -> Bool {
+  Application { date, customer, purchase } = application
+  is_affordable(bank, application, portfolio)
+    and fits(bank, date, customer.questionnaire, portfolio, purchase.product, purchase.amount)
+}
+
+spec fn verdict_due(bank: Bank, application: Application, portfolio: Portfolio) -> Verdict {
+  if not meets_every_test(bank, application, portfolio) { return :unsuitable }
+  if has_clear_answers(bank, application, portfolio) { :suitable } else { :needs_clarification }
+}
+
+// She's refused just when the purchase fails a test. If it meets them all and her answers are
+// clear, it's suitable.
+pub proof fn the_tests_decide_the_verdict(bank: Bank, application: Application) {
+  claim if assess(bank, application) returns assessment {
+    assessment.verdict == verdict_due(bank, application, portfolio_for(bank, application))
+  }
+
+  if assess(bank, application) returns _ {
+    review_decides(bank, application, portfolio_for(bank, application))
   }
 }
 

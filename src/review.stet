@@ -8,7 +8,7 @@ import ./goals { Goal }
 import ./limits { Limit, Line, Range, are_met, includes, purchase_amount, range_meeting }
 import ./money { Amount }
 import ./portfolio { Holding, Portfolio }
-import ./questionnaire { Question, Questionnaire, is_clear }
+import ./questionnaire { Question, Questionnaire, is_clear, is_consistent }
 import ./stress { applies_to }
 
 // The lists have no defaults, since one that was forgotten would let too much pass.
@@ -37,6 +37,31 @@ pub data Review {
   doubts: List<Limit>,  // breaking one raises a question, and doesn't rule the amount out
 }
 
+// The tests of the minimum, concentration, knowledge, willingness and horizon. The last two wait
+// until her answers to them are usable.
+pub spec fn fits(
+  bank: Bank,
+  today: Date,
+  answers: Questionnaire,
+  portfolio: Portfolio,
+  product_id: Str,
+  amount: Amount,
+) -> Bool {
+  criteria = bank.criteria
+  product = bank.catalog.find(product_id) else return false
+  amount > 0
+    and amount >= product.minimum_purchase
+    and fit.is_diversified(portfolio, criteria, amount)
+    and fit.knows_enough(portfolio, criteria, answers)
+    and (if is_consistent(answers.willingness, criteria.profiles)
+        and answers.willingness.tolerated_loss is some(tolerated) {
+          fit.is_tolerated(portfolio, bank.scenarios, tolerated, amount)
+        })
+    and (if answers.invest_until is some(horizon) and horizon >= today {
+      fit.ends_by(horizon, portfolio, criteria, product, today)
+    })
+}
+
 pub fn Review.new(
   bank: Bank,
   today: Date,
@@ -46,9 +71,9 @@ pub fn Review.new(
 ) -> Review {
   proved require every scenario in bank.scenarios { applies_to(scenario, portfolio) }
   claim every amount: Amount {
-    if are_met(result.limits, amount) {
-      can_bear(portfolio, customer.needs(bank, today), bank.scenarios, amount)
-    }
+    (result.mismatches.is_empty() and are_met(result.limits, amount))
+      == (can_bear(portfolio, customer.needs(bank, today), bank.scenarios, amount)
+        and fits(bank, today, customer.questionnaire, portfolio, product_id, amount))
   }
 
   claim result.questions.is_empty()
@@ -98,6 +123,9 @@ pub fn Review.new(
 // then refused for another.
 pub fn Review.verdict(self, amount: Amount) -> Verdict {
   claim (result is not :unsuitable) == (@mismatches.is_empty() and are_met(@limits, amount))
+  claim if result is not :unsuitable {
+    (result is :suitable) == (@questions.is_empty() and are_met(@doubts, amount))
+  }
 
   if not (@mismatches.is_empty() and @limits.all(limit => limit.holds(amount))) {
     return :unsuitable

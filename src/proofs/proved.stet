@@ -58,3 +58,32 @@ proof fn what_is_left(
   prove traced(portfolio.held, measure) + traced(portfolio.bought, measure) * amount
     <= at_most(bank, application, measure)
 }
+
+proof fn review_decides(bank: Bank, application: Application, portfolio: Portfolio) {
+  spec customer = application.customer
+  spec amount = application.purchase.amount
+
+  require portfolio.cash == customer.cash
+  require every scenario in bank.scenarios { stress.applies_to(scenario, portfolio) }
+
+  claim if Review.new(
+    bank, application.date, customer, portfolio, application.purchase.product,
+  ) returns review and review.verdict(amount) returns verdict {
+    verdict == verdict_due(bank, application, portfolio)
+  }
+
+  needs = customer.needs(bank, application.date)
+  prove every day: Date {
+    ability.cents_needed(needs, day) == cents_spoken_for(bank, application, day)
+  }
+
+  prove ability.can_bear(portfolio, needs, bank.scenarios, amount)
+    == is_affordable(bank, application, portfolio)
+  prove has_clear_answers(bank, application, portfolio)
+    == (is_clear(
+      customer.questionnaire, bank.criteria, application.date, customer.goals, portfolio.wealth,
+    )
+      and fit.has_stated_knowledge(portfolio, bank.criteria, customer.questionnaire)
+      and customer.questionnaire.invest_until is some(horizon)
+      and fit.can_wait_until(horizon, portfolio, needs, amount))
+}
