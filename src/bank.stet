@@ -116,7 +116,11 @@ spec fn covers_every_class(scenario: Scenario, criteria: Criteria) -> Bool {
 
 pub fn Bank.new(take terms: Terms) -> Bank {
   claim if succeeds {
-    identical(result.criteria, terms.criteria) and identical(result.scenarios, terms.scenarios)
+    identical(result.criteria, terms.criteria)
+      and identical(result.scenarios, terms.scenarios)
+      and every entry in result.catalog.entries {
+        identical(terms.products.get(entry.id), entry.product)
+      }
   }
 
   if terms.scenarios.is_empty() { fail TermsError.no_scenarios }

@@ -65,6 +65,10 @@ pub spec fn are_traced_from(
   }
 }
 
+pub spec fn are_known(holdings: [Holding], catalog: Catalog) -> Bool {
+  every holding in holdings { catalog.find(holding.product) is not none }
+}
+
 // `one_cent` is the purchase, for an amount of 0.01.
 pub fn Portfolio.new(
   catalog: Catalog,
@@ -74,6 +78,11 @@ pub fn Portfolio.new(
   one_cent: Holding,
 ) -> Portfolio {
   require one_cent.amount == 0.01
+
+  claim succeeds
+    == (are_known(holdings, catalog)
+      and are_known([one_cent], catalog)
+      and cash.units + holdings.sum(holding => holding.amount.units) <= max_amount.units)
 
   claim if succeeds {
     result.cash == cash
@@ -110,6 +119,7 @@ pub fn Portfolio.new(
 }
 
 fn trace_holdings(catalog: Catalog, today: Date, holdings: [Holding]) -> List<Exposure> {
+  claim succeeds == are_known(holdings, catalog)
   claim if succeeds {
     sum_exposed(result) == holdings.sum(holding => holding.amount.units) * grains_per_cent
       and are_in_catalog(result, catalog)

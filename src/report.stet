@@ -24,6 +24,12 @@ pub data Report {
 pub Report is Json { writes_null = true }
 
 pub fn Report.new(assessment: Assessment) -> Report {
+  // The report has the assessment's own answers, and leaves out no reason.
+  claim result.verdict == assessment.verdict and result.exposures == assessment.exposures
+  claim result.passing == assessment.passing and result.not_ruled_out == assessment.not_ruled_out
+  claim result.against.size == assessment.mismatches.size + assessment.broken.size
+  claim result.to_clarify.size == assessment.questions.size + assessment.doubts.size
+
   Report {
     verdict: assessment.verdict,
     against: assessment.mismatches.map(wording.of_mismatch)

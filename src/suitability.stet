@@ -8,7 +8,8 @@ import ./bank { Bank }
 import ./fit { Mismatch }
 import ./goals
 import ./limits { Measurement, Range }
-import ./portfolio { Holding, Portfolio, Row }
+import ./money { max_amount }
+import ./portfolio { Holding, Portfolio, Row, are_known }
 import ./questionnaire { Question }
 import ./review { Customer, Review, Verdict }
 
@@ -37,8 +38,19 @@ pub data Assessment {
   exposures: Exposures,
 }
 
+spec fn can_be_assessed(bank: Bank, application: Application) -> Bool {
+  customer = application.customer
+  are_known(customer.holdings, bank.catalog)
+    and are_known([application.purchase], bank.catalog)
+    and customer.cash.units + customer.holdings.sum(holding => holding.amount.units)
+      <= max_amount.units
+    and customer.goals.sum(goal => goal.amount.units) <= max_amount.units
+}
+
 // Fails if a product is unknown, or if her money or her goals add up to more than `max_amount`.
 pub fn assess(bank: Bank, application: Application) -> Assessment {
+  claim succeeds == can_be_assessed(bank, application)
+
   Application { date, customer, purchase } = application
   goals.check_total(customer.goals)
   portfolio = portfolio_for(bank, application)
