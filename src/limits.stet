@@ -54,6 +54,8 @@ pub data Measurement { check: Check, figure: Money, bound: Money }
 // The figure is rounded up and the bound down, so that a broken limit never looks met. One side of
 // every limit is whole cents, so a limit that's met doesn't look broken either.
 pub fn Limit.measure(self, amount: Amount) -> Measurement {
+  claim if not is_met(self, amount) { result.figure > result.bound }
+
   Measurement {
     check: @check,
     figure: Money.units(-Int((-@figure.at(amount)).floor_div(grains_per_cent))),

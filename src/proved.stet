@@ -325,3 +325,10 @@ pub proof fn the_reasons_explain_the_verdict(bank: Bank, application: Applicatio
     }
   }
 }
+
+// A limit that's given as a reason shows a figure above its bound, even by a fraction of a cent.
+pub proof fn a_broken_limit_looks_broken(bank: Bank, application: Application) {
+  claim if assess(bank, application) returns assessment {
+    every reason in assessment.broken + assessment.doubts { reason.figure > reason.bound }
+  }
+}

@@ -7,8 +7,8 @@ import time { Date }
 import ./bank { Bank }
 import ./fit { Mismatch }
 import ./goals
-import ./limits { Measurement, Range }
-import ./money { max_amount }
+import ./limits { Limit, Measurement, Range, are_met }
+import ./money { Amount, max_amount }
 import ./portfolio { Holding, Portfolio, Row, are_known }
 import ./questionnaire { Question }
 import ./review { Customer, Review, Verdict }
@@ -60,13 +60,9 @@ pub fn assess(bank: Bank, application: Application) -> Assessment {
   Assessment {
     verdict: review.verdict(amount),
     mismatches: review.mismatches,
-    broken: review.limits
-      .filter(limit => not limit.holds(amount))
-      .map(limit => limit.measure(amount)),
+    broken: measure_broken(review.limits, amount),
     questions: review.questions,
-    doubts: review.doubts
-      .filter(limit => not limit.holds(amount))
-      .map(limit => limit.measure(amount)),
+    doubts: measure_broken(review.doubts, amount),
     met: review.limits.filter(limit => limit.holds(amount)).map(limit => limit.measure(amount)),
     passing: review.passing(),
     not_ruled_out: review.not_ruled_out(),
@@ -76,6 +72,13 @@ pub fn assess(bank: Bank, application: Application) -> Assessment {
       issuers: portfolio.rows(:issuer, amount),
     },
   }
+}
+
+fn measure_broken(limits: [Limit], amount: Amount) -> List<Measurement> {
+  claim result.is_empty() == are_met(limits, amount)
+  claim every reason in result { reason.figure > reason.bound }
+
+  limits.filter(limit => not limit.holds(amount)).map(limit => limit.measure(amount))
 }
 
 pub fn portfolio_for(bank: Bank, application: Application) -> Portfolio {
