@@ -3,24 +3,29 @@ import time { Date }
 import ./bank { Scenario, millionths_lost }
 import ./limits { Line }
 import ./look_through { Exposure, exposed_free_by, sum_exposed }
-import ./money { Amount, grains_per_cent, whole }
+import ./money { Amount, Grains, Millionths, grains_per_cent, whole }
 import ./parcels { Parcel, sum_free_by, sum_of, total }
 import ./portfolio { Portfolio }
-import ./shares { Measure, full_share, traced }
+import ./shares { Measure, full_share, per_millionth, traced }
 
-// What some grains of an exposure are worth after a scenario.
-spec fn kept(grains: Int, exposure: Exposure, scenario: Scenario) -> Int {
-  grains * (whole - millionths_lost(scenario, exposure.asset)) / whole
-}
-
+// The grains that a scenario leaves. Only the total is rounded, and it's rounded down.
 pub spec fn all_kept(exposures: [Exposure], scenario: Scenario) -> Int {
-  exposures.sum(exposure => exposure.parcels.sum(parcel => kept(parcel.grains, exposure, scenario)))
+  millionths_kept(exposures, scenario, none) / whole
 }
 
 pub spec fn free_and_kept(exposures: [Exposure], scenario: Scenario, day: Date) -> Int {
-  exposures.sum(exposure => exposure.parcels.sum(parcel => {
-    if day < parcel.free_on { 0 } else { kept(parcel.grains, exposure, scenario) }
-  }))
+  millionths_kept(exposures, scenario, day) / whole
+}
+
+// The same, exactly, in millionths of a grain. With a day, it's only what's free by then.
+spec fn millionths_kept(exposures: [Exposure], scenario: Scenario, day: Date?) -> Int {
+  exposures.sum(exposure => {
+    grains_by(exposure.parcels, day) * (whole - millionths_lost(scenario, exposure.asset))
+  })
+}
+
+spec fn grains_by(parcels: [Parcel], day: Date?) -> Int {
+  if day is some(date) { sum_free_by(parcels, date) } else { sum_of(parcels) }
 }
 
 // The grains that she would lose, on her holdings and her purchase together.
@@ -46,7 +51,32 @@ pub spec fn applies_to(scenario: Scenario, portfolio: Portfolio) -> Bool {
   has_losses_for(scenario, portfolio.held) and has_losses_for(scenario, portfolio.bought)
 }
 
-pub data Stressed { loss: Line, cash_left: Line, held: List<Parcel>, bought: List<Parcel> }
+// Whole grains, and millionths of a grain. One number of millionths could overflow.
+pub data Remains { grains: Grains = 0, millionths: Grains = 0 }
+
+// What a scenario leaves, by the day on which it's free. Rounding each parcel would make her loss
+// a few grains too large, which would refuse an amount that exactly meets a limit.
+pub type Kept = Map<Date, Remains>
+
+spec fn millionths_in(kept: Kept, day: Date?) -> Int {
+  kept.entry_list().sum(entry => {
+    if day is some(date) and date < entry.key {
+      0
+    } else {
+      entry.value.grains * whole + entry.value.millionths
+    }
+  })
+}
+
+// Returns the grains that are free by a day, or with no day, all of them.
+fn grains_in(kept: Kept, day: Date?) -> i128 {
+  claim result == millionths_in(kept, day) / whole
+
+  free = kept.entry_list().filter(entry => not (day is some(date) and date < entry.key))
+  free.sum(entry => entry.value.grains) + free.sum(entry => entry.value.millionths) / whole
+}
+
+pub data Stressed { loss: Line, cash_left: Line, held: Kept, bought: Kept }
 
 pub fn Stressed.new(portfolio: Portfolio, scenario: Scenario) -> Stressed {
   proved require applies_to(scenario, portfolio)
@@ -56,54 +86,66 @@ pub fn Stressed.new(portfolio: Portfolio, scenario: Scenario) -> Stressed {
 
   claim result.cash_left == portfolio.cash_left()
   claim every day: Date {
-    sum_free_by(result.held, day) == free_and_kept(portfolio.held, scenario, day)
-      and sum_free_by(result.bought, day) == free_and_kept(portfolio.bought, scenario, day)
+    millionths_in(result.held, day) / whole == free_and_kept(portfolio.held, scenario, day)
+      and millionths_in(result.bought, day) / whole
+        == free_and_kept(portfolio.bought, scenario, day)
   }
 
   held = after_losses(portfolio.held, scenario)
   bought = after_losses(portfolio.bought, scenario)
   loss = Line {
-    fixed: portfolio.held.sum(exposure => total(exposure.parcels)) - total(held),
-    per_cent: portfolio.bought.sum(exposure => total(exposure.parcels)) - total(bought),
+    fixed: portfolio.held.sum(exposure => total(exposure.parcels)) - grains_in(held, none),
+    per_cent: portfolio.bought.sum(exposure => total(exposure.parcels)) - grains_in(bought, none),
   }
 
   Stressed { loss, cash_left: portfolio.cash_left(), held, bought }
 }
 
 pub fn Stressed.free_by(self, day: Date) -> Line {
-  @cash_left.plus(Line {
-    fixed: parcels.free_by(@held, day),
-    per_cent: parcels.free_by(@bought, day),
-  })
+  @cash_left.plus(Line { fixed: grains_in(@held, day), per_cent: grains_in(@bought, day) })
 }
 
-fn after_losses(exposures: [Exposure], scenario: Scenario) -> List<Parcel> {
+fn after_losses(exposures: [Exposure], scenario: Scenario) -> Kept {
   proved require has_losses_for(scenario, exposures)
-  claim sum_of(result) == all_kept(exposures, scenario)
-  claim every day: Date {
-    sum_free_by(result, day) == free_and_kept(exposures, scenario, day)
+  claim every day: Date? {
+    millionths_in(result, day) == millionths_kept(exposures, scenario, day)
   }
 
-  var left = List<Parcel>()
+  var kept: Kept = Map()
   for at, exposure in exposures {
-    invariant sum_of(left) == all_kept(exposures[..at], scenario)
-    invariant every day: Date {
-      sum_free_by(left, day) == free_and_kept(exposures[..at], scenario, day)
+    invariant every day: Date? {
+      millionths_in(kept, day) == millionths_kept(exposures[..at], scenario, day)
     }
 
-    share = whole - scenario.loss_rate(exposure.asset).units
-    left.append(exposure.parcels.map(parcel => Parcel {
-      ..parcel,
-      grains: money.portion(parcel.grains, share),
-    }))
+    keep(exposure.parcels, whole - scenario.loss_rate(exposure.asset).units, edit kept)
   }
 
-  parcels.merge(left)
+  kept
+}
+
+// Adds a share of each parcel to what's kept.
+fn keep(parcels: [Parcel], share: Millionths, edit kept: Kept) {
+  claim every day: Date? {
+    millionths_in(kept, day) == millionths_in(old kept, day) + grains_by(parcels, day) * share
+  }
+
+  for at, parcel in parcels {
+    invariant every day: Date? {
+      millionths_in(kept, day)
+        == millionths_in(old kept, day) + grains_by(parcels[..at], day) * share
+    }
+
+    edit remains = kept.get_or_insert(parcel.free_on, Remains {})
+    remains.grains += parcel.grains / whole * share
+    remains.millionths += parcel.grains % whole * share
+  }
 }
 
 // A scenario never leaves her with more to spend than she had.
 pub proof fn no_gain(exposures: [Exposure], scenario: Scenario, day: Date) {
   claim free_and_kept(exposures, scenario, day) <= exposed_free_by(exposures, day)
+
+  prove millionths_kept(exposures, scenario, day) <= exposed_free_by(exposures, day) * whole
 }
 
 // Losses are rounded up, so what's kept is never more than the traced money's exact share.
@@ -117,27 +159,14 @@ pub proof fn kept_is_rounded_down(exposures: [Exposure], scenario: Scenario, day
   claim left * full_share()
     <= traced(exposures, Measure { selection: :left_after(scenario), free_by: day })
 
-  last = exposures.last() else return
-  kept_is_rounded_down(exposures[..exposures.size - 1], scenario, day)
-  parcels_round_down(last.parcels, last, scenario, day)
+  kept_is_as_traced(exposures, scenario, day)
 }
 
-proof fn parcels_round_down(parcels: [Parcel], exposure: Exposure, scenario: Scenario, day: Date?) {
-  spec measure = Measure { selection: :left_after(scenario), free_by: day }
-  spec left = if day is some(date) {
-    parcels.sum(parcel => if date < parcel.free_on {
-      0
-    } else {
-      kept(parcel.grains, exposure, scenario)
-    })
-  } else {
-    parcels.sum(parcel => kept(parcel.grains, exposure, scenario))
-  }
+proof fn kept_is_as_traced(exposures: [Exposure], scenario: Scenario, day: Date?) {
+  claim traced(exposures, Measure { selection: :left_after(scenario), free_by: day })
+    == millionths_kept(exposures, scenario, day) * per_millionth
 
-  claim left * whole
-    <= measure.grains_in(parcels) * measure.millionths_of(exposure.id, exposure.asset)
-
-  if parcels.size > 0 {
-    parcels_round_down(parcels[..parcels.size - 1], exposure, scenario, day)
+  if exposures.size > 0 {
+    kept_is_as_traced(exposures[..exposures.size - 1], scenario, day)
   }
 }

@@ -1,6 +1,6 @@
 import ./goals { Goal }
 import ./money
-import ./samples { date, sample_customer, sample_terms, today }
+import ./samples { date, fund, sample_customer, sample_terms, today }
 
 fn assess_purchase(customer: Customer, purchase: Holding) -> Assessment {
   assess(Bank.new(sample_terms()), Application { date: today, customer, purchase })
@@ -42,6 +42,25 @@ test "a customer with nothing, who has answered nothing, can't buy" {
   )
   expect assessment.verdict == :unsuitable and assessment.not_ruled_out is none
   expect assessment.broken[0] == Measurement { check: :cash, figure: 1, bound: 0 }
+}
+
+test "exactly meeting a limit passes, however finely the funds divide her money" {
+  // It's all in shares, so a crash takes exactly 40%.
+  var terms = sample_terms(), customer = sample_customer()
+  terms.products["0"] = fund([("acme", 100)])
+  depth = each(1..=8)
+  for level in 1..=depth {
+    terms.products["{level}"] = fund([("{level - 1}", 33.3333), ("globex", 66.6667)])
+  }
+
+  // Either this or the loss that she can bear allows a loss of 1,000.
+  if each(true, false) {
+    customer.goals = [Goal { name: "house", date: date("2031-01-01"), amount: 7500 }]
+  }
+
+  purchase = Holding { product: "{depth}", amount: 2500 }
+  assessment = assess(Bank.new(terms), Application { date: today, customer, purchase })
+  expect assessment.verdict == :suitable and assessment.passing?.max == 2500
 }
 
 test "the largest amounts don't overflow" {
