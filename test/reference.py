@@ -1,0 +1,292 @@
+#!/usr/bin/env python3
+"""Compares the built program with README.md's rules, in exact fractions, on random banks.
+
+The claims could share a misreading with the code, and they don't say which reasons are given. This
+follows every route through the funds, rounds nothing, and compares the reasons too.
+"""
+import calendar
+import json
+import os
+import random
+import subprocess
+from collections import Counter
+from fractions import Fraction
+from pathlib import Path
+
+TODAY = "2027-01-31"
+DATES = ["2027-01-30", TODAY, "2028-02-29", "2030-01-31", "2030-02-01", "2035-01-01", "9999-12-31"]
+CLASSES = ["bond", "equity", "property"]
+ISSUERS = ["Acme", "Globex", "Initech"]
+KNOWLEDGE = ["unfamiliar", "informed", "experienced"]
+CENT = Fraction(1, 100)
+rng = random.Random(1)
+
+
+def exact(number):
+    return Fraction(str(number))
+
+
+def rarely(value, otherwise=None, one_in=8):
+    return value if rng.randrange(one_in) == 0 else otherwise
+
+
+def random_product(ids):
+    if len(ids) < 3:
+        contents = {"asset": {"class": rng.choice(CLASSES), "issuer": ISSUERS[len(ids)]}}
+    else:
+        parts = rng.sample(ids[-4:], rng.randint(1, 3))
+        step = rng.choice([1, 50_000])
+        cuts = [0, *sorted(rng.randrange(0, 1_000_001, step) for _ in parts[1:]), 1_000_000]
+        contents = {"fund": {id: (b - a) / 10_000 for id, a, b in zip(parts, cuts, cuts[1:])}}
+    return {
+        "contents": contents,
+        "locked_until": rarely(rng.choice(DATES)),
+        "minimum_purchase": rarely(1000, 0),
+        "recommended_months": rarely(rng.choice([13, 36, 37]), 0, one_in=4),
+    }
+
+
+def random_bank():
+    products = {}
+    for number in range(rng.randint(3, 10)):
+        products[f"p{number}"] = random_product(list(products))
+    profile = {"min_loss": 5, "max_loss": 40, "objectives": ["growth"]}
+    criteria = {
+        "classes": {
+            each: {"knowledge": rng.choice(KNOWLEDGE), "max_share": rarely(30, 100, one_in=4)}
+            for each in CLASSES
+        },
+        "profiles": {
+            "cautious": {"min_loss": 0, "max_loss": 5, "objectives": ["income"]},
+            "balanced": profile,
+            "adventurous": {**profile, "min_loss": 20, "max_loss": 100},
+        },
+        "reserve_months": rng.choice([0, 3]),
+        "max_issuer_share": rarely(25, 100, one_in=4),
+        "issuer_exceptions": rarely({"Acme": rng.choice([10, 100])}, {}, one_in=4),
+        "trades_for_experience": 5,
+        "negligible_share": rng.choice([0, 10, 50]),
+    }
+    scenarios = [
+        {
+            "name": f"s{number}",
+            "class_losses": {each: rng.choice([0, 10, 33.3333, 40]) for each in CLASSES},
+            "issuer_losses": rarely({"Globex": rng.choice([5, 100])}, {}, one_in=3),
+        }
+        for number in range(rng.randint(1, 3))
+    ]
+    return {"products": products, "criteria": criteria, "scenarios": scenarios}
+
+
+def random_application(ids):
+    def money(most, least=0):
+        cents = rng.randrange(least * 100, most * 100, rng.choice([1, 50_000]))
+        return cents / 100
+
+    def holding():
+        lock = rarely(rng.choice(DATES))
+        return {"product": rng.choice(ids), "amount": money(5000), "locked_until": lock}
+
+    def answer(value):
+        return rarely(None, value, one_in=30)
+
+    def coming_date():
+        return rarely(DATES[0], rng.choice(DATES[1:]), one_in=20)
+
+    experience = {
+        each: {
+            "knowledge": rarely(rng.choice(KNOWLEDGE), "experienced"),
+            "trades": rarely(4, 5, one_in=30),
+        }
+        for each in CLASSES
+        if answer(True)
+    }
+    questionnaire = {
+        "willingness": {
+            "attitude": answer(rarely(rng.choice(["cautious", "adventurous"]), "balanced")),
+            "objective": answer("growth"),
+            "tolerated_loss": answer(rng.choice([5, 20, 40])),
+        },
+        "bearable_loss": answer(money(6000)),
+        "monthly_spending": answer(money(1000)),
+        "invest_until": answer(coming_date()),
+        "experience": experience,
+    }
+    customer = {
+        "cash": money(18_000, least=3000),
+        "holdings": [holding() for _ in range(rng.randrange(4))],
+        "goals": [
+            {"name": "goal", "date": coming_date(), "amount": money(6000)}
+            for _ in range(rng.randrange(4))
+        ],
+        "questionnaire": questionnaire,
+    }
+    return {"date": TODAY, "customer": customer, "purchase": holding()}
+
+
+def routes(bank, id, amount, free_on):
+    """Yields the asset, the money and the day that it's free, for each route to an asset."""
+    product = bank["products"][id]
+    free_on = max(free_on or TODAY, product["locked_until"] or TODAY)
+    if "asset" in product["contents"]:
+        yield {"id": id, **product["contents"]["asset"]}, amount, free_on
+    for part, weight in product["contents"].get("fund", {}).items():
+        yield from routes(bank, part, amount * exact(weight) / 100, free_on)
+
+
+def trace(bank, holdings):
+    return [
+        route
+        for each in holdings
+        for route in routes(bank, each["product"], exact(each["amount"]), each["locked_until"])
+    ]
+
+
+def total(lots, **wanted):
+    return sum(money for asset, money, _ in lots if wanted.items() <= asset.items())
+
+
+def free_by(lots, day):
+    return sum(money for _, money, free_on in lots if free_on <= day)
+
+
+def after(scenario, lots):
+    def loss(asset):
+        of_issuer = scenario["issuer_losses"].get(asset["issuer"], 0)
+        return exact(max(scenario["class_losses"][asset["class"]], of_issuer)) / 100
+
+    return [(asset, money * (1 - loss(asset)), free_on) for asset, money, free_on in lots]
+
+
+def months_from_today(months):
+    year, month = divmod(2027 * 12 + months, 12)
+    return f"{year}-{month + 1:02}-{calendar.monthrange(year, month + 1)[1]}"
+
+
+def reasons(bank, application, amount):
+    """Returns the codes of the reasons against an amount, and of the things to clarify."""
+    criteria = bank["criteria"]
+    customer, purchase = application["customer"], application["purchase"]
+    answers, product = customer["questionnaire"], bank["products"][purchase["product"]]
+    held = trace(bank, customer["holdings"])
+    unit = trace(bank, [{**purchase, "amount": 1}])
+    lots = held + [(asset, share * amount, free_on) for asset, share, free_on in unit]
+    cash = exact(customer["cash"]) - amount
+    wealth = cash + total(lots)
+    reserve = exact(answers["monthly_spending"] or 0) * criteria["reserve_months"]
+    goals = [goal for goal in customer["goals"] if goal["date"] >= TODAY]
+    negligible = exact(criteria["negligible_share"]) / 100
+    against, unclear = Counter(), Counter()
+
+    def needed(day):
+        return reserve + sum(exact(goal["amount"]) for goal in goals if goal["date"] <= day)
+
+    def of_wealth(percent):
+        return wealth * exact(percent) // 1 * CENT
+
+    given = {**answers["willingness"], **answers}
+    unclear.update(f"{topic}_unanswered" for topic, value in given.items() if value is None)
+    profile = criteria["profiles"].get(given["attitude"])
+    objective, tolerated = given["objective"], given["tolerated_loss"]
+    objective_fits = profile and objective in profile["objectives"]
+    loss_fits = profile and tolerated and profile["min_loss"] <= tolerated <= profile["max_loss"]
+    unclear["objective_against_attitude"] = bool(profile and objective and not objective_fits)
+    unclear["loss_against_attitude"] = bool(profile and tolerated and not loss_fits)
+    unclear["goal_is_past"] = len(customer["goals"]) - len(goals)
+    bearable = answers["bearable_loss"]
+    if bearable is not None:
+        unclear["bearable_above_spare"] = exact(bearable) > max(0, wealth - needed(DATES[-1]))
+
+    against["minimum_purchase"] = amount < max(CENT, product["minimum_purchase"])
+    against["cash"] = cash < 0
+    against["reserve"] = reserve > 0 and cash < reserve
+    for scenario in bank["scenarios"]:
+        left = after(scenario, lots)
+        loss = total(lots) - total(left)
+        against["bearable_loss"] += bearable is not None and loss > exact(bearable)
+        if objective_fits and loss_fits and total(after(scenario, unit)) < 1:
+            against["tolerated_loss"] += loss > of_wealth(tolerated)
+        for goal in goals:
+            against["goal"] += cash + free_by(left, goal["date"]) < needed(goal["date"])
+
+    for issuer in ISSUERS:
+        most = of_wealth(criteria["issuer_exceptions"].get(issuer, criteria["max_issuer_share"]))
+        if total(unit, issuer=issuer) > 0:
+            against["issuer_share"] += total(lots, issuer=issuer) > most
+
+    for name, listed in criteria["classes"].items():
+        share, stated = total(unit, **{"class": name}), answers["experience"].get(name)
+        if share > 0:
+            most = of_wealth(listed["max_share"])
+            against["class_share"] += total(lots, **{"class": name}) > most
+        if stated and stated["knowledge"] == "experienced":
+            too_few = stated["trades"] < criteria["trades_for_experience"]
+            unclear["experience_without_trades"] += too_few
+        if share > negligible and listed["knowledge"] != "unfamiliar":
+            unclear["knowledge_unanswered"] += not stated
+            if stated:
+                level, required = (KNOWLEDGE.index(each["knowledge"]) for each in (stated, listed))
+                against["lacks_knowledge"] += level < required
+
+    horizon = answers["invest_until"]
+    unclear["horizon_is_past"] = bool(horizon and horizon < TODAY)
+    if horizon and horizon >= TODAY:
+        against["locked_past_horizon"] = 1 - free_by(unit, horizon) > negligible
+        against["horizon_too_short"] = horizon < months_from_today(product["recommended_months"])
+        for day in (goal["date"] for goal in goals if goal["date"] < horizon):
+            unclear["goal_before_horizon"] += cash + free_by(held, day) < needed(day)
+
+    return sorted(against.elements()), sorted(unclear.elements())
+
+
+def verdict(against, unclear):
+    return "unsuitable" if against else "needs_clarification" if unclear else "suitable"
+
+
+def check(bank, application):
+    """Returns the verdict and the codes of the reasons, once they've been checked."""
+    Path("bank.json").write_text(json.dumps(bank))
+    Path("application.json").write_text(json.dumps(application))
+    command = [os.environ["PROGRAM"], "bank.json", "application.json", "--json"]
+    done = subprocess.run(command, capture_output=True, text=True, timeout=60)
+    assert done.stderr == "", done.stderr
+    report = json.loads(done.stdout, parse_float=Fraction)
+
+    amount = exact(application["purchase"]["amount"])
+    expected = reasons(bank, application, amount)
+    codes = tuple(sorted(each["code"] for each in report[key]) for key in ["against", "to_clarify"])
+    assert codes == expected, (codes, expected)
+    assert report["verdict"] == verdict(*expected)
+    assert done.returncode == {"suitable": 0, "unsuitable": 1}.get(report["verdict"], 3)
+
+    ranges = {"passing": ["suitable"], "not_ruled_out": ["suitable", "needs_clarification"]}
+    for key, allowed in ranges.items():
+        ends = report[key]
+        low, high = (ends["min"], ends["max"]) if ends else (1000, CENT)
+        for tried in [low - CENT, low, amount, high, high + CENT]:
+            is_inside = bool(ends) and low <= tried <= high
+            is_allowed = verdict(*reasons(bank, application, tried)) in allowed
+            assert is_allowed == is_inside, (key, tried)
+
+    held = trace(bank, application["customer"]["holdings"])
+    added = trace(bank, [application["purchase"]])
+    for key, field in {"assets": "id", "classes": "class", "issuers": "issuer"}.items():
+        for row in report["exposures"][key]:
+            assert abs(row["held"] - total(held, **{field: row["name"]})) <= CENT, row
+            assert abs(row["added"] - total(added, **{field: row["name"]})) <= CENT, row
+
+    return {report["verdict"], *codes[0], *codes[1]}
+
+
+seen = Counter()
+for _ in range(1500):
+    bank = random_bank()
+    application = random_application(list(bank["products"]))
+    try:
+        seen.update(check(bank, application))
+    except AssertionError:
+        print(json.dumps(bank), json.dumps(application), sep="\n")
+        raise
+
+# There are 3 verdicts, 11 reasons against and 14 things to clarify, and each has to come up.
+assert len(seen) == 3 + 11 + 14 and min(seen.values()) >= 10 and seen["suitable"] >= 100, seen
