@@ -1,3 +1,4 @@
+import random
 import ./samples { asset, fund }
 
 fn catalog_of(products: [(Text, Product)]) -> Catalog { Catalog.new(Map.of_pairs(products)) }
@@ -32,4 +33,23 @@ test "a fund's parts have to be known" {
 test "a fund can't hold itself, even through another" {
   expect catalog_of([("f", fund([("f", 100)]))]) fails :cycle(["f"])
   expect catalog_of([("f", fund([("g", 100)])), ("g", fund([("f", 100)]))]) fails :cycle([_, _])
+}
+
+// The order comes from the graph library, so no proof says that it has every product.
+test "every product can be found, however the funds are nested and listed" (
+  picks: List<(u8, u8)>,
+  seed: u64,
+) {
+  var products: List<(Text, Product)> = [("0", asset("equity", "A")), ("1", asset("bond", "B"))]
+  for (first, second) in picks {
+    parts = Set.of([Int(first) % products.size, Int(second) % products.size]).keys()
+    weight = Percent(100 / parts.size)
+    products.push(("{products.size}", fund(parts.map(part => ("{part}", weight)))))
+  }
+
+  var rng = random.new(seed)
+  rng.shuffle(edit products)
+  catalog = catalog_of(products)
+  expect catalog.entries.size == products.size
+  expect products.all(((id, product)) => catalog.find(id) == product)
 }

@@ -118,6 +118,15 @@ test "a bad application gets no verdict" with scenarios {
   )
 }
 
+test "a lock that's given twice gets no verdict, since the second could undo the first"
+    with scenarios {
+  expect_refused(
+    `"locked_until": "2050-01-01"`,
+    `"locked_until": "2050-01-01", "locked_until": null`,
+    `application: "customer.holdings[1].locked_until": appears twice`,
+  )
+}
+
 test "a missing file or a bad amount exits with 2" with scenarios {
   with_examples(() => {
     expect run_command("x application")

@@ -1,5 +1,5 @@
 import ./goals { Goal }
-import ./money
+import ./money { Percent }
 import ./samples { date, fund, sample_customer, sample_terms, today }
 
 fn assess_purchase(customer: Customer, purchase: Holding) -> Assessment {
@@ -61,6 +61,43 @@ test "exactly meeting a limit passes, however finely the funds divide her money"
   purchase = Holding { product: "{depth}", amount: 2500 }
   assessment = assess(Bank.new(terms), Application { date: today, customer, purchase })
   expect assessment.verdict == :suitable and assessment.passing?.max == 2500
+}
+
+// The proofs say nothing of a call that overflows, so this tries the ends of every range.
+test "any amounts, rates and dates get an assessment" (
+  customer: Customer,
+  purchase: Holding,
+  rates: [Percent; 4],
+  reserve_months: u8,
+  recommended_months: u16,
+  day: Date,
+) {
+  var terms = sample_terms()
+  terms.products["mixed"] = fund([("shares", rates[0]), ("part_locked", 100 - rates[0])])
+  terms.products["mixed"].recommended_months = recommended_months
+  terms.scenarios[0].class_losses["equity"] = rates[1]
+  terms.criteria.max_issuer_share = rates[2]
+  terms.criteria.negligible_share = rates[3]
+  terms.criteria.reserve_months = reserve_months
+
+  var application = Application { date: day, customer, purchase }
+  application.purchase.product = "mixed"
+  for edit holding in application.customer.holdings { holding.product = "mixed" }
+
+  // What would go over the largest total is cut down to it.
+  var room = max_amount - customer.cash, goal_room = max_amount
+  for edit holding in application.customer.holdings {
+    holding.amount = min(holding.amount, room)
+    room -= holding.amount
+  }
+
+  for edit goal in application.customer.goals {
+    goal.amount = min(goal.amount, goal_room)
+    goal_room -= goal.amount
+  }
+
+  assessment = assess(Bank.new(terms), application)
+  expect assessment.met.all(limit => limit.figure <= limit.bound)
 }
 
 test "the largest amounts don't overflow" {

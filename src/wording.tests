@@ -32,3 +32,17 @@ test "questions name the answers that disagree" {
   expect of_question(:bearable_above_spare(5000, 0)).message
     == "You say that you can bear to lose 5,000.00, but your goals and reserve leave 0.00."
 }
+
+test "each missing answer has a question of its own" {
+  reasons = Topic.all.map(topic => of_question(:unanswered(topic)))
+  expect Set.of(reasons.map(each => each.message)).size == Topic.all.size
+  expect of_question(:knowledge_unanswered("bond")).message
+    == "The purchase includes bond. How well do you know that kind of investment?"
+}
+
+test "questions about her experience and her horizon quote her answer" {
+  expect of_question(:experience_without_trades("equity", 1)).message
+    == "You call yourself experienced in equity, but have made 1 trade."
+  expect of_question(:horizon_is_past(date("2020-01-01"))).message
+    == "You plan to stay invested until 2020-01-01, which has passed."
+}
