@@ -93,6 +93,12 @@ fn Entry.new(id: Str, product: Product, places: Map<Text, Size>) -> Entry {
 pub fn Catalog.place_of(self, id: Str) -> Size? { @places.get(id) }
 
 pub fn Catalog.find(self, id: Str) -> read Product? {
+  // The claims about tracing look products up by this too.
+  claim (result is none) == not @entries.any(entry => entry.id == id)
+  claim every entry in @entries {
+    if entry.id == id { identical(result, entry.product) }
+  }
+
   (try @entries.get(try @place_of(id))).product
 }
 
