@@ -266,6 +266,16 @@ pub proof fn the_ranges_are_exact(bank: Bank, application: Application, amount: 
     includes(first.passing, amount) == (second.verdict is :suitable)
       and includes(first.not_ruled_out, amount) == (second.verdict is not :unsuitable)
   }
+
+  // Both assessments come from the same Review, since that doesn't depend on the amount.
+  if assess(bank, application) returns first
+      and assess(bank, with_amount(application, amount)) returns second {
+    Application { date, customer, purchase } = application
+    portfolio = portfolio_for(bank, application)
+    review = Review.new(bank, date, customer, portfolio, purchase.product)
+    prove first.passing == review.passing() and first.not_ruled_out == review.not_ruled_out()
+    prove second.verdict == review.verdict(amount)
+  }
 }
 
 // No answer is missing, and there's none of the four contradictions.
