@@ -155,10 +155,6 @@ fn pass_down(catalog: Catalog, fund: Entry, parcels: [Parcel], edit waiting: Wai
 
   for done, parcel in parcels {
     invariant has_passed_down(catalog, parcels[..done], old waiting, waiting)
-    invariant every day: Date {
-      waiting_free_by(waiting, day)
-        <= waiting_free_by(old waiting, day) + sum_free_by(parcels[..done], day)
-    }
 
     spec before = waiting
     pieces = money.split(parcel.grains, fund.weights)

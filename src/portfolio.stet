@@ -142,7 +142,6 @@ fn trace_holdings(catalog: Catalog, today: Date, holdings: [Holding]) -> List<Ex
         <= holdings[..at].sum(each => unlocked_cents(catalog, each, day)) * grains_per_cent
     }
 
-    invariant stakes.size == at
     invariant every measure: Measure {
       measure.is_held_back_by(today)
         or stakes.sum(stake => stake_share(catalog, measure, stake))

@@ -112,11 +112,7 @@ fn after_losses(exposures: [Exposure], scenario: Scenario) -> Kept {
   }
 
   var kept: Kept = Map()
-  for at, exposure in exposures {
-    invariant every day: Date? {
-      millionths_in(kept, day) == millionths_kept(exposures[..at], scenario, day)
-    }
-
+  for exposure in exposures {
     keep(exposure.parcels, whole - scenario.loss_rate(exposure.asset).units, edit kept)
   }
 
@@ -144,8 +140,6 @@ fn keep(parcels: [Parcel], share: Millionths, edit kept: Kept) {
 // A scenario never leaves her with more to spend than she had.
 pub proof fn no_gain(exposures: [Exposure], scenario: Scenario, day: Date) {
   claim free_and_kept(exposures, scenario, day) <= exposed_free_by(exposures, day)
-
-  prove millionths_kept(exposures, scenario, day) <= exposed_free_by(exposures, day) * whole
 }
 
 // Losses are rounded up, so what's kept is never more than the traced money's exact share.

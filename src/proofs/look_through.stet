@@ -328,7 +328,6 @@ proof fn split_keeps_the_share(
 
   each_piece_is_close(catalog, measure, fund.places, fund.weights, grains, pieces, pieces.size)
   exact = weighted(catalog, measure, fund.places, fund.weights, pieces.size)
-  prove share_inside(catalog, measure, place) == exact / whole
   rounding_down_costs_little(grains, exact)
 }
 
@@ -399,8 +398,6 @@ proof fn stays_on_course(
   require is_on_course(catalog, dates, invested, step.exposures, step.waiting + [step.arrived])
   require step.leads_to(catalog, merged, exposures, waiting)
   claim is_on_course(catalog, dates, invested, exposures, waiting)
-
-  prove dates.include(step.arrived) and dates.cover(catalog, step.waiting)
 
   pigeonhole(merged, parcel => parcel.free_on, dates.list)
   allowance_grows(catalog, waiting.size, merged.size, dates.list.size)

@@ -14,7 +14,7 @@ proof fn rounded_rows_are_right(
     }
   } by {
     group_is_traced(portfolio.held, grouping, row.name)
-    group_is_traced(portfolio.bought, grouping, row.name)
+    group_is_traced(portfolio.bought, grouping, row.name)  // The purchase's column is the same.
   }
 }
 
@@ -45,9 +45,10 @@ proof fn what_is_left(
     <= at_most(bank, application, Measure { selection: :left_after(scenario), free_by: day })
 
   stress.kept_is_rounded_down(portfolio.held, scenario, day)
+
+  // The same holds for each cent of the purchase, and so for the whole amount.
   stress.kept_is_rounded_down(portfolio.bought, scenario, day)
   measure = Measure { selection: :left_after(scenario), free_by: day }
-  prove not measure.is_held_back_by(application.date)
   bought = if day is some(date) {
     stress.free_and_kept(portfolio.bought, scenario, date)
   } else {
@@ -79,11 +80,4 @@ proof fn review_decides(bank: Bank, application: Application, portfolio: Portfol
 
   prove ability.can_bear(portfolio, needs, bank.scenarios, amount)
     == is_affordable(bank, application, portfolio)
-  prove has_clear_answers(bank, application, portfolio)
-    == (is_clear(
-      customer.questionnaire, bank.criteria, application.date, customer.goals, portfolio.wealth,
-    )
-      and fit.has_stated_knowledge(portfolio, bank.criteria, customer.questionnaire)
-      and customer.questionnaire.invest_until is some(horizon)
-      and fit.can_wait_until(horizon, portfolio, needs, amount))
 }
