@@ -22,7 +22,7 @@ SPEC.md is a brief, so these were decided here, each on the side that is safer f
 - A class, or a part locked past her horizon, that's at most the bank's `negligible_share` of the purchase is let through the knowledge and horizon tests. Goals never ignore a lock.
 - Only the purchased product's own `minimum_purchase` and `recommended_months` apply, and not those of its parts. The smallest purchase is 0.01.
 - Exactly meeting a limit passes. A limit that's a share of her money is rounded down to a cent.
-- Money is traced in units of 10^-18 of a cent, and rounded to cents only to be shown. So a row of exposures may be a cent away from the same money in another table.
+- Money is traced in units of 10^-18 of a cent, and rounded to cents only to be shown. So a row of exposures may be a cent away from the same money in another table. The tests judge the traced money, in which funds that are nested four or more deep can move a few of those units between assets, or across a lock. A scenario's loss is rounded up once, on the total.
 - Input is refused, with no verdict, for an unknown field, product, class or issuer, a fund that holds itself or whose weights aren't exactly 100%, a scenario that leaves out a class, or no scenarios. Her experience in a class that the bank doesn't list is accepted.
 - Names are compared exactly, so "Acme" and "ACME" are two issuers. There are no negative weights or gains: a bank lists a leveraged product as an asset, in a class of its own.
 - Any one amount, all her money, and all her goals together may each be at most 10,000,000,000,000, which keeps the arithmetic from overflowing.

@@ -83,24 +83,49 @@ includes those that would need clarification.
 
 Proved of every assessment that the library returns (src/proved.stet):
 
-- Unless it's unsuitable, the traced money passes the goal and ability tests in every scenario, and
-  her cash covers the purchase and her reserve, however willing she is to take risks.
-- The exposures by asset, by class and by issuer each add up, to the cent, to her holdings and to
-  the purchase.
-- Unless it's unsuitable, each goal that isn't past is covered, together with the earlier ones and
-  the reserve, without any holding or purchase that's locked beyond its date, by its own lock or its
-  product's.
-- An amount is in `passing` exactly when it would be suitable, and in `not_ruled_out` exactly when it
-  wouldn't be unsuitable.
-- It's never suitable while an answer is missing, a date is past, or there's one of the first three
-  contradictions above. Missing answers about knowledge are only tested.
-- It's unsuitable exactly when it has a reason against, and otherwise needs clarification exactly
-  when it has something to ask.
+- **The verdict.** It's unsuitable exactly when the traced money fails one of the seven tests above.
+  Otherwise it's suitable exactly when no answer is missing, no date is past and there's none of the
+  four contradictions. The tests are stated from her own answers and the bank's terms, with the
+  exceptions in NOTES.md.
+- **Tracing.** The traced money is in the assets, classes and issuers that the funds' weights give,
+  under every lock on its way, at any depth, to within the rounding allowance below.
+- **Ability.** Unless it's unsuitable, her cash covers the purchase and her reserve, and no scenario
+  takes more than she says she can bear, however willing she is to take risks. Her loss is worked
+  out from the funds' weights, to within the allowance.
+- **Goals.** Unless it's unsuitable, each goal that isn't past is covered after each scenario,
+  together with the earlier ones and the reserve, without any money that's locked beyond its date.
+  That includes locks inside funds, to within the allowance. Money under the lock of a holding, the
+  purchase or their own product never counts at all.
+- **Exposures.** The tables by asset, class and issuer each add up, to the cent, to her holdings and
+  to the purchase. No name has two rows, and each amount is within a cent and the allowance of what
+  the funds hold. So is 0, for a name with no row.
+- **Ranges.** An amount is in `passing` exactly when it would be suitable, and in `not_ruled_out`
+  exactly when it wouldn't be unsuitable.
+- **Reasons.** It's unsuitable exactly when it has a reason against, and otherwise needs
+  clarification exactly when it has something to ask. A broken limit's figure is above its bound.
 
-Only tested: that money is traced to the right assets, and past the locks of inner funds; the
-minimum purchase; the tests of willingness, concentration, knowledge and horizon; the fourth
-contradiction; refusing bad input; and the report and the command. Tracing, verdicts and ranges are
-also compared with plain models, on generated cases. Overflow and indexes are checked at run time.
+Also proved, beside the code:
 
-test/large.py assesses 200 holdings, 50 goals and 30 scenarios against 50,000 assets in 2,271 funds,
-which takes about 1.5 s, and against funds that are nested 100,000 deep.
+- `assess` fails only for an unknown product, or if her money or her goals add up to too much.
+- A `Bank` has the criteria and the scenarios that it was given, and each of its products is as it
+  was given. Each scenario has a loss for every asset, so `assess` never finds one missing.
+- A `Report` has the assessment's verdict, ranges and exposures, and as many reasons.
+
+**The rounding allowance** (src/shares.stet) is 10^-18 of a cent, times the number of holdings and
+locked products, times the number of funds and their parts. The purchase counts as one holding, and
+its allowance is for each cent. With 1,000 holdings and locks, and a million funds and parts, that's
+a billionth of a cent on her holdings and a billionth of the purchase.
+
+**Checked at run time:** overflow, indexes, and that the catalog lists each product once, after its
+parts. A failed check is a panic, with no verdict, and the proofs say nothing of such a call. Nor do
+they say that a call ends.
+
+**Only tested:** which reasons are given, with their names, figures and words; that a limit that's
+met doesn't look broken; the order of the rows; that good terms are accepted and lose no product;
+refusing other bad input; reading JSON; and the printed report and the command.
+
+Tracing, verdicts and ranges are also compared with plain models, on generated cases.
+test/reference.py compares the built program's verdicts, reasons, ranges and exposures with exact
+fractions, on 1,500 random banks. test/large.py assesses 200 holdings, 50 goals and 30 scenarios
+against 50,000 assets in 2,271 funds, which takes about 1 s, and against funds that are nested
+100,000 deep.
