@@ -69,6 +69,13 @@ test "her horizon has to last for the recommended holding period" {
     == [:horizon_too_short(36, 11)]
 }
 
+test "she's told that she can wait for as long as a product that she may buy" {
+  product = Product { ..fund([]), recommended_months: 37 }
+  from = date("2028-02-29")
+  expect horizon_mismatches(buying("shares"), criteria, product, from, date("2031-02-28"))
+    == [:horizon_too_short(37, 36)]
+}
+
 test "a goal before her horizon has to be payable from her other free money" {
   house = Goal { name: "house", date: date("2030-01-01"), amount: 8000 }
   needs = Needs { today, goals: [house], reserve: 500, bearable_loss: none }
