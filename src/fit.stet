@@ -125,9 +125,11 @@ pub spec fn ends_by(
   today: Date,
 ) -> Bool {
   locked = sum_exposed(portfolio.bought) - exposed_free_by(portfolio.bought, horizon)
-  not is_material(locked, criteria)
-    and today.plus_months(product.recommended_months) is some(end)
-    and end <= horizon
+  not is_material(locked, criteria) and lasts_for(product.recommended_months, today, horizon)
+}
+
+spec fn lasts_for(months: Int, from: Date, to: Date) -> Bool {
+  from.plus_months(months) is some(end) and end <= to
 }
 
 pub fn horizon_mismatches(
@@ -138,6 +140,13 @@ pub fn horizon_mismatches(
   horizon: Date,
 ) -> List<Mismatch> {
   claim result.is_empty() == ends_by(horizon, portfolio, criteria, product, today)
+
+  // She's told the longest holding period that would pass.
+  claim every mismatch in result {
+    if mismatch is :horizon_too_short(_, months) and today <= horizon {
+      lasts_for(months, today, horizon) and not lasts_for(months + 1, today, horizon)
+    }
+  }
 
   proof look_through.parcels_together(portfolio.bought)
   var mismatches = List<Mismatch>()
