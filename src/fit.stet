@@ -153,21 +153,32 @@ pub fn horizon_mismatches(
   late = portfolio.bought
     .flat_map(exposure => exposure.parcels)
     .filter(parcel => parcel.free_on > horizon)
+  prove parcels.sum_of(late)
+    == sum_exposed(portfolio.bought) - exposed_free_by(portfolio.bought, horizon)
   if late.max_by(parcel => parcel.free_on) is some(last)
       and not is_negligible(parcels.total(late), criteria) {
     mismatches.push(:locked_past_horizon(last.free_on, horizon))
   }
 
-  if not lasts(today, horizon, product.recommended_months) {
-    mismatches.push(:horizon_too_short(product.recommended_months, today.months_until(horizon)))
+  prove mismatches.is_empty() == not is_material(parcels.sum_of(late), criteria)
+
+  months = months_between(today, horizon)
+  if months < product.recommended_months {
+    mismatches.push(:horizon_too_short(product.recommended_months, months))
   }
 
   mismatches
 }
 
 // Three years from February 29 end on February 28, which `months_until` would count as 35 months.
-fn lasts(from: Date, to: Date, months: Int) -> Bool {
-  from.plus_months(months) is some(end) and end <= to
+fn months_between(from: Date, to: Date) -> Int {
+  claim every months: Int {
+    if months >= 0 { lasts_for(months, from, to) == (months <= result) }
+  }
+
+  months = (to.year - from.year) * 12 + to.month - from.month
+  end = from.plus_months(months) else panic("it's in the same month as `to`")
+  if end <= to { months } else { months - 1 }
 }
 
 // Each goal before her horizon can be paid without the purchase's money, or any that's locked.
