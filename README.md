@@ -26,13 +26,12 @@ the output was lost.
 
 ## The library
 
-From a module in src/:
+Add it to another project with `stet add DIR bank/suitability`, where DIR is this folder.
+suitability.stet lists all that a caller can use.
 
 ```stet
 import json
-import ./bank { Bank, Terms }
-import ./money { Amount }
-import ./suitability { Application, assess }
+import bank/suitability { Amount, Application, Bank, Terms, assess }
 
 pub fn most_she_may_buy(terms_json: Str, application_json: Str) -> Amount? {
   bank = Bank.new(json.decode_strict<Terms>(terms_json))
@@ -41,7 +40,7 @@ pub fn most_she_may_buy(terms_json: Str, application_json: Str) -> Amount? {
 ```
 
 It reads no files and no clock, and one `Bank` can serve any number of applications. An
-`Assessment` (src/suitability.stet) has each reason as data, and src/report.stet puts it into words.
+`Assessment` (src/suitability.stet) has each reason as data, and `Report.new` puts it into words.
 
 ## The input
 

@@ -1,6 +1,6 @@
 // The bank's side of a check: its products, its criteria and its loss scenarios.
 import json { Json }
-import ./catalog { Asset, Catalog, Product }
+import ./catalog { Asset, Catalog, CatalogError, Product }
 import ./money { Percent, whole }
 
 // How well a customer knows a class of assets, from least to most.
@@ -15,7 +15,7 @@ pub data Profile { min_loss: Percent, max_loss: Percent, objectives: List<Object
 
 pub data Profiles { cautious: Profile, balanced: Profile, adventurous: Profile }
 
-pub fn Profiles.of(self, attitude: Attitude) -> Profile {
+internal fn Profiles.of(self, attitude: Attitude) -> Profile {
   // The claims about her answers use this too, so it's held to the order of the attitudes.
   claim result == [@cautious, @balanced, @adventurous][Int(attitude)]
 
@@ -58,7 +58,7 @@ pub spec fn millionths_lost(scenario: Scenario, asset: Asset) -> Int {
   max(class_loss.units, (scenario.issuer_losses.get(asset.issuer) else 0).units)
 }
 
-pub fn Scenario.loss_rate(self, asset: Asset) -> Percent {
+internal fn Scenario.loss_rate(self, asset: Asset) -> Percent {
   proved require @class_losses.has(asset.class)
   claim never panics
   claim result.units == millionths_lost(self, asset)
@@ -96,7 +96,7 @@ TermsError is Shown {
 
 // Terms that have been checked. One Bank can serve any number of assessments.
 pub type Bank {
-  pub readonly catalog: Catalog,
+  internal readonly catalog: Catalog,
   pub readonly criteria: Criteria,
   pub readonly scenarios: List<Scenario>,
 }
@@ -114,7 +114,7 @@ spec fn covers_every_class(scenario: Scenario, criteria: Criteria) -> Bool {
   every class, _ in criteria.classes { scenario.class_losses.has(class) }
 }
 
-pub fn Bank.new(take terms: Terms) -> Bank {
+pub fn Bank.new(take terms: Terms) -> Bank fails TermsError | CatalogError {
   claim if succeeds {
     identical(result.criteria, terms.criteria)
       and identical(result.scenarios, terms.scenarios)

@@ -18,7 +18,7 @@ pub fn check_total(goals: [Goal]) {
 }
 
 // Goals that are past are asked about, and not tested.
-pub fn Goal.is_past(self, today: Date) -> Bool { @date < today }
+internal fn Goal.is_past(self, today: Date) -> Bool { @date < today }
 
 pub spec fn cents_due(goals: [Goal], from: Date, through: Date) -> Int {
   goals.sum(goal => if from <= goal.date and goal.date <= through { goal.amount.units } else { 0 })

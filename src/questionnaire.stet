@@ -77,7 +77,7 @@ spec fn is_experience_supported(answers: Questionnaire, criteria: Criteria) -> B
   }
 }
 
-pub fn Questionnaire.questions(
+internal fn Questionnaire.questions(
   self,
   criteria: Criteria,
   today: Date,
@@ -143,15 +143,15 @@ fn Questionnaire.unsupported_experience(self, criteria: Criteria) -> List<Questi
 }
 
 // Until she says what she spends, this is 0, which can't wrongly refuse her.
-pub fn Questionnaire.reserve(self, criteria: Criteria) -> Money {
+internal fn Questionnaire.reserve(self, criteria: Criteria) -> Money {
   (@monthly_spending else return 0) * criteria.reserve_months
 }
 
 // These two return none while the answer is in question, so that she isn't refused over a slip.
-pub fn Willingness.settled_loss(self, profiles: Profiles) -> Percent? {
+internal fn Willingness.settled_loss(self, profiles: Profiles) -> Percent? {
   if @questions(profiles).is_empty() { @tolerated_loss } else { none }
 }
 
-pub fn Questionnaire.horizon(self, today: Date) -> Date? {
+internal fn Questionnaire.horizon(self, today: Date) -> Date? {
   if @invest_until is some(horizon) and horizon >= today { horizon } else { none }
 }

@@ -19,7 +19,7 @@ pub data Customer {
   questionnaire: Questionnaire = Questionnaire {},
 }
 
-pub fn Customer.needs(self, bank: Bank, today: Date) -> Needs {
+internal fn Customer.needs(self, bank: Bank, today: Date) -> Needs {
   Needs {
     today,
     goals: @goals,

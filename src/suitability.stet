@@ -1,7 +1,4 @@
-// The library's entry point: judges whether a purchase suits a customer.
-//
-//     bank = Bank.new(terms)
-//     assessment = suitability.assess(bank, application)
+// Judges whether a purchase suits a customer, and gathers the reasons, ranges and exposures.
 import json { Json }
 import time { Date }
 import ./bank { Bank }
