@@ -1,0 +1,63 @@
+#!/usr/bin/env python3
+"""Checks that a long application doesn't cost the built program much more than reading it.
+
+It compares processor times with each other, so the machine's speed doesn't matter.
+"""
+import json
+import os
+import random
+import resource
+import subprocess
+from datetime import date, timedelta
+from pathlib import Path
+
+EXAMPLES = Path(__file__).resolve().parent.parent / "examples"
+rng = random.Random(1)
+
+
+def day(days_from_now):
+    return str(date(2027, 1, 9) + timedelta(days_from_now))
+
+
+def bank_with(asset_count):
+    """The fund "all" holds the funds "f0" to "f9", which each hold every asset."""
+    bank = json.loads((EXAMPLES / "bank.json").read_text())
+    ids = [f"a{n}" for n in range(asset_count)]
+    funds = {f"f{n}": dict.fromkeys(ids, 100 / asset_count) for n in range(10)}
+    funds["all"] = dict.fromkeys(funds, 10)
+    for id in ids:
+        bank["products"][id] = {"contents": {"asset": {"class": "equity", "issuer": "Acme"}}}
+    for id, parts in funds.items():
+        bank["products"][id] = {"contents": {"fund": parts}}
+    return bank
+
+
+def seconds(bank, **customer):
+    """Returns the least processor time of three runs."""
+    application = json.loads((EXAMPLES / "application.json").read_text())
+    application["purchase"]["product"] = "all"
+    application["customer"].update(customer)
+    Path("bank.json").write_text(json.dumps(bank))
+    Path("application.json").write_text(json.dumps(application))
+
+    def once():
+        before = resource.getrusage(resource.RUSAGE_CHILDREN)
+        command = [os.environ["PROGRAM"], "bank.json", "application.json"]
+        done = subprocess.run(command, capture_output=True, text=True, timeout=120)
+        assert done.returncode == 1 and done.stdout.startswith("Unsuitable"), done.stderr
+        after = resource.getrusage(resource.RUSAGE_CHILDREN)
+        return after.ru_utime + after.ru_stime - before.ru_utime - before.ru_stime
+
+    return min(once() for _ in range(3))
+
+
+def expect_similar(name, cost, plain_cost):
+    assert cost <= 10 * plain_cost, f"{name}: {cost:.3f} s, against {plain_cost:.3f} s"
+
+
+LARGE = bank_with(5000)
+
+# She has paid in monthly for 30 years, and each payment is locked for 30 years.
+payments = [{"product": "all", "amount": 100} for _ in range(360)]
+plan = [{**payment, "locked_until": day(30 * n)} for n, payment in enumerate(payments)]
+expect_similar("savings plan", seconds(LARGE, holdings=plan), seconds(LARGE, holdings=payments))
