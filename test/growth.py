@@ -61,3 +61,22 @@ LARGE = bank_with(5000)
 payments = [{"product": "all", "amount": 100} for _ in range(360)]
 plan = [{**payment, "locked_until": day(30 * n)} for n, payment in enumerate(payments)]
 expect_similar("savings plan", seconds(LARGE, holdings=plan), seconds(LARGE, holdings=payments))
+
+# The costs of a large bank and of many holdings add up, and don't multiply, wherever her locks fall
+# among a few goals.
+for first, last in [(-5000, 0), (0, 5000), (5000, 50_000), (-5000, 50_000)]:
+    holdings = [
+        {
+            "product": rng.choice(["all", *(f"f{n}" for n in range(10))]),
+            "amount": rng.randrange(1, 100_000) / 100,
+            "locked_until": rng.choice([None, day(rng.randrange(first, last))]),
+        }
+        for _ in range(2000)
+    ]
+    goals = [
+        {"name": "goal", "date": day(rng.randrange(-1000, 5000)), "amount": 1000}
+        for _ in range(rng.randrange(4))
+    ]
+    apart = seconds(LARGE, goals=goals) + seconds(bank_with(1), holdings=holdings, goals=goals)
+    together = seconds(LARGE, holdings=holdings, goals=goals)
+    expect_similar(f"locks from {day(first)} to {day(last)}", together, apart)
