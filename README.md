@@ -87,7 +87,8 @@ Proved of every assessment that the library returns (src/proved.stet):
   four contradictions. The tests are stated from her own answers and the bank's terms, with the
   exceptions in NOTES.md.
 - **Tracing.** The traced money is in the assets, classes and issuers that the funds' weights give,
-  under every lock on its way, at any depth, to within the rounding allowance below.
+  under every lock on its way, at any depth, to within the rounding allowance below. For her
+  holdings, what's free is proved for her goals' dates, which are the only ones that a test asks about.
 - **Ability.** Unless it's unsuitable, her cash covers the purchase and her reserve, and no scenario
   takes more than she says she can bear, however willing she is to take risks. Her loss is worked
   out from the funds' weights, to within the allowance.

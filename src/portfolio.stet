@@ -1,6 +1,7 @@
 // All of a customer's money as it would be after a purchase, for any amount that she might buy.
 import time { Date }
 import ./catalog { Catalog }
+import ./goals { Goal }
 import ./limits { Line, purchase_amount }
 import ./look_through {
   Exposure, Stake, are_in_catalog, exposed_free_by, stake_free_by, stake_share, sum_exposed,
@@ -25,9 +26,9 @@ PortfolioError is Shown {
 }
 
 pub data Portfolio {
-  cash: Amount,    // before the purchase
-  wealth: Amount,  // cash and holdings, which a purchase doesn't change
-  held: List<Exposure>,
+  cash: Amount,            // before the purchase
+  wealth: Amount,          // cash and holdings, which a purchase doesn't change
+  held: List<Exposure>,    // `assess` extends these locks, so ask only about her goals' dates
   bought: List<Exposure>,  // of each cent of the purchase
 }
 
@@ -67,6 +68,39 @@ pub spec fn are_traced_from(
 
 pub spec fn are_known(holdings: [Holding], catalog: Catalog) -> Bool {
   every holding in holdings { catalog.find(holding.product) is not none }
+}
+
+const last_date = Date { year: 9999, month: 12, day: 31 }
+
+// Each date is traced through the funds by itself, and a savings plan has one for every payment.
+// But only her goals ask when a holding is free, so this extends each lock to the next goal's date.
+pub fn with_locks_at_goals(holdings: [Holding], goals: [Goal]) -> List<Holding> {
+  claim are_alike_for(goals, holdings, result)
+
+  days = goals.map(goal => goal.date).sorted()
+  holdings.map(holding => Holding {
+    ..holding,
+    locked_until: holding.locked_until.map(end => first_from(end, days)),
+  })
+}
+
+// Each pair of holdings is the same money, and is free for the same goals.
+pub spec fn are_alike_for(goals: [Goal], these: [Holding], those: [Holding]) -> Bool {
+  these.size == those.size and every at, this in these {
+    that = those[at]
+    this.product == that.product and this.amount == that.amount and every goal in goals {
+      is_locked_beyond(this.locked_until, goal.date)
+        == is_locked_beyond(that.locked_until, goal.date)
+    }
+  }
+}
+
+// Returns the first of some days that isn't before `start`, or else the last date that there is.
+fn first_from(start: Date, days: [Date]) -> Date {
+  proved require days.is_sorted()
+  claim every day in days { (day < result) == (day < start) }
+
+  days.get(days.partition_point(day => day < start)) else last_date
 }
 
 // `one_cent` is the purchase, for an amount of 0.01.

@@ -1,4 +1,4 @@
-import ./samples { sample_portfolio }
+import ./samples { date, sample_portfolio }
 
 test "exposures hidden in different funds are combined" {
   holdings = [Holding { product: "mixed", amount: 1000 }, Holding { product: "acme", amount: 70 }]
@@ -34,4 +34,18 @@ test "her money can add up to the largest amount, and no more" {
   holdings = [Holding { product: "mixed", amount: max_amount }]
   expect sample_portfolio(0, holdings, "acme").wealth == max_amount
   expect sample_portfolio(0.01, holdings, "acme") fails PortfolioError.too_large
+}
+
+test "a lock is extended to the next goal's date, or for good if there's none" {
+  goals = ["2035-01-01", "2030-01-01"].map(day => Goal { name: day, date: date(day), amount: 1 })
+  (given, extended) = each(
+    ("2029-12-31", "2030-01-01"),
+    ("2030-01-01", "2030-01-01"),
+    ("2030-01-02", "2035-01-01"),
+    ("2035-01-02", "9999-12-31"),
+  )
+
+  free = Holding { product: "acme", amount: 1 }
+  expect with_locks_at_goals([free, Holding { ..free, locked_until: date(given) }], goals)
+    == [free, Holding { ..free, locked_until: date(extended) }]
 }

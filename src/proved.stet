@@ -10,11 +10,11 @@ import ./limits { includes }
 import ./look_through { Exposure, exposed_free_by }
 import ./money { Amount, grains_per_cent }
 import ./portfolio {
-  Grouping, Holding, Portfolio, Row, are_traced_from, grains_in_group, holding_share,
-  unlocked_cents,
+  Grouping, Holding, Portfolio, Row, are_alike_for, with_locks_at_goals, are_traced_from,
+  grains_in_group, holding_share, unlocked_cents,
 }
 import ./questionnaire { is_clear }
-import ./review { Review, Verdict, fits }
+import ./review { Customer, Review, Verdict, fits }
 import ./shares { Measure, full_share, is_within, rounding_allowance, traced }
 import ./stress { free_after, lost_in }
 import ./suitability { Application, assess, portfolio_for }
@@ -89,7 +89,8 @@ spec fn purchase_allowance(bank: Bank, application: Application) -> Int {
 
 spec fn one_cent() -> Int { grains_per_cent * full_share() }
 
-// The portfolio has her own cash and wealth, and what her holdings and her purchase contain.
+// The portfolio has her own cash and wealth, and what her holdings and her purchase contain. The
+// tests ask what's free of her holdings only on her goals' dates.
 spec fn is_her_money(portfolio: Portfolio, bank: Bank, application: Application) -> Bool {
   customer = application.customer
   portfolio.cash == customer.cash
@@ -97,11 +98,13 @@ spec fn is_her_money(portfolio: Portfolio, bank: Bank, application: Application)
       == customer.cash.units + customer.holdings.sum(holding => holding.amount.units)
     and every measure: Measure {
       measure.is_held_back_by(application.date)
-        or (is_within(
-          holdings_allowance(bank, application),
-          traced(portfolio.held, measure),
-          in_holdings(bank, application, measure),
-        )
+        or ((if measure.is_for(customer.goals) {
+          is_within(
+            holdings_allowance(bank, application),
+            traced(portfolio.held, measure),
+            in_holdings(bank, application, measure),
+          )
+        })
           and is_within(
             purchase_allowance(bank, application),
             traced(portfolio.bought, measure) * application.purchase.amount.units,
@@ -114,6 +117,11 @@ spec fn is_her_money(portfolio: Portfolio, bank: Bank, application: Application)
 pub proof fn the_traced_money_is_hers(bank: Bank, application: Application) {
   claim if portfolio_for(bank, application) returns portfolio {
     is_her_money(portfolio, bank, application)
+  }
+
+  Customer { holdings, goals: her_goals, .. } = application.customer
+  if with_locks_at_goals(holdings, her_goals) returns extended {
+    extending_changes_nothing(bank, her_goals, holdings, extended)
   }
 }
 
@@ -249,6 +257,8 @@ pub proof fn locked_money_never_covers_a_goal(bank: Bank, application: Applicati
     needs = application.customer.needs(bank, application.date)
     scenario = bank.scenarios[0]
     purchase = application.purchase
+    Customer { holdings, goals: her_goals, .. } = application.customer
+    extending_changes_nothing(bank, her_goals, holdings, with_locks_at_goals(holdings, her_goals))
     prove ability.is_covered(portfolio, needs, scenario, purchase.amount, goal.date)
     stress.no_gain(portfolio.held, scenario, goal.date)
     prove stress.free_and_kept(portfolio.bought, scenario, goal.date) * purchase.amount.units

@@ -4,6 +4,7 @@
 import time { Date }
 import ./bank { Scenario, millionths_lost }
 import ./catalog { Asset, Catalog, Product }
+import ./goals { Goal }
 import ./look_through { Exposure }
 import ./money { Percent, whole }
 import ./parcels { Parcel, is_locked_beyond, sum_free_by, sum_of }
@@ -37,6 +38,11 @@ pub spec fn Measure.millionths_of(self, id: Str, asset: Asset) -> Int {
 
 pub spec fn Measure.is_held_back_by(self, locked_until: Date?) -> Bool {
   @free_by is some(day) and is_locked_beyond(locked_until, day)
+}
+
+// The measure has no day, or has a goal's date.
+pub spec fn Measure.is_for(self, goals: [Goal]) -> Bool {
+  if @free_by is some(day) { goals.any(goal => goal.date == day) }
 }
 
 pub spec fn Measure.grains_in(self, parcels: [Parcel]) -> Int {

@@ -6,7 +6,7 @@ import ./fit { Mismatch }
 import ./goals
 import ./limits { Limit, Measurement, Range, are_met }
 import ./money { Amount, max_amount }
-import ./portfolio { Holding, Portfolio, Row, are_known }
+import ./portfolio { Holding, Portfolio, Row, are_known, with_locks_at_goals }
 import ./questionnaire { Question }
 import ./review { Customer, Review, Verdict }
 
@@ -80,8 +80,6 @@ fn measure_broken(limits: [Limit], amount: Amount) -> List<Measurement> {
 
 pub fn portfolio_for(bank: Bank, application: Application) -> Portfolio {
   Application { date, customer, purchase } = application
-  Portfolio.new(bank.catalog, date, customer.cash, customer.holdings, Holding {
-    ..purchase,
-    amount: 0.01,
-  })
+  holdings = with_locks_at_goals(customer.holdings, customer.goals)
+  Portfolio.new(bank.catalog, date, customer.cash, holdings, Holding { ..purchase, amount: 0.01 })
 }

@@ -1,6 +1,32 @@
 // The lemmas for the proofs in proved.stet.
 part of proved
 
+// Extending her locks changes nothing that's measured on a goal's date.
+proof fn extending_changes_nothing(
+  bank: Bank,
+  goals: [Goal],
+  given: [Holding],
+  extended: [Holding],
+) {
+  require are_alike_for(goals, given, extended)
+  claim every measure: Measure {
+    if measure.is_for(goals) {
+      extended.sum(holding => holding_share(bank.catalog, measure, holding))
+        == given.sum(holding => holding_share(bank.catalog, measure, holding))
+    }
+  }
+
+  claim every goal in goals {
+    extended.sum(holding => unlocked_cents(bank.catalog, holding, goal.date))
+      == given.sum(holding => unlocked_cents(bank.catalog, holding, goal.date))
+  }
+
+  last = given.size - 1
+  if last >= 0 {
+    extending_changes_nothing(bank, goals, given[..last], extended[..last])
+  }
+}
+
 proof fn rounded_rows_are_right(
   portfolio: Portfolio,
   grouping: Grouping,
@@ -32,6 +58,7 @@ proof fn what_is_left(
 ) {
   require is_her_money(portfolio, bank, application),
     (day else application.date) >= application.date
+  require if day is some(date) { application.customer.goals.any(goal => goal.date == date) }
 
   spec amount = application.purchase.amount.units
   spec left = if day is some(date) {
