@@ -80,3 +80,15 @@ for first, last in [(-5000, 0), (0, 5000), (5000, 50_000), (-5000, 50_000)]:
     apart = seconds(LARGE, goals=goals) + seconds(bank_with(1), holdings=holdings, goals=goals)
     together = seconds(LARGE, holdings=holdings, goals=goals)
     expect_similar(f"locks from {day(first)} to {day(last)}", together, apart)
+
+
+def expect_linear(name, cost_of):
+    """A cost that grew with the square of the size would be 32 times what's expected here."""
+    expect_similar(name, cost_of(16_000), 32 * cost_of(500))
+
+
+def daily_goals(count):
+    return [{"name": f"g{n}", "date": day(n), "amount": 10} for n in range(count)]
+
+
+expect_linear("a goal each day", lambda count: seconds(bank_with(1), goals=daily_goals(count)))
