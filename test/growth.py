@@ -92,3 +92,18 @@ def daily_goals(count):
 
 
 expect_linear("a goal each day", lambda count: seconds(bank_with(1), goals=daily_goals(count)))
+
+
+def long_lists(count, days):
+    """Goals and locked holdings, in no order, before and after her horizon."""
+    return {
+        "goals": [{**goal, "date": day(rng.randrange(days))} for goal in daily_goals(count)],
+        "holdings": [
+            {"product": "a0", "amount": 1, "locked_until": day(rng.randrange(days))}
+            for _ in range(count)
+        ],
+    }
+
+
+for days in [1, 1000, 100_000]:
+    expect_linear(f"{days} days", lambda count: seconds(bank_with(1), **long_lists(count, days)))
