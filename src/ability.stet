@@ -2,9 +2,10 @@
 // to take risks, so that can't make up for anything.
 import time { Date }
 import ./bank { Scenario }
-import ./goals { Goal, cents_due, due_by }
+import ./goals { Goal, cents_due, upcoming }
 import ./limits { Limit, Line, are_met, purchase_amount }
-import ./money { Amount, Money, grains_per_cent }
+import ./money { Amount, Money, grains_per_cent, to_grains }
+import ./parcels { Parcel, RunningTotals }
 import ./portfolio { Portfolio }
 import ./stress { Stressed, applies_to, free_after, lost_in }
 
@@ -16,12 +17,15 @@ pub data Needs {
   bearable_loss: Amount?,  // none until she has answered
 }
 
-// Returns all that she needs by a day. Earlier goals and the reserve are part of it, so that no
+// Returns all that she needs by each day. Earlier goals and the reserve are part of it, so that no
 // money is counted twice.
-pub fn Needs.by_day(self, day: Date) -> Money {
-  claim result.units == cents_needed(self, day)
+pub fn Needs.totals(self) -> RunningTotals {
+  claim every day: Date {
+    day < @today or result.sum_by(day) == cents_needed(self, day) * grains_per_cent
+  }
 
-  @reserve + due_by(@goals, @today, day)
+  reserve = Parcel { free_on: @today, grains: to_grains(@reserve) }
+  RunningTotals.new(upcoming(@goals, @today) + [reserve])
 }
 
 pub spec fn cents_needed(needs: Needs, day: Date) -> Int {
@@ -98,6 +102,7 @@ fn scenario_limits(portfolio: Portfolio, needs: Needs, scenario: Scenario) -> Li
   }
 
   stressed = Stressed.new(portfolio, scenario)
+  needed = needs.totals()
   var found = List<Limit>()
   if needs.bearable_loss is some(bearable) {
     found.push(Limit {
@@ -118,7 +123,7 @@ fn scenario_limits(portfolio: Portfolio, needs: Needs, scenario: Scenario) -> Li
     if goal.is_past(needs.today) { continue }
     found.push(Limit {
       check: :goal(goal.name, scenario.name),
-      figure: Line.constant(needs.by_day(goal.date)),
+      figure: Line { fixed: needed.by(goal.date) },
       bound: stressed.free_by(goal.date),
     })
   }

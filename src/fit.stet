@@ -7,7 +7,7 @@ import ./catalog { Product }
 import ./limits { Limit, Line, are_met }
 import ./look_through { exposed_free_by, sum_exposed }
 import ./money { Amount, Percent, grains_per_cent, whole }
-import ./parcels { free_by }
+import ./parcels { RunningTotals }
 import ./portfolio { Grouping, Portfolio, grains_in_group }
 import ./questionnaire { Question, Questionnaire }
 import ./stress { Stressed, applies_to, lost_in }
@@ -205,13 +205,14 @@ pub fn horizon_limits(portfolio: Portfolio, needs: Needs, horizon: Date) -> List
   }
 
   proof look_through.parcels_together(portfolio.held)
-  held = parcels.merge(portfolio.held.flat_map(exposure => exposure.parcels))
+  held = RunningTotals.new(portfolio.held.flat_map(exposure => exposure.parcels))
+  needed = needs.totals()
   needs.goals
     .filter(goal => not goal.is_past(needs.today) and goal.date < horizon)
     .map(goal => Limit {
       check: :goal_before_horizon(goal.name),
-      figure: Line.constant(needs.by_day(goal.date)),
-      bound: portfolio.cash_left().plus(Line { fixed: free_by(held, goal.date) }),
+      figure: Line { fixed: needed.by(goal.date) },
+      bound: portfolio.cash_left().plus(Line { fixed: held.by(goal.date) }),
     })
 }
 

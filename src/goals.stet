@@ -1,6 +1,7 @@
 // What a customer needs money for, and when.
 import time { Date }
-import ./money { Amount, Money, max_amount }
+import ./money { Amount, grains_per_cent, max_amount, to_grains }
+import ./parcels { Parcel, sum_free_by }
 
 // `amount` is what she needs out of the money that she has today.
 pub data Goal { name: Text, date: Date, amount: Amount }
@@ -24,9 +25,21 @@ pub spec fn cents_due(goals: [Goal], from: Date, through: Date) -> Int {
   goals.sum(goal => if from <= goal.date and goal.date <= through { goal.amount.units } else { 0 })
 }
 
-// Returns what all the goals from today through a day need together.
-pub fn due_by(goals: [Goal], today: Date, day: Date) -> Money {
-  claim result.units == cents_due(goals, today, day)
+// Returns what the goals from today on need, each on its own date.
+pub fn upcoming(goals: [Goal], today: Date) -> List<Parcel> {
+  claim every day: Date {
+    sum_free_by(result, day) == cents_due(goals, today, day) * grains_per_cent
+  }
 
-  goals.filter(goal => not goal.is_past(today) and goal.date <= day).sum(goal => goal.amount)
+  var due = List<Parcel>()
+  for at, goal in goals {
+    invariant every day: Date {
+      sum_free_by(due, day) == cents_due(goals[..at], today, day) * grains_per_cent
+    }
+
+    if goal.is_past(today) { continue }
+    due.push(Parcel { free_on: goal.date, grains: to_grains(goal.amount) })
+  }
+
+  due
 }

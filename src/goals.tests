@@ -1,3 +1,4 @@
+import ./parcels { RunningTotals }
 import ./samples { date, today }
 
 test "goals add up in any order, with today's and without past ones" {
@@ -9,9 +10,10 @@ test "goals add up in any order, with today's and without past ones" {
     Goal { name: "now", date: today, amount: 50_000 },
   ]
 
-  expect due_by(goals, today, date("2029-12-31")) == 50_000
-  expect due_by(goals, today, date("2030-01-01")) == 54_020
-  expect due_by(goals, today, date("9999-12-31")) == 54_021
+  due = RunningTotals.new(upcoming(goals, today))
+  expect due.by(date("2029-12-31")) == to_grains(50_000)
+  expect due.by(date("2030-01-01")) == to_grains(54_020)
+  expect due.by(date("9999-12-31")) == to_grains(54_021)
 }
 
 test "goals can add up to the largest amount, and no more" {

@@ -1,6 +1,6 @@
 import ./catalog { Product }
 import ./money { Grains, Percent }
-import ./parcels { free_by, total }
+import ./parcels { RunningTotals, total }
 import ./samples { asset, date, fund, today }
 
 fn trace_ids(products: Map<Text, Product>, amounts: [(Text, Grains)]) -> List<Exposure> {
@@ -106,7 +106,7 @@ test "tracing matches a model that follows every route" (
   for id in ["0", "1", "2"] {
     for year in 2028..=2031 {
       day = new_year(year)
-      expect free_by(parcels_in(exposures, id), day)
+      expect RunningTotals.new(parcels_in(exposures, id)).by(day)
         == amounts.sum(((held, grains)) => model(products, held, grains, id, day))
     }
   }

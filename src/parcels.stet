@@ -6,13 +6,6 @@ pub data Parcel { free_on: Date, grains: Grains }
 
 pub fn total(parcels: [Parcel]) -> i128 { parcels.sum(parcel => parcel.grains) }
 
-// Returns the money that can be spent on a day.
-pub fn free_by(parcels: [Parcel], day: Date) -> i128 {
-  claim result == sum_free_by(parcels, day)
-
-  parcels.sum(parcel => if parcel.free_on <= day { parcel.grains } else { 0 })
-}
-
 pub spec fn sum_of(parcels: [Parcel]) -> Int { parcels.sum(parcel => parcel.grains) }
 
 pub spec fn sum_free_by(parcels: [Parcel], day: Date) -> Int {
@@ -61,4 +54,35 @@ pub fn merge(parcels: [Parcel]) -> List<Parcel> {
   }
 
   merged
+}
+
+// Says how much of some parcels has come by any day, without adding them up again for each goal.
+pub type RunningTotals { parcels: List<Parcel>, totals: List<Grains> }
+  claim has_rising_dates(@parcels) and @totals.size == @parcels.size + 1
+  claim every count, grains in @totals { grains == sum_of(@parcels[..count]) }
+
+pub spec fn RunningTotals.sum_by(self, day: Date) -> Int { sum_free_by(@parcels, day) }
+
+pub fn RunningTotals.new(parcels: [Parcel]) -> RunningTotals {
+  claim every day: Date { result.sum_by(day) == sum_free_by(parcels, day) }
+
+  merged = merge(parcels)
+  var totals: List<Grains> = [0]
+  for at, parcel in merged {
+    invariant totals.size == at + 1
+    invariant every count, grains in totals { grains == sum_of(merged[..count]) }
+
+    totals.push(totals[at] + parcel.grains)
+  }
+
+  RunningTotals { parcels: merged, totals }
+}
+
+pub fn RunningTotals.by(self, day: Date) -> Grains {
+  claim result == @sum_by(day)
+
+  count = @parcels.partition_point(parcel => parcel.free_on <= day)
+  prove sum_free_by(@parcels[..count], day) == sum_of(@parcels[..count])
+  prove sum_free_by(@parcels[count..], day) == 0
+  @totals[count]
 }

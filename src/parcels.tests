@@ -3,9 +3,10 @@ import ./samples { date }
 fn parcel(free_on: Str, grains: Grains) -> Parcel { Parcel { free_on: date(free_on), grains } }
 
 test "money is free on the day that its lock ends, and not the day before" {
-  parcels = [parcel("2030-01-01", 5), parcel("2027-01-09", 2)]
-  expect free_by(parcels, date("2029-12-31")) == 2
-  expect free_by(parcels, date("2030-01-01")) == 7
+  totals = RunningTotals.new([parcel("2030-01-01", 5), parcel("2027-01-09", 2)])
+  expect totals.by(date("2027-01-08")) == 0
+  expect totals.by(date("2029-12-31")) == 2
+  expect totals.by(date("2030-01-01")) == 7
 }
 
 test "a lock delays earlier money, and leaves later money alone" {

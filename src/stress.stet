@@ -4,7 +4,7 @@ import ./bank { Scenario, millionths_lost }
 import ./limits { Line }
 import ./look_through { Exposure, exposed_free_by, sum_exposed }
 import ./money { Amount, Grains, Millionths, grains_per_cent, whole }
-import ./parcels { Parcel, sum_free_by, sum_of, total }
+import ./parcels { Parcel, RunningTotals, sum_free_by, sum_of, total }
 import ./portfolio { Portfolio }
 import ./shares { Measure, full_share, per_millionth, traced }
 
@@ -52,11 +52,11 @@ pub spec fn applies_to(scenario: Scenario, portfolio: Portfolio) -> Bool {
 }
 
 // Whole grains, and millionths of a grain. One number of millionths could overflow.
-pub data Remains { grains: Grains = 0, millionths: Grains = 0 }
+data Remains { grains: Grains = 0, millionths: Grains = 0 }
 
 // What a scenario leaves, by the day on which it's free. Rounding each parcel would make her loss
 // a few grains too large, which would refuse an amount that exactly meets a limit.
-pub type Kept = Map<Date, Remains>
+type Kept = Map<Date, Remains>
 
 spec fn millionths_in(kept: Kept, day: Date?) -> Int {
   kept.entry_list().sum(entry => {
@@ -68,15 +68,31 @@ spec fn millionths_in(kept: Kept, day: Date?) -> Int {
   })
 }
 
-// Returns the grains that are free by a day, or with no day, all of them.
-fn grains_in(kept: Kept, day: Date?) -> i128 {
-  claim result == millionths_in(kept, day) / whole
+fn all_grains_in(kept: Kept) -> i128 {
+  claim result == millionths_in(kept, none) / whole
 
-  free = kept.entry_list().filter(entry => not (day is some(date) and date < entry.key))
-  free.sum(entry => entry.value.grains) + free.sum(entry => entry.value.millionths) / whole
+  entries = kept.entry_list()
+  entries.sum(entry => entry.value.grains) + entries.sum(entry => entry.value.millionths) / whole
 }
 
-pub data Stressed { loss: Line, cash_left: Line, held: Kept, bought: Kept }
+// What's kept, ready to be asked about each goal's date.
+pub data KeptTotals { grains: RunningTotals, millionths: RunningTotals }
+
+spec fn KeptTotals.sum_by(self, day: Date) -> Int {
+  @grains.sum_by(day) + @millionths.sum_by(day) / whole
+}
+
+fn KeptTotals.new(kept: Kept) -> KeptTotals {
+  claim every day: Date { result.sum_by(day) == millionths_in(kept, day) / whole }
+
+  grains = kept.map((free_on, remains) => Parcel { free_on, grains: remains.grains })
+  millionths = kept.map((free_on, remains) => Parcel { free_on, grains: remains.millionths })
+  KeptTotals { grains: RunningTotals.new(grains), millionths: RunningTotals.new(millionths) }
+}
+
+fn KeptTotals.by(self, day: Date) -> i128 { @grains.by(day) + @millionths.by(day) / whole }
+
+pub data Stressed { loss: Line, cash_left: Line, held: KeptTotals, bought: KeptTotals }
 
 pub fn Stressed.new(portfolio: Portfolio, scenario: Scenario) -> Stressed {
   proved require applies_to(scenario, portfolio)
@@ -86,23 +102,27 @@ pub fn Stressed.new(portfolio: Portfolio, scenario: Scenario) -> Stressed {
 
   claim result.cash_left == portfolio.cash_left()
   claim every day: Date {
-    millionths_in(result.held, day) / whole == free_and_kept(portfolio.held, scenario, day)
-      and millionths_in(result.bought, day) / whole
-        == free_and_kept(portfolio.bought, scenario, day)
+    result.held.sum_by(day) == free_and_kept(portfolio.held, scenario, day)
+      and result.bought.sum_by(day) == free_and_kept(portfolio.bought, scenario, day)
   }
 
   held = after_losses(portfolio.held, scenario)
   bought = after_losses(portfolio.bought, scenario)
   loss = Line {
-    fixed: portfolio.held.sum(exposure => total(exposure.parcels)) - grains_in(held, none),
-    per_cent: portfolio.bought.sum(exposure => total(exposure.parcels)) - grains_in(bought, none),
+    fixed: portfolio.held.sum(exposure => total(exposure.parcels)) - all_grains_in(held),
+    per_cent: portfolio.bought.sum(exposure => total(exposure.parcels)) - all_grains_in(bought),
   }
 
-  Stressed { loss, cash_left: portfolio.cash_left(), held, bought }
+  Stressed {
+    loss,
+    cash_left: portfolio.cash_left(),
+    held: KeptTotals.new(held),
+    bought: KeptTotals.new(bought),
+  }
 }
 
 pub fn Stressed.free_by(self, day: Date) -> Line {
-  @cash_left.plus(Line { fixed: grains_in(@held, day), per_cent: grains_in(@bought, day) })
+  @cash_left.plus(Line { fixed: @held.by(day), per_cent: @bought.by(day) })
 }
 
 fn after_losses(exposures: [Exposure], scenario: Scenario) -> Kept {
