@@ -94,6 +94,14 @@ test "bad terms get no verdict" with scenarios {
   expect_refused(`"bond": 15, `, "", "bank: scenario rates rise gives no loss for the class bond")
 }
 
+test "a bad value in the terms is reported with the product that it's in" with scenarios {
+  expect_refused(
+    `"treasury": 80`,
+    `"treasury": 80.00001`,
+    `bank: "products.bonds.contents.fund.treasury": must have at most 4 digits after the point`,
+  )
+}
+
 test "a bad application gets no verdict" with scenarios {
   expect_refused(
     `"product": "balanced"`,
