@@ -34,7 +34,9 @@ data BadInput { message: Text }
 // Unknown fields are refused, since a misspelled "locked_until" would free locked money.
 fn load<T: Json + Owned>(file: cli.File) -> T {
   bytes = io.read(file.path()) catch e { fail BadInput { message: e.unquoted() } }
-  json.decode_strict<T>(bytes) catch e { fail BadInput { message: "{file.text()}: {e}" } }
+  json.decode_strict<T>(bytes) catch e {
+    fail BadInput { message: "{file.text()}: {e.public_message()}" }
+  }
 }
 
 fn run(options: Options) -> Assessment {

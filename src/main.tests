@@ -122,7 +122,7 @@ test "a bad application gets no verdict" with scenarios {
   expect_refused(
     `"locked_until": "2050`,
     `"locked": "2050`,
-    `application: "customer.holdings[1]": line 8: the name at column 50 isn't allowed here. Did you mean locked_until?`,
+    `application: "customer.holdings[1].locked": line 8: the name at column 50 isn't allowed here. Did you mean locked_until?`,
   )
 }
 
