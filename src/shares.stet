@@ -100,6 +100,9 @@ pub spec fn rounding_allowance(catalog: Catalog, holding_count: Int) -> Int {
   (holding_count + lock_count) * catalog.entries.sum(entry => roundings_in(entry.product))
 }
 
+// The allowance is in the code's own unit, so a coarser one would loosen every claim that uses it.
+claim money.grains_per_cent >= 1_000_000_000_000_000_000
+
 // There's one for each of a fund's parts, and one for `share_of` itself.
 pub spec fn roundings_in(product: Product) -> Int {
   if product.contents is :fund(parts) { parts.size + 1 } else { 0 }
