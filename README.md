@@ -88,14 +88,14 @@ Proved of every assessment that the library returns (src/proved.stet):
   exceptions in NOTES.md.
 - **Tracing.** The traced money is in the assets, classes and issuers that the funds' weights give,
   under every lock on its way, at any depth, to within the rounding allowance below. For her
-  holdings, what's free is proved for her goals' dates, which are the only ones that a test asks about.
+  holdings, what's free is proved on her goals' dates, the only ones that the verdict depends on.
 - **Ability.** Unless it's unsuitable, her cash covers the purchase and her reserve, and no scenario
   takes more than she says she can bear, however willing she is to take risks. Her loss is worked
   out from the funds' weights, to within the allowance.
 - **Goals.** Unless it's unsuitable, each goal that isn't past is covered after each scenario,
   together with the earlier ones and the reserve, without any money that's locked beyond its date.
-  That includes locks inside funds, to within the allowance. Money under the lock of a holding, the
-  purchase or their own product never counts at all.
+  That includes locks inside funds, to within the allowance. With no allowance at all, the money
+  that's under no lock of a holding, the purchase or their own product is enough before any loss.
 - **Exposures.** The tables by asset, class and issuer each add up, to the cent, to her holdings and
   to the purchase. No name has two rows, and each amount is within a cent and the allowance of what
   the funds hold. So is 0, for a name with no row.
@@ -109,6 +109,7 @@ Also proved, beside the code:
 - `assess` fails only for an unknown product, or if her money or her goals add up to too much.
 - A `Bank` has the criteria and the scenarios that it was given, and each of its products is as it
   was given. Each scenario has a loss for every asset, so `assess` never finds one missing.
+- If her horizon is too short, the months that she's told she can wait are the most that would pass.
 - A `Report` has the assessment's verdict, ranges and exposures, and as many reasons.
 
 **The rounding allowance** (src/shares.stet) is 10^-18 of a cent, times the number of holdings and
@@ -120,12 +121,20 @@ a billionth of a cent on her holdings and a billionth of the purchase.
 parts. A failed check is a panic, with no verdict, and the proofs say nothing of such a call. Nor do
 they say that a call ends.
 
-**Only tested:** which reasons are given, with their names, figures and words; that a limit that's
-met doesn't look broken; the order of the rows; that good terms are accepted and lose no product;
-refusing other bad input; reading JSON; and the printed report and the command.
+**Only tested:** which reasons are given, with their names, other figures and words; that a limit
+that's met doesn't look broken; the order of the rows; that good terms are accepted and lose no
+product; refusing other bad input; reading JSON; the printed report and the command; and speed.
 
 Tracing, verdicts and ranges are also compared with plain models, on generated cases.
 test/reference.py compares the built program's verdicts, reasons, ranges and exposures with exact
 fractions, on 1,500 random banks. test/large.py assesses 200 holdings, 50 goals and 30 scenarios
 against 50,000 assets in 2,271 funds, which takes about 1 s, and against funds that are nested
-100,000 deep.
+100,000 deep. test/growth.py checks that thousands of goals or locked holdings stay cheap, and
+test/import.sh calls the library from another project.
+
+## What it costs
+
+The time and the memory grow with the parts of funds that her money reaches, times the dates on
+which it comes free. Her holdings' locks count as one date if no goal falls between them. So it
+takes many goals, with locks between them, to be slow: on test/large.py's bank, 50 such goals take
+several seconds and 2 GB, and 120 take 4 GB.
