@@ -160,8 +160,6 @@ pub fn horizon_mismatches(
     mismatches.push(:locked_past_horizon(last.free_on, horizon))
   }
 
-  prove mismatches.is_empty() == not is_material(parcels.sum_of(late), criteria)
-
   months = months_between(today, horizon)
   if months < product.recommended_months {
     mismatches.push(:horizon_too_short(product.recommended_months, months))

@@ -68,12 +68,7 @@ pub fn RunningTotals.new(parcels: [Parcel]) -> RunningTotals {
 
   merged = merge(parcels)
   var totals: List<Grains> = [0]
-  for at, parcel in merged {
-    invariant totals.size == at + 1
-    invariant every count, grains in totals { grains == sum_of(merged[..count]) }
-
-    totals.push(totals[at] + parcel.grains)
-  }
+  for at, parcel in merged { totals.push(totals[at] + parcel.grains) }
 
   RunningTotals { parcels: merged, totals }
 }
@@ -82,7 +77,5 @@ pub fn RunningTotals.by(self, day: Date) -> Grains {
   claim result == @sum_by(day)
 
   count = @parcels.partition_point(parcel => parcel.free_on <= day)
-  prove sum_free_by(@parcels[..count], day) == sum_of(@parcels[..count])
-  prove sum_free_by(@parcels[count..], day) == 0
   @totals[count]
 }

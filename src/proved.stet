@@ -10,8 +10,8 @@ import ./limits { includes }
 import ./look_through { Exposure, exposed_free_by }
 import ./money { Amount, grains_per_cent }
 import ./portfolio {
-  Grouping, Holding, Portfolio, Row, are_alike_for, with_locks_at_goals, are_traced_from,
-  grains_in_group, holding_share, unlocked_cents,
+  Grouping, Holding, Portfolio, Row, are_alike_for, are_traced_from, grains_in_group, holding_share,
+  unlocked_cents, with_locks_at_goals,
 }
 import ./questionnaire { is_clear }
 import ./review { Customer, Review, Verdict, fits }
