@@ -1,6 +1,8 @@
+import ./bank { ClassCriteria }
 import ./goals { Goal }
 import ./money { Percent }
-import ./samples { date, fund, sample_customer, sample_terms, today }
+import ./questionnaire { Experience }
+import ./samples { asset, date, fund, sample_customer, sample_terms, today }
 
 fn assess_purchase(customer: Customer, purchase: Holding) -> Assessment {
   assess(Bank.new(sample_terms()), Application { date: today, customer, purchase })
@@ -42,6 +44,24 @@ test "a customer with nothing, who has answered nothing, can't buy" {
   )
   expect assessment.verdict == :unsuitable and assessment.not_ruled_out is none
   expect assessment.broken[0] == Measurement { check: :cash, figure: 1, bound: 0 }
+}
+
+test "a fund of ten negligible classes is unsuitable if she knows none of them" {
+  var terms = sample_terms(), customer = sample_customer(), parts = List<(Text, Percent)>()
+  terms.criteria.negligible_share = 10
+  for number in 0..10 {
+    class = "class {number}"
+    terms.products[class] = asset(class, "Acme")
+    terms.criteria.classes[class] = ClassCriteria { knowledge: :experienced }
+    for edit scenario in terms.scenarios { scenario.class_losses[class] = 0 }
+    customer.questionnaire.experience[class] = Experience { knowledge: :unfamiliar }
+    parts.push((class, 10))
+  }
+
+  terms.products["exotic"] = fund(parts)
+  purchase = Holding { product: "exotic", amount: 1000 }
+  assessment = assess(Bank.new(terms), Application { date: today, customer, purchase })
+  expect assessment.verdict == :unsuitable and assessment.mismatches.size == 10
 }
 
 test "exactly meeting a limit passes, however finely the funds divide her money" {
