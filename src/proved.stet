@@ -8,7 +8,7 @@ import ./fit
 import ./goals { Goal }
 import ./limits { includes }
 import ./look_through { Exposure, exposed_free_by }
-import ./money { Amount, grains_per_cent }
+import ./money { Amount, grains_per_cent, whole }
 import ./portfolio {
   Grouping, Holding, Portfolio, Row, are_alike_for, are_traced_from, grains_in_group, holding_share,
   unlocked_cents, with_locks_at_goals,
@@ -231,6 +231,31 @@ pub proof fn no_lock_or_loss_leaves_a_goal_short(
     what_is_left(portfolio, bank, application, scenario, goal.date)
     prove cents_spoken_for(bank, application, goal.date) * grains_per_cent
       <= free_after(portfolio, scenario, application.purchase.amount, goal.date)
+  }
+}
+
+// A class that she gave no answer for is one that she hasn't said she knows at all.
+spec fn has_said_she_knows(bank: Bank, application: Application, class: Str) -> Bool {
+  listed = bank.criteria.classes.get(class) else return true
+  stated = application.customer.questionnaire.experience.get(class)?.knowledge else :unfamiliar
+  Int(stated) >= Int(listed.knowledge)
+}
+
+// The harm that rule 7 is about. Whichever classes she hasn't said she knows well enough, the
+// funds' weights put no more than the negligible share of a suitable purchase in all of them
+// together.
+pub proof fn little_is_in_classes_that_she_does_not_know(
+  bank: Bank,
+  application: Application,
+  classes: List<Text>,
+) {
+  require every class in classes { not has_said_she_knows(bank, application, class) }
+
+  spec unknown = in_purchase(bank, application, Measure { selection: :in_classes(classes) })
+
+  claim if assess(bank, application) returns assessment and assessment.verdict is :suitable {
+    (unknown - purchase_allowance(bank, application)) * whole
+      <= application.purchase.amount.units * one_cent() * bank.criteria.negligible_share.units
   }
 }
 

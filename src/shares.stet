@@ -13,6 +13,7 @@ import ./portfolio { Grouping }
 pub spec type Selection =
   | everything
   | group(grouping: Grouping, name: Text)  // the money in one asset, class or issuer
+  | in_classes(classes: List<Text>)        // the money in any of these classes
   | left_after(scenario: Scenario)         // the money that a scenario doesn't take
 
 // The money to count. With a day, that's only what isn't locked beyond it.
@@ -32,6 +33,7 @@ pub spec fn Measure.millionths_of(self, id: Str, asset: Asset) -> Int {
   match @selection {
     :everything => whole
     :group(grouping, name) => if group_name(grouping, id, asset) == name { whole } else { 0 }
+    :in_classes(classes) => if classes.has(asset.class) { whole } else { 0 }
     :left_after(scenario) => whole - millionths_lost(scenario, asset)
   }
 }

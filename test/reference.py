@@ -101,6 +101,13 @@ def random_application(ids):
         for each in CLASSES
         if answer(True)
     }
+
+    # A beginner has gaps in several classes at once.
+    for each in rarely(list(experience), [], one_in=5):
+        experience[each]["knowledge"] = rng.choice(KNOWLEDGE[:2])
+        if rng.randrange(3) == 0:
+            del experience[each]
+
     questionnaire = {
         "willingness": {
             "attitude": answer(rarely(rng.choice(["cautious", "adventurous"]), "balanced")),
@@ -214,6 +221,7 @@ def reasons(bank, application, amount):
         if total(unit, issuer=issuer) > 0:
             against["issuer_share"] += total(lots, issuer=issuer) > most
 
+    short, unanswered = {}, {}
     for name, listed in criteria["classes"].items():
         share, stated = total(unit, **{"class": name}), answers["experience"].get(name)
         if share > 0:
@@ -222,11 +230,16 @@ def reasons(bank, application, amount):
         if stated and stated["knowledge"] == "experienced":
             too_few = stated["trades"] < criteria["trades_for_experience"]
             unclear["experience_without_trades"] += too_few
-        if share > negligible and listed["knowledge"] != "unfamiliar":
-            unclear["knowledge_unanswered"] += not stated
-            if stated:
-                level, required = (KNOWLEDGE.index(each["knowledge"]) for each in (stated, listed))
-                against["lacks_knowledge"] += level < required
+        if share > 0 and listed["knowledge"] != "unfamiliar":
+            if not stated:
+                unanswered[name] = share
+            elif KNOWLEDGE.index(stated["knowledge"]) < KNOWLEDGE.index(listed["knowledge"]):
+                short[name] = share
+
+    if sum(short.values()) > negligible:
+        against["lacks_knowledge"] = len(short)
+    if sum(short.values()) + sum(unanswered.values()) > negligible:
+        unclear["knowledge_unanswered"] = len(unanswered)
 
     horizon = answers["invest_until"]
     unclear["horizon_is_past"] = bool(horizon and horizon < TODAY)
