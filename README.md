@@ -64,7 +64,7 @@ A purchase is **unsuitable** if it fails any of these tests.
 | Ability | in each scenario, she loses no more than her `bearable_loss` |
 | Willingness | in each scenario, she loses no more than her `tolerated_loss`, a share of all her money |
 | Concentration | no class or issuer, across all her funds, is above the bank's share of all her money |
-| Knowledge | she knows each class inside the purchase as well as the bank requires |
+| Knowledge | the classes that she knows less well than the bank requires are, together, at most its `negligible_share` of the purchase |
 | Horizon | the purchase is free by her `invest_until`, which also allows for its `recommended_months` |
 
 Otherwise it **needs clarification** if an answer is missing, a goal or `invest_until` is in the
@@ -96,6 +96,9 @@ Proved of every assessment that the library returns (src/proved.stet):
   together with the earlier ones and the reserve, without any money that's locked beyond its date.
   That includes locks inside funds, to within the allowance. With no allowance at all, the money
   that's under no lock of a holding, the purchase or their own product is enough before any loss.
+- **Knowledge.** If it's suitable, the classes that she hasn't said she knows well enough are,
+  together, at most the bank's negligible share of the purchase. That's by the funds' weights, to
+  within the allowance.
 - **Exposures.** The tables by asset, class and issuer each add up, to the cent, to her holdings and
   to the purchase. No name has two rows, and each amount is within a cent and the allowance of what
   the funds hold. So is 0, for a name with no row.

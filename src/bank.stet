@@ -37,8 +37,8 @@ pub data Criteria {
   issuer_exceptions: Map<Text, Percent> = Map(),  // in place of max_issuer_share
   trades_for_experience: u16 = 1,
 
-  // A part of a purchase that's no larger than this needs no knowledge, and may outlast the
-  // horizon.
+  // This much of a purchase, in all, may be in classes that she doesn't know. As much again may
+  // outlast her horizon.
   negligible_share: Percent = 0,
 }
 

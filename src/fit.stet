@@ -5,10 +5,10 @@ import ./ability { Needs, cents_needed }
 import ./bank { Criteria, Knowledge, Scenario }
 import ./catalog { Product }
 import ./limits { Limit, Line, are_met }
-import ./look_through { exposed_free_by, sum_exposed }
-import ./money { Amount, Percent, grains_per_cent, whole }
+import ./look_through { Exposure, exposed_free_by, sum_exposed }
+import ./money { Amount, Grains, Percent, grains_per_cent, whole }
 import ./parcels { RunningTotals }
-import ./portfolio { Grouping, Portfolio, grains_in_group }
+import ./portfolio { Grouping, Portfolio, grains_in_group, grains_in_classes, sum_by_class }
 import ./questionnaire { Question, Questionnaire }
 import ./stress { Stressed, applies_to, lost_in }
 
@@ -29,69 +29,84 @@ fn is_negligible(grains_in_a_cent: i128, criteria: Criteria) -> Bool {
   grains_in_a_cent <= money.portion(grains_per_cent, criteria.negligible_share.units)
 }
 
-// The knowledge of a class that the purchase takes, which is none if it has too little of it.
-spec fn knowledge_taken(portfolio: Portfolio, criteria: Criteria, class: Str) -> Knowledge {
-  listed = criteria.classes.get(class) else return :unfamiliar
-  if is_material(grains_in_group(portfolio.bought, :class, class), criteria) {
-    listed.knowledge
-  } else {
-    :unfamiliar
+// She says that she knows a class less well than it takes.
+pub spec fn is_short(criteria: Criteria, answers: Questionnaire, class: Str) -> Bool {
+  listed = criteria.classes.get(class) else return false
+  stated = answers.experience.get(class) else return false
+  match listed.knowledge {
+    :unfamiliar => false
+    :informed => stated.knowledge is :unfamiliar
+    :experienced => stated.knowledge is :unfamiliar | :informed
   }
 }
 
-// She has said how well she knows each class that the purchase takes any knowledge of.
+// A class takes some knowledge, and she hasn't said how much she has.
+pub spec fn is_unanswered(criteria: Criteria, answers: Questionnaire, class: Str) -> Bool {
+  listed = criteria.classes.get(class) else return false
+  listed.knowledge is not :unfamiliar and not answers.experience.has(class)
+}
+
+pub spec fn grains_short(bought: [Exposure], criteria: Criteria, answers: Questionnaire) -> Int {
+  grains_in_classes(bought, class => is_short(criteria, answers, class))
+}
+
+pub spec fn grains_unanswered(
+  bought: [Exposure],
+  criteria: Criteria,
+  answers: Questionnaire,
+) -> Int {
+  grains_in_classes(bought, class => is_unanswered(criteria, answers, class))
+}
+
+// The classes that she's short in are a negligible part of the purchase, all together.
+pub spec fn knows_enough(portfolio: Portfolio, criteria: Criteria, answers: Questionnaire) -> Bool {
+  not is_material(grains_short(portfolio.bought, criteria, answers), criteria)
+}
+
+// No class of the purchase is unanswered, or those that are would be negligible even if she were
+// short in them too.
 pub spec fn has_stated_knowledge(
   portfolio: Portfolio,
   criteria: Criteria,
   answers: Questionnaire,
 ) -> Bool {
-  every class: Text {
-    knowledge_taken(portfolio, criteria, class) is :unfamiliar or answers.experience.has(class)
-  }
+  unanswered = grains_unanswered(portfolio.bought, criteria, answers)
+  unanswered == 0
+    or not is_material(grains_short(portfolio.bought, criteria, answers) + unanswered, criteria)
 }
 
-// Returns each class inside the purchase that takes some knowledge, and how much.
-fn knowledge_needed(portfolio: Portfolio, criteria: Criteria) -> List<(Text, Knowledge)> {
-  claim every (class, knowledge) in result {
-    knowledge is not :unfamiliar and knowledge == knowledge_taken(portfolio, criteria, class)
-  }
+// A class of the purchase that's short, or that's unanswered if `stated` is none.
+data Gap { class: Text, needed: Knowledge, stated: Knowledge?, per_cent: Grains }
 
-  claim every class: Text {
-    knowledge_taken(portfolio, criteria, class) is :unfamiliar
-      or result.any(each => each.0 == class)
-  }
+fn knowledge_gaps(portfolio: Portfolio, criteria: Criteria, answers: Questionnaire) -> List<Gap> {
+  claim every gap in result { gap.per_cent > 0 }
+  claim result.sum(gap => if gap.stated is none { 0 } else { gap.per_cent })
+    == grains_short(portfolio.bought, criteria, answers)
+  claim result.sum(gap => if gap.stated is none { gap.per_cent } else { 0 })
+    == grains_unanswered(portfolio.bought, criteria, answers)
 
-  var needed = List<(Text, Knowledge)>()
-  for class, group in portfolio.groups(:class) {
-    knowledge = criteria.classes[class].knowledge
-    if knowledge is :unfamiliar or is_negligible(group.bought_per_cent, criteria) { continue }
-    needed.push((class, knowledge))
-  }
+  groups = portfolio.groups(:class)
+  proof sum_by_class(
+    groups,
+    portfolio.held,
+    portfolio.bought,
+    class => is_short(criteria, answers, class),
+  )
+  proof sum_by_class(
+    groups,
+    portfolio.held,
+    portfolio.bought,
+    class => is_unanswered(criteria, answers, class),
+  )
 
-  needed
-}
-
-pub fn knowledge_questions(
-  portfolio: Portfolio,
-  criteria: Criteria,
-  answers: Questionnaire,
-) -> List<Question> {
-  claim result.is_empty() == has_stated_knowledge(portfolio, criteria, answers)
-
-  knowledge_needed(portfolio, criteria)
-    .filter(((class, _)) => not answers.experience.has(class))
-    .map(((class, _)) => Question.knowledge_unanswered(class))
-}
-
-// None of her answers falls short of the knowledge that the purchase takes.
-pub spec fn knows_enough(portfolio: Portfolio, criteria: Criteria, answers: Questionnaire) -> Bool {
-  every class, stated in answers.experience {
-    match knowledge_taken(portfolio, criteria, class) {
-      :unfamiliar => true
-      :informed => stated.knowledge is :informed | :experienced
-      :experienced => stated.knowledge is :experienced
-    }
-  }
+  groups
+    .map((class, group) => Gap {
+      class,
+      needed: criteria.classes[class].knowledge,
+      stated: answers.experience.get(class)?.knowledge,
+      per_cent: group.bought_per_cent,
+    })
+    .filter(gap => gap.per_cent > 0 and Int(gap.stated else :unfamiliar) < Int(gap.needed))
 }
 
 pub fn knowledge_mismatches(
@@ -101,19 +116,24 @@ pub fn knowledge_mismatches(
 ) -> List<Mismatch> {
   claim result.is_empty() == knows_enough(portfolio, criteria, answers)
 
-  var mismatches = List<Mismatch>()
-  classes = knowledge_needed(portfolio, criteria)
-  for at, (class, needed) in classes {
-    invariant mismatches.is_empty() == every (earlier, knowledge) in classes[..at] {
-      if answers.experience.get(earlier) is some(stated) { Int(stated.knowledge) >= Int(knowledge) }
-    }
+  gaps = knowledge_gaps(portfolio, criteria, answers)
+  short = gaps.filter(gap => gap.stated is not none)
+  prove short.sum(gap => gap.per_cent)
+    == gaps.sum(gap => if gap.stated is none { 0 } else { gap.per_cent })
+  if is_negligible(short.sum(gap => gap.per_cent), criteria) { return [] }
+  short.filter_map(gap => Mismatch.lacks_knowledge(gap.class, gap.needed, try gap.stated))
+}
 
-    if answers.experience.get(class) is some(stated) and Int(stated.knowledge) < Int(needed) {
-      mismatches.push(:lacks_knowledge(class, needed, stated.knowledge))
-    }
-  }
+pub fn knowledge_questions(
+  portfolio: Portfolio,
+  criteria: Criteria,
+  answers: Questionnaire,
+) -> List<Question> {
+  claim result.is_empty() == has_stated_knowledge(portfolio, criteria, answers)
 
-  mismatches
+  gaps = knowledge_gaps(portfolio, criteria, answers)
+  if is_negligible(gaps.sum(gap => gap.per_cent), criteria) { return [] }
+  gaps.filter(gap => gap.stated is none).map(gap => Question.knowledge_unanswered(gap.class))
 }
 
 // By her horizon, the purchase is free and has been held for as long as is recommended.

@@ -1,3 +1,4 @@
+import ./catalog { Catalog }
 import ./goals { Goal }
 import ./limits { range_meeting }
 import ./money { Amount }
@@ -38,6 +39,32 @@ test "she's asked only about classes that the purchase needs her to know" {
     == [:knowledge_unanswered("bond")]
   expect knowledge_questions(buying("deposit"), criteria, Questionnaire {}) == []
   expect knowledge_questions(buying("mixed"), criteria, sample_answers()) == []
+}
+
+test "every class that she lacks is named, however small, unless the purchase has none of it" {
+  var terms = sample_terms()
+  terms.products["skewed"] = fund([("acme", 99.9999), ("bund", 0.0001)])
+  terms.products["no_bonds"] = fund([("acme", 100), ("bund", 0)])
+  catalog = Catalog.new(terms.products)
+  held = [Holding { product: "bund", amount: 100 }]
+  (product, count) = each(("skewed", 2), ("no_bonds", 1))
+  portfolio = Portfolio.new(catalog, today, 1, held, Holding { product, amount: 0.01 })
+  lenient = Criteria { ..criteria, negligible_share: 10 }
+  expect knowledge_questions(portfolio, lenient, Questionnaire {}).size == count
+
+  var answers = Questionnaire {}
+  for class in ["bond", "equity"] {
+    answers.experience[class] = Experience { knowledge: :unfamiliar }
+  }
+
+  expect knowledge_mismatches(portfolio, lenient, answers).size == count
+}
+
+test "she's asked about an unanswered class even if the others already refuse her" {
+  var answers = Questionnaire {}
+  answers.experience["equity"] = Experience { knowledge: :informed }
+  expect knowledge_mismatches(buying("mixed"), criteria, answers).size == 1
+  expect knowledge_questions(buying("mixed"), criteria, answers) == [:knowledge_unanswered("bond")]
 }
 
 test "no more than a negligible part may be locked past her horizon" {

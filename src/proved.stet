@@ -257,6 +257,13 @@ pub proof fn little_is_in_classes_that_she_does_not_know(
     (unknown - purchase_allowance(bank, application)) * whole
       <= application.purchase.amount.units * one_cent() * bank.criteria.negligible_share.units
   }
+
+  if assess(bank, application) returns assessment and assessment.verdict is :suitable {
+    portfolio = portfolio_for(bank, application)
+    the_tests_decide_the_verdict(bank, application)
+    the_traced_money_is_hers(bank, application)
+    unknown_classes_are_negligible(portfolio, bank, application, classes)
+  }
 }
 
 spec fn cents_not_locked_beyond(bank: Bank, application: Application, day: Date) -> Int {

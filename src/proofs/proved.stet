@@ -87,6 +87,54 @@ proof fn what_is_left(
     <= at_most(bank, application, measure)
 }
 
+proof fn unknown_is_short_or_unanswered(
+  bought: [Exposure],
+  bank: Bank,
+  application: Application,
+  classes: List<Text>,
+) {
+  spec answers = application.customer.questionnaire
+
+  require every class in classes { not has_said_she_knows(bank, application, class) }
+
+  claim traced(bought, Measure { selection: :in_classes(classes) })
+    <= (
+      fit.grains_short(bought, bank.criteria, answers)
+        + fit.grains_unanswered(bought, bank.criteria, answers)
+    ) * full_share()
+
+  if bought.size > 0 {
+    unknown_is_short_or_unanswered(bought[..bought.size - 1], bank, application, classes)
+  }
+}
+
+proof fn unknown_classes_are_negligible(
+  portfolio: Portfolio,
+  bank: Bank,
+  application: Application,
+  classes: List<Text>,
+) {
+  spec answers = application.customer.questionnaire
+  spec measure = Measure { selection: :in_classes(classes) }
+  spec amount = application.purchase.amount.units
+  spec share = bank.criteria.negligible_share.units
+
+  require is_her_money(portfolio, bank, application)
+  require every class in classes { not has_said_she_knows(bank, application, class) }
+  require fit.knows_enough(portfolio, bank.criteria, answers)
+  require fit.has_stated_knowledge(portfolio, bank.criteria, answers)
+
+  claim (in_purchase(bank, application, measure) - purchase_allowance(bank, application)) * whole
+    <= amount * one_cent() * share
+
+  gaps = fit.grains_short(portfolio.bought, bank.criteria, answers)
+    + fit.grains_unanswered(portfolio.bought, bank.criteria, answers)
+  unknown_is_short_or_unanswered(portfolio.bought, bank, application, classes)
+  prove gaps * whole <= grains_per_cent * share
+  prove traced(portfolio.bought, measure) * whole <= one_cent() * share
+  prove traced(portfolio.bought, measure) * amount * whole <= amount * one_cent() * share
+}
+
 proof fn review_decides(bank: Bank, application: Application, portfolio: Portfolio) {
   spec customer = application.customer
   spec amount = application.purchase.amount
