@@ -73,7 +73,8 @@ past, or she:
 - gives an objective or a tolerated loss that's outside the bank's profile for her attitude,
 - says that she can bear to lose more than her goals and reserve leave,
 - says that she's experienced in a class, with too few trades, or
-- plans to stay invested past a goal that she couldn't pay for without the purchase's money.
+- plans to stay invested past a goal that, after one of the scenarios, she couldn't pay for without
+  the purchase's money.
 
 Otherwise it's **suitable**. `passing` is the range of suitable amounts, and `not_ruled_out` also
 includes those that would need clarification.
@@ -96,6 +97,8 @@ Proved of every assessment that the library returns (src/proved.stet):
   together with the earlier ones and the reserve, without any money that's locked beyond its date.
   That includes locks inside funds, to within the allowance. With no allowance at all, the money
   that's under no lock of a holding, the purchase or their own product is enough before any loss.
+- **No forced sale.** If it's suitable, each goal before her `invest_until` is covered in the same
+  way, to within the allowance, without any of the purchase.
 - **Knowledge.** If it's suitable, the classes that she hasn't said she knows well enough are,
   together, at most the bank's negligible share of the purchase. That's by the funds' weights, to
   within the allowance.

@@ -7,10 +7,10 @@ import ./catalog { Product }
 import ./limits { Limit, Line, are_met }
 import ./look_through { Exposure, exposed_free_by, sum_exposed }
 import ./money { Amount, Grains, Percent, grains_per_cent, whole }
-import ./parcels { RunningTotals }
+import ./parcels
 import ./portfolio { Grouping, Portfolio, grains_in_group, grains_in_classes, sum_by_class }
 import ./questionnaire { Question, Questionnaire }
-import ./stress { Stressed, applies_to, lost_in }
+import ./stress { Stressed, applies_to, free_and_kept, lost_in }
 
 // What makes a purchase unsuitable at any amount.
 pub type Mismatch =
@@ -199,39 +199,61 @@ fn months_between(from: Date, to: Date) -> Int {
   if end <= to { months } else { months - 1 }
 }
 
-// Each goal before her horizon can be paid without the purchase's money, or any that's locked.
+// After each scenario, each goal before her horizon can be paid without the purchase's money, or
+// any that's locked.
 pub spec fn can_wait_until(
   horizon: Date,
   portfolio: Portfolio,
   needs: Needs,
+  scenarios: [Scenario],
   amount: Amount,
 ) -> Bool {
   every goal in needs.goals {
     if needs.today <= goal.date and goal.date < horizon {
-      cents_needed(needs, goal.date) * grains_per_cent
-        <= (portfolio.cash.units - amount.units) * grains_per_cent
-          + exposed_free_by(portfolio.held, goal.date)
+      every scenario in scenarios {
+        cents_needed(needs, goal.date) * grains_per_cent
+          <= (portfolio.cash.units - amount.units) * grains_per_cent
+            + free_and_kept(portfolio.held, scenario, goal.date)
+      }
     }
   }
 }
 
 // She says that she won't need the purchase's money before her horizon. An amount that breaks one
-// of these limits contradicts that, since an earlier goal couldn't be paid without it.
-pub fn horizon_limits(portfolio: Portfolio, needs: Needs, horizon: Date) -> List<Limit> {
+// of these limits contradicts that, since an earlier goal might not be payable without it.
+pub fn horizon_limits(
+  portfolio: Portfolio,
+  needs: Needs,
+  scenarios: [Scenario],
+  horizon: Date,
+) -> List<Limit> {
+  proved require scenarios.size > 0
+  proved require every scenario in scenarios { applies_to(scenario, portfolio) }
   claim every amount: Amount {
-    are_met(result, amount) == can_wait_until(horizon, portfolio, needs, amount)
+    are_met(result, amount) == can_wait_until(horizon, portfolio, needs, scenarios, amount)
   }
 
-  proof look_through.parcels_together(portfolio.held)
-  held = RunningTotals.new(portfolio.held.flat_map(exposure => exposure.parcels))
+  prove every day: Date {
+    free_and_kept(portfolio.held, scenarios[0], day) <= exposed_free_by(portfolio.held, day)
+  } by {
+    stress.no_gain(portfolio.held, scenarios[0], day)
+  }
+
+  goals = needs.goals.filter(goal => not goal.is_past(needs.today) and goal.date < horizon)
+  if goals.is_empty() { return [] }
+
+  outlooks = stress.outlooks(portfolio, scenarios)
   needed = needs.totals()
-  needs.goals
-    .filter(goal => not goal.is_past(needs.today) and goal.date < horizon)
-    .map(goal => Limit {
-      check: :goal_before_horizon(goal.name),
+  goals.map(goal => {
+    // The first of a tie is chosen, so no scenario is named unless it takes some of this money.
+    worst =
+      outlooks.min_by(outlook => outlook.held.by(goal.date)) else panic("there's always today's")
+    Limit {
+      check: :goal_before_horizon(goal.name, worst.scenario),
       figure: Line { fixed: needed.by(goal.date) },
-      bound: portfolio.cash_left().plus(Line { fixed: held.by(goal.date) }),
-    })
+      bound: portfolio.cash_left().plus(Line { fixed: worst.held.by(goal.date) }),
+    }
+  })
 }
 
 spec fn is_at_most(grains: Int, share: Percent, portfolio: Portfolio) -> Bool {

@@ -107,8 +107,35 @@ test "a goal before her horizon has to be payable from her other free money" {
   house = Goal { name: "house", date: date("2030-01-01"), amount: 8000 }
   needs = Needs { today, goals: [house], reserve: 500, bearable_loss: none }
   portfolio = buying("shares", [Holding { product: "part_locked", amount: 400 }])
-  expect most(horizon_limits(portfolio, needs, date("2030-01-02"))) == 1800
-  expect horizon_limits(portfolio, needs, house.date) == []
+  scenarios = sample_terms().scenarios
+  expect most(horizon_limits(portfolio, needs, scenarios, date("2030-01-02"))) == 1800
+  expect horizon_limits(portfolio, needs, scenarios, house.date) == []
+}
+
+test "each goal names the scenario that leaves her least by its date, or the first of a tie" {
+  goals = ["2028", "2029", "2030", "2031"].map(year => Goal {
+    name: year,
+    date: date("{year}-01-01"),
+    amount: 0,
+  })
+
+  portfolio = buying("shares", [
+    Holding { product: "deposit", amount: 100 },
+    Holding { product: "bund", amount: 300, locked_until: goals[1].date },
+    Holding { product: "acme", amount: 200, locked_until: goals[2].date },
+    Holding { product: "bund", amount: 0.01, locked_until: goals[3].date },
+  ])
+
+  needs = Needs { today, goals, reserve: 0, bearable_loss: none }
+  found = horizon_limits(portfolio, needs, sample_terms().scenarios, date("2040-01-01"))
+  expect found.map(limit => limit.check) == [
+    :goal_before_horizon("2028", none),
+    :goal_before_horizon("2029", "rates"),
+    :goal_before_horizon("2030", "crash"),
+    :goal_before_horizon("2031", "rates"),
+  ]
+
+  expect found.map(limit => limit.measure(10_000).bound) == [100, 340, 520, 520]
 }
 
 test "the tolerated loss is a share of all her money" {

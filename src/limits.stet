@@ -29,7 +29,9 @@ pub type Check =
   | tolerated_loss(scenario: Text)    // her loss; the loss that she's willing to take
   | issuer_share(issuer: Text)        // her exposure; the bank's limit
   | class_share(class: Text)          // her exposure; the bank's limit
-  | goal_before_horizon(name: Text)   // all that she needs by then; her other money
+  // All that she needs by then; her other free money, after the scenario that takes the most of
+  // it, if any takes some.
+  | goal_before_horizon(name: Text, scenario: Text?)
 
 pub data Limit { check: Check, figure: Line, bound: Line }
 

@@ -50,6 +50,12 @@ fn free_percent(lot: Lot, year: Int) -> Int {
   if lot.free_in > year { 0 } else if year < 2032 { 100 - lot.item.until_2032 } else { 100 }
 }
 
+// In millionths of a cent. No sample product is both partly locked and at risk, so the two shares
+// can be multiplied.
+fn free_after(lot: Lot, shock: Shock, year: Int) -> Int {
+  lot.cents * free_percent(lot, year) * (10_000 - loss_rate(lot.item, shock))
+}
+
 fn issuer_percents(item: Item) -> [Int; 4] {
   [item.in_acme, item.in_globex, item.in_germany, item.in_bank]
 }
@@ -78,10 +84,8 @@ fn model(case: Case, cents: Int) -> Verdict {
       return :unsuitable
     }
 
-    // No sample product is both partly locked and at risk, so the two shares can be multiplied.
     for (year, _) in case.goals {
-      free =
-        lots.sum(lot => lot.cents * free_percent(lot, year) * (10_000 - loss_rate(lot.item, shock)))
+      free = lots.sum(lot => free_after(lot, shock, year))
       if free < (needed(case, year) - cash) * 1_000_000 { return :unsuitable }
     }
   }
@@ -96,9 +100,11 @@ fn model(case: Case, cents: Int) -> Verdict {
   }
 
   for (year, _) in case.goals {
-    other_money = cash * 100 + case.lots.sum(lot => lot.cents * free_percent(lot, year))
-    if year < case.horizon and other_money < needed(case, year) * 100 {
-      return :needs_clarification
+    for shock in Shock.all {
+      other_money = case.lots.sum(lot => free_after(lot, shock, year))
+      if year < case.horizon and other_money < (needed(case, year) - cash) * 1_000_000 {
+        return :needs_clarification
+      }
     }
   }
 

@@ -7,7 +7,7 @@ import ./bank { Bank, Scenario }
 import ./fit
 import ./goals { Goal }
 import ./limits { includes }
-import ./look_through { Exposure, exposed_free_by }
+import ./look_through { Exposure }
 import ./money { Amount, grains_per_cent, whole }
 import ./portfolio {
   Grouping, Holding, Portfolio, Row, are_alike_for, are_traced_from, grains_in_group, holding_share,
@@ -16,7 +16,7 @@ import ./portfolio {
 import ./questionnaire { is_clear }
 import ./review { Customer, Review, Verdict, fits }
 import ./shares { Measure, full_share, is_within, rounding_allowance, traced }
-import ./stress { free_after, lost_in }
+import ./stress { free_after, free_and_kept, lost_in }
 import ./suitability { Application, assess, portfolio_for }
 
 // The reserve is 0 until she says what she spends.
@@ -234,6 +234,38 @@ pub proof fn no_lock_or_loss_leaves_a_goal_short(
   }
 }
 
+// The harm that rule 8 is about. If it's suitable, no scenario leaves her needing any of the
+// purchase for a goal before the day that she can wait for.
+pub proof fn no_scenario_forces_an_early_sale(
+  bank: Bank,
+  application: Application,
+  scenario: Scenario,
+  goal: Goal,
+) {
+  require bank.scenarios.any(each => identical(each, scenario))
+  require application.customer.goals.has(goal)
+  require application.customer.questionnaire.invest_until is some(horizon) and goal.date < horizon
+
+  spec cash_left = application.customer.cash.units - application.purchase.amount.units
+  spec measure = Measure { selection: :left_after(scenario), free_by: goal.date }
+  spec free = in_holdings(bank, application, measure) + holdings_allowance(bank, application)
+
+  claim if assess(bank, application) returns assessment and assessment.verdict is :suitable {
+    cents_spoken_for(bank, application, goal.date) * one_cent() <= cash_left * one_cent() + free
+  }
+
+  if assess(bank, application) returns assessment and assessment.verdict is :suitable {
+    portfolio = portfolio_for(bank, application)
+    suitable_takes_clear_answers(bank, application)
+    the_traced_money_is_hers(bank, application)
+    stress.kept_is_rounded_down(portfolio.held, scenario, goal.date)
+    prove goal.date >= application.date
+    prove traced(portfolio.held, measure) <= free
+    prove cents_spoken_for(bank, application, goal.date) * grains_per_cent
+      <= cash_left * grains_per_cent + free_and_kept(portfolio.held, scenario, goal.date)
+  }
+}
+
 // A class that she gave no answer for is one that she hasn't said she knows at all.
 spec fn has_said_she_knows(bank: Bank, application: Application, class: Str) -> Bool {
   listed = bank.criteria.classes.get(class) else return true
@@ -328,10 +360,11 @@ spec fn has_clear_answers(bank: Bank, application: Application, portfolio: Portf
     and fit.has_stated_knowledge(portfolio, bank.criteria, answers)
     and answers.invest_until is some(horizon)
     and every goal in customer.goals {
-      goal.date >= horizon
-        or cents_spoken_for(bank, application, goal.date) * grains_per_cent
+      goal.date >= horizon or every scenario in bank.scenarios {
+        cents_spoken_for(bank, application, goal.date) * grains_per_cent
           <= (customer.cash.units - purchase.amount.units) * grains_per_cent
-            + exposed_free_by(portfolio.held, goal.date)
+            + free_and_kept(portfolio.held, scenario, goal.date)
+      }
     }
 }
 

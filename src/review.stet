@@ -83,7 +83,7 @@ pub fn Review.new(
   claim every amount: Amount {
     are_met(result.doubts, amount)
       == if customer.questionnaire.invest_until is some(horizon) {
-        fit.can_wait_until(horizon, portfolio, customer.needs(bank, today), amount)
+        fit.can_wait_until(horizon, portfolio, customer.needs(bank, today), bank.scenarios, amount)
       } else {
         true
       }
@@ -107,7 +107,7 @@ pub fn Review.new(
   var mismatches = fit.knowledge_mismatches(portfolio, criteria, answers), doubts = List<Limit>()
   if answers.horizon(today) is some(horizon) {
     mismatches.append(fit.horizon_mismatches(portfolio, criteria, product, today, horizon))
-    doubts = fit.horizon_limits(portfolio, needs, horizon)
+    doubts = fit.horizon_limits(portfolio, needs, bank.scenarios, horizon)
   }
 
   Review {

@@ -78,7 +78,7 @@ fn all_grains_in(kept: Kept) -> i128 {
 // What's kept, ready to be asked about each goal's date.
 pub data KeptTotals { grains: RunningTotals, millionths: RunningTotals }
 
-spec fn KeptTotals.sum_by(self, day: Date) -> Int {
+pub spec fn KeptTotals.sum_by(self, day: Date) -> Int {
   @grains.sum_by(day) + @millionths.sum_by(day) / whole
 }
 
@@ -90,7 +90,11 @@ fn KeptTotals.new(kept: Kept) -> KeptTotals {
   KeptTotals { grains: RunningTotals.new(grains), millionths: RunningTotals.new(millionths) }
 }
 
-fn KeptTotals.by(self, day: Date) -> i128 { @grains.by(day) + @millionths.by(day) / whole }
+pub fn KeptTotals.by(self, day: Date) -> i128 {
+  claim result == @sum_by(day)
+
+  @grains.by(day) + @millionths.by(day) / whole
+}
 
 pub data Stressed { loss: Line, cash_left: Line, held: KeptTotals, bought: KeptTotals }
 
@@ -123,6 +127,41 @@ pub fn Stressed.new(portfolio: Portfolio, scenario: Scenario) -> Stressed {
 
 pub fn Stressed.free_by(self, day: Date) -> Line {
   @cash_left.plus(Line { fixed: @held.by(day), per_cent: @bought.by(day) })
+}
+
+// What's free of her holdings by each day, after a scenario or, with none, as they are today.
+pub data Outlook { scenario: Text?, held: KeptTotals }
+
+// Returns today's outlook, and then each scenario's.
+pub fn outlooks(portfolio: Portfolio, scenarios: [Scenario]) -> List<Outlook> {
+  proved require every scenario in scenarios { applies_to(scenario, portfolio) }
+  claim result.size == scenarios.size + 1
+  claim every day: Date {
+    result[0].held.sum_by(day) == exposed_free_by(portfolio.held, day)
+  }
+
+  claim every at, scenario in scenarios {
+    every day: Date {
+      result[at + 1].held.sum_by(day) == free_and_kept(portfolio.held, scenario, day)
+    }
+  }
+
+  var intact: Kept = Map()
+  for at, exposure in portfolio.held {
+    invariant every day: Date {
+      millionths_in(intact, day) == exposed_free_by(portfolio.held[..at], day) * whole
+    }
+
+    keep(exposure.parcels, whole, edit intact)
+  }
+
+  var found: List<Outlook> = [Outlook { scenario: none, held: KeptTotals.new(intact) }]
+  for scenario in scenarios {
+    held = KeptTotals.new(after_losses(portfolio.held, scenario))
+    found.push(Outlook { scenario: scenario.name, held })
+  }
+
+  found
 }
 
 fn after_losses(exposures: [Exposure], scenario: Scenario) -> Kept {

@@ -33,7 +33,7 @@ test "a lock on the purchase itself keeps it from an earlier goal" {
   expect assessment.broken[0]
     == Measurement { check: :goal("house", "crash"), figure: 8500, bound: 8000 }
   expect assessment.doubts
-    == [Measurement { check: :goal_before_horizon("house"), figure: 8500, bound: 8000 }]
+    == [Measurement { check: :goal_before_horizon("house", none), figure: 8500, bound: 8000 }]
   expect assessment.passing == Range { min: 0.01, max: 1500 }
 }
 

@@ -42,7 +42,11 @@ pub fn of_measurement(measurement: Measurement) -> Reason {
       "class_share",
       "You would have {figure} in {class}, and the bank's limit for you is {bound}.",
     )
-    :goal_before_horizon(name) => reason(
+    :goal_before_horizon(name, some(scenario)) => reason(
+      "goal_before_horizon",
+      "You plan to stay invested past \"{name}\", but need {figure} by then, and after \"{scenario}\" your other free money would be {bound}.",
+    )
+    :goal_before_horizon(name, none) => reason(
       "goal_before_horizon",
       "You plan to stay invested past \"{name}\", but need {figure} by then, and your other free money is {bound}.",
     )

@@ -123,8 +123,8 @@ def random_application(ids):
         "cash": money(18_000, least=3000),
         "holdings": [holding() for _ in range(rng.randrange(4))],
         "goals": [
-            {"name": "goal", "date": coming_date(), "amount": money(6000)}
-            for _ in range(rng.randrange(4))
+            {"name": str(number), "date": coming_date(), "amount": money(6000)}
+            for number in range(rng.randrange(4))
         ],
         "questionnaire": questionnaire,
     }
@@ -247,9 +247,23 @@ def reasons(bank, application, amount):
         against["locked_past_horizon"] = 1 - free_by(unit, horizon) > negligible
         against["horizon_too_short"] = horizon < months_from_today(product["recommended_months"])
         for day in (goal["date"] for goal in goals if goal["date"] < horizon):
-            unclear["goal_before_horizon"] += cash + free_by(held, day) < needed(day)
+            least = min(free_by(after(scenario, held), day) for scenario in bank["scenarios"])
+            unclear["goal_before_horizon"] += cash + least < needed(day)
 
     return sorted(against.elements()), sorted(unclear.elements())
+
+
+def other_money(bank, application, day):
+    """Returns how a question about her horizon has to end, for a goal on this day."""
+    customer = application["customer"]
+    held = trace(bank, customer["holdings"])
+    worst = min(bank["scenarios"], key=lambda scenario: free_by(after(scenario, held), day))
+    least = free_by(after(worst, held), day)
+    cash = exact(customer["cash"]) - exact(application["purchase"]["amount"])
+    money = f"{float((cash + least) // CENT * CENT):,.2f}"
+    if least == free_by(held, day):
+        return f"and your other free money is {money}."
+    return f'and after "{worst["name"]}" your other free money would be {money}.'
 
 
 def verdict(against, unclear):
@@ -271,6 +285,11 @@ def check(bank, application):
     assert codes == expected, (codes, expected)
     assert report["verdict"] == verdict(*expected)
     assert done.returncode == {"suitable": 0, "unsuitable": 1}.get(report["verdict"], 3)
+
+    for each in report["to_clarify"]:
+        if each["code"] == "goal_before_horizon":
+            goal = application["customer"]["goals"][int(each["message"].split('"')[1])]
+            assert each["message"].endswith(other_money(bank, application, goal["date"])), each
 
     ranges = {"passing": ["suitable"], "not_ruled_out": ["suitable", "needs_clarification"]}
     for key, allowed in ranges.items():
