@@ -1,8 +1,10 @@
 #!/usr/bin/env python3
-"""Runs the built program on a large bank and on very deep nesting, and checks its sums and range."""
+"""Runs the built program on a large bank and on very deep nesting, and checks its sums, its range
+and its memory."""
 import json
 import os
 import random
+import resource
 import subprocess
 import time
 from decimal import Decimal
@@ -90,5 +92,40 @@ def check(name, products):
     assert run("--amount", str(most + Decimal("0.01")))["verdict"] == "unsuitable"
 
 
-check("wide", wide_products())
+def check_saver(products):
+    """She has 120 locked payments into the top fund, with a goal after each."""
+    bank = json.loads((EXAMPLES / "bank.json").read_text())
+    bank.update(products=products, scenarios=bank["scenarios"][:2])
+    bank["criteria"].update(issuer_exceptions={}, max_issuer_share=100)
+
+    months = [f"{2035 + n // 12}-{n % 12 + 1:02}" for n in range(120)]
+    application = json.loads((EXAMPLES / "application.json").read_text())
+    application["purchase"]["product"] = "f4-0"
+    application["customer"].update(
+        holdings=[{"product": "f4-0", "amount": 100, "locked_until": f"{m}-01"} for m in months],
+        goals=[{"name": m, "date": f"{m}-15", "amount": 100} for m in months],
+    )
+
+    Path("bank.json").write_text(json.dumps(bank))
+    Path("application.json").write_text(json.dumps(application))
+    report = run()
+    assert report["verdict"] == "unsuitable"
+    assert report["passing"] is None and report["not_ruled_out"] is None
+    assert [reason["message"] for reason in report["against"] + report["to_clarify"]] == [
+        "Money in the purchase is locked until 2033-01-01, and you may need it on 2030-01-09.",
+        "You would have 10,654.10 in property, and the bank's limit for you is 10,400.00.",
+        "The purchase includes property. How well do you know that kind of investment?",
+    ]
+    assert report["closest_limits_met"][2]["message"] == (
+        'By "2044-12" you need 18,000.00 for your goals and reserve. '
+        'After "market crash" you would have 43,467.79 that isn\'t locked.'
+    )
+
+    most_bytes = resource.getrusage(resource.RUSAGE_CHILDREN).ru_maxrss * 1024
+    assert most_bytes < 10**9, f"the saver took {most_bytes / 10**9:.1f} GB"
+
+
+wide = wide_products()
+check_saver(wide)
+check("wide", wide)
 check("deep", deep_products())
