@@ -129,18 +129,31 @@ they say that a call ends.
 
 **Only tested:** which reasons are given, with their names, other figures and words; that a limit
 that's met doesn't look broken; the order of the rows; that good terms are accepted and lose no
-product; refusing other bad input; reading JSON; the printed report and the command; and speed.
+product; refusing other bad input; reading JSON; the printed report and the command; and speed and
+memory.
 
 Tracing, verdicts and ranges are also compared with plain models, on generated cases.
 test/reference.py compares the built program's verdicts, reasons, ranges and exposures with exact
 fractions, on 1,500 random banks. test/large.py assesses 200 holdings, 50 goals and 30 scenarios
 against 50,000 assets in 2,271 funds, which takes about 1 s, and against funds that are nested
-100,000 deep. test/growth.py checks that thousands of goals or locked holdings stay cheap, and
-test/import.sh calls the library from another project.
+100,000 deep. It also holds the saver with 120 goals, below, to 1 GB. test/memory.py checks that funds
+that share their parts don't multiply the memory, test/growth.py that thousands of goals or locked
+holdings stay cheap, and test/import.sh calls the library from another project.
 
 ## What it costs
 
-The time and the memory grow with the parts of funds that her money reaches, times the dates on
-which it comes free. Her holdings' locks count as one date if no goal falls between them. So it
-takes many goals, with locks between them, to be slow: on test/large.py's bank, 50 such goals take
-several seconds and 2 GB, and 120 take 4 GB.
+The memory grows with the products that her money reaches, times the dates on which it comes free.
+The time grows with the parts of funds that it reaches, times those dates. Her holdings' locks count
+as one date if no goal falls between them, so it takes many goals, with locks between them, to be
+costly. Their number isn't limited. For a saver whose fund reaches all 50,000 assets of
+test/large.py's bank, with two scenarios:
+
+| Goals, with a lock before each | Memory | Time |
+|-|-|-|
+| 0 | 0.16 GB | 0.4 s |
+| 20 | 0.2 GB | 1.4 s |
+| 120 | 0.4 GB | 4 s |
+| 360 | 1.2 GB | 11 s |
+| 1,000 | 2.3 GB | 27 s |
+
+With 30 scenarios, 120 goals take the same memory and about 10 s.

@@ -5,7 +5,7 @@ import time { Date }
 import ./catalog { Asset, Catalog, Entry }
 import ./money { Grains, whole }
 import ./parcels {
-  Parcel, after_lock, has_rising_dates, is_locked_beyond, merge, sum_free_by, sum_of,
+  Parcel, Pile, after_lock, has_rising_dates, is_locked_beyond, merge, sum_free_by, sum_of,
 }
 import ./shares {
   Measure, full_share, is_within, per_millionth, rounding_allowance, roundings_in, share_of, traced,
@@ -59,7 +59,7 @@ pub spec fn are_in_catalog(exposures: [Exposure], catalog: Catalog) -> Bool {
 }
 
 // For each place in the catalog, the money that has reached it and is still to be traced.
-type Waiting = List<List<Parcel>>
+type Waiting = List<Pile>
 
 pub fn trace_stakes(catalog: Catalog, stakes: [Stake]) -> List<Exposure> {
   // The exposures add up exactly to the money invested.
@@ -81,7 +81,7 @@ pub fn trace_stakes(catalog: Catalog, stakes: [Stake]) -> List<Exposure> {
   }
 
   spec dates = possible_dates(catalog, stakes)
-  var waiting: Waiting = List.filled(catalog.entries.size, List<Parcel>())
+  var waiting: Waiting = List.filled(catalog.entries.size, Pile.new())
   for at, stake in stakes {
     invariant sum_waiting(waiting) == stakes[..at].sum(each => each.parcel.grains)
     invariant every day: Date {
@@ -106,13 +106,13 @@ pub fn trace_stakes(catalog: Catalog, stakes: [Stake]) -> List<Exposure> {
     invariant is_on_course(catalog, dates, invested, exposures, waiting)
 
     spec step = Step { exposures, arrived, waiting }
-    if arrived.is_empty() {
+    if arrived.parcels.is_empty() {
       proof stays_on_course(catalog, dates, invested, step, [], exposures, waiting)
       continue
     }
 
     entry = catalog.entries[waiting.size]
-    parcels = merge(arrived)
+    parcels = merge(arrived.parcels)
     spec merged = parcels
     match entry.product.contents {
       :asset(asset) => exposures.push(Exposure { id: entry.id, asset, parcels })
@@ -139,8 +139,8 @@ fn deliver(catalog: Catalog, stake: Stake, edit waiting: Waiting) {
 
   if stake.parcel.grains == 0 { return }
   free_on = after_lock(stake.parcel.free_on, catalog.entries[stake.place].product.locked_until)
-  waiting[stake.place].push(Parcel { ..stake.parcel, free_on })
-  proof pushing_gains(catalog, stake, free_on, old waiting, waiting)
+  waiting[stake.place].add(Parcel { ..stake.parcel, free_on })
+  proof adding_gains(catalog, stake, free_on, old waiting, waiting)
 }
 
 // Moves all the money in a fund into the fund's parts.

@@ -56,6 +56,58 @@ pub fn merge(parcels: [Parcel]) -> List<Parcel> {
   merged
 }
 
+// Collects parcels, and merges them as they come, so that its size depends on their dates and not
+// on their number.
+pub type Pile {
+  pub readonly parcels: List<Parcel>,
+  merged_count: Size,
+  next: Size,  // where the next parcel is likely to belong
+}
+  // So it never has more than twice as many parcels as dates.
+  claim @merged_count <= @parcels.size <= 2 * @merged_count
+  claim has_rising_dates(@parcels[..@merged_count])
+
+pub fn Pile.new() -> Pile {
+  claim result.parcels == []
+
+  Pile { parcels: [], merged_count: 0, next: 0 }
+}
+
+pub spec fn Pile.has_gained(self, before: Pile, parcel: Parcel) -> Bool {
+  sum_of(@parcels) == sum_of(before.parcels) + parcel.grains
+    and (every day: Date {
+      sum_free_by(@parcels, day)
+        == sum_free_by(before.parcels, day) + if day < parcel.free_on { 0 } else { parcel.grains }
+    })
+    and every each in @parcels {
+      each.free_on == parcel.free_on or before.parcels.any(given => given.free_on == each.free_on)
+    }
+}
+
+pub fn Pile.add(edit self, parcel: Parcel) {
+  claim @has_gained(old self, parcel)
+
+  if @place_of(parcel.free_on) is some(at) {
+    @parcels[at].grains += parcel.grains
+    @next = at + 1
+    return
+  }
+
+  // Inserting each new date in its place would take time that grows with the square of the dates.
+  @parcels.push(parcel)
+  if @parcels.size > 2 * @merged_count {
+    @parcels = merge(@parcels)
+    @merged_count = @parcels.size
+  }
+}
+
+// A fund passes its parcels down in the order of their dates, so trying `next` saves most searches.
+fn Pile.place_of(self, day: Date) -> Size? {
+  if @parcels.get(@next)?.free_on == day { return @next }
+  at = @parcels[..@merged_count].partition_point(parcel => parcel.free_on < day)
+  if @parcels.get(at)?.free_on == day { at } else { none }
+}
+
 // Says how much of some parcels has come by any day, without adding them up again for each goal.
 pub type RunningTotals { parcels: List<Parcel>, totals: List<Grains> }
   claim has_rising_dates(@parcels) and @totals.size == @parcels.size + 1

@@ -1,10 +1,10 @@
 // The terms and lemmas for the proof of `trace_stakes`.
 part of look_through
 
-spec fn sum_waiting(waiting: [List<Parcel>]) -> Int { waiting.sum(parcels => sum_of(parcels)) }
+spec fn sum_waiting(waiting: [Pile]) -> Int { waiting.sum(pile => sum_of(pile.parcels)) }
 
-spec fn waiting_free_by(waiting: [List<Parcel>], day: Date) -> Int {
-  waiting.sum(parcels => sum_free_by(parcels, day))
+spec fn waiting_free_by(waiting: [Pile], day: Date) -> Int {
+  waiting.sum(pile => sum_free_by(pile.parcels, day))
 }
 
 // Money is only ever free on a stake's date or a lock's, which limits the parcels to be rounded.
@@ -31,8 +31,8 @@ spec fn Dates.include(self, parcels: [Parcel]) -> Bool {
   every parcel in parcels { @list.has(parcel.free_on) }
 }
 
-spec fn Dates.cover(self, catalog: Catalog, waiting: [List<Parcel>]) -> Bool {
-  @has_every_lock(catalog) and every parcels in waiting { @include(parcels) }
+spec fn Dates.cover(self, catalog: Catalog, waiting: [Pile]) -> Bool {
+  @has_every_lock(catalog) and every pile in waiting { @include(pile.parcels) }
 }
 
 spec fn roundings_from(catalog: Catalog, place: Int) -> Int {
@@ -70,19 +70,14 @@ spec fn share_inside(catalog: Catalog, measure: Measure, place: Int) -> Int {
 
 // The grains that a measure should count of the money that's still to be traced, times
 // `full_share()`.
-spec fn waiting_share(catalog: Catalog, measure: Measure, waiting: [List<Parcel>]) -> Int {
+spec fn waiting_share(catalog: Catalog, measure: Measure, waiting: [Pile]) -> Int {
   last = waiting.last() else return 0
   waiting_share(catalog, measure, waiting[..waiting.size - 1])
-    + measure.grains_in(last) * share_inside(catalog, measure, waiting.size - 1)
+    + measure.grains_in(last.parcels) * share_inside(catalog, measure, waiting.size - 1)
 }
 
 // What `trace_stakes` has, once it has delivered some stakes and before it traces them.
-spec fn holds_stakes(
-  catalog: Catalog,
-  dates: Dates,
-  stakes: [Stake],
-  waiting: [List<Parcel>],
-) -> Bool {
+spec fn holds_stakes(catalog: Catalog, dates: Dates, stakes: [Stake], waiting: [Pile]) -> Bool {
   waiting.size == catalog.entries.size
     and dates.cover(catalog, waiting)
     and every measure: Measure {
@@ -92,12 +87,7 @@ spec fn holds_stakes(
 }
 
 // What `deliver` does to the money that's waiting.
-spec fn has_gained(
-  catalog: Catalog,
-  stake: Stake,
-  before: [List<Parcel>],
-  after: [List<Parcel>],
-) -> Bool {
+spec fn has_gained(catalog: Catalog, stake: Stake, before: [Pile], after: [Pile]) -> Bool {
   adds_only(catalog, stake.parcel.free_on, before, after) and every measure: Measure {
     waiting_share(catalog, measure, after)
       == waiting_share(catalog, measure, before) + stake_share(catalog, measure, stake)
@@ -105,29 +95,24 @@ spec fn has_gained(
 }
 
 // The only dates that are new are this one, and those of locks.
-spec fn adds_only(
-  catalog: Catalog,
-  date: Date,
-  before: [List<Parcel>],
-  after: [List<Parcel>],
-) -> Bool {
+spec fn adds_only(catalog: Catalog, date: Date, before: [Pile], after: [Pile]) -> Bool {
   after.size == before.size and every dates: Dates {
     if dates.list.has(date) and dates.cover(catalog, before) { dates.cover(catalog, after) }
   }
 }
 
-proof fn pushing_gains(
+proof fn adding_gains(
   catalog: Catalog,
   stake: Stake,
   free_on: Date,
-  before: [List<Parcel>],
-  after: [List<Parcel>],
+  before: [Pile],
+  after: [Pile],
 ) {
   require stake.place < before.size, stake.place < catalog.entries.size
   require free_on
     == after_lock(stake.parcel.free_on, catalog.entries[stake.place].product.locked_until)
-  require after
-    == before.with_item_at(stake.place, before[stake.place] + [Parcel { ..stake.parcel, free_on }])
+  require after.size == before.size, after == before.with_item_at(stake.place, after[stake.place])
+  require after[stake.place].has_gained(before[stake.place], Parcel { ..stake.parcel, free_on })
   claim has_gained(catalog, stake, before, after)
 
   prove every measure: Measure {
@@ -142,14 +127,14 @@ proof fn pushing_gains(
 proof fn one_place_changes(
   catalog: Catalog,
   measure: Measure,
-  before: [List<Parcel>],
-  after: [List<Parcel>],
+  before: [Pile],
+  after: [Pile],
   place: Int,
 ) {
   require 0 <= place < before.size, after.size == before.size
   require every other in 0..before.size { other == place or after[other] == before[other] }
   claim waiting_share(catalog, measure, after) - waiting_share(catalog, measure, before)
-    == (measure.grains_in(after[place]) - measure.grains_in(before[place]))
+    == (measure.grains_in(after[place].parcels) - measure.grains_in(before[place].parcels))
       * share_inside(catalog, measure, place)
 
   last = before.size - 1
@@ -212,8 +197,8 @@ proof fn weighted_is_bounded(catalog: Catalog, measure: Measure, place: Int, cou
 spec fn has_passed_down(
   catalog: Catalog,
   parcels: [Parcel],
-  before: [List<Parcel>],
-  after: [List<Parcel>],
+  before: [Pile],
+  after: [Pile],
 ) -> Bool {
   fund = catalog.entries.get(before.size) else return false
   after.size == before.size
@@ -236,8 +221,8 @@ spec fn has_gained_pieces(
   free_on: Date,
   pieces: [Int],
   count: Int,
-  before: [List<Parcel>],
-  after: [List<Parcel>],
+  before: [Pile],
+  after: [Pile],
 ) -> Bool {
   adds_only(catalog, free_on, before, after) and every measure: Measure {
     gain = weighted(catalog, measure, fund.places, pieces, count)
@@ -250,8 +235,8 @@ proof fn pieces_pass_down(
   catalog: Catalog,
   parcel: Parcel,
   pieces: [Int],
-  before: [List<Parcel>],
-  after: [List<Parcel>],
+  before: [Pile],
+  after: [Pile],
 ) {
   require before.size < catalog.entries.size
 
@@ -341,9 +326,9 @@ proof fn rounding_down_costs_little(grains: Int, exact: Int) {
 spec fn is_on_course(
   catalog: Catalog,
   dates: Dates,
-  invested: [List<Parcel>],
+  invested: [Pile],
   exposures: [Exposure],
-  waiting: [List<Parcel>],
+  waiting: [Pile],
 ) -> Bool {
   waiting.size <= catalog.entries.size
     and dates.cover(catalog, waiting)
@@ -357,7 +342,7 @@ spec fn is_on_course(
 }
 
 // What `trace_stakes` has as it takes up the money that has arrived at one place.
-spec data Step { exposures: List<Exposure>, arrived: List<Parcel>, waiting: List<List<Parcel>> }
+spec data Step { exposures: List<Exposure>, arrived: Pile, waiting: List<Pile> }
 
 // The step's money was merged, and has become an exposure or gone down to a fund's parts.
 spec fn Step.leads_to(
@@ -365,13 +350,13 @@ spec fn Step.leads_to(
   catalog: Catalog,
   merged: [Parcel],
   exposures: [Exposure],
-  waiting: [List<Parcel>],
+  waiting: [Pile],
 ) -> Bool {
   entry = catalog.entries.get(@waiting.size) else return false
   waiting.size == @waiting.size
     and has_rising_dates(merged)
     and (every dates: Dates {
-      if dates.include(@arrived) and dates.cover(catalog, @waiting) {
+      if dates.include(@arrived.parcels) and dates.cover(catalog, @waiting) {
         dates.include(merged) and dates.cover(catalog, waiting)
       }
     })
@@ -381,7 +366,7 @@ spec fn Step.leads_to(
         traced(exposures, measure) + waiting_share(catalog, measure, waiting),
         traced(@exposures, measure)
           + waiting_share(catalog, measure, @waiting)
-          + measure.grains_in(@arrived) * share_inside(catalog, measure, waiting.size),
+          + measure.grains_in(@arrived.parcels) * share_inside(catalog, measure, waiting.size),
       )
     }
 }
@@ -389,11 +374,11 @@ spec fn Step.leads_to(
 proof fn stays_on_course(
   catalog: Catalog,
   dates: Dates,
-  invested: [List<Parcel>],
+  invested: [Pile],
   step: Step,
   merged: [Parcel],
   exposures: [Exposure],
-  waiting: [List<Parcel>],
+  waiting: [Pile],
 ) {
   require is_on_course(catalog, dates, invested, step.exposures, step.waiting + [step.arrived])
   require step.leads_to(catalog, merged, exposures, waiting)
@@ -404,7 +389,7 @@ proof fn stays_on_course(
   prove every measure: Measure {
     waiting_share(catalog, measure, step.waiting + [step.arrived])
       == waiting_share(catalog, measure, step.waiting)
-        + measure.grains_in(step.arrived) * share_inside(catalog, measure, waiting.size)
+        + measure.grains_in(step.arrived.parcels) * share_inside(catalog, measure, waiting.size)
   }
 }
 
