@@ -294,7 +294,6 @@ pub proof fn sum_by_class(
 
   sum_by_names(groups.keys(), bought, is_counted)
   prove every exposure in bought { has_group(bought, :class, exposure.asset.class) }
-  prove every exposure in bought { groups.has(exposure.asset.class) }
   prove every exposure in bought { groups.keys().has(exposure.asset.class) }
   prove grains_in_classes(bought, class => groups.keys().has(class) and is_counted(class))
     == grains_in_classes(bought, is_counted)

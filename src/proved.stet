@@ -259,7 +259,6 @@ pub proof fn no_scenario_forces_an_early_sale(
     suitable_takes_clear_answers(bank, application)
     the_traced_money_is_hers(bank, application)
     stress.kept_is_rounded_down(portfolio.held, scenario, goal.date)
-    prove goal.date >= application.date
     prove traced(portfolio.held, measure) <= free
     prove cents_spoken_for(bank, application, goal.date) * grains_per_cent
       <= cash_left * grains_per_cent + free_and_kept(portfolio.held, scenario, goal.date)

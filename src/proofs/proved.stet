@@ -83,8 +83,6 @@ proof fn what_is_left(
   }
 
   prove bought * full_share() * amount <= traced(portfolio.bought, measure) * amount
-  prove traced(portfolio.held, measure) + traced(portfolio.bought, measure) * amount
-    <= at_most(bank, application, measure)
 }
 
 proof fn unknown_is_short_or_unanswered(
@@ -127,12 +125,8 @@ proof fn unknown_classes_are_negligible(
   claim (in_purchase(bank, application, measure) - purchase_allowance(bank, application)) * whole
     <= amount * one_cent() * share
 
-  gaps = fit.grains_short(portfolio.bought, bank.criteria, answers)
-    + fit.grains_unanswered(portfolio.bought, bank.criteria, answers)
   unknown_is_short_or_unanswered(portfolio.bought, bank, application, classes)
-  prove gaps * whole <= grains_per_cent * share
   prove traced(portfolio.bought, measure) * whole <= one_cent() * share
-  prove traced(portfolio.bought, measure) * amount * whole <= amount * one_cent() * share
 }
 
 proof fn review_decides(bank: Bank, application: Application, portfolio: Portfolio) {
