@@ -6,10 +6,15 @@ import ./money { Amount, Percent }
 import ./portfolio { Holding, Portfolio }
 import ./questionnaire { Experience, Questionnaire, Willingness }
 import ./review { Customer }
+import ./saving { SavingPlan }
 
 pub const today = date("2027-01-09")
 
 pub fn date(text: Str) -> Date { Date.read(text) else panic("a test's dates are valid") }
+
+pub fn plan_of(monthly: Amount, from: Str = "2027-02-01", until: Str = "2056-12-01") -> SavingPlan {
+  SavingPlan { monthly, from: date(from), until: date(until) }
+}
 
 pub fn asset(class: Str, issuer: Str, locked_until: Date? = none) -> Product {
   Product { contents: :asset(Asset { class, issuer }), locked_until }
