@@ -14,12 +14,15 @@ import ./src/portfolio
 import ./src/questionnaire
 import ./src/report
 import ./src/review
+import ./src/saving
 import ./src/suitability
 import ./src/wording
 
-// Fails if a product is unknown, or if her money or her goals add up to too much.
+pub type MonthCount = banks.MonthCount
+
+// Fails if a product is unknown, or if her money, her goals or her payments add up to too much.
 pub fn assess(bank: Bank, application: Application) -> Assessment
-    fails GoalsTooLarge | PortfolioError {
+    fails GoalsTooLarge | PortfolioError | SavingTooLarge {
   // So the rules in src/proved.stet hold of this too.
   claim same as suitability.assess
 
@@ -47,6 +50,7 @@ pub type Application = suitability.Application
 pub type Customer = review.Customer
 pub type Holding = portfolio.Holding
 pub type Goal = goals.Goal
+pub type SavingPlan = saving.SavingPlan
 pub type Questionnaire = questionnaire.Questionnaire
 pub type Willingness = questionnaire.Willingness
 pub type Attitude = banks.Attitude
@@ -73,3 +77,4 @@ pub type TermsError = banks.TermsError
 pub type CatalogError = catalog.CatalogError
 pub type PortfolioError = portfolio.PortfolioError
 pub type GoalsTooLarge = goals.GoalsTooLarge
+pub type SavingTooLarge = saving.SavingTooLarge

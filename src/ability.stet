@@ -7,14 +7,16 @@ import ./limits { Limit, Line, are_met, purchase_amount }
 import ./money { Amount, Money, grains_per_cent, to_grains }
 import ./parcels { Parcel, RunningTotals }
 import ./portfolio { Portfolio }
-import ./stress { Stressed, applies_to, free_after, lost_in }
+import ./saving { SavingPlan }
+import ./stress { Stressed, applies_to, cents_saved, free_after, lost_in, savings_in }
 
-// What her money has to provide for.
+// What her money has to provide for, and what she'll add to it.
 pub data Needs {
   today: Date,
   goals: List<Goal>,
   reserve: Money,
   bearable_loss: Amount?,  // none until she has answered
+  saving_plans: List<SavingPlan> = [],
 }
 
 // Returns all that she needs by each day. Earlier goals and the reserve are part of it, so that no
@@ -30,6 +32,11 @@ pub fn Needs.totals(self) -> RunningTotals {
 
 pub spec fn cents_needed(needs: Needs, day: Date) -> Int {
   needs.reserve.units + cents_due(needs.goals, needs.today, day)
+}
+
+// The part of what she needs by a day that her saving doesn't provide in a scenario.
+pub spec fn cents_to_find(needs: Needs, scenario: Scenario, day: Date) -> Int {
+  cents_needed(needs, day) - cents_saved(needs.saving_plans, needs.today, scenario, day)
 }
 
 pub spec fn can_bear(
@@ -70,7 +77,8 @@ pub spec fn is_covered(
   day: Date,
 ) -> Bool {
   day < needs.today
-    or cents_needed(needs, day) * grains_per_cent <= free_after(portfolio, scenario, amount, day)
+    or cents_to_find(needs, scenario, day) * grains_per_cent
+      <= free_after(portfolio, scenario, amount, day)
 }
 
 pub fn limits_for(portfolio: Portfolio, needs: Needs, scenarios: [Scenario]) -> List<Limit> {
@@ -103,6 +111,7 @@ fn scenario_limits(portfolio: Portfolio, needs: Needs, scenario: Scenario) -> Li
 
   stressed = Stressed.new(portfolio, scenario)
   needed = needs.totals()
+  savings = savings_in(scenario, needs.saving_plans, needs.today)
   var found = List<Limit>()
   if needs.bearable_loss is some(bearable) {
     found.push(Limit {
@@ -121,10 +130,12 @@ fn scenario_limits(portfolio: Portfolio, needs: Needs, scenario: Scenario) -> Li
     }
 
     if goal.is_past(needs.today) { continue }
+    saved = savings.by(goal.date)
     found.push(Limit {
       check: :goal(goal.name, scenario.name),
       figure: Line { fixed: needed.by(goal.date) },
-      bound: stressed.free_by(goal.date),
+      bound: stressed.free_by(goal.date).plus(Line.constant(saved)),
+      saved,
     })
   }
 

@@ -42,11 +42,14 @@ pub data Criteria {
   negligible_share: Percent = 0,
 }
 
+pub type MonthCount = Int where it >= 0
+
 // What each class of assets would lose, and any issuers that would fare worse than their class.
 pub data Scenario {
   name: Text,
   class_losses: Map<Text, Percent>,
   issuer_losses: Map<Text, Percent> = Map(),
+  months_without_saving: MonthCount = 0,  // from the application's date
 }
 
 // The millionths of an asset that a scenario takes. A Bank's scenarios leave out no class, but if

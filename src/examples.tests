@@ -7,7 +7,8 @@ import ./money { Amount, Percent }
 import ./portfolio { Holding }
 import ./questionnaire { Experience }
 import ./report { Report }
-import ./samples { date }
+import ./samples { date, plan_of }
+import ./saving { SavingPlan }
 import ./suitability { Application, Assessment, assess }
 import ./wording { Reason }
 
@@ -111,4 +112,106 @@ test "no scenario is named if her other money is all in cash" {
   ]
 
   expect report.passing == Range { min: 500, max: 20_000 }
+}
+
+// The cases about saving. A crash stops it for six months.
+fn saver(plans: [SavingPlan]) -> Application {
+  var application = json.decode_strict<Application>(application_json)
+  application.customer.saving_plans = plans
+  application
+}
+
+fn report_on(application: Application) -> Report {
+  var terms = json.decode_strict<Terms>(terms_json)
+  terms.scenarios[0].months_without_saving = 6
+  Report.new(assess(Bank.new(terms), application))
+}
+
+fn messages(reasons: [Reason]) -> List<Text> { reasons.map(reason => reason.message) }
+
+fn up_to(most: Amount) -> Range { Range { min: 500, max: most } }
+
+test "a plan covers her house deposit, to the cent" {
+  without = report_on(saver([]))
+  expect without.verdict == :unsuitable and without.to_clarify == []
+  expect messages(without.against) == [
+    `By "house deposit" you need 39,000.00 for your goals and reserve. After "market crash" you would have 36,950.00 that isn't locked.`,
+    `By "house deposit" you need 39,000.00 for your goals and reserve. After "Acme fails" you would have 37,770.00 that isn't locked.`,
+  ]
+
+  enough = report_on(saver([plan_of(68.34, "2027-02-09")]))
+  expect enough.verdict == :suitable and enough.passing == up_to(20_000.68)
+
+  short = report_on(saver([plan_of(68.33, "2027-02-09")]))
+  expect short.verdict == :unsuitable and short.to_clarify == []
+  expect messages(short.against) == [
+    `By "house deposit" you need 39,000.00 for your goals and reserve. After "market crash" you would have 38,999.90 that isn't locked. That includes 2,049.90 that you have yet to save.`,
+  ]
+}
+
+fn saving_for_car(day: Str) -> Report {
+  var application = saver([plan_of(1000, "2026-10-31", "2028-02-29")])
+  application.customer.goals = [Goal { name: "car", date: date(day), amount: 39_000 }]
+  report_on(application)
+}
+
+test "a payment on a goal's date counts toward it, and a later one doesn't" {
+  report = saving_for_car("2028-02-29")
+  expect report.verdict == :unsuitable
+  expect messages(report.against) == [
+    `By "car" you need 45,000.00 for your goals and reserve. After "market crash" you would have 44,950.00 that isn't locked. That includes 8,000.00 that you have yet to save.`,
+  ]
+  expect messages(report.to_clarify) == [
+    `You plan to stay invested past "car", but need 45,000.00 by then, and after "market crash" your other free money would be 30,750.00. That includes 8,000.00 that you have yet to save.`,
+  ]
+  expect report.passing == up_to(5750) and report.not_ruled_out == up_to(19_827.58)
+
+  earlier = saving_for_car("2028-02-28")
+  expect earlier.against.size == 1 and earlier.to_clarify.size == 1
+  expect messages(earlier.against + earlier.to_clarify)
+    .all(message => message.ends_with("That includes 7,000.00 that you have yet to save."))
+  expect earlier.passing == up_to(4750)
+}
+
+fn saving_in_cash(day: Str) -> Report {
+  var application = saver([plan_of(1000, "2027-01-09")])
+  application.customer.cash = 60_000
+  application.customer.holdings = []
+  application.customer.goals = [Goal { name: "car", date: date(day), amount: 36_000 }]
+  application.purchase.amount = 25_000
+  report_on(application)
+}
+
+test "a scenario that only stops her payments is named" {
+  report = saving_in_cash("2028-01-09")
+  expect report.verdict == :needs_clarification and report.passing == up_to(24_000)
+  expect messages(report.to_clarify) == [
+    `You plan to stay invested past "car", but need 42,000.00 by then, and after "market crash" your other free money would be 41,000.00. That includes 6,000.00 that you have yet to save.`,
+  ]
+
+  sooner = saving_in_cash("2027-07-09")
+  expect sooner.verdict == :needs_clarification and sooner.passing == up_to(18_000)
+  expect messages(sooner.to_clarify) == [
+    `You plan to stay invested past "car", but need 42,000.00 by then, and after "market crash" your other free money would be 35,000.00.`,
+  ]
+}
+
+fn without_goals(amount: Amount) -> Application {
+  var application = saver([plan_of(1000)])
+  application.customer.cash = 10_000
+  application.customer.goals = []
+  application.purchase.amount = amount
+  application
+}
+
+test "saving doesn't pay for the purchase or the reserve" {
+  report = report_on(without_goals(4000.01))
+  expect report.verdict == :unsuitable and report.passing == up_to(4000)
+  expect report.against.map(reason => reason.code) == ["reserve"] and report.to_clarify == []
+}
+
+test "a thousand small plans that never end come to the same as one" {
+  report = report_on(saver([plan_of(500, until: "9999-12-01")]))
+  expect report.verdict == :suitable
+  expect report_on(saver(List.filled(1000, plan_of(0.5, until: "9999-12-01")))) == report
 }

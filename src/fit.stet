@@ -1,7 +1,7 @@
 // Whether a purchase fits what a customer knows, how long she can wait, how much risk she wants,
 // and the bank's limits on concentration.
 import time { Date }
-import ./ability { Needs, cents_needed }
+import ./ability { Needs, cents_to_find }
 import ./bank { Criteria, Knowledge, Scenario }
 import ./catalog { Product }
 import ./limits { Limit, Line, are_met }
@@ -211,7 +211,7 @@ pub spec fn can_wait_until(
   every goal in needs.goals {
     if needs.today <= goal.date and goal.date < horizon {
       every scenario in scenarios {
-        cents_needed(needs, goal.date) * grains_per_cent
+        cents_to_find(needs, scenario, goal.date) * grains_per_cent
           <= (portfolio.cash.units - amount.units) * grains_per_cent
             + free_and_kept(portfolio.held, scenario, goal.date)
       }
@@ -242,16 +242,16 @@ pub fn horizon_limits(
   goals = needs.goals.filter(goal => not goal.is_past(needs.today) and goal.date < horizon)
   if goals.is_empty() { return [] }
 
-  outlooks = stress.outlooks(portfolio, scenarios)
+  outlooks = stress.outlooks(portfolio, needs.saving_plans, needs.today, scenarios)
   needed = needs.totals()
   goals.map(goal => {
     // The first of a tie is chosen, so no scenario is named unless it takes some of this money.
-    worst =
-      outlooks.min_by(outlook => outlook.held.by(goal.date)) else panic("there's always today's")
+    worst = outlooks.min_by(outlook => outlook.by(goal.date)) else panic("there's always today's")
     Limit {
       check: :goal_before_horizon(goal.name, worst.scenario),
       figure: Line { fixed: needed.by(goal.date) },
-      bound: portfolio.cash_left().plus(Line { fixed: worst.held.by(goal.date) }),
+      bound: portfolio.cash_left().plus(Line { fixed: worst.by(goal.date) }),
+      saved: worst.saved.by(goal.date),
     }
   })
 }

@@ -4,7 +4,7 @@ import ./limits { range_meeting }
 import ./money { Amount }
 import ./portfolio { Holding }
 import ./questionnaire { Experience }
-import ./samples { date, fund, sample_answers, sample_portfolio, sample_terms, today }
+import ./samples { date, fund, plan_of, sample_answers, sample_portfolio, sample_terms, today }
 
 const criteria = sample_terms().criteria
 
@@ -136,6 +136,31 @@ test "each goal names the scenario that leaves her least by its date, or the fir
   ]
 
   expect found.map(limit => limit.measure(10_000).bound) == [100, 340, 520, 520]
+}
+
+test "the scenario that leaves her least is chosen with her saving, and may only stop a payment" {
+  goals = ["2027-01-31", "2027-02-01", "2027-03-01", "2027-04-01", "2027-05-01"].map(day => Goal {
+    name: day,
+    date: date(day),
+    amount: 0,
+  })
+
+  var scenarios = sample_terms().scenarios
+  scenarios[1].months_without_saving = 3
+
+  // Once the shares are free, a crash takes 90 more of them than rising rates do.
+  portfolio =
+    buying("shares", [Holding { product: "acme", amount: 300, locked_until: goals[2].date }])
+  needs = Needs { today, goals, reserve: 0, bearable_loss: none, saving_plans: [plan_of(40)] }
+  found = horizon_limits(portfolio, needs, scenarios, date("2040-01-01"))
+  expect found.map(limit => limit.measure(10_000)).map(each => (each.check, each.bound, each.saved))
+    == [
+      (:goal_before_horizon("2027-01-31", none), 0, 0),
+      (:goal_before_horizon("2027-02-01", "rates"), 0, 0),
+      (:goal_before_horizon("2027-03-01", "crash"), 260, 80),
+      (:goal_before_horizon("2027-04-01", "rates"), 270, 0),
+      (:goal_before_horizon("2027-05-01", "rates"), 310, 40),
+    ]
 }
 
 test "the tolerated loss is a share of all her money" {

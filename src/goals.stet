@@ -3,7 +3,7 @@ import time { Date }
 import ./money { Amount, grains_per_cent, max_amount, to_grains }
 import ./parcels { Parcel, sum_free_by }
 
-// `amount` is what she needs out of the money that she has today.
+// `amount` is what she needs out of the money that she has today, and what she'll save by then.
 pub data Goal { name: Text, date: Date, amount: Amount }
 
 pub data GoalsTooLarge {}

@@ -33,7 +33,8 @@ pub type Check =
   // it, if any takes some.
   | goal_before_horizon(name: Text, scenario: Text?)
 
-pub data Limit { check: Check, figure: Line, bound: Line }
+// `saved` is the part of the bound that she has yet to save.
+pub data Limit { check: Check, figure: Line, bound: Line, saved: Money = 0 }
 
 pub spec fn is_met(limit: Limit, amount: Amount) -> Bool {
   limit.figure.fixed + limit.figure.per_cent * amount.units
@@ -50,8 +51,8 @@ pub fn Limit.holds(self, amount: Amount) -> Bool {
   @figure.at(amount) <= @bound.at(amount)
 }
 
-// A limit's two sides for one amount, in cents.
-pub data Measurement { check: Check, figure: Money, bound: Money }
+// A limit's two sides for one amount, in cents, and the part of the bound that she has yet to save.
+pub data Measurement { check: Check, figure: Money, bound: Money, saved: Money = 0 }
 
 // The figure is rounded up and the bound down, so that a broken limit never looks met. One side of
 // every limit is whole cents, so a limit that's met doesn't look broken either.
@@ -62,6 +63,7 @@ pub fn Limit.measure(self, amount: Amount) -> Measurement {
     check: @check,
     figure: Money.units(-Int((-@figure.at(amount)).floor_div(grains_per_cent))),
     bound: Money.units(Int(@bound.at(amount).floor_div(grains_per_cent))),
+    saved: @saved,
   }
 }
 

@@ -126,6 +126,26 @@ test "a bad application gets no verdict" with scenarios {
   )
 }
 
+fn expect_plan_refused(plan: Str, message: Str) {
+  expect_refused(`"cash"`, `"saving_plans": [` + plan + `], "cash"`, "application: {message}")
+}
+
+test "a bad saving plan, or a negative time without saving, gets no verdict" with scenarios {
+  expect_plan_refused(
+    `{"monthly": 10000000000000, "from": "2027-02-01", "until": "2027-03-01"}`,
+    "the payments to come add up to more than 10,000,000,000,000.00",
+  )
+  expect_plan_refused(
+    `{"monthly": 500, "from": "2027-02-01", "until": "2027-01-31"}`,
+    `"customer.saving_plans[0]": has an until before its from`,
+  )
+  expect_refused(
+    `"name": "market crash"`,
+    `"name": "market crash", "months_without_saving": -1`,
+    `bank: "scenarios[0].months_without_saving": must be at least 0`,
+  )
+}
+
 test "a lock that's given twice gets no verdict, since the second could undo the first"
     with scenarios {
   expect_refused(

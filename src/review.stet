@@ -9,14 +9,16 @@ import ./limits { Limit, Line, Range, are_met, includes, purchase_amount, range_
 import ./money { Amount }
 import ./portfolio { Holding, Portfolio }
 import ./questionnaire { Question, Questionnaire, is_clear, is_consistent }
+import ./saving { SavingPlan }
 import ./stress { applies_to }
 
-// The lists have no defaults, since one that was forgotten would let too much pass.
+// Her holdings and goals have no defaults, since one that was forgotten would let too much pass.
 pub data Customer {
   cash: Amount,
   holdings: List<Holding>,
   goals: List<Goal>,
   questionnaire: Questionnaire = Questionnaire {},
+  saving_plans: List<SavingPlan> = [],
 }
 
 internal fn Customer.needs(self, bank: Bank, today: Date) -> Needs {
@@ -25,6 +27,7 @@ internal fn Customer.needs(self, bank: Bank, today: Date) -> Needs {
     goals: @goals,
     reserve: @questionnaire.reserve(bank.criteria),
     bearable_loss: @questionnaire.bearable_loss,
+    saving_plans: @saving_plans,
   }
 }
 

@@ -3,9 +3,10 @@ import time { Date }
 import ./bank { Scenario, millionths_lost }
 import ./limits { Line }
 import ./look_through { Exposure, exposed_free_by, sum_exposed }
-import ./money { Amount, Grains, Millionths, grains_per_cent, whole }
+import ./money { Amount, Grains, Millionths, grains_per_cent, to_grains, whole }
 import ./parcels { Parcel, RunningTotals, sum_free_by, sum_of, total }
 import ./portfolio { Portfolio }
+import ./saving { SavingPlan, Savings, cents_paid }
 import ./shares { Measure, full_share, per_millionth, traced }
 
 // The grains that a scenario leaves. Only the total is rounded, and it's rounded down.
@@ -129,20 +130,54 @@ pub fn Stressed.free_by(self, day: Date) -> Line {
   @cash_left.plus(Line { fixed: @held.by(day), per_cent: @bought.by(day) })
 }
 
-// What's free of her holdings by each day, after a scenario or, with none, as they are today.
-pub data Outlook { scenario: Text?, held: KeptTotals }
+// The payments that she makes by a day, without those that the scenario stops.
+pub spec fn cents_saved(plans: [SavingPlan], today: Date, scenario: Scenario, day: Date) -> Int {
+  last_missed = today.plus_months(scenario.months_without_saving) else return 0
+  cents_paid(plans, last_missed, day)
+}
+
+pub fn savings_in(scenario: Scenario, plans: [SavingPlan], today: Date) -> Savings {
+  claim every day: Date {
+    result.sum_by(day) == cents_saved(plans, today, scenario, day)
+  }
+
+  last_missed = today.plus_months(scenario.months_without_saving) else return Savings.new([], today)
+  Savings.new(plans, last_missed)
+}
+
+// What's free of her holdings by each day, and what she has saved by then, after a scenario or,
+// with none, if nothing goes wrong.
+pub data Outlook { scenario: Text?, held: KeptTotals, saved: Savings }
+
+pub spec fn Outlook.sum_by(self, day: Date) -> Int {
+  @held.sum_by(day) + @saved.sum_by(day) * grains_per_cent
+}
+
+pub fn Outlook.by(self, day: Date) -> i128 {
+  claim result == @sum_by(day)
+
+  @held.by(day) + to_grains(@saved.by(day))
+}
 
 // Returns today's outlook, and then each scenario's.
-pub fn outlooks(portfolio: Portfolio, scenarios: [Scenario]) -> List<Outlook> {
+pub fn outlooks(
+  portfolio: Portfolio,
+  plans: [SavingPlan],
+  today: Date,
+  scenarios: [Scenario],
+) -> List<Outlook> {
   proved require every scenario in scenarios { applies_to(scenario, portfolio) }
   claim result.size == scenarios.size + 1
   claim every day: Date {
-    result[0].held.sum_by(day) == exposed_free_by(portfolio.held, day)
+    result[0].sum_by(day)
+      == exposed_free_by(portfolio.held, day) + cents_paid(plans, today, day) * grains_per_cent
   }
 
   claim every at, scenario in scenarios {
     every day: Date {
-      result[at + 1].held.sum_by(day) == free_and_kept(portfolio.held, scenario, day)
+      result[at + 1].sum_by(day)
+        == free_and_kept(portfolio.held, scenario, day)
+          + cents_saved(plans, today, scenario, day) * grains_per_cent
     }
   }
 
@@ -155,10 +190,12 @@ pub fn outlooks(portfolio: Portfolio, scenarios: [Scenario]) -> List<Outlook> {
     keep(exposure.parcels, whole, edit intact)
   }
 
-  var found: List<Outlook> = [Outlook { scenario: none, held: KeptTotals.new(intact) }]
+  var found: List<Outlook> = [
+    Outlook { scenario: none, held: KeptTotals.new(intact), saved: Savings.new(plans, today) },
+  ]
   for scenario in scenarios {
     held = KeptTotals.new(after_losses(portfolio.held, scenario))
-    found.push(Outlook { scenario: scenario.name, held })
+    found.push(Outlook { scenario: scenario.name, held, saved: savings_in(scenario, plans, today) })
   }
 
   found

@@ -9,6 +9,7 @@ import ./money { Amount, max_amount }
 import ./portfolio { Holding, Portfolio, Row, are_known, with_locks_at_goals }
 import ./questionnaire { Question }
 import ./review { Customer, Review, Verdict }
+import ./saving
 
 // `date` is the day of the check. The purchase is paid for from the customer's cash.
 pub data Application { date: Date, customer: Customer, purchase: Holding }
@@ -42,14 +43,17 @@ spec fn can_be_assessed(bank: Bank, application: Application) -> Bool {
     and customer.cash.units + customer.holdings.sum(holding => holding.amount.units)
       <= max_amount.units
     and customer.goals.sum(goal => goal.amount.units) <= max_amount.units
+    and saving.cents_to_come(customer.saving_plans, application.date) <= max_amount.units
 }
 
-// Fails if a product is unknown, or if her money or her goals add up to more than `max_amount`.
+// Fails if a product is unknown, or if her money, her goals or her payments to come add up to more
+// than `max_amount`.
 pub fn assess(bank: Bank, application: Application) -> Assessment {
   claim succeeds == can_be_assessed(bank, application)
 
   Application { date, customer, purchase } = application
   goals.check_total(customer.goals)
+  saving.check_total(customer.saving_plans, date)
   portfolio = portfolio_for(bank, application)
   review = Review.new(bank, date, customer, portfolio, purchase.product)
 

@@ -1,6 +1,6 @@
-import ./bank { ClassCriteria }
+import ./bank { ClassCriteria, MonthCount }
 import ./goals { Goal }
-import ./money { Percent }
+import ./money { Money, Percent }
 import ./questionnaire { Experience }
 import ./samples { asset, date, fund, sample_customer, sample_terms, today }
 
@@ -90,12 +90,14 @@ test "any amounts, rates and dates get an assessment" (
   rates: [Percent; 4],
   reserve_months: u8,
   recommended_months: u16,
+  months_without_saving: MonthCount,
   day: Date,
 ) {
   var terms = sample_terms()
   terms.products["mixed"] = fund([("shares", rates[0]), ("part_locked", 100 - rates[0])])
   terms.products["mixed"].recommended_months = recommended_months
   terms.scenarios[0].class_losses["equity"] = rates[1]
+  terms.scenarios[0].months_without_saving = months_without_saving
   terms.criteria.max_issuer_share = rates[2]
   terms.criteria.negligible_share = rates[3]
   terms.criteria.reserve_months = reserve_months
@@ -114,6 +116,16 @@ test "any amounts, rates and dates get an assessment" (
   for edit goal in application.customer.goals {
     goal.amount = min(goal.amount, goal_room)
     goal_room -= goal.amount
+  }
+
+  var saving_room = max_amount
+  for edit plan in application.customer.saving_plans {
+    count = plan.payment_count(day, plan.until)
+    if count > 0 {
+      plan.monthly = min(plan.monthly, Money.units(saving_room.units / count))
+    }
+
+    saving_room -= plan.monthly * count
   }
 
   assessment = assess(Bank.new(terms), application)

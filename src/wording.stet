@@ -12,8 +12,17 @@ fn percent_text(percent: Percent) -> Text { "{percent.text().without_trailing_ze
 
 fn reason(code: Str, message: Str) -> Reason { Reason { code, message } }
 
-// Each sentence gives both sides, so it's true whether or not the limit is met.
 pub fn of_measurement(measurement: Measurement) -> Reason {
+  var worded = of_both_sides(measurement)
+  if measurement.saved > 0 {
+    worded.message += " That includes {money_text(measurement.saved)} that you have yet to save."
+  }
+
+  worded
+}
+
+// Each sentence gives both sides, so it's true whether or not the limit is met.
+fn of_both_sides(measurement: Measurement) -> Reason {
   figure = money_text(measurement.figure)
   bound = money_text(measurement.bound)
   match measurement.check {
