@@ -81,6 +81,35 @@ pub spec fn is_covered(
       <= free_after(portfolio, scenario, amount, day)
 }
 
+// She could lose some cents of all her money, and still have her reserve and every goal.
+pub spec fn can_spare(cents: Int, wealth: Amount, needs: Needs, scenarios: [Scenario]) -> Bool {
+  cents <= wealth.units - needs.reserve.units and every scenario in scenarios {
+    every goal in needs.goals {
+      goal.date < needs.today or cents <= wealth.units - cents_to_find(needs, scenario, goal.date)
+    }
+  }
+}
+
+// Returns what her goals and reserve leave of all her money.
+pub fn spare(wealth: Amount, needs: Needs, scenarios: [Scenario]) -> Money {
+  claim every cents: Int {
+    (cents <= result.units) == (cents <= 0 or can_spare(cents, wealth, needs, scenarios))
+  }
+
+  needed = needs.totals()
+  goals = needs.goals.filter(goal => not goal.is_past(needs.today))
+  var least: Money = wealth - needs.reserve
+  for scenario in scenarios {
+    savings = savings_in(scenario, needs.saving_plans, needs.today)
+    for goal in goals {
+      due = Money.units(Int(needed.by(goal.date) / grains_per_cent))
+      least = min(least, wealth + savings.by(goal.date) - due)
+    }
+  }
+
+  max(least, 0)
+}
+
 pub fn limits_for(portfolio: Portfolio, needs: Needs, scenarios: [Scenario]) -> List<Limit> {
   proved require every scenario in scenarios { applies_to(scenario, portfolio) }
   claim every amount: Amount {

@@ -1,6 +1,6 @@
 import ./limits { range_meeting }
 import ./portfolio { Holding }
-import ./samples { date, sample_portfolio, sample_terms, today }
+import ./samples { date, plan_of, sample_portfolio, sample_terms, today }
 
 const no_needs = Needs { today, goals: [], reserve: 0, bearable_loss: none }
 
@@ -51,4 +51,19 @@ test "a large locked holding does nothing for an earlier goal" {
   pension = Holding { product: "deposit", amount: 1_000_000, locked_until: date("2050-01-01") }
   expect most("shares", with_goals([("2030-01-01", 9000), ("2050-01-01", 900_000)]), [pension])
     == 2500
+}
+
+test "what's spare is the least at any goal, in the scenario that stops her saving for longest" {
+  var scenarios = sample_terms().scenarios
+  scenarios[1].months_without_saving = 2
+
+  // She pays in 12 times a year, so the first goal is the tighter one.
+  var needs = with_goals([("2029-01-09", 100), ("2028-01-09", 5000), ("2020-01-01", 9000)])
+  needs.reserve = 1000
+  needs.saving_plans = [plan_of(100)]
+  expect spare(10_000, needs, scenarios) == 5000
+  expect spare(4999, needs, scenarios) == 0
+
+  needs.saving_plans = [plan_of(1000)]
+  expect spare(10_000, needs, scenarios) == 9000
 }

@@ -149,6 +149,36 @@ test "a plan covers her house deposit, to the cent" {
   ]
 }
 
+fn saving_for_retirement(plans: [SavingPlan]) -> Report {
+  var application = saver(plans)
+  application.customer.goals.push(Goal {
+    name: "retirement",
+    date: date("2057-01-09"),
+    amount: 300_000,
+  })
+
+  report_on(application)
+}
+
+test "she can list her retirement if she saves enough for it" {
+  without = saving_for_retirement([])
+  expect without.passing is none and without.not_ruled_out is none
+
+  report = saving_for_retirement([plan_of(900)])
+  expect report.verdict == :suitable and report.passing == up_to(23_793.10)
+}
+
+test "saving too little for her retirement leaves her less to lose" {
+  report = saving_for_retirement([plan_of(800)])
+  expect report.verdict == :unsuitable
+  expect messages(report.against) == [
+    `By "retirement" you need 339,000.00 for your goals and reserve. After "market crash" you would have 333,500.00 that isn't locked. That includes 282,400.00 that you have yet to save.`,
+  ]
+  expect messages(report.to_clarify)
+    == ["You say that you can bear to lose 15,000.00, but your goals and reserve leave 8,400.00."]
+  expect report.passing is none and report.not_ruled_out == up_to(1034.48)
+}
+
 fn saving_for_car(day: Str) -> Report {
   var application = saver([plan_of(1000, "2026-10-31", "2028-02-29")])
   application.customer.goals = [Goal { name: "car", date: date(day), amount: 39_000 }]
@@ -208,6 +238,16 @@ test "saving doesn't pay for the purchase or the reserve" {
   report = report_on(without_goals(4000.01))
   expect report.verdict == :unsuitable and report.passing == up_to(4000)
   expect report.against.map(reason => reason.code) == ["reserve"] and report.to_clarify == []
+}
+
+test "saving doesn't let her bear to lose more than she has above her reserve" {
+  var application = without_goals(4000)
+  application.customer.questionnaire.bearable_loss = 29_000.01
+  report = report_on(application)
+  expect report.against == []
+    and messages(report.to_clarify) == [
+      "You say that you can bear to lose 29,000.01, but your goals and reserve leave 29,000.00.",
+    ]
 }
 
 test "a thousand small plans that never end come to the same as one" {

@@ -29,6 +29,22 @@ spec fn cents_spoken_for(bank: Bank, application: Application, day: Date) -> Int
     + goals.cents_due(application.customer.goals, application.date, day)
 }
 
+// Her plans' payments that are to come by a day, and that a scenario doesn't stop.
+spec fn cents_saved(application: Application, scenario: Scenario, day: Date) -> Int {
+  stress.cents_saved(application.customer.saving_plans, application.date, scenario, day)
+}
+
+// What her reserve and her goals up to a day need from the money that she has today. A payment is
+// taken off just once, from all of those goals together.
+spec fn cents_from_her_money(
+  bank: Bank,
+  application: Application,
+  scenario: Scenario,
+  day: Date,
+) -> Int {
+  cents_spoken_for(bank, application, day) - cents_saved(application, scenario, day)
+}
+
 // The tests of her reserve, her goals and her ability. They read her own answers, and not the
 // code's `Needs`, and they don't read her willingness.
 spec fn is_affordable(bank: Bank, application: Application, portfolio: Portfolio) -> Bool {
@@ -41,7 +57,7 @@ spec fn is_affordable(bank: Bank, application: Application, portfolio: Portfolio
       })
         and every goal in customer.goals {
           goal.date < application.date
-            or cents_spoken_for(bank, application, goal.date) * grains_per_cent
+            or cents_from_her_money(bank, application, scenario, goal.date) * grains_per_cent
               <= free_after(portfolio, scenario, amount, goal.date)
         }
     }
@@ -221,7 +237,8 @@ pub proof fn no_lock_or_loss_leaves_a_goal_short(
     at_most(bank, application, Measure { selection: :left_after(scenario), free_by: goal.date })
 
   claim if assess(bank, application) returns assessment and assessment.verdict is not :unsuitable {
-    cents_spoken_for(bank, application, goal.date) * one_cent() <= cash_left * one_cent() + free
+    cents_from_her_money(bank, application, scenario, goal.date) * one_cent()
+      <= cash_left * one_cent() + free
   }
 
   if assess(bank, application) returns assessment and assessment.verdict is not :unsuitable {
@@ -229,7 +246,7 @@ pub proof fn no_lock_or_loss_leaves_a_goal_short(
     willingness_never_makes_up_for_inability(bank, application)
     the_traced_money_is_hers(bank, application)
     what_is_left(portfolio, bank, application, scenario, goal.date)
-    prove cents_spoken_for(bank, application, goal.date) * grains_per_cent
+    prove cents_from_her_money(bank, application, scenario, goal.date) * grains_per_cent
       <= free_after(portfolio, scenario, application.purchase.amount, goal.date)
   }
 }
@@ -251,7 +268,8 @@ pub proof fn no_scenario_forces_an_early_sale(
   spec free = in_holdings(bank, application, measure) + holdings_allowance(bank, application)
 
   claim if assess(bank, application) returns assessment and assessment.verdict is :suitable {
-    cents_spoken_for(bank, application, goal.date) * one_cent() <= cash_left * one_cent() + free
+    cents_from_her_money(bank, application, scenario, goal.date) * one_cent()
+      <= cash_left * one_cent() + free
   }
 
   if assess(bank, application) returns assessment and assessment.verdict is :suitable {
@@ -260,7 +278,7 @@ pub proof fn no_scenario_forces_an_early_sale(
     the_traced_money_is_hers(bank, application)
     stress.kept_is_rounded_down(portfolio.held, scenario, goal.date)
     prove traced(portfolio.held, measure) <= free
-    prove cents_spoken_for(bank, application, goal.date) * grains_per_cent
+    prove cents_from_her_money(bank, application, scenario, goal.date) * grains_per_cent
       <= cash_left * grains_per_cent + free_and_kept(portfolio.held, scenario, goal.date)
   }
 }
@@ -304,21 +322,26 @@ spec fn cents_not_locked_beyond(bank: Bank, application: Application, day: Date)
     + unlocked_cents(bank.catalog, application.purchase, day)
 }
 
-// Unless she's refused, the money that isn't locked on a goal's date is enough for that goal, every
-// earlier one and her reserve together.
-pub proof fn locked_money_never_covers_a_goal(bank: Bank, application: Application, goal: Goal) {
+// Unless she's refused, the money that isn't locked on a goal's date and what she has saved by then
+// are enough for that goal, every earlier one and her reserve together.
+pub proof fn locked_money_never_covers_a_goal(
+  bank: Bank,
+  application: Application,
+  scenario: Scenario,
+  goal: Goal,
+) {
+  require bank.scenarios.any(each => identical(each, scenario))
   require application.customer.goals.has(goal), goal.date >= application.date
 
   claim if assess(bank, application) returns assessment and assessment.verdict is not :unsuitable {
-    cents_spoken_for(bank, application, goal.date)
+    cents_from_her_money(bank, application, scenario, goal.date)
       <= cents_not_locked_beyond(bank, application, goal.date)
   }
 
-  // The goal is covered in the first scenario, and a scenario only ever takes money away.
+  // The goal is covered in the scenario, which only ever takes money away.
   if assess(bank, application) returns assessment and assessment.verdict is not :unsuitable {
     portfolio = portfolio_for(bank, application)
     needs = application.customer.needs(bank, application.date)
-    scenario = bank.scenarios[0]
     purchase = application.purchase
     Customer { holdings, goals: her_goals, .. } = application.customer
     extending_changes_nothing(bank, her_goals, holdings, with_locks_at_goals(holdings, her_goals))
@@ -351,16 +374,30 @@ pub proof fn the_ranges_are_exact(bank: Bank, application: Application, amount: 
   }
 }
 
+// The loss that she says she can bear is no more than her goals and reserve leave.
+spec fn is_spare(bearable: Amount, bank: Bank, application: Application, wealth: Amount) -> Bool {
+  left = wealth.units - bearable.units
+  bearable == 0
+    or (cents_in_reserve(bank, application) <= left and every scenario in bank.scenarios {
+      every goal in application.customer.goals {
+        goal.date < application.date
+          or cents_from_her_money(bank, application, scenario, goal.date) <= left
+      }
+    })
+}
+
 // No answer is missing, and there's none of the four contradictions.
 spec fn has_clear_answers(bank: Bank, application: Application, portfolio: Portfolio) -> Bool {
   Application { date, customer, purchase } = application
   answers = customer.questionnaire
-  is_clear(answers, bank.criteria, date, customer.goals, portfolio.wealth)
+  is_clear(answers, bank.criteria, date, customer.goals)
+    and answers.bearable_loss is some(bearable)
+    and is_spare(bearable, bank, application, portfolio.wealth)
     and fit.has_stated_knowledge(portfolio, bank.criteria, answers)
     and answers.invest_until is some(horizon)
     and every goal in customer.goals {
       goal.date >= horizon or every scenario in bank.scenarios {
-        cents_spoken_for(bank, application, goal.date) * grains_per_cent
+        cents_from_her_money(bank, application, scenario, goal.date) * grains_per_cent
           <= (customer.cash.units - purchase.amount.units) * grains_per_cent
             + free_and_kept(portfolio.held, scenario, goal.date)
       }

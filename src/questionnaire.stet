@@ -48,25 +48,18 @@ pub spec fn is_consistent(willingness: Willingness, profiles: Profiles) -> Bool 
     and profiles.of(attitude).min_loss <= loss <= profiles.of(attitude).max_loss
 }
 
-// Every answer is there, and none contradicts another, her goals or her money.
+// Every answer is there, and none contradicts another or has been overtaken by the date.
 pub spec fn is_clear(
   answers: Questionnaire,
   criteria: Criteria,
   today: Date,
   goals: [Goal],
-  wealth: Amount,
 ) -> Bool {
   is_consistent(answers.willingness, criteria.profiles)
     and answers.invest_until is some(horizon)
     and horizon >= today
-    and answers.monthly_spending is some(spending)
-    and answers.bearable_loss is some(bearable)
-    and bearable.units <= max(
-      0,
-      wealth.units
-        - spending.units * criteria.reserve_months
-        - goals.sum(goal => goal.amount.units),
-    )
+    and answers.monthly_spending is not none
+    and answers.bearable_loss is not none
     and (every goal in goals { goal.date >= today })
     and is_experience_supported(answers, criteria)
 }
@@ -77,20 +70,22 @@ spec fn is_experience_supported(answers: Questionnaire, criteria: Criteria) -> B
   }
 }
 
+// `spare` is what her goals and reserve leave.
 internal fn Questionnaire.questions(
   self,
   criteria: Criteria,
   today: Date,
   goals: [Goal],
-  wealth: Amount,
+  spare: Money,
 ) -> List<Question> {
-  claim result.is_empty() == is_clear(self, criteria, today, goals, wealth)
+  claim result.is_empty()
+    == (is_clear(self, criteria, today, goals)
+      and @bearable_loss is some(bearable)
+      and bearable <= spare)
 
   var questions = @willingness.questions(criteria.profiles)
   if @monthly_spending is none { questions.push(:unanswered(:monthly_spending)) }
 
-  upcoming = goals.filter(goal => not goal.is_past(today)).sum(goal => goal.amount)
-  spare = max(0, wealth - @reserve(criteria) - upcoming)
   match @bearable_loss {
     none => questions.push(:unanswered(:bearable_loss))
     some(bearable) => if bearable > spare { questions.push(:bearable_above_spare(bearable, spare)) }

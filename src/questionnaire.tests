@@ -1,7 +1,11 @@
+import ./ability { Needs }
+import ./bank { Terms }
 import ./samples { date, sample_answers, sample_terms, today }
 
 fn ask(answers: Questionnaire, goals: [Goal] = []) -> List<Question> {
-  answers.questions(sample_terms().criteria, today, goals, 10_000)
+  Terms { criteria, scenarios, .. } = sample_terms()
+  needs = Needs { today, goals, reserve: answers.reserve(criteria), bearable_loss: none }
+  answers.questions(criteria, today, goals, ability.spare(10_000, needs, scenarios))
 }
 
 fn ask_willing(

@@ -1,7 +1,7 @@
 // Everything that can be said about buying a product before the amount is known. The verdict on an
 // amount, and the range of amounts that pass, both come from one Review.
 import time { Date }
-import ./ability { Needs, can_bear }
+import ./ability { Needs, can_bear, can_spare }
 import ./bank { Bank }
 import ./fit { Mismatch }
 import ./goals { Goal }
@@ -80,7 +80,10 @@ pub fn Review.new(
   }
 
   claim result.questions.is_empty()
-    == (is_clear(customer.questionnaire, bank.criteria, today, customer.goals, portfolio.wealth)
+    == (is_clear(customer.questionnaire, bank.criteria, today, customer.goals)
+      and customer.questionnaire.bearable_loss is some(bearable)
+      and (bearable == 0
+        or can_spare(bearable.units, portfolio.wealth, customer.needs(bank, today), bank.scenarios))
       and fit.has_stated_knowledge(portfolio, bank.criteria, customer.questionnaire))
 
   claim every amount: Amount {
@@ -113,10 +116,11 @@ pub fn Review.new(
     doubts = fit.horizon_limits(portfolio, needs, bank.scenarios, horizon)
   }
 
+  spare = ability.spare(portfolio.wealth, needs, bank.scenarios)
   Review {
     mismatches,
     limits: ability.limits_for(portfolio, needs, bank.scenarios) + others,
-    questions: answers.questions(criteria, today, customer.goals, portfolio.wealth)
+    questions: answers.questions(criteria, today, customer.goals, spare)
       + fit.knowledge_questions(portfolio, criteria, answers),
     doubts,
   }
