@@ -118,6 +118,7 @@ test "no scenario is named if her other money is all in cash" {
 fn saver(plans: [SavingPlan]) -> Application {
   var application = json.decode_strict<Application>(application_json)
   application.customer.saving_plans = plans
+  application.customer.questionnaire.monthly_income = 3000
   application
 }
 
@@ -224,6 +225,38 @@ test "a scenario that only stops her payments is named" {
   expect messages(sooner.to_clarify) == [
     `You plan to stay invested past "car", but need 42,000.00 by then, and after "market crash" your other free money would be 35,000.00.`,
   ]
+}
+
+test "she's asked about the first month in which her plans are above what her income leaves" {
+  report = report_on(saver([plan_of(600), plan_of(400.01, "2028-03-20", "2028-12-20")]))
+  expect report.verdict == :needs_clarification and report.against == []
+  expect report.to_clarify == [
+    Reason {
+      code: "saving_above_income",
+      message: "You plan to save 1,000.01 in 2028-03, but your income leaves 1,000.00 after spending.",
+    },
+  ]
+  expect report.passing is none and report.not_ruled_out == up_to(23_793.10)
+
+  exact = report_on(saver([plan_of(600), plan_of(400, "2028-03-20", "2028-12-20")]))
+  expect exact.verdict == :suitable
+}
+
+test "she's asked for her income, unless her plan has ended" {
+  var application = saver([plan_of(600)])
+  application.customer.questionnaire.monthly_income = none
+  report = report_on(application)
+  expect report.against == []
+    and report.to_clarify == [
+      Reason {
+        code: "monthly_income_unanswered",
+        message: "How much do you earn in a month, after tax?",
+      },
+    ]
+
+  application.customer.saving_plans = [plan_of(600, "2020-01-09", "2027-01-09")]
+  ended = report_on(application)
+  expect ended.to_clarify == [] and ended.passing == up_to(12_931.03)
 }
 
 fn without_goals(amount: Amount) -> Application {

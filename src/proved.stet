@@ -1,7 +1,7 @@
 // The rules in NOTES.md, stated about what `assess` returns.
 part proofs/proved
 
-import time { Date }
+import time { Date, YearMonth }
 import ./ability
 import ./bank { Bank, Scenario }
 import ./fit
@@ -13,8 +13,9 @@ import ./portfolio {
   Grouping, Holding, Portfolio, Row, are_alike_for, are_traced_from, grains_in_group, holding_share,
   unlocked_cents, with_locks_at_goals,
 }
-import ./questionnaire { is_clear }
+import ./questionnaire { can_save, is_clear }
 import ./review { Customer, Review, Verdict, fits }
+import ./saving
 import ./shares { Measure, full_share, is_within, rounding_allowance, traced }
 import ./stress { free_after, free_and_kept, lost_in }
 import ./suitability { Application, assess, portfolio_for }
@@ -386,13 +387,14 @@ spec fn is_spare(bearable: Amount, bank: Bank, application: Application, wealth:
     })
 }
 
-// No answer is missing, and there's none of the four contradictions.
+// No answer is missing, and there's none of the five contradictions.
 spec fn has_clear_answers(bank: Bank, application: Application, portfolio: Portfolio) -> Bool {
   Application { date, customer, purchase } = application
   answers = customer.questionnaire
   is_clear(answers, bank.criteria, date, customer.goals)
     and answers.bearable_loss is some(bearable)
     and is_spare(bearable, bank, application, portfolio.wealth)
+    and can_save(answers, customer.saving_plans, date)
     and fit.has_stated_knowledge(portfolio, bank.criteria, answers)
     and answers.invest_until is some(horizon)
     and every goal in customer.goals {
@@ -410,6 +412,28 @@ pub proof fn suitable_takes_clear_answers(bank: Bank, application: Application) 
   }
 
   the_tests_decide_the_verdict(bank, application)
+}
+
+// The harm that rule 10 is about. If it's suitable, she could pay for each month's saving out of
+// that month's income, and still spend as much as she does.
+pub proof fn she_never_saves_more_than_her_income_leaves(
+  bank: Bank,
+  application: Application,
+  month: YearMonth,
+) {
+  spec answers = application.customer.questionnaire
+  spec planned = saving.cents_in_month(application.customer.saving_plans, application.date, month)
+
+  claim if assess(bank, application) returns assessment
+      and assessment.verdict is :suitable
+      and planned > 0 {
+    answers.monthly_income is some(income)
+      and answers.monthly_spending is some(spending)
+      and planned + spending.units <= income.units
+  }
+
+  suitable_takes_clear_answers(bank, application)
+  saving.a_month_is_part_of_all(application.customer.saving_plans, application.date, month)
 }
 
 spec fn meets_every_test(bank: Bank, application: Application, portfolio: Portfolio) -> Bool {

@@ -1,8 +1,9 @@
 // A customer's answers, and the questions that they raise.
-import time { Date }
+import time { Date, YearMonth }
 import ./bank { Attitude, Criteria, Knowledge, Objective, Profiles }
 import ./goals { Goal }
 import ./money { Amount, Money, Percent }
+import ./saving { SavingPlan, cents_in_month, cents_to_come }
 
 // How much risk she wants to take. `tolerated_loss` is a share of all her money.
 pub data Willingness {
@@ -18,6 +19,7 @@ pub data Questionnaire {
   willingness: Willingness = Willingness {},
   bearable_loss: Amount? = none,  // what she could lose without changing how she lives
   monthly_spending: Amount? = none,
+  monthly_income: Amount? = none,  // after tax, and only asked for if she has money yet to save
   invest_until: Date? = none,  // the first day on which she may need the purchase's money
   experience: Map<Text, Experience> = Map(),  // by class of assets
 }
@@ -28,6 +30,7 @@ pub type Topic =
   | tolerated_loss
   | bearable_loss
   | monthly_spending
+  | monthly_income
   | invest_until
 
 pub type Question =
@@ -36,6 +39,7 @@ pub type Question =
   | objective_against_attitude(objective: Objective, attitude: Attitude)
   | loss_against_attitude(tolerated_loss: Percent, attitude: Attitude)
   | bearable_above_spare(bearable_loss: Money, spare: Money)
+  | saving_above_income(saving: Money, month: YearMonth, left: Money)
   | experience_without_trades(class: Text, trades: Int)
   | horizon_is_past(invest_until: Date)
   | goal_is_past(name: Text, date: Date)
@@ -135,6 +139,33 @@ fn Questionnaire.unsupported_experience(self, criteria: Criteria) -> List<Questi
   }
 
   questions
+}
+
+// If she has money yet to save, she has given her income, and no month's payments are more than it
+// leaves. The second can't be told until she gives her spending.
+pub spec fn can_save(answers: Questionnaire, plans: [SavingPlan], today: Date) -> Bool {
+  cents_to_come(plans, today) <= 0
+    or (answers.monthly_income is some(income)
+      and if answers.monthly_spending is some(spending) {
+        every month: YearMonth {
+          cents_in_month(plans, today, month) <= max(0, income.units - spending.units)
+        }
+      })
+}
+
+internal fn Questionnaire.saving_questions(
+  self,
+  plans: [SavingPlan],
+  today: Date,
+) -> List<Question> {
+  claim result.is_empty() == can_save(self, plans, today)
+
+  if saving.total_to_come(plans, today) <= 0 { return [] }
+  income = @monthly_income else return [:unanswered(:monthly_income)]
+  spending = @monthly_spending else return []
+  left = max(0, income - spending)
+  above = saving.first_month_above(left, plans, today) else return []
+  [:saving_above_income(above.total, above.month, left)]
 }
 
 // Until she says what she spends, this is 0, which can't wrongly refuse her.

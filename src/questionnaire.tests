@@ -1,6 +1,6 @@
 import ./ability { Needs }
 import ./bank { Terms }
-import ./samples { date, sample_answers, sample_terms, today }
+import ./samples { date, plan_of, sample_answers, sample_terms, today }
 
 fn ask(answers: Questionnaire, goals: [Goal] = []) -> List<Question> {
   Terms { criteria, scenarios, .. } = sample_terms()
@@ -22,7 +22,7 @@ fn ask_willing(
 test "answers that agree raise no question" { expect ask(sample_answers()) == [] }
 
 test "every missing answer is asked for at once" {
-  questions = ask(Questionnaire {})
+  questions = ask(Questionnaire {}) + Questionnaire {}.saving_questions([plan_of(1)], today)
   expect questions.size == Topic.all.size
     and Topic.all.all(topic => questions.has(:unanswered(topic)))
 }
@@ -58,4 +58,22 @@ test "dates in the past are asked about, and today isn't past" {
   expect ask(Questionnaire { ..sample_answers(), invest_until: today }, [
     Goal { name: "trip", date: today, amount: 1 },
   ]) == []
+}
+
+test "she's asked about her income only if she has some money yet to save" {
+  answers = sample_answers()
+  expect answers.saving_questions([plan_of(0.01)], today) == [:unanswered(:monthly_income)]
+  expect answers.saving_questions([plan_of(0), plan_of(5, "2020-01-09", "2027-02-08")], today) == []
+}
+
+test "an income below her spending leaves nothing, and one without her spending isn't judged" {
+  var answers = Questionnaire { ..sample_answers(), monthly_income: 100 }
+
+  // Only the second has a payment to come this month.
+  plans = [plan_of(70, "2026-01-09"), plan_of(0.01, "2026-01-10")]
+  expect answers.saving_questions(plans, today)
+    == [:saving_above_income(0.01, today.year_month(), 0)]
+
+  answers.monthly_spending = none
+  expect answers.saving_questions(plans, today) == []
 }

@@ -8,7 +8,7 @@ import ./goals { Goal }
 import ./limits { Limit, Line, Range, are_met, includes, purchase_amount, range_meeting }
 import ./money { Amount }
 import ./portfolio { Holding, Portfolio }
-import ./questionnaire { Question, Questionnaire, is_clear, is_consistent }
+import ./questionnaire { Question, Questionnaire, can_save, is_clear, is_consistent }
 import ./saving { SavingPlan }
 import ./stress { applies_to }
 
@@ -84,6 +84,7 @@ pub fn Review.new(
       and customer.questionnaire.bearable_loss is some(bearable)
       and (bearable == 0
         or can_spare(bearable.units, portfolio.wealth, customer.needs(bank, today), bank.scenarios))
+      and can_save(customer.questionnaire, customer.saving_plans, today)
       and fit.has_stated_knowledge(portfolio, bank.criteria, customer.questionnaire))
 
   claim every amount: Amount {
@@ -121,6 +122,7 @@ pub fn Review.new(
     mismatches,
     limits: ability.limits_for(portfolio, needs, bank.scenarios) + others,
     questions: answers.questions(criteria, today, customer.goals, spare)
+      + answers.saving_questions(customer.saving_plans, today)
       + fit.knowledge_questions(portfolio, criteria, answers),
     doubts,
   }

@@ -1,7 +1,7 @@
 // What a customer will pay in each month, and how much of it has come by any day.
 part proofs/saving
 
-import time { Date }
+import time { Date, YearMonth }
 import ./money { Amount, Money, max_amount }
 
 // It pays on `from`, and on that day of each later month or a shorter month's last day, up to and
@@ -60,6 +60,13 @@ pub spec fn cents_to_come(plans: [SavingPlan], today: Date) -> Int {
   plans.sum(plan => plan.monthly.units * payments_between(plan, today, plan.until))
 }
 
+// It's in cents, since it may be too large for Money until `check_total` has passed.
+pub fn total_to_come(plans: [SavingPlan], today: Date) -> i128 {
+  claim result == cents_to_come(plans, today)
+
+  plans.sum(plan => i128(plan.monthly.units) * plan.payment_count(today, plan.until))
+}
+
 pub data SavingTooLarge {}
 
 SavingTooLarge is Shown {
@@ -69,10 +76,7 @@ SavingTooLarge is Shown {
 }
 
 pub fn check_total(plans: [SavingPlan], today: Date) {
-  claim succeeds == (cents_to_come(plans, today) <= max_amount.units)
-
-  total = plans.sum(plan => i128(plan.monthly.units) * plan.payment_count(today, plan.until))
-  if total > max_amount.units { fail SavingTooLarge {} }
+  if total_to_come(plans, today) > max_amount.units { fail SavingTooLarge {} }
 }
 
 // From this month on, each month's payments are this much more, or less if it's negative.
@@ -82,9 +86,10 @@ spec fn cents_before(changes: [Change], month: Int) -> Int {
   changes.sum(change => change.cents * max(0, month - change.month))
 }
 
-// The plans that pay on one day of the month. After some number of its changes, they pay `rates`
-// of that number each month, and have paid `rate * month - offset` before a month.
-type PayDay { day: Int, changes: List<Change>, rates: List<i128>, offsets: List<i128> }
+// What some plans pay, month by month. `rates` and `offsets` have an item for each number of
+// changes so far. The plans then pay `rate` each month, and have paid `rate * month - offset`
+// before one.
+type Schedule { changes: List<Change>, rates: List<i128>, offsets: List<i128> }
   claim @changes.map(change => change.month).is_sorted()
   claim @rates.size == @changes.size + 1 and @offsets.size == @changes.size + 1
   claim every count, rate in @rates { rate == @changes[..count].sum(change => change.cents) }
@@ -92,8 +97,7 @@ type PayDay { day: Int, changes: List<Change>, rates: List<i128>, offsets: List<
     offset == @changes[..count].sum(change => change.cents * change.month)
   }
 
-fn PayDay.new(day: Int, plans: [SavingPlan], after: Date) -> PayDay {
-  claim result.day == day
+fn Schedule.new(plans: [SavingPlan], after: Date) -> Schedule {
   claim every month: Int {
     cents_before(result.changes, month) == plans.sum(plan => plan.cents_before(after, month))
   }
@@ -116,10 +120,10 @@ fn PayDay.new(day: Int, plans: [SavingPlan], after: Date) -> PayDay {
     offsets.push(offsets[at] + change.cents * change.month)
   }
 
-  PayDay { day, changes, rates, offsets }
+  Schedule { changes, rates, offsets }
 }
 
-fn PayDay.paid_before(self, month: Int) -> i128 {
+fn Schedule.paid_before(self, month: Int) -> i128 {
   claim result == cents_before(@changes, month)
 
   count = @changes.partition_point(change => change.month < month)
@@ -127,12 +131,15 @@ fn PayDay.paid_before(self, month: Int) -> i128 {
   @rates[count] * month - @offsets[count]
 }
 
+// The plans that pay on one day of the month.
+data PayDay { day: Int, schedule: Schedule }
+
 // Says how much some plans have paid by any day. A plan can have 100,000 payments, so they aren't
 // listed, and there can be many plans, so they aren't added up again for each goal.
 pub type Savings { pay_days: List<PayDay> }
 
 pub spec fn Savings.sum_by(self, day: Date) -> Int {
-  @pay_days.sum(each => cents_before(each.changes, next_month(each.day, day)))
+  @pay_days.sum(each => cents_before(each.schedule.changes, next_month(each.day, day)))
 }
 
 // Only the payments after a day count.
@@ -144,19 +151,19 @@ pub fn Savings.new(plans: [SavingPlan], after: Date) -> Savings {
   groups = by_day.entry_list()
   for at, group in groups {
     invariant every day: Date {
-      pay_days.sum(each => cents_before(each.changes, next_month(each.day, day)))
+      pay_days.sum(each => cents_before(each.schedule.changes, next_month(each.day, day)))
         == groups[..at].sum(each => cents_paid(each.value, after, day))
     }
 
-    pay_day = PayDay.new(group.key, group.value, after)
+    schedule = Schedule.new(group.value, after)
     prove every day: Date {
-      cents_before(pay_day.changes, next_month(group.key, day))
+      cents_before(schedule.changes, next_month(group.key, day))
         == cents_paid(group.value, after, day)
     } by {
       paid_on_one_day(group.value, group.key, after, day)
     }
 
-    pay_days.push(pay_day)
+    pay_days.push(PayDay { day: group.key, schedule })
   }
 
   prove every day: Date {
@@ -176,5 +183,43 @@ pub fn Savings.new(plans: [SavingPlan], after: Date) -> Savings {
 pub fn Savings.by(self, day: Date) -> Money {
   claim result.units == @sum_by(day)
 
-  Money.units(Int(@pay_days.sum(each => each.paid_before(next_month(each.day, day)))))
+  Money.units(Int(@pay_days.sum(each => each.schedule.paid_before(next_month(each.day, day)))))
+}
+
+// The payments to come in a calendar month.
+pub spec fn cents_in_month(plans: [SavingPlan], today: Date, month: YearMonth) -> Int {
+  plans.sum(plan => {
+    number = (month.year - plan.from.year) * 12 + month.month - plan.from.month
+    if number >= 0 and is_paid_between(plan, number, today, plan.until) {
+      plan.monthly.units
+    } else {
+      0
+    }
+  })
+}
+
+pub data MonthTotal { month: YearMonth, total: Money }
+
+// Returns the earliest month whose payments to come add up to more than `most`.
+pub fn first_month_above(most: Amount, plans: [SavingPlan], today: Date) -> MonthTotal? {
+  claim if result is some(found) {
+    found.total > most and found.total.units == cents_in_month(plans, today, found.month)
+  }
+
+  claim every month: YearMonth {
+    cents_in_month(plans, today, month) <= most.units
+      or (result is some(found) and found.month <= month)
+  }
+
+  // Any other month is the same as the one before it.
+  schedule = Schedule.new(plans, today)
+  for change in schedule.changes {
+    cents = schedule.paid_before(change.month + 1) - schedule.paid_before(change.month)
+    if cents > most.units {
+      month = YearMonth { year: (change.month - 1) / 12, month: (change.month - 1) % 12 + 1 }
+      return MonthTotal { month, total: Money.units(Int(cents)) }
+    }
+  }
+
+  none
 }

@@ -74,3 +74,27 @@ test "the totals match a list of every payment" {
     expect plans.sum(plan => plan.monthly * plan.payment_count(after, through)) == listed
   }
 }
+
+test "the first month above a limit matches a list of every payment" {
+  var rng = random.new(1), found_count = 0
+  for _ in 0..2000 {
+    plans = random_plans(edit rng)
+    (after, most) = (random_date(edit rng), Money.units(rng.below(2000)))
+    months = payments_of(plans)
+      .filter(((day, _)) => day > after)
+      .group_by(((day, _)) => day.year_month())
+      .map((month, payments) => MonthTotal { month, total: payments.sum(each => each.1) })
+    first = months.filter(each => each.total > most).min_by(each => each.month)
+    expect first_month_above(most, plans, after) == first
+    if first is not none { found_count += 1 }
+  }
+
+  expect 500 <= found_count <= 1500
+}
+
+test "a plan may be above the limit in the calendar's last month" {
+  plans = [plan_of(1, until: "9999-12-31"), plan_of(1, "9999-12-31", "9999-12-31")]
+  expect first_month_above(1, plans, today)
+    == MonthTotal { month: YearMonth { year: 9999, month: 12 }, total: 2 }
+  expect first_month_above(2, plans, today) is none
+}

@@ -85,6 +85,7 @@ table prompt(topic: Topic) -> Str {
   :tolerated_loss   => "What share of all your money are you willing to lose?"
   :bearable_loss    => "How much could you lose without changing how you live?"
   :monthly_spending => "How much do you spend in a month?"
+  :monthly_income   => "How much do you earn in a month, after tax?"
   :invest_until     => "When is the earliest that you may need this money?"
 }
 
@@ -106,6 +107,10 @@ pub fn of_question(question: Question) -> Reason {
     :bearable_above_spare(bearable, spare) => reason(
       "bearable_above_spare",
       "You say that you can bear to lose {money_text(bearable)}, but your goals and reserve leave {money_text(spare)}.",
+    )
+    :saving_above_income(saving, month, left) => reason(
+      "saving_above_income",
+      "You plan to save {money_text(saving)} in {month}, but your income leaves {money_text(left)} after spending.",
     )
     :experience_without_trades(class, trades) => reason(
       "experience_without_trades",

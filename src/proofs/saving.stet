@@ -55,3 +55,7 @@ proof fn changes_add_up(changes: [Change], count: Int, month: Int) {
   last = changes.size - 1
   if last >= 0 { changes_add_up(changes[..last], min(count, last), month) }
 }
+
+pub proof fn a_month_is_part_of_all(plans: [SavingPlan], today: Date, month: YearMonth) {
+  claim cents_in_month(plans, today, month) <= cents_to_come(plans, today)
+}
