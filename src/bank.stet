@@ -1,5 +1,6 @@
 // The bank's side of a check: its products, its criteria and its loss scenarios.
 import json { Json }
+import time { Date }
 import ./catalog { Asset, Catalog, CatalogError, Product }
 import ./money { Percent, whole }
 
@@ -50,6 +51,12 @@ pub data Scenario {
   class_losses: Map<Text, Percent>,
   issuer_losses: Map<Text, Percent> = Map(),
   months_without_saving: MonthCount = 0,  // from the application's date
+}
+
+// Payments up to and including this day are missed. It's none if it's past the calendar's end, and
+// then they all are.
+internal fn Scenario.last_day_without_saving(self, today: Date) -> Date? {
+  today.plus_months(@months_without_saving)
 }
 
 // The millionths of an asset that a scenario takes. A Bank's scenarios leave out no class, but if

@@ -140,11 +140,14 @@ test "a plan covers her house deposit, to the cent" {
     `By "house deposit" you need 39,000.00 for your goals and reserve. After "Acme fails" you would have 37,770.00 that isn't locked.`,
   ]
 
+  expect without.extra_saving == 68.34
+
   enough = report_on(saver([plan_of(68.34, "2027-02-09")]))
   expect enough.verdict == :suitable and enough.passing == up_to(20_000.68)
+  expect enough.extra_saving == 0
 
   short = report_on(saver([plan_of(68.33, "2027-02-09")]))
-  expect short.verdict == :unsuitable and short.to_clarify == []
+  expect short.verdict == :unsuitable and short.to_clarify == [] and short.extra_saving == 0.01
   expect messages(short.against) == [
     `By "house deposit" you need 39,000.00 for your goals and reserve. After "market crash" you would have 38,999.90 that isn't locked. That includes 2,049.90 that you have yet to save.`,
   ]
@@ -164,6 +167,7 @@ fn saving_for_retirement(plans: [SavingPlan]) -> Report {
 test "she can list her retirement if she saves enough for it" {
   without = saving_for_retirement([])
   expect without.passing is none and without.not_ruled_out is none
+  expect without.extra_saving == 813.28
 
   report = saving_for_retirement([plan_of(900)])
   expect report.verdict == :suitable and report.passing == up_to(23_793.10)
@@ -178,6 +182,7 @@ test "saving too little for her retirement leaves her less to lose" {
   expect messages(report.to_clarify)
     == ["You say that you can bear to lose 15,000.00, but your goals and reserve leave 8,400.00."]
   expect report.passing is none and report.not_ruled_out == up_to(1034.48)
+  expect report.extra_saving == 15.54
 }
 
 fn saving_for_car(day: Str) -> Report {
@@ -196,6 +201,7 @@ test "a payment on a goal's date counts toward it, and a later one doesn't" {
     `You plan to stay invested past "car", but need 45,000.00 by then, and after "market crash" your other free money would be 30,750.00. That includes 8,000.00 that you have yet to save.`,
   ]
   expect report.passing == up_to(5750) and report.not_ruled_out == up_to(19_827.58)
+  expect report.extra_saving == 2035.72
 
   earlier = saving_for_car("2028-02-28")
   expect earlier.against.size == 1 and earlier.to_clarify.size == 1
@@ -216,12 +222,14 @@ fn saving_in_cash(day: Str) -> Report {
 test "a scenario that only stops her payments is named" {
   report = saving_in_cash("2028-01-09")
   expect report.verdict == :needs_clarification and report.passing == up_to(24_000)
+  expect report.extra_saving == 166.67
   expect messages(report.to_clarify) == [
     `You plan to stay invested past "car", but need 42,000.00 by then, and after "market crash" your other free money would be 41,000.00. That includes 6,000.00 that you have yet to save.`,
   ]
 
   sooner = saving_in_cash("2027-07-09")
   expect sooner.verdict == :needs_clarification and sooner.passing == up_to(18_000)
+  expect sooner.extra_saving is none
   expect messages(sooner.to_clarify) == [
     `You plan to stay invested past "car", but need 42,000.00 by then, and after "market crash" your other free money would be 35,000.00.`,
   ]
@@ -270,6 +278,7 @@ fn without_goals(amount: Amount) -> Application {
 test "saving doesn't pay for the purchase or the reserve" {
   report = report_on(without_goals(4000.01))
   expect report.verdict == :unsuitable and report.passing == up_to(4000)
+  expect report.extra_saving == 0
   expect report.against.map(reason => reason.code) == ["reserve"] and report.to_clarify == []
 }
 

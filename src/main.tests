@@ -23,6 +23,7 @@ test "an adventurous customer can't risk the house deposit that she needs in thr
   expected = """
     Unsuitable
     Amounts that would pass: 500.00 to 12,931.03
+    Extra saving that would cover your goals: 56.95 a month
 
     Against:
     - By "house deposit" you need 39,000.00 for your goals and reserve. After "market crash" you would have 36,950.00 that isn't locked.

@@ -3,6 +3,7 @@ import json { Json }
 import printf
 import unicode
 import ./limits { Measurement, Range }
+import ./money { Money }
 import ./portfolio { Row }
 import ./review { Verdict }
 import ./suitability { Assessment, Exposures }
@@ -18,6 +19,7 @@ pub data Report {
   closest_limits_met: List<Reason>,
   passing: Range?,
   not_ruled_out: Range?,
+  extra_saving: Money?,
   exposures: Exposures,
 }
 
@@ -27,6 +29,7 @@ pub fn Report.new(assessment: Assessment) -> Report {
   // The report has the assessment's own answers, and leaves out no reason.
   claim result.verdict == assessment.verdict and result.exposures == assessment.exposures
   claim result.passing == assessment.passing and result.not_ruled_out == assessment.not_ruled_out
+  claim result.extra_saving == assessment.extra_saving
   claim result.against.size == assessment.mismatches.size + assessment.broken.size
   claim result.to_clarify.size == assessment.questions.size + assessment.doubts.size
 
@@ -39,6 +42,7 @@ pub fn Report.new(assessment: Assessment) -> Report {
     closest_limits_met: closest_of_each_kind(assessment.met, assessment.broken),
     passing: assessment.passing,
     not_ruled_out: assessment.not_ruled_out,
+    extra_saving: assessment.extra_saving,
     exposures: assessment.exposures,
   }
 }
@@ -74,6 +78,7 @@ pub fn Report.to_text(self) -> Text {
   }
 
   text
+    + extra_saving_line(@extra_saving)
     + section("Against", @against)
     + section("To clarify", @to_clarify)
     + section("Closest limits met", @closest_limits_met)
@@ -84,6 +89,12 @@ pub fn Report.to_text(self) -> Text {
 fn range_text(range: Range?) -> Text {
   ends = range else return "none"
   "{money_text(ends.min)} to {money_text(ends.max)}"
+}
+
+fn extra_saving_line(extra_saving: Money?) -> Text {
+  monthly = extra_saving else return "No extra saving would cover your goals in time.\n"
+  if monthly == 0 { return "" }
+  "Extra saving that would cover your goals: {money_text(monthly)} a month\n"
 }
 
 fn section(title: Str, reasons: [Reason]) -> Text {

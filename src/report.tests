@@ -36,6 +36,26 @@ test "while a question is open, the report has both ranges" {
   expect json.decode<Report>(report.to_json()) == report
 }
 
+test "the line about extra saving follows the ranges, unless she needs none" {
+  var customer = sample_customer()
+  expect report_on(customer, 100).to_text().lines()[2] == ""
+  expect report_on(customer, 100).to_json().contains(`"extra_saving": 0.00`)
+
+  // She needs 1,500 more than she has outside the purchase.
+  customer.goals = [Goal { name: "car", date: date("2027-02-09"), amount: 9900 }]
+  expect report_on(customer, 100).to_text().lines()[2]
+    == "Extra saving that would cover your goals: 1,500.00 a month"
+
+  customer.goals[0] = Goal { name: "car", date: date("2027-02-08"), amount: 7500 }
+  report = report_on(customer, 2000)
+  expect report.to_text().lines()[1..4] == [
+    "Amounts that would pass: 0.01 to 1,000.00",
+    "Amounts that aren't ruled out, pending answers: 0.01 to 5,000.00",
+    "No extra saving would cover your goals in time.",
+  ]
+  expect report.to_json().contains(`"extra_saving": null`)
+}
+
 test "a name can't add a line to the text" {
   customer = Customer {
     ..sample_customer(),

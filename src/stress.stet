@@ -141,7 +141,7 @@ pub fn savings_in(scenario: Scenario, plans: [SavingPlan], today: Date) -> Savin
     result.sum_by(day) == cents_saved(plans, today, scenario, day)
   }
 
-  last_missed = today.plus_months(scenario.months_without_saving) else return Savings.new([], today)
+  last_missed = scenario.last_day_without_saving(today) else return Savings.new([], today)
   Savings.new(plans, last_missed)
 }
 

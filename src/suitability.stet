@@ -2,10 +2,11 @@
 import json { Json }
 import time { Date }
 import ./bank { Bank }
+import ./extra_saving
 import ./fit { Mismatch }
 import ./goals
 import ./limits { Limit, Measurement, Range, are_met }
-import ./money { Amount, max_amount }
+import ./money { Amount, Money, max_amount }
 import ./portfolio { Holding, Portfolio, Row, are_known, with_locks_at_goals }
 import ./questionnaire { Question }
 import ./review { Customer, Review, Verdict }
@@ -33,6 +34,12 @@ pub data Assessment {
   met: List<Measurement>,  // the limits that this amount keeps
   passing: Range?,         // the amounts that would be suitable
   not_ruled_out: Range?,   // those, and the amounts that would need clarification
+
+  // The least that one more plan could pay each month, from a month after the application's date,
+  // to leave no reason about a goal. It's 0 if there's no such reason, and none if nothing would
+  // do.
+  extra_saving: Money?,
+
   exposures: Exposures,
 }
 
@@ -58,21 +65,38 @@ pub fn assess(bank: Bank, application: Application) -> Assessment {
   review = Review.new(bank, date, customer, portfolio, purchase.product)
 
   amount = purchase.amount
+  broken = measure_broken(review.limits, amount)
+  doubts = measure_broken(review.doubts, amount)
+
+  // This takes another pass over her money for each scenario, so it's skipped if it would give 0.
+  extra: Money? = if broken.any(is_about_a_goal) or doubts.any(is_about_a_goal) {
+    needs = customer.needs(bank, date)
+    horizon = customer.questionnaire.invest_until
+    extra_saving.least_monthly(portfolio, needs, horizon, bank.scenarios, amount)
+  } else {
+    0
+  }
+
   Assessment {
     verdict: review.verdict(amount),
     mismatches: review.mismatches,
-    broken: measure_broken(review.limits, amount),
+    broken,
     questions: review.questions,
-    doubts: measure_broken(review.doubts, amount),
+    doubts,
     met: review.limits.filter(limit => limit.holds(amount)).map(limit => limit.measure(amount)),
     passing: review.passing(),
     not_ruled_out: review.not_ruled_out(),
+    extra_saving: extra,
     exposures: Exposures {
       assets: portfolio.rows(:asset, amount),
       classes: portfolio.rows(:class, amount),
       issuers: portfolio.rows(:issuer, amount),
     },
   }
+}
+
+fn is_about_a_goal(reason: Measurement) -> Bool {
+  reason.check is :goal(_, _) | :goal_before_horizon(_, _)
 }
 
 fn measure_broken(limits: [Limit], amount: Amount) -> List<Measurement> {

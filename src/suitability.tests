@@ -2,7 +2,7 @@ import ./bank { ClassCriteria, MonthCount }
 import ./goals { Goal }
 import ./money { Money, Percent }
 import ./questionnaire { Experience }
-import ./samples { asset, date, fund, sample_customer, sample_terms, today }
+import ./samples { asset, date, fund, plan_of, sample_customer, sample_terms, today }
 
 fn assess_purchase(customer: Customer, purchase: Holding) -> Assessment {
   assess(Bank.new(sample_terms()), Application { date: today, customer, purchase })
@@ -140,8 +140,10 @@ test "the largest amounts don't overflow" {
   customer.cash = each(0, most)
   customer.holdings = [Holding { product: "mixed", amount: most - customer.cash }]
   customer.goals = [
-    Goal { name: "all", date: date(each("2027-01-09", "9999-12-31")), amount: most },
+    Goal { name: "all", date: date(each("2027-01-09", "2027-02-09", "9999-12-31")), amount: most },
   ]
+  customer.saving_plans = [plan_of(each(0, most), "0000-01-01", "2027-02-01")]
+  customer.questionnaire.monthly_income = 0
   customer.questionnaire.monthly_spending = most
   customer.questionnaire.bearable_loss = most
   purchase = Holding { product: "mixed", amount: most }

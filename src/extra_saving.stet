@@ -1,0 +1,92 @@
+// How much more a customer would have to save each month to cover her goals.
+import time { Date }
+import ./ability { Needs, cents_to_find }
+import ./bank { Scenario }
+import ./limits { Line }
+import ./money { Amount, Money, grains_per_cent, to_grains }
+import ./portfolio { Portfolio }
+import ./saving { SavingPlan }
+import ./stress { Stressed, applies_to, free_after, free_and_kept, savings_in }
+
+// Returns how many payments one more plan would make by a goal's date. It begins a month from
+// today, and runs for at least that long.
+pub fn extra_payments(today: Date, scenario: Scenario, day: Date) -> Int {
+  claim result >= 0
+
+  from = today.plus_months(1) else return 0
+  last_missed = scenario.last_day_without_saving(today) else return 0
+  SavingPlan { monthly: 0, from, until: max(from, day) }.payment_count(last_missed, day)
+}
+
+// The grains that she lacks for a goal. One before her horizon can't use the purchase.
+pub spec fn grains_lacking(
+  portfolio: Portfolio,
+  needs: Needs,
+  horizon: Date?,
+  scenario: Scenario,
+  amount: Amount,
+  day: Date,
+) -> Int {
+  free = if horizon is some(end) and day < end {
+    (portfolio.cash.units - amount.units) * grains_per_cent
+      + free_and_kept(portfolio.held, scenario, day)
+  } else {
+    free_after(portfolio, scenario, amount, day)
+  }
+
+  cents_to_find(needs, scenario, day) * grains_per_cent - free
+}
+
+// Returns the least that one more plan could pay each month, so that she lacks nothing for any goal
+// in any scenario. It's none if she lacks something before any of its payments would count.
+pub fn least_monthly(
+  portfolio: Portfolio,
+  needs: Needs,
+  horizon: Date?,
+  scenarios: [Scenario],
+  amount: Amount,
+) -> Money? {
+  proved require every scenario in scenarios { applies_to(scenario, portfolio) }
+
+  var least: Money = 0
+  for scenario in scenarios {
+    least = max(least, try least_in(portfolio, needs, horizon, scenario, amount))
+  }
+
+  least
+}
+
+fn least_in(
+  portfolio: Portfolio,
+  needs: Needs,
+  horizon: Date?,
+  scenario: Scenario,
+  amount: Amount,
+) -> Money? {
+  proved require applies_to(scenario, portfolio)
+
+  stressed = Stressed.new(portfolio, scenario)
+  needed = needs.totals()
+  savings = savings_in(scenario, needs.saving_plans, needs.today)
+  var least: Money = 0
+  for goal in needs.goals {
+    if goal.is_past(needs.today) { continue }
+    free = if horizon is some(end) and goal.date < end {
+      stressed.cash_left.plus(Line { fixed: stressed.held.by(goal.date) })
+    } else {
+      stressed.free_by(goal.date)
+    }
+
+    lacking = needed.by(goal.date) - to_grains(savings.by(goal.date)) - free.at(amount)
+    least = max(least, try installment(lacking, extra_payments(needs.today, scenario, goal.date)))
+  }
+
+  least
+}
+
+// Returns the least payment of which `count` come to some grains, or none if no payment would do.
+fn installment(grains: i128, count: Int) -> Money? {
+  if grains <= 0 { return 0 }
+  if count == 0 { return none }
+  Money.units(Int((grains - 1) / (grains_per_cent * count) + 1))
+}
