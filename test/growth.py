@@ -107,3 +107,31 @@ def long_lists(count, days):
 
 for days in [1, 1000, 100_000]:
     expect_linear(f"{days} days", lambda count: seconds(bank_with(1), **long_lists(count, days)))
+
+
+def long_plans(count, days):
+    """Goals and plans, in no order, with no month above what her income leaves."""
+    answers = json.loads((EXAMPLES / "application.json").read_text())["customer"]["questionnaire"]
+    starts = [rng.randrange(-days, days) for _ in range(count)]
+    ends = [rng.choice([day(start + rng.randrange(days)), "9999-12-31"]) for start in starts]
+    return {
+        "goals": long_lists(count, days)["goals"],
+        "saving_plans": [
+            {"monthly": 0.01, "from": day(start), "until": end} for start, end in zip(starts, ends)
+        ],
+        "questionnaire": {**answers, "monthly_income": 3000},
+    }
+
+
+for days in [1, 1000, 100_000]:
+    name = f"plans over {days} days"
+    expect_linear(name, lambda count: seconds(bank_with(1), **long_plans(count, days)))
+
+# A plan's cost doesn't depend on how many payments it makes.
+brief = [{"monthly": 0.01, "from": day(n), "until": day(n)} for n in range(1000)]
+endless = [{**plan, "until": "9999-12-01"} for plan in brief]
+goals = [{"name": "heirs", "date": "9999-12-31", "amount": 10**9}]
+expect_similar(
+    "endless plans",
+    *(seconds(bank_with(1), goals=goals, saving_plans=plans) for plans in [endless, brief]),
+)

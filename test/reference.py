@@ -2,19 +2,23 @@
 """Compares the built program with README.md's rules, in exact fractions, on random banks.
 
 The claims could share a misreading with the code, and they don't say which reasons are given. This
-follows every route through the funds, rounds nothing, and compares the reasons too.
+follows every route through the funds, lists every payment, rounds nothing, and compares the reasons
+too.
 """
 import calendar
 import json
 import os
 import random
 import subprocess
+from bisect import bisect_right
 from collections import Counter
 from fractions import Fraction
+from functools import cache
 from pathlib import Path
 
 TODAY = "2027-01-31"
 DATES = ["2027-01-30", TODAY, "2028-02-29", "2030-01-31", "2030-02-01", "2035-01-01", "9999-12-31"]
+PLAN_DATES = ["2026-10-30", "2026-12-31", "2027-02-01", "2027-07-31", "2028-02-28", *DATES[:-1]]
 CLASSES = ["bond", "equity", "property"]
 ISSUERS = ["Acme", "Globex", "Initech"]
 KNOWLEDGE = ["unfamiliar", "informed", "experienced"]
@@ -72,6 +76,7 @@ def random_bank():
             "name": f"s{number}",
             "class_losses": {each: rng.choice([0, 10, 33.3333, 40]) for each in CLASSES},
             "issuer_losses": rarely({"Globex": rng.choice([5, 100])}, {}, one_in=3),
+            "months_without_saving": rng.choice([0, 0, 1, 6, 13, 36, 200_000]),
         }
         for number in range(rng.randint(1, 3))
     ]
@@ -92,6 +97,10 @@ def random_application(ids):
 
     def coming_date():
         return rarely(DATES[0], rng.choice(DATES[1:]), one_in=20)
+
+    def plan():
+        first, last = sorted(rng.choices(PLAN_DATES, k=2))
+        return {"monthly": rarely(0, money(rng.choice([20, 300]))), "from": first, "until": last}
 
     experience = {
         each: {
@@ -116,6 +125,7 @@ def random_application(ids):
         },
         "bearable_loss": answer(money(6000)),
         "monthly_spending": answer(money(1000)),
+        "monthly_income": rarely(None, money(4000), one_in=15),
         "invest_until": answer(coming_date()),
         "experience": experience,
     }
@@ -127,6 +137,7 @@ def random_application(ids):
             for number in range(rng.randrange(4))
         ],
         "questionnaire": questionnaire,
+        "saving_plans": [plan() for _ in range(rng.randrange(4))],
     }
     return {"date": TODAY, "customer": customer, "purchase": holding()}
 
@@ -165,13 +176,69 @@ def after(scenario, lots):
     return [(asset, money * (1 - loss(asset)), free_on) for asset, money, free_on in lots]
 
 
-def months_from_today(months):
-    year, month = divmod(2027 * 12 + months, 12)
-    return f"{year}-{month + 1:02}-{calendar.monthrange(year, month + 1)[1]}"
+def plus_months(date, months):
+    """Past the calendar's end, it returns a text that's after every date."""
+    year, month, day = map(int, date.split("-"))
+    year, month = divmod(year * 12 + month - 1 + months, 12)
+    if year > 9999:
+        return "never"
+    return f"{year}-{month + 1:02}-{min(day, calendar.monthrange(year, month + 1)[1]):02}"
 
 
-def reasons(bank, application, amount):
-    """Returns the codes of the reasons against an amount, and of the things to clarify."""
+@cache
+def pay_days(first, last):
+    days = []
+    while (day := plus_months(first, len(days))) <= last:
+        days.append(day)
+    return days
+
+
+def saved(customer, scenario, day):
+    """With no scenario, no payment is missed."""
+    last_missed = plus_months(TODAY, scenario["months_without_saving"] if scenario else 0)
+    money = 0
+    for plan in customer["saving_plans"]:
+        days = pay_days(plan["from"], plan["until"])
+        count = max(0, bisect_right(days, day) - bisect_right(days, last_missed))
+        money += exact(plan["monthly"]) * count
+    return money
+
+
+def saving_by_month(customer):
+    months = Counter()
+    for plan in customer["saving_plans"]:
+        for day in pay_days(plan["from"], plan["until"]):
+            if day > TODAY:
+                months[day[:7]] += exact(plan["monthly"])
+    return months
+
+
+def money_text(money):
+    return f"{float(money // CENT * CENT):,.2f}"
+
+
+def income_questions(customer):
+    """Returns the words of each question about her income, by its code."""
+    months, answers = saving_by_month(customer), customer["questionnaire"]
+    income, spending = answers["monthly_income"], answers["monthly_spending"]
+    if income is None and any(months.values()):
+        return {"monthly_income_unanswered": "How much do you earn in a month, after tax?"}
+    if income is not None and spending is not None:
+        left = max(0, exact(income) - exact(spending))
+        for month in sorted(months):
+            if months[month] > left:
+                return {
+                    "saving_above_income": f"You plan to save {money_text(months[month])} in "
+                    f"{month}, but your income leaves {money_text(left)} after spending."
+                }
+    return {}
+
+
+def reasons(bank, application, amount, extra_plans=()):
+    """Returns the codes of the reasons against an amount, and of the things to clarify.
+
+    Extra plans count toward her goals, and aren't compared with her income.
+    """
     criteria = bank["criteria"]
     customer, purchase = application["customer"], application["purchase"]
     answers, product = customer["questionnaire"], bank["products"][purchase["product"]]
@@ -188,10 +255,16 @@ def reasons(bank, application, amount):
     def needed(day):
         return reserve + sum(exact(goal["amount"]) for goal in goals if goal["date"] <= day)
 
+    def lacking(scenario, day):
+        saver = {"saving_plans": [*customer["saving_plans"], *extra_plans]}
+        return needed(day) - saved(saver, scenario, day)
+
     def of_wealth(percent):
         return wealth * exact(percent) // 1 * CENT
 
     given = {**answers["willingness"], **answers}
+    del given["monthly_income"]
+    unclear.update(list(income_questions(customer)))
     unclear.update(f"{topic}_unanswered" for topic, value in given.items() if value is None)
     profile = criteria["profiles"].get(given["attitude"])
     objective, tolerated = given["objective"], given["tolerated_loss"]
@@ -202,7 +275,8 @@ def reasons(bank, application, amount):
     unclear["goal_is_past"] = len(customer["goals"]) - len(goals)
     bearable = answers["bearable_loss"]
     if bearable is not None:
-        unclear["bearable_above_spare"] = exact(bearable) > max(0, wealth - needed(DATES[-1]))
+        taken = [lacking(each, goal["date"]) for each in bank["scenarios"] for goal in goals]
+        unclear["bearable_above_spare"] = exact(bearable) > max(0, wealth - max([reserve, *taken]))
 
     against["minimum_purchase"] = amount < max(CENT, product["minimum_purchase"])
     against["cash"] = cash < 0
@@ -214,7 +288,7 @@ def reasons(bank, application, amount):
         if objective_fits and loss_fits and total(after(scenario, unit)) < 1:
             against["tolerated_loss"] += loss > of_wealth(tolerated)
         for goal in goals:
-            against["goal"] += cash + free_by(left, goal["date"]) < needed(goal["date"])
+            against["goal"] += cash + free_by(left, goal["date"]) < lacking(scenario, goal["date"])
 
     for issuer in ISSUERS:
         most = of_wealth(criteria["issuer_exceptions"].get(issuer, criteria["max_issuer_share"]))
@@ -245,10 +319,12 @@ def reasons(bank, application, amount):
     unclear["horizon_is_past"] = bool(horizon and horizon < TODAY)
     if horizon and horizon >= TODAY:
         against["locked_past_horizon"] = 1 - free_by(unit, horizon) > negligible
-        against["horizon_too_short"] = horizon < months_from_today(product["recommended_months"])
+        against["horizon_too_short"] = horizon < plus_months(TODAY, product["recommended_months"])
         for day in (goal["date"] for goal in goals if goal["date"] < horizon):
-            least = min(free_by(after(scenario, held), day) for scenario in bank["scenarios"])
-            unclear["goal_before_horizon"] += cash + least < needed(day)
+            unclear["goal_before_horizon"] += any(
+                cash + free_by(after(scenario, held), day) < lacking(scenario, day)
+                for scenario in bank["scenarios"]
+            )
 
     return sorted(against.elements()), sorted(unclear.elements())
 
@@ -257,13 +333,37 @@ def other_money(bank, application, day):
     """Returns how a question about her horizon has to end, for a goal on this day."""
     customer = application["customer"]
     held = trace(bank, customer["holdings"])
-    worst = min(bank["scenarios"], key=lambda scenario: free_by(after(scenario, held), day))
-    least = free_by(after(worst, held), day)
+
+    def left_by(scenario):
+        return free_by(after(scenario, held), day) + saved(customer, scenario, day)
+
+    worst = min(bank["scenarios"], key=left_by)
     cash = exact(customer["cash"]) - exact(application["purchase"]["amount"])
-    money = f"{float((cash + least) // CENT * CENT):,.2f}"
-    if least == free_by(held, day):
-        return f"and your other free money is {money}."
-    return f'and after "{worst["name"]}" your other free money would be {money}.'
+    money = money_text(cash + left_by(worst))
+    included = last_sentence(saved(customer, worst, day))
+    if left_by(worst) == free_by(held, day) + saved(customer, None, day):
+        return f"and your other free money is {money}.{included}"
+    return f'and after "{worst["name"]}" your other free money would be {money}.{included}'
+
+
+def last_sentence(money):
+    return f" That includes {money_text(money)} that you have yet to save." if money else ""
+
+
+def check_extra_saving(bank, application, extra):
+    """Tries the plan that she's told about, and one of a cent less. Returns the kind of answer."""
+    last = max([TODAY, *(goal["date"] for goal in application["customer"]["goals"])])
+
+    def covers(monthly):
+        plan = {"monthly": monthly, "from": plus_months(TODAY, 1), "until": last}
+        found = reasons(bank, application, exact(application["purchase"]["amount"]), [plan])
+        return not {"goal", "goal_before_horizon"} & {*found[0], *found[1]}
+
+    if extra is None:
+        assert not covers(10**13)
+        return "no extra saving would do"
+    assert covers(extra) and (extra == 0 or not covers(extra - CENT)), extra
+    return "extra saving" if extra else "no extra saving is needed"
 
 
 def verdict(against, unclear):
@@ -271,7 +371,7 @@ def verdict(against, unclear):
 
 
 def check(bank, application):
-    """Returns the verdict and the codes of the reasons, once they've been checked."""
+    """Returns the verdict, the reasons' codes and the kind of extra saving, once checked."""
     Path("bank.json").write_text(json.dumps(bank))
     Path("application.json").write_text(json.dumps(application))
     command = [os.environ["PROGRAM"], "bank.json", "application.json", "--json"]
@@ -286,10 +386,18 @@ def check(bank, application):
     assert report["verdict"] == verdict(*expected)
     assert done.returncode == {"suitable": 0, "unsuitable": 1}.get(report["verdict"], 3)
 
-    for each in report["to_clarify"]:
-        if each["code"] == "goal_before_horizon":
-            goal = application["customer"]["goals"][int(each["message"].split('"')[1])]
-            assert each["message"].endswith(other_money(bank, application, goal["date"])), each
+    customer = application["customer"]
+    for each in report["against"] + report["to_clarify"] + report["closest_limits_met"]:
+        code, message, quoted = each["code"], each["message"], each["message"].split('"')
+        if code == "goal_before_horizon":
+            day = customer["goals"][int(quoted[1])]["date"]
+            assert message.endswith(other_money(bank, application, day)), each
+        elif code == "goal":
+            day = customer["goals"][int(quoted[1])]["date"]
+            money = saved(customer, bank["scenarios"][int(quoted[3][1:])], day)
+            assert message.endswith(f"that isn't locked.{last_sentence(money)}"), each
+        elif code == "saving_above_income":
+            assert message == income_questions(customer)[code], each
 
     ranges = {"passing": ["suitable"], "not_ruled_out": ["suitable", "needs_clarification"]}
     for key, allowed in ranges.items():
@@ -307,7 +415,8 @@ def check(bank, application):
             assert abs(row["held"] - total(held, **{field: row["name"]})) <= CENT, row
             assert abs(row["added"] - total(added, **{field: row["name"]})) <= CENT, row
 
-    return {report["verdict"], *codes[0], *codes[1]}
+    extra = check_extra_saving(bank, application, report["extra_saving"])
+    return {report["verdict"], extra, *codes[0], *codes[1]}
 
 
 seen = Counter()
@@ -320,5 +429,6 @@ for _ in range(1500):
         print(json.dumps(bank), json.dumps(application), sep="\n")
         raise
 
-# There are 3 verdicts, 11 reasons against and 14 things to clarify, and each has to come up.
-assert len(seen) == 3 + 11 + 14 and min(seen.values()) >= 10 and seen["suitable"] >= 100, seen
+# There are 3 verdicts, 11 reasons against, 16 things to clarify and 3 kinds of extra saving, and
+# each has to come up.
+assert len(seen) == 3 + 11 + 16 + 3 and min(seen.values()) >= 10 and seen["suitable"] >= 100, seen
