@@ -3,7 +3,7 @@
 import time { Date }
 import ./bank { Scenario }
 import ./goals { Goal, cents_due, upcoming }
-import ./limits { Limit, Line, are_met, purchase_amount }
+import ./limits { Limit, Line, are_met, are_met_for_goals, purchase_amount }
 import ./money { Amount, Money, grains_per_cent, to_grains }
 import ./parcels { Parcel, RunningTotals }
 import ./portfolio { Portfolio }
@@ -56,7 +56,16 @@ pub spec fn survives(
   amount: Amount,
 ) -> Bool {
   is_bearable(portfolio, needs, scenario, amount)
-    and every goal in needs.goals { is_covered(portfolio, needs, scenario, amount, goal.date) }
+    and covers_every_goal(portfolio, needs, scenario, amount)
+}
+
+pub spec fn covers_every_goal(
+  portfolio: Portfolio,
+  needs: Needs,
+  scenario: Scenario,
+  amount: Amount,
+) -> Bool {
+  every goal in needs.goals { is_covered(portfolio, needs, scenario, amount, goal.date) }
 }
 
 spec fn is_bearable(
@@ -97,11 +106,24 @@ pub fn spare(wealth: Amount, needs: Needs, scenarios: [Scenario]) -> Money {
   }
 
   needed = needs.totals()
-  goals = needs.goals.filter(goal => not goal.is_past(needs.today))
   var least: Money = wealth - needs.reserve
-  for scenario in scenarios {
+  for done, scenario in scenarios {
+    invariant every cents: Int {
+      (cents <= least.units) == can_spare(cents, wealth, needs, scenarios[..done])
+    }
+
     savings = savings_in(scenario, needs.saving_plans, needs.today)
-    for goal in goals {
+    spec before = least
+    for at, goal in needs.goals {
+      invariant every cents: Int {
+        (cents <= least.units)
+          == (cents <= before.units and every earlier in needs.goals[..at] {
+            earlier.date < needs.today
+              or cents <= wealth.units - cents_to_find(needs, scenario, earlier.date)
+          })
+      }
+
+      if goal.is_past(needs.today) { continue }
       due = Money.units(Int(needed.by(goal.date) / grains_per_cent))
       least = min(least, wealth + savings.by(goal.date) - due)
     }
@@ -114,6 +136,11 @@ pub fn limits_for(portfolio: Portfolio, needs: Needs, scenarios: [Scenario]) -> 
   proved require every scenario in scenarios { applies_to(scenario, portfolio) }
   claim every amount: Amount {
     are_met(result, amount) == can_bear(portfolio, needs, scenarios, amount)
+  }
+
+  claim every amount: Amount {
+    are_met_for_goals(result, amount)
+      == every scenario in scenarios { covers_every_goal(portfolio, needs, scenario, amount) }
   }
 
   var found: List<Limit> = [
@@ -138,6 +165,10 @@ fn scenario_limits(portfolio: Portfolio, needs: Needs, scenario: Scenario) -> Li
     are_met(result, amount) == survives(portfolio, needs, scenario, amount)
   }
 
+  claim every amount: Amount {
+    are_met_for_goals(result, amount) == covers_every_goal(portfolio, needs, scenario, amount)
+  }
+
   stressed = Stressed.new(portfolio, scenario)
   needed = needs.totals()
   savings = savings_in(scenario, needs.saving_plans, needs.today)
@@ -156,6 +187,12 @@ fn scenario_limits(portfolio: Portfolio, needs: Needs, scenario: Scenario) -> Li
         == (is_bearable(portfolio, needs, scenario, amount) and every earlier in needs.goals[..at] {
           is_covered(portfolio, needs, scenario, amount, earlier.date)
         })
+    }
+
+    invariant every amount: Amount {
+      are_met_for_goals(found, amount) == every earlier in needs.goals[..at] {
+        is_covered(portfolio, needs, scenario, amount, earlier.date)
+      }
     }
 
     if goal.is_past(needs.today) { continue }

@@ -1,7 +1,10 @@
 // How much more a customer would have to save each month to cover her goals.
+part proofs/extra_saving
+
 import time { Date }
 import ./ability { Needs, cents_to_find }
 import ./bank { Scenario }
+import ./fit
 import ./limits { Line }
 import ./money { Amount, Money, grains_per_cent, to_grains }
 import ./portfolio { Portfolio }
@@ -11,6 +14,7 @@ import ./stress { Stressed, applies_to, free_after, free_and_kept, savings_in }
 // Returns how many payments one more plan would make by a goal's date. It begins a month from
 // today, and runs for at least that long.
 pub fn extra_payments(today: Date, scenario: Scenario, day: Date) -> Int {
+  claim never panics
   claim result >= 0
 
   from = today.plus_months(1) else return 0
@@ -19,7 +23,7 @@ pub fn extra_payments(today: Date, scenario: Scenario, day: Date) -> Int {
 }
 
 // The grains that she lacks for a goal. One before her horizon can't use the purchase.
-pub spec fn grains_lacking(
+spec fn grains_lacking(
   portfolio: Portfolio,
   needs: Needs,
   horizon: Date?,
@@ -37,6 +41,31 @@ pub spec fn grains_lacking(
   cents_to_find(needs, scenario, day) * grains_per_cent - free
 }
 
+// One more plan, of this many cents a month, would make up what she lacks by a day.
+spec fn makes_up(monthly: Int, lacking: Int, today: Date, scenario: Scenario, day: Date) -> Bool {
+  day < today or lacking <= monthly * extra_payments(today, scenario, day) * grains_per_cent
+}
+
+pub spec fn would_cover(
+  monthly: Int,
+  portfolio: Portfolio,
+  needs: Needs,
+  horizon: Date?,
+  scenarios: [Scenario],
+  amount: Amount,
+) -> Bool {
+  every scenario in scenarios {
+    every goal in needs.goals {
+      lacking = grains_lacking(portfolio, needs, horizon, scenario, amount, goal.date)
+      makes_up(monthly, lacking, needs.today, scenario, goal.date)
+    }
+  }
+}
+
+pub spec fn is_enough(monthly: Int, least: Money?) -> Bool {
+  least is some(money) and money.units <= monthly
+}
+
 // Returns the least that one more plan could pay each month, so that she lacks nothing for any goal
 // in any scenario. It's none if she lacks something before any of its payments would count.
 pub fn least_monthly(
@@ -47,6 +76,10 @@ pub fn least_monthly(
   amount: Amount,
 ) -> Money? {
   proved require every scenario in scenarios { applies_to(scenario, portfolio) }
+  claim every monthly: Int {
+    is_enough(monthly, result)
+      == (monthly >= 0 and would_cover(monthly, portfolio, needs, horizon, scenarios, amount))
+  }
 
   var least: Money = 0
   for scenario in scenarios {
@@ -64,6 +97,13 @@ fn least_in(
   amount: Amount,
 ) -> Money? {
   proved require applies_to(scenario, portfolio)
+  claim every monthly: Int {
+    is_enough(monthly, result)
+      == (monthly >= 0 and every goal in needs.goals {
+        lacking = grains_lacking(portfolio, needs, horizon, scenario, amount, goal.date)
+        makes_up(monthly, lacking, needs.today, scenario, goal.date)
+      })
+  }
 
   stressed = Stressed.new(portfolio, scenario)
   needed = needs.totals()
@@ -86,6 +126,11 @@ fn least_in(
 
 // Returns the least payment of which `count` come to some grains, or none if no payment would do.
 fn installment(grains: i128, count: Int) -> Money? {
+  require count >= 0
+  claim every monthly: Int {
+    is_enough(monthly, result) == (monthly >= 0 and grains <= monthly * count * grains_per_cent)
+  }
+
   if grains <= 0 { return 0 }
   if count == 0 { return none }
   Money.units(Int((grains - 1) / (grains_per_cent * count) + 1))

@@ -4,12 +4,13 @@ import time { Date }
 import ./ability { Needs, cents_to_find }
 import ./bank { Criteria, Knowledge, Scenario }
 import ./catalog { Product }
-import ./limits { Limit, Line, are_met }
+import ./limits { Limit, Line, are_met, is_about_a_goal }
 import ./look_through { Exposure, exposed_free_by, sum_exposed }
 import ./money { Amount, Grains, Percent, grains_per_cent, whole }
 import ./parcels
 import ./portfolio { Grouping, Portfolio, grains_in_group, grains_in_classes, sum_by_class }
 import ./questionnaire { Question, Questionnaire }
+import ./saving
 import ./stress { Stressed, applies_to, free_and_kept, lost_in }
 
 // What makes a purchase unsuitable at any amount.
@@ -233,10 +234,15 @@ pub fn horizon_limits(
     are_met(result, amount) == can_wait_until(horizon, portfolio, needs, scenarios, amount)
   }
 
+  claim every limit in result { is_about_a_goal(limit.check) }
+
   prove every day: Date {
     free_and_kept(portfolio.held, scenarios[0], day) <= exposed_free_by(portfolio.held, day)
+      and stress.cents_saved(needs.saving_plans, needs.today, scenarios[0], day)
+        <= saving.cents_paid(needs.saving_plans, needs.today, day)
   } by {
     stress.no_gain(portfolio.held, scenarios[0], day)
+    stress.no_more_saved(needs.saving_plans, needs.today, scenarios[0], day)
   }
 
   goals = needs.goals.filter(goal => not goal.is_past(needs.today) and goal.date < horizon)
@@ -283,6 +289,8 @@ pub fn tolerance_limits(
     are_met(result, amount) == is_tolerated(portfolio, scenarios, tolerated, amount)
   }
 
+  claim every limit in result { not is_about_a_goal(limit.check) }
+
   bound = Line.constant(portfolio.share_of_wealth(tolerated))
   scenarios
     .map(scenario => Limit {
@@ -324,6 +332,8 @@ pub fn concentration_limits(portfolio: Portfolio, criteria: Criteria) -> List<Li
   claim every amount: Amount {
     are_met(result, amount) == is_diversified(portfolio, criteria, amount)
   }
+
+  claim every limit in result { not is_about_a_goal(limit.check) }
 
   classes = portfolio.groups(:class).map((class, group) => Limit {
     check: :class_share(class),

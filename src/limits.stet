@@ -33,6 +33,8 @@ pub type Check =
   // it, if any takes some.
   | goal_before_horizon(name: Text, scenario: Text?)
 
+pub fn is_about_a_goal(check: Check) -> Bool { check is :goal(_, _) | :goal_before_horizon(_, _) }
+
 // `saved` is the part of the bound that she has yet to save.
 pub data Limit { check: Check, figure: Line, bound: Line, saved: Money = 0 }
 
@@ -43,6 +45,10 @@ pub spec fn is_met(limit: Limit, amount: Amount) -> Bool {
 
 pub spec fn are_met(limits: [Limit], amount: Amount) -> Bool {
   every limit in limits { is_met(limit, amount) }
+}
+
+pub spec fn are_met_for_goals(limits: [Limit], amount: Amount) -> Bool {
+  every limit in limits { not is_about_a_goal(limit.check) or is_met(limit, amount) }
 }
 
 pub fn Limit.holds(self, amount: Amount) -> Bool {

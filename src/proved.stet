@@ -4,6 +4,7 @@ part proofs/proved
 import time { Date, YearMonth }
 import ./ability
 import ./bank { Bank, Scenario }
+import ./extra_saving
 import ./fit
 import ./goals { Goal }
 import ./limits { includes }
@@ -15,10 +16,10 @@ import ./portfolio {
 }
 import ./questionnaire { can_save, is_clear }
 import ./review { Customer, Review, Verdict, fits }
-import ./saving
+import ./saving { SavingPlan }
 import ./shares { Measure, full_share, is_within, rounding_allowance, traced }
 import ./stress { free_after, free_and_kept, lost_in }
-import ./suitability { Application, assess, portfolio_for }
+import ./suitability { Application, Assessment, assess, portfolio_for }
 
 // The reserve is 0 until she says what she spends.
 spec fn cents_in_reserve(bank: Bank, application: Application) -> Int {
@@ -475,5 +476,51 @@ pub proof fn the_reasons_explain_the_verdict(bank: Bank, application: Applicatio
 pub proof fn a_broken_limit_looks_broken(bank: Bank, application: Application) {
   claim if assess(bank, application) returns assessment {
     every reason in assessment.broken + assessment.doubts { reason.figure > reason.bound }
+  }
+}
+
+spec fn has_goal_reason(assessment: Assessment) -> Bool {
+  (assessment.broken + assessment.doubts).any(
+    reason => reason.check is :goal(_, _) | :goal_before_horizon(_, _)
+  )
+}
+
+fn with_plan(application: Application, plan: SavingPlan) -> Application {
+  saving_plans = application.customer.saving_plans + [plan]
+  Application { ..application, customer: Customer { ..application.customer, saving_plans } }
+}
+
+pub proof fn no_extra_saving_without_a_reason(bank: Bank, application: Application) {
+  claim if assess(bank, application) returns assessment {
+    (assessment.extra_saving == 0) == not has_goal_reason(assessment)
+  }
+
+  what_is_enough(bank, application)
+}
+
+// Rule 11. If she comes back with one more plan, from next month through her last goal, no reason
+// about a goal is left just when it pays at least what she was told.
+pub proof fn the_extra_saving_is_the_least_that_does(
+  bank: Bank,
+  application: Application,
+  plan: SavingPlan,
+) {
+  require application.date.plus_months(1) == plan.from
+  require every goal in application.customer.goals { goal.date <= plan.until }
+
+  claim if assess(bank, application) returns first
+      and with_plan(application, plan) returns changed
+      and assess(bank, changed) returns second {
+    has_goal_reason(second) == not (first.extra_saving is some(least) and least <= plan.monthly)
+  }
+
+  if assess(bank, application) returns _
+      and with_plan(application, plan) returns changed
+      and assess(bank, changed) returns _ {
+    what_is_enough(bank, application)
+    what_is_enough(bank, changed)
+    portfolio = portfolio_for(bank, application)
+    prove identical(portfolio_for(bank, changed), portfolio)
+    adding_the_plan(bank, application, changed, portfolio, plan)
   }
 }

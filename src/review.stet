@@ -1,11 +1,14 @@
 // Everything that can be said about buying a product before the amount is known. The verdict on an
 // amount, and the range of amounts that pass, both come from one Review.
 import time { Date }
-import ./ability { Needs, can_bear, can_spare }
+import ./ability { Needs, can_bear, can_spare, covers_every_goal }
 import ./bank { Bank }
 import ./fit { Mismatch }
 import ./goals { Goal }
-import ./limits { Limit, Line, Range, are_met, includes, purchase_amount, range_meeting }
+import ./limits {
+  Limit, Line, Range, are_met, are_met_for_goals, includes, is_about_a_goal, purchase_amount,
+  range_meeting,
+}
 import ./money { Amount }
 import ./portfolio { Holding, Portfolio }
 import ./questionnaire { Question, Questionnaire, can_save, is_clear, is_consistent }
@@ -94,6 +97,13 @@ pub fn Review.new(
       } else {
         true
       }
+  }
+
+  claim every limit in result.doubts { is_about_a_goal(limit.check) }
+  claim every amount: Amount {
+    are_met_for_goals(result.limits, amount) == every scenario in bank.scenarios {
+      covers_every_goal(portfolio, customer.needs(bank, today), scenario, amount)
+    }
   }
 
   answers = customer.questionnaire

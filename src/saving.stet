@@ -186,16 +186,14 @@ pub fn Savings.by(self, day: Date) -> Money {
   Money.units(Int(@pay_days.sum(each => each.schedule.paid_before(next_month(each.day, day)))))
 }
 
+spec fn pays_in(plan: SavingPlan, today: Date, month: YearMonth) -> Bool {
+  number = (month.year - plan.from.year) * 12 + month.month - plan.from.month
+  number >= 0 and is_paid_between(plan, number, today, plan.until)
+}
+
 // The payments to come in a calendar month.
 pub spec fn cents_in_month(plans: [SavingPlan], today: Date, month: YearMonth) -> Int {
-  plans.sum(plan => {
-    number = (month.year - plan.from.year) * 12 + month.month - plan.from.month
-    if number >= 0 and is_paid_between(plan, number, today, plan.until) {
-      plan.monthly.units
-    } else {
-      0
-    }
-  })
+  plans.sum(plan => if pays_in(plan, today, month) { plan.monthly.units } else { 0 })
 }
 
 pub data MonthTotal { month: YearMonth, total: Money }
@@ -213,7 +211,12 @@ pub fn first_month_above(most: Amount, plans: [SavingPlan], today: Date) -> Mont
 
   // Any other month is the same as the one before it.
   schedule = Schedule.new(plans, today)
-  for change in schedule.changes {
+  proof months_follow_changes(schedule.changes, plans, today)
+  for at, change in schedule.changes {
+    invariant every earlier in schedule.changes[..at] {
+      rate_in(schedule.changes, earlier.month) <= most.units
+    }
+
     cents = schedule.paid_before(change.month + 1) - schedule.paid_before(change.month)
     if cents > most.units {
       month = YearMonth { year: (change.month - 1) / 12, month: (change.month - 1) % 12 + 1 }

@@ -5,7 +5,7 @@ import ./bank { Bank }
 import ./extra_saving
 import ./fit { Mismatch }
 import ./goals
-import ./limits { Limit, Measurement, Range, are_met }
+import ./limits { Limit, Measurement, Range, are_met, are_met_for_goals, is_about_a_goal }
 import ./money { Amount, Money, max_amount }
 import ./portfolio { Holding, Portfolio, Row, are_known, with_locks_at_goals }
 import ./questionnaire { Question }
@@ -69,7 +69,7 @@ pub fn assess(bank: Bank, application: Application) -> Assessment {
   doubts = measure_broken(review.doubts, amount)
 
   // This takes another pass over her money for each scenario, so it's skipped if it would give 0.
-  extra: Money? = if broken.any(is_about_a_goal) or doubts.any(is_about_a_goal) {
+  extra: Money? = if any_about_a_goal(broken) or any_about_a_goal(doubts) {
     needs = customer.needs(bank, date)
     horizon = customer.questionnaire.invest_until
     extra_saving.least_monthly(portfolio, needs, horizon, bank.scenarios, amount)
@@ -95,12 +95,13 @@ pub fn assess(bank: Bank, application: Application) -> Assessment {
   }
 }
 
-fn is_about_a_goal(reason: Measurement) -> Bool {
-  reason.check is :goal(_, _) | :goal_before_horizon(_, _)
+fn any_about_a_goal(reasons: [Measurement]) -> Bool {
+  reasons.any(reason => is_about_a_goal(reason.check))
 }
 
 fn measure_broken(limits: [Limit], amount: Amount) -> List<Measurement> {
   claim result.is_empty() == are_met(limits, amount)
+  claim result.any(reason => is_about_a_goal(reason.check)) == not are_met_for_goals(limits, amount)
   claim every reason in result { reason.figure > reason.bound }
 
   limits.filter(limit => not limit.holds(amount)).map(limit => limit.measure(amount))

@@ -150,3 +150,73 @@ proof fn review_decides(bank: Bank, application: Application, portfolio: Portfol
   prove ability.can_bear(portfolio, needs, bank.scenarios, amount)
     == is_affordable(bank, application, portfolio)
 }
+
+spec fn would_do(monthly: Int, bank: Bank, application: Application, portfolio: Portfolio) -> Bool {
+  Application { date, customer, purchase } = application
+  extra_saving.would_cover(
+    monthly,
+    portfolio,
+    customer.needs(bank, date),
+    customer.questionnaire.invest_until,
+    bank.scenarios,
+    purchase.amount,
+  )
+}
+
+proof fn what_is_enough(bank: Bank, application: Application) {
+  claim if assess(bank, application) returns assessment {
+    portfolio = portfolio_for(bank, application)
+    has_goal_reason(assessment) == not would_do(0, bank, application, portfolio)
+      and every monthly: Int {
+        extra_saving.is_enough(monthly, assessment.extra_saving)
+          == (monthly >= 0 and would_do(monthly, bank, application, portfolio))
+      }
+  }
+
+  if assess(bank, application) returns assessment {
+    Application { date, customer, purchase } = application
+    portfolio = portfolio_for(bank, application)
+    review = Review.new(bank, date, customer, portfolio, purchase.product)
+    prove has_goal_reason(assessment)
+      == not (limits.are_met_for_goals(review.limits, purchase.amount)
+        and limits.are_met(review.doubts, purchase.amount))
+    extra_saving.none_is_needed(
+      portfolio,
+      customer.needs(bank, date),
+      customer.questionnaire.invest_until,
+      bank.scenarios,
+      purchase.amount,
+    )
+  }
+}
+
+proof fn adding_the_plan(
+  bank: Bank,
+  application: Application,
+  changed: Application,
+  portfolio: Portfolio,
+  plan: SavingPlan,
+) {
+  spec plans = application.customer.saving_plans
+
+  require application.date.plus_months(1) == plan.from
+  require every goal in application.customer.goals { goal.date <= plan.until }
+  require changed.customer.saving_plans == plans + [plan]
+  require identical(changed, Application {
+    ..application,
+    customer: Customer { ..application.customer, saving_plans: changed.customer.saving_plans },
+  })
+
+  claim would_do(0, bank, changed, portfolio)
+    == would_do(plan.monthly.units, bank, application, portfolio)
+
+  prove every scenario in bank.scenarios {
+    every goal in application.customer.goals {
+      cents_saved(changed, scenario, goal.date)
+        == cents_saved(application, scenario, goal.date)
+          + plan.monthly.units * extra_saving.extra_payments(application.date, scenario, goal.date)
+    }
+  } by {
+    extra_saving.payments_are_the_plans(plans, plan, application.date, scenario, goal.date)
+  }
+}

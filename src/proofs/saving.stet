@@ -58,4 +58,108 @@ proof fn changes_add_up(changes: [Change], count: Int, month: Int) {
 
 pub proof fn a_month_is_part_of_all(plans: [SavingPlan], today: Date, month: YearMonth) {
   claim cents_in_month(plans, today, month) <= cents_to_come(plans, today)
+
+  if plans.last() is some(last) {
+    a_month_is_part_of_all(plans[..plans.size - 1], today, month)
+    counted_by_months(last, today, last.until)
+    one_plan_in_month(last, today, month)
+  }
+}
+
+pub proof fn fewer_from_later(plans: [SavingPlan], earlier: Date, later: Date, through: Date) {
+  require earlier <= later
+  claim 0 <= cents_paid(plans, later, through) <= cents_paid(plans, earlier, through)
+
+  if plans.last() is some(last) {
+    fewer_from_later(plans[..plans.size - 1], earlier, later, through)
+    counted_by_months(last, earlier, through)
+    counted_by_months(last, later, through)
+    prove 0 <= payments_between(last, later, through) <= payments_between(last, earlier, through)
+  }
+}
+
+proof fn one_plan_in_month(plan: SavingPlan, today: Date, month: YearMonth) {
+  spec number = month.year * 12 + month.month
+
+  claim plan.count_before(today, number + 1) - plan.count_before(today, number)
+    == if pays_in(plan, today, month) { 1 } else { 0 }
+
+  if number >= month_number(plan.from) {
+    paid_by_month(plan, number - month_number(plan.from), today, plan.until)
+  }
+}
+
+proof fn plans_in_month(plans: [SavingPlan], today: Date, month: YearMonth) {
+  spec number = month.year * 12 + month.month
+
+  claim cents_in_month(plans, today, month)
+    == plans.sum(plan => plan.cents_before(today, number + 1))
+      - plans.sum(plan => plan.cents_before(today, number))
+
+  if plans.last() is some(last) {
+    plans_in_month(plans[..plans.size - 1], today, month)
+    one_plan_in_month(last, today, month)
+  }
+}
+
+spec fn rate_in(changes: [Change], month: Int) -> Int {
+  cents_before(changes, month + 1) - cents_before(changes, month)
+}
+
+proof fn rate_is_sum_of_changes(changes: [Change], month: Int) {
+  claim rate_in(changes, month)
+    == changes.sum(change => if change.month <= month { change.cents } else { 0 })
+
+  if changes.size > 0 { rate_is_sum_of_changes(changes[..changes.size - 1], month) }
+}
+
+proof fn rate_is_from_a_change(changes: [Change], month: Int) {
+  claim rate_in(changes, month) == 0
+    or changes.any(
+      change => change.month <= month and rate_in(changes, change.month) == rate_in(changes, month)
+    )
+
+  rate_is_sum_of_changes(changes, month)
+  if changes.filter(change => change.month <= month).max_by(change => change.month)
+      is some(latest) {
+    rate_is_sum_of_changes(changes, latest.month)
+    sum_same(
+      changes,
+      change => if change.month <= month { change.cents } else { 0 },
+      change => if change.month <= latest.month { change.cents } else { 0 },
+    )
+  }
+}
+
+// Each month's total is 0, or is that of a month with a change that's no later.
+proof fn months_follow_changes(changes: [Change], plans: [SavingPlan], today: Date) {
+  require every month: Int {
+    cents_before(changes, month) == plans.sum(plan => plan.cents_before(today, month))
+  }
+
+  claim every month: YearMonth {
+    number = month.year * 12 + month.month
+    cents = cents_in_month(plans, today, month)
+    cents == rate_in(changes, number)
+      and (cents == 0
+        or changes.any(
+          change => change.month <= number and rate_in(changes, change.month) == cents
+        ))
+  } by {
+    plans_in_month(plans, today, month)
+    rate_is_from_a_change(changes, month.year * 12 + month.month)
+  }
+}
+
+pub proof fn the_end_is_not_reached(
+  one: SavingPlan,
+  other: SavingPlan,
+  after: Date,
+  through: Date,
+) {
+  require one.from == other.from, through <= one.until, through <= other.until
+  claim payments_between(one, after, through) == payments_between(other, after, through)
+
+  counted_by_months(one, after, through)
+  counted_by_months(other, after, through)
 }
