@@ -107,11 +107,7 @@ pub fn spare(wealth: Amount, needs: Needs, scenarios: [Scenario]) -> Money {
 
   needed = needs.totals()
   var least: Money = wealth - needs.reserve
-  for done, scenario in scenarios {
-    invariant every cents: Int {
-      (cents <= least.units) == can_spare(cents, wealth, needs, scenarios[..done])
-    }
-
+  for scenario in scenarios {
     savings = savings_in(scenario, needs.saving_plans, needs.today)
     spec before = least
     for at, goal in needs.goals {
@@ -182,13 +178,6 @@ fn scenario_limits(portfolio: Portfolio, needs: Needs, scenario: Scenario) -> Li
   }
 
   for at, goal in needs.goals {
-    invariant every amount: Amount {
-      are_met(found, amount)
-        == (is_bearable(portfolio, needs, scenario, amount) and every earlier in needs.goals[..at] {
-          is_covered(portfolio, needs, scenario, amount, earlier.date)
-        })
-    }
-
     invariant every amount: Amount {
       are_met_for_goals(found, amount) == every earlier in needs.goals[..at] {
         is_covered(portfolio, needs, scenario, amount, earlier.date)

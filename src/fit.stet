@@ -236,6 +236,7 @@ pub fn horizon_limits(
 
   claim every limit in result { is_about_a_goal(limit.check) }
 
+  // A scenario never leaves her more than today's outlook does, so including that changes no limit.
   prove every day: Date {
     free_and_kept(portfolio.held, scenarios[0], day) <= exposed_free_by(portfolio.held, day)
       and stress.cents_saved(needs.saving_plans, needs.today, scenarios[0], day)

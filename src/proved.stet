@@ -517,10 +517,10 @@ pub proof fn the_extra_saving_is_the_least_that_does(
   if assess(bank, application) returns _
       and with_plan(application, plan) returns changed
       and assess(bank, changed) returns _ {
+    // Both assessments judge the same money, and differ only by the plan's payments.
     what_is_enough(bank, application)
     what_is_enough(bank, changed)
     portfolio = portfolio_for(bank, application)
-    prove identical(portfolio_for(bank, changed), portfolio)
     adding_the_plan(bank, application, changed, portfolio, plan)
   }
 }

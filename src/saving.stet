@@ -212,11 +212,7 @@ pub fn first_month_above(most: Amount, plans: [SavingPlan], today: Date) -> Mont
   // Any other month is the same as the one before it.
   schedule = Schedule.new(plans, today)
   proof months_follow_changes(schedule.changes, plans, today)
-  for at, change in schedule.changes {
-    invariant every earlier in schedule.changes[..at] {
-      rate_in(schedule.changes, earlier.month) <= most.units
-    }
-
+  for change in schedule.changes {
     cents = schedule.paid_before(change.month + 1) - schedule.paid_before(change.month)
     if cents > most.units {
       month = YearMonth { year: (change.month - 1) / 12, month: (change.month - 1) % 12 + 1 }

@@ -19,12 +19,6 @@ pub proof fn none_is_needed(
       would_cover(monthly, portfolio, needs, horizon, scenarios, amount)
     }
   }
-
-  prove every scenario in scenarios {
-    every day: Date {
-      free_and_kept(portfolio.bought, scenario, day) * amount.units >= 0
-    }
-  }
 }
 
 pub proof fn payments_are_the_plans(

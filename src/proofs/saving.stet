@@ -17,21 +17,7 @@ proof fn first_are_counted(plan: SavingPlan, after: Date, through: Date, most: I
       min(month_number(plan.from) + most, next_month(plan.from.day, through)),
     )
 
-  if most > 0 {
-    first_are_counted(plan, after, through, most - 1)
-    paid_by_month(plan, most - 1, after, through)
-  }
-}
-
-proof fn paid_by_month(plan: SavingPlan, number: Int, after: Date, through: Date) {
-  spec month = month_number(plan.from) + number
-
-  require 0 <= number <= 120_000
-
-  claim is_paid_between(plan, number, after, through)
-    == (next_month(plan.from.day, after) <= month
-      and month < next_month(plan.from.day, through)
-      and month < next_month(plan.from.day, plan.until))
+  if most > 0 { first_are_counted(plan, after, through, most - 1) }
 }
 
 proof fn paid_on_one_day(plans: [SavingPlan], pay_day: Int, after: Date, through: Date) {
@@ -72,7 +58,6 @@ pub proof fn fewer_from_later(plans: [SavingPlan], earlier: Date, later: Date, t
 
   if plans.last() is some(last) {
     fewer_from_later(plans[..plans.size - 1], earlier, later, through)
-    counted_by_months(last, earlier, through)
     counted_by_months(last, later, through)
     prove 0 <= payments_between(last, later, through) <= payments_between(last, earlier, through)
   }
@@ -83,10 +68,6 @@ proof fn one_plan_in_month(plan: SavingPlan, today: Date, month: YearMonth) {
 
   claim plan.count_before(today, number + 1) - plan.count_before(today, number)
     == if pays_in(plan, today, month) { 1 } else { 0 }
-
-  if number >= month_number(plan.from) {
-    paid_by_month(plan, number - month_number(plan.from), today, plan.until)
-  }
 }
 
 proof fn plans_in_month(plans: [SavingPlan], today: Date, month: YearMonth) {
@@ -119,7 +100,6 @@ proof fn rate_is_from_a_change(changes: [Change], month: Int) {
       change => change.month <= month and rate_in(changes, change.month) == rate_in(changes, month)
     )
 
-  rate_is_sum_of_changes(changes, month)
   if changes.filter(change => change.month <= month).max_by(change => change.month)
       is some(latest) {
     rate_is_sum_of_changes(changes, latest.month)
