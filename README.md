@@ -3,7 +3,8 @@
 A library, and a small command, that judge whether a proposed purchase suits a bank's customer. It
 traces her holdings and the purchase through nested funds, runs the bank's loss scenarios against
 her goals, and looks for contradictions in her answers. It returns **suitable**, **unsuitable** or
-**needs clarification**, with the reasons and the range of amounts that would pass.
+**needs clarification**, with the reasons, the range of amounts that would pass, and how much more
+she'd have to save each month to cover her goals.
 
 ## The command
 
@@ -17,6 +18,7 @@ three years. The report begins:
 
     Unsuitable
     Amounts that would pass: 500.00 to 12,931.03
+    Extra saving that would cover your goals: 56.95 a month
 
     Against:
     - By "house deposit" you need 39,000.00 for your goals and reserve. After "market crash" you would have 36,950.00 that isn't locked.
@@ -52,6 +54,13 @@ a percentage has up to four.
 - **An application** gives the `date`, the `purchase`, and the `customer`'s cash, holdings, goals and
   questionnaire (src/questionnaire.stet). Any answer may be left out, and is then asked for.
 - A product, a holding or the purchase may have `locked_until`, the first day on which it's free.
+- The customer may give `saving_plans`, each like
+  `{"monthly": 500, "from": "2027-02-01", "until": "2056-12-01"}`. A plan pays on `from`, and on
+  that day of each later month or a shorter month's last day, up to and including `until`. Only
+  payments after the application's date count. If she has some money yet to save, the questionnaire
+  needs her `monthly_income`, after tax.
+- A scenario may give `months_without_saving`. Payments up to and including the day that many months
+  after the application's date are missed.
 
 ## The verdict
 
@@ -60,7 +69,7 @@ A purchase is **unsuitable** if it fails any of these tests.
 | Test | It passes if |
 |-|-|
 | Amount | it's at least the product's minimum, and leaves her emergency reserve in cash |
-| Goals | after each scenario, the money that's free on each goal's date covers that goal, all earlier ones and the reserve |
+| Goals | after each scenario, the money that's free on each goal's date and the payments that are made by then cover that goal, all earlier ones and the reserve |
 | Ability | in each scenario, she loses no more than her `bearable_loss` |
 | Willingness | in each scenario, she loses no more than her `tolerated_loss`, a share of all her money |
 | Concentration | no class or issuer, across all her funds, is above the bank's share of all her money |
@@ -72,6 +81,7 @@ past, or she:
 
 - gives an objective or a tolerated loss that's outside the bank's profile for her attitude,
 - says that she can bear to lose more than her goals and reserve leave,
+- plans to save more in some calendar month than her income leaves after spending,
 - says that she's experienced in a class, with too few trades, or
 - plans to stay invested past a goal that, after one of the scenarios, she couldn't pay for without
   the purchase's money.
@@ -79,13 +89,18 @@ past, or she:
 Otherwise it's **suitable**. `passing` is the range of suitable amounts, and `not_ruled_out` also
 includes those that would need clarification.
 
+`extra_saving` is the least that one more plan could pay each month, from a month after the
+application's date to her last goal, to leave no `goal` or `goal_before_horizon` reason at the
+amount that she asked for. It ignores her income and the other tests. It's 0 if there's no such
+reason, and null if no amount would do.
+
 ## What's proved, and what's only tested
 
 Proved of every assessment that the library returns (src/proved.stet):
 
 - **The verdict.** It's unsuitable exactly when the traced money fails one of the seven tests above.
   Otherwise it's suitable exactly when no answer is missing, no date is past and there's none of the
-  four contradictions. The tests are stated from her own answers and the bank's terms, with the
+  five contradictions. The tests are stated from her own answers and the bank's terms, with the
   exceptions in NOTES.md.
 - **Tracing.** The traced money is in the assets, classes and issuers that the funds' weights give,
   under every lock on its way, at any depth, to within the rounding allowance below. For her
@@ -95,8 +110,18 @@ Proved of every assessment that the library returns (src/proved.stet):
   out from the funds' weights, to within the allowance.
 - **Goals.** Unless it's unsuitable, each goal that isn't past is covered after each scenario,
   together with the earlier ones and the reserve, without any money that's locked beyond its date.
-  That includes locks inside funds, to within the allowance. With no allowance at all, the money
-  that's under no lock of a holding, the purchase or their own product is enough before any loss.
+  That includes locks inside funds, to within the allowance. With no allowance at all, her saving
+  and the money that's under no lock of a holding, the purchase or their own product are enough
+  before any loss.
+- **Saving.** The saving that counts in those tests is just the payments to come that are made by
+  the goal's date and that the scenario doesn't stop. Each counts once, toward that goal and the
+  earlier ones together.
+- **Income.** If it's suitable, the payments to come in each calendar month are 0, or are at most
+  her income less her spending.
+- **Extra saving.** It's 0 exactly when there's no `goal` or `goal_before_horizon` reason. If she
+  applies again with one more plan, from a month later through her last goal, and that input is
+  accepted, no such reason is left exactly when the plan pays at least `extra_saving`. If that's
+  null, one is always left.
 - **No forced sale.** If it's suitable, each goal before her `invest_until` is covered in the same
   way, to within the allowance, without any of the purchase.
 - **Knowledge.** If it's suitable, the classes that she hasn't said she knows well enough are,
@@ -112,11 +137,12 @@ Proved of every assessment that the library returns (src/proved.stet):
 
 Also proved, beside the code:
 
-- `assess` fails only for an unknown product, or if her money or her goals add up to too much.
+- `assess` fails only for an unknown product, or if her money, her goals or her payments to come add
+  up to too much.
 - A `Bank` has the criteria and the scenarios that it was given, and each of its products is as it
   was given. Each scenario has a loss for every asset, so `assess` never finds one missing.
 - If her horizon is too short, the months that she's told she can wait are the most that would pass.
-- A `Report` has the assessment's verdict, ranges and exposures, and as many reasons.
+- A `Report` has the assessment's verdict, ranges, extra saving and exposures, and as many reasons.
 
 **The rounding allowance** (src/shares.stet) is 10^-18 of a cent, times the number of holdings and
 locked products, times the number of funds and their parts. The purchase counts as one holding, and
@@ -127,18 +153,18 @@ a billionth of a cent on her holdings and a billionth of the purchase.
 parts. A failed check is a panic, with no verdict, and the proofs say nothing of such a call. Nor do
 they say that a call ends.
 
-**Only tested:** which reasons are given, with their names, other figures and words; that a limit
-that's met doesn't look broken; the order of the rows; that good terms are accepted and lose no
-product; refusing other bad input; reading JSON; the printed report and the command; and speed and
-memory.
+**Only tested:** which other reasons are given; the reasons' names, other figures and words,
+including the saving that they say is counted; that a limit that's met doesn't look broken; the
+order of the rows; that good terms are accepted and lose no product; refusing other bad input;
+reading JSON; the printed report and the command; and speed and memory.
 
 Tracing, verdicts and ranges are also compared with plain models, on generated cases.
-test/reference.py compares the built program's verdicts, reasons, ranges and exposures with exact
-fractions, on 1,500 random banks. test/large.py assesses 200 holdings, 50 goals and 30 scenarios
-against 50,000 assets in 2,271 funds, which takes about 1 s, and against funds that are nested
-100,000 deep. It also holds the saver with 120 goals, below, to 1 GB. test/memory.py checks that funds
-that share their parts don't multiply the memory, test/growth.py that thousands of goals or locked
-holdings stay cheap, and test/import.sh calls the library from another project.
+test/reference.py compares the built program's verdicts, reasons, ranges, extra saving and exposures
+with exact fractions, on 1,500 random banks. test/large.py assesses 200 holdings, 50 goals and 30
+scenarios against 50,000 assets in 2,271 funds, which takes about 1 s, and against funds that are
+nested 100,000 deep. It also holds the saver with 120 goals, below, to 1 GB. test/memory.py checks
+that funds that share their parts don't multiply the memory, test/growth.py that thousands of goals,
+plans or locked holdings stay cheap, and test/import.sh calls the library from another project.
 
 ## What it costs
 
@@ -156,4 +182,8 @@ test/large.py's bank, with two scenarios:
 | 360 | 1.2 GB | 11 s |
 | 1,000 | 2.3 GB | 27 s |
 
-With 30 scenarios, 120 goals take the same memory and about 10 s.
+With 30 scenarios, 120 goals take the same memory and about 10 s. If she's short for a goal, working
+out the extra saving adds about a third to that.
+
+A plan costs the same however many payments it makes. 1,000 plans take a few milliseconds, and
+100,000 plans with 10,000 goals and 30 scenarios take 0.5 GB and 5 s.
