@@ -1,11 +1,11 @@
 # Notes
 
 ## Open questions for the owner
-- Should `extra_saving` be null if that plan couldn't be entered, because it would take her payments to come above 10,000,000,000,000? For now she's told the amount, since it would cover her goals, and null means only that a goal that's short is due before any of the plan's payments could count.
+- May she ever sell money that's locked on the application's date? The ticket about sales doesn't mention locks, and such a sale would turn locked money into cash that counts toward her goals, against rule 3. For now it's bad input, as too little to sell, whatever her goals are. That includes any amount of a fund with a lock inside it, such as `retirement` in examples/, since she can't sell just its free parts.
 
 ## Rules that must always hold
 1. Being willing to take risks never gets me an investment whose loss I can't bear.
-2. My exposures, traced through any nesting of funds, add up exactly to the money that I invested.
+2. My exposures, traced through any nesting of funds, add up exactly to the money that I have invested, after any sale.
 3. Money that's locked away beyond a goal's date never counts toward that goal.
 4. The same money is never counted toward two goals, or toward a goal and my emergency reserve.
 5. Every amount in the range that I'm given would pass, and no amount outside it would.
@@ -15,16 +15,20 @@
 9. No payment counts toward a goal that's due before it, toward two goals, or in a scenario that stops it.
 10. I'm never told "suitable" while I plan to save more than my income leaves.
 11. The extra saving that I'm told would cover my goals, and a cent less wouldn't.
+12. A sale never changes how much money I have in all: my cash gains, to the cent, what my holdings lose.
+13. I can never sell more than I hold.
 
 ## Other rules that a user would notice
 - A goal is paid from the money that she has today, and from her plans' payments after the application's date and on or before its own. Payments are cash and earn nothing. Expected returns never count, and nor does income that's in no plan.
 - Saving never pays for the purchase or the cash reserve, and isn't part of "all her money" for any limit. A missed payment is never made up, and isn't a loss in the ability and willingness tests.
 - What her goals and reserve leave is the least, over every goal that isn't past and every scenario, of all her money plus the payments by that goal's date, less all that she needs by then. It's never more than all her money less the reserve, nor below 0.
 - She's asked about her income only if she has some money yet to save, so a plan that has ended, or that pays 0, raises no question. She's asked once, about the earliest calendar month whose payments to come are more than her income leaves after spending, whatever the scenarios stop.
-- The plan behind `extra_saving` is like any other. If the application is dated January 31, it begins on February 28, and pays on the 28th from then on.
+- The plan behind `extra_saving` is like any other. If the application is dated January 31, it begins on February 28, and pays on the 28th from then on. She's told the amount even if that plan would be too large to enter.
 - A lock inside a fund binds the fund's owner. If a tenth of a fund is in something that's locked until 2035, so is a tenth of her money, even if the outer fund deals daily.
-- For now, if a goal is uncovered or her loss is unbearable before she buys, no purchase is suitable, not even one that adds no risk.
-- Cash loses nothing in any scenario, and has no issuer. Holdings are never sold to pay for the purchase, and don't count toward the reserve.
+- A sale comes only out of holdings that are wholly free on the application's date: no lock on the holding, on its product, or on anything that the product holds at any depth. A lock that ends on that date, or that's on a part with a weight of 0%, doesn't stop it. Her locked holdings of the same product stay as they are.
+- A sale of 0 is accepted for any product that the bank lists, even one that she doesn't hold or that's locked. She may sell and buy the same product, and `minimum_purchase` and `recommended_months` don't apply to a sale.
+- For now, if a goal is uncovered or her loss is unbearable after any sale and before she buys, no purchase is suitable, not even one that adds no risk.
+- Cash loses nothing in any scenario, and has no issuer. Holdings pay for the purchase, or count toward the reserve, only as far as her `sale` turns them into cash.
 - A scenario's whole loss applies to every goal, however near or far, and locked money takes the loss too. An issuer's loss applies only where it's worse than its class's.
 - The willingness and concentration tests ignore a scenario, class or issuer that the purchase adds nothing to.
 - An answer that's in question doesn't refuse her: there's no willingness test until those three answers agree, no horizon test without a usable date, and no reserve until she gives her spending. Her plans count as she gave them while her income is in question. A past goal is asked about, and not tested.
