@@ -5,7 +5,8 @@ import time { Date }
 import ./catalog { Asset, Catalog, Entry }
 import ./money { Grains, whole }
 import ./parcels {
-  Parcel, Pile, after_lock, has_rising_dates, is_locked_beyond, merge, sum_free_by, sum_of,
+  Parcel, Pile, after_lock, has_ended, has_rising_dates, is_locked_beyond, merge, sum_free_by,
+  sum_of,
 }
 import ./shares {
   Measure, full_share, is_within, per_millionth, rounding_allowance, roundings_in, share_of, traced,
@@ -172,4 +173,23 @@ fn pass_down(catalog: Catalog, fund: Entry, parcels: [Parcel], edit waiting: Wai
 
     proof pieces_pass_down(catalog, parcel, pieces, before, waiting)
   }
+}
+
+// Returns, for each place in the catalog, whether all the money in its product is free on a day.
+// Tracing could round a tiny locked share down to nothing, so this works up from the assets.
+pub fn wholly_free(catalog: Catalog, day: Date) -> List<Bool> {
+  var free = List<Bool>()
+  for entry in catalog.entries {
+    free.push(has_ended(entry.product.locked_until, day) and are_parts_free(entry, free))
+  }
+
+  free
+}
+
+fn are_parts_free(entry: Entry, free: [Bool]) -> Bool {
+  for at, place in entry.places {
+    if entry.weights[at] > 0 and not free[place] { return false }
+  }
+
+  true
 }

@@ -51,6 +51,28 @@ test "funds that share their parts, with 2^200 routes between them, are traced e
   expect trace_ids(products, [("a200", invested)]).sum(each => total(each.parcels)) == invested
 }
 
+fn is_wholly_free(products: Map<Text, Product>, id: Str, day: Date) -> Bool {
+  catalog = Catalog.new(products)
+  wholly_free(catalog, day)[catalog.place_of(id) else panic("a test's ids are known")]
+}
+
+test "a fund isn't wholly free while any share of it is locked, however small and deep" {
+  var products: Map<Text, Product> = Map.of_pairs([
+    ("acme", asset("equity", "Acme")),
+    ("0", asset("property", "Harbor", locked_until: date("2035-01-01"))),
+    ("without", fund([("0", 0), ("acme", 100)])),
+  ])
+
+  for level in 0..10 {
+    products["{level + 1}"] = fund([("{level}", 0.0001), ("acme", 99.9999)])
+  }
+
+  id = each("0", "1", "10")
+  expect not is_wholly_free(products, id, date("2034-12-31"))
+  expect is_wholly_free(products, id, date("2035-01-01"))
+  expect is_wholly_free(products, "without", today)
+}
+
 type Year = Int where 2026 <= it <= 2031
 type WholePercent = Int where 0 <= it <= 100
 
@@ -109,5 +131,11 @@ test "tracing matches a model that follows every route" (
       expect RunningTotals.new(parcels_in(exposures, id)).by(day)
         == amounts.sum(((held, grains)) => model(products, held, grains, id, day))
     }
+  }
+
+  cent = money.grains_per_cent
+  for held, _ in products {
+    free = ["0", "1", "2"].sum(id => model(products, held, cent, id, today))
+    expect is_wholly_free(products, held, today) == (free == cent)
   }
 }

@@ -16,6 +16,8 @@ pub spec fn is_locked_beyond(locked_until: Date?, day: Date) -> Bool {
   locked_until is some(end) and day < end
 }
 
+pub fn has_ended(lock: Date?, day: Date) -> Bool { (lock else day) <= day }
+
 // Returns when money is free, if it's also under this lock.
 pub fn after_lock(free_on: Date, locked_until: Date?) -> Date {
   if locked_until is some(end) and end > free_on { end } else { free_on }
