@@ -14,13 +14,15 @@ import ./src/portfolio
 import ./src/questionnaire
 import ./src/report
 import ./src/review
+import ./src/sale
 import ./src/saving
 import ./src/suitability
 import ./src/wording
 
 pub type MonthCount = banks.MonthCount
 
-// Fails if a product is unknown, or if her money, her goals or her payments add up to too much.
+// Fails if a product is unknown, if she has too little to sell, or if her money, her goals or her
+// payments add up to too much.
 pub fn assess(bank: Bank, application: Application) -> Assessment
     fails GoalsTooLarge | PortfolioError | SavingTooLarge {
   // So the rules in src/proved.stet hold of this too.
@@ -49,6 +51,7 @@ pub type Scenario = banks.Scenario
 pub type Application = suitability.Application
 pub type Customer = review.Customer
 pub type Holding = portfolio.Holding
+pub type Sale = sale.Sale
 pub type Goal = goals.Goal
 pub type SavingPlan = saving.SavingPlan
 pub type Questionnaire = questionnaire.Questionnaire

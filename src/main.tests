@@ -147,6 +147,32 @@ test "a bad saving plan, or a negative time without saving, gets no verdict" wit
   )
 }
 
+fn expect_sale_refused(sale: Str, message: Str) {
+  expect_refused(`"purchase"`, `"sale": ` + sale + `, "purchase"`, "application: {message}")
+}
+
+test "a sale that she can't make gets no verdict" with scenarios {
+  why = "can be sold, since no more is held directly with no lock on it or inside it"
+  expect_sale_refused(
+    `{"product": "world-shares", "amount": 5000.01}`,
+    "only 5,000.00 of world-shares {why}",
+  )
+  expect_sale_refused(`{"product": "acme", "amount": 100}`, "only 0.00 of acme {why}")
+  expect_sale_refused(`{"product": "retirement", "amount": 100}`, "only 0.00 of retirement {why}")
+  expect_sale_refused(`{"product": "gold", "amount": 100}`, "gold isn't among the bank's products")
+  expect_sale_refused(
+    `{"product": "world-shares", "amount": -1}`,
+    `"sale.amount": must be 0 to 10000000000000`,
+  )
+}
+
+test "--amount varies the purchase, and not the sale" with scenarios {
+  with_edit(`"purchase"`, `"sale": {"product": "world-shares", "amount": 5000}, "purchase"`, () => {
+    expect run_command("bank application --amount 20689.65").exit_code == 0
+    expect run_command("bank application --amount 20689.66").exit_code == 1
+  })
+}
+
 test "a lock that's given twice gets no verdict, since the second could undo the first"
     with scenarios {
   expect_refused(

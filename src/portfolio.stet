@@ -14,19 +14,23 @@ import ./shares { Measure, full_share, group_name, is_within, rounding_allowance
 // Money in a product, at today's value. `locked_until` is on top of any lock of the product's own.
 pub data Holding { product: Text, amount: Amount, locked_until: Date? = none }
 
-pub type PortfolioError = unknown_product(id: Text) | too_large
+pub type PortfolioError =
+  | unknown_product(id: Text)
+  | too_large
+  | too_little_to_sell(id: Text, most: Money)
 
 PortfolioError is Shown {
   fn text(self) -> Text {
     match self {
       :unknown_product(id) => "{id} isn't among the bank's products"
       :too_large => "the cash and holdings add up to more than {max_amount.text().with_commas()}"
+      :too_little_to_sell(id, most) => "only {most.text().with_commas()} of {id} can be sold, since no more is held directly with no lock on it or inside it"
     }
   }
 }
 
 pub data Portfolio {
-  cash: Amount,            // before the purchase
+  cash: Amount,            // after any sale, and before the purchase
   wealth: Amount,          // cash and holdings, which a purchase doesn't change
   held: List<Exposure>,    // `assess` extends these locks, so ask only about her goals' dates
   bought: List<Exposure>,  // of each cent of the purchase

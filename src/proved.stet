@@ -368,7 +368,7 @@ pub proof fn the_ranges_are_exact(bank: Bank, application: Application, amount: 
   // Both assessments come from the same Review, since that doesn't depend on the amount.
   if assess(bank, application) returns first
       and assess(bank, with_amount(application, amount)) returns second {
-    Application { date, customer, purchase } = application
+    Application { date, customer, purchase, .. } = application
     portfolio = portfolio_for(bank, application)
     review = Review.new(bank, date, customer, portfolio, purchase.product)
     prove first.passing == review.passing() and first.not_ruled_out == review.not_ruled_out()
@@ -390,7 +390,7 @@ spec fn is_spare(bearable: Amount, bank: Bank, application: Application, wealth:
 
 // No answer is missing, and there's none of the five contradictions.
 spec fn has_clear_answers(bank: Bank, application: Application, portfolio: Portfolio) -> Bool {
-  Application { date, customer, purchase } = application
+  Application { date, customer, purchase, .. } = application
   answers = customer.questionnaire
   is_clear(answers, bank.criteria, date, customer.goals)
     and answers.bearable_loss is some(bearable)
@@ -438,7 +438,7 @@ pub proof fn she_never_saves_more_than_her_income_leaves(
 }
 
 spec fn meets_every_test(bank: Bank, application: Application, portfolio: Portfolio) -> Bool {
-  Application { date, customer, purchase } = application
+  Application { date, customer, purchase, .. } = application
   is_affordable(bank, application, portfolio)
     and fits(bank, date, customer.questionnaire, portfolio, purchase.product, purchase.amount)
 }

@@ -10,14 +10,16 @@ import ./money { Amount, Money, max_amount }
 import ./portfolio { Holding, Portfolio, Row, are_known, with_locks_at_goals }
 import ./questionnaire { Question }
 import ./review { Customer, Review, Verdict }
+import ./sale { Sale, sell }
 import ./saving
 
-// `date` is the day of the check. The purchase is paid for from the customer's cash.
-pub data Application { date: Date, customer: Customer, purchase: Holding }
+// `date` is the day of the check. The purchase is paid for from the customer's cash, which
+// includes the proceeds of any sale.
+pub data Application { date: Date, customer: Customer, purchase: Holding, sale: Sale? = none }
 
 pub Application is Json
 
-// Each list covers all of her holdings and the purchase, but not her cash.
+// Each list covers all of her holdings after any sale, and the purchase, but not her cash.
 pub data Exposures { assets: List<Row>, classes: List<Row>, issuers: List<Row> }
 
 pub data Assessment {
@@ -53,12 +55,12 @@ spec fn can_be_assessed(bank: Bank, application: Application) -> Bool {
     and saving.cents_to_come(customer.saving_plans, application.date) <= max_amount.units
 }
 
-// Fails if a product is unknown, or if her money, her goals or her payments to come add up to more
-// than `max_amount`.
+// Fails if a product is unknown, if she has too little to sell, or if her money, her goals or her
+// payments to come add up to more than `max_amount`.
 pub fn assess(bank: Bank, application: Application) -> Assessment {
   claim succeeds == can_be_assessed(bank, application)
 
-  Application { date, customer, purchase } = application
+  Application { date, customer, purchase, .. } = application
   goals.check_total(customer.goals)
   saving.check_total(customer.saving_plans, date)
   portfolio = portfolio_for(bank, application)
@@ -108,7 +110,11 @@ fn measure_broken(limits: [Limit], amount: Amount) -> List<Measurement> {
 }
 
 pub fn portfolio_for(bank: Bank, application: Application) -> Portfolio {
-  Application { date, customer, purchase } = application
-  holdings = with_locks_at_goals(customer.holdings, customer.goals)
-  Portfolio.new(bank.catalog, date, customer.cash, holdings, Holding { ..purchase, amount: 0.01 })
+  Application { date, customer, purchase, .. } = application
+  var cash: Amount = customer.cash, holdings = customer.holdings
+  if application.sale is some(sale) { sell(bank.catalog, date, sale, edit cash, edit holdings) }
+
+  // This comes after the sale, since it would also extend a lock that has ended.
+  extended = with_locks_at_goals(holdings, customer.goals)
+  Portfolio.new(bank.catalog, date, cash, extended, Holding { ..purchase, amount: 0.01 })
 }

@@ -152,7 +152,7 @@ proof fn review_decides(bank: Bank, application: Application, portfolio: Portfol
 }
 
 spec fn would_do(monthly: Int, bank: Bank, application: Application, portfolio: Portfolio) -> Bool {
-  Application { date, customer, purchase } = application
+  Application { date, customer, purchase, .. } = application
   extra_saving.would_cover(
     monthly,
     portfolio,
@@ -174,7 +174,7 @@ proof fn what_is_enough(bank: Bank, application: Application) {
   }
 
   if assess(bank, application) returns assessment {
-    Application { date, customer, purchase } = application
+    Application { date, customer, purchase, .. } = application
     portfolio = portfolio_for(bank, application)
     review = Review.new(bank, date, customer, portfolio, purchase.product)
     prove has_goal_reason(assessment)
