@@ -32,10 +32,11 @@ def bank_with(asset_count):
     return bank
 
 
-def seconds(bank, **customer):
+def seconds(bank, sale=None, **customer):
     """Returns the least processor time of three runs."""
     application = json.loads((EXAMPLES / "application.json").read_text())
     application["purchase"]["product"] = "all"
+    application["sale"] = sale
     application["customer"].update(customer)
     Path("bank.json").write_text(json.dumps(bank))
     Path("application.json").write_text(json.dumps(application))
@@ -61,6 +62,11 @@ LARGE = bank_with(5000)
 payments = [{"product": "all", "amount": 100} for _ in range(360)]
 plan = [{**payment, "locked_until": day(30 * n)} for n, payment in enumerate(payments)]
 expect_similar("savings plan", seconds(LARGE, holdings=plan), seconds(LARGE, holdings=payments))
+
+# A sale looks for locks in the bank's products once, and not for each holding that it takes from.
+cents = [{"product": "all", "amount": 0.01} for _ in range(20_000)]
+sale = {"product": "all", "amount": 199.99}
+expect_similar("sale", seconds(LARGE, sale, holdings=cents), seconds(LARGE, holdings=cents))
 
 # The costs of a large bank and of many holdings add up, and don't multiply, wherever her locks fall
 # among a few goals.

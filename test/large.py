@@ -53,7 +53,7 @@ def run(*options):
     return json.loads(done.stdout, parse_float=Decimal)
 
 
-def check(name, products):
+def check(name, products, sale=None):
     bank = json.loads((EXAMPLES / "bank.json").read_text())
     bank["products"] = products
     bank["criteria"].update(issuer_exceptions={}, max_issuer_share=100)
@@ -65,6 +65,7 @@ def check(name, products):
     top_funds = list(products)[-200:]
     application = json.loads((EXAMPLES / "application.json").read_text())
     application["purchase"] = {"product": top_funds[-1], "amount": 1_000_000_000_000}
+    application["sale"] = sale
     customer = application["customer"]
     customer["cash"] = 8_000_000_000_000
     customer["holdings"] = [{"product": each, "amount": 10_000_000_000} for each in top_funds]
@@ -83,8 +84,9 @@ def check(name, products):
     report = run()
     print(f"{name}: {time.monotonic() - start:.1f} s")
 
+    sold = sale["amount"] if sale else 0
     for rows in report["exposures"].values():
-        assert sum(row["held"] for row in rows) == 2_000_000_000_000
+        assert sum(row["held"] for row in rows) == 2_000_000_000_000 - sold
         assert sum(row["added"] for row in rows) == 1_000_000_000_000
 
     most = report["passing"]["max"]
@@ -128,4 +130,6 @@ def check_saver(products):
 wide = wide_products()
 check_saver(wide)
 check("wide", wide)
-check("deep", deep_products())
+deep = deep_products()
+check("deep", deep)
+check("deep, with a sale", deep, {"product": list(deep)[-1], "amount": 9_000_000_000})

@@ -370,12 +370,16 @@ def verdict(against, unclear):
     return "unsuitable" if against else "needs_clarification" if unclear else "suitable"
 
 
-def check(bank, application):
-    """Returns the verdict, the reasons' codes and the kind of extra saving, once checked."""
+def run(bank, application):
     Path("bank.json").write_text(json.dumps(bank))
     Path("application.json").write_text(json.dumps(application))
     command = [os.environ["PROGRAM"], "bank.json", "application.json", "--json"]
-    done = subprocess.run(command, capture_output=True, text=True, timeout=60)
+    return subprocess.run(command, capture_output=True, text=True, timeout=60)
+
+
+def check(bank, application):
+    """Returns the verdict, the reasons' codes and the kind of extra saving, once checked."""
+    done = run(bank, application)
     assert done.stderr == "", done.stderr
     report = json.loads(done.stdout, parse_float=Fraction)
 
@@ -419,16 +423,67 @@ def check(bank, application):
     return {report["verdict"], extra, *codes[0], *codes[1]}
 
 
-seen = Counter()
-for _ in range(1500):
-    bank = random_bank()
-    application = random_application(list(bank["products"]))
-    try:
-        seen.update(check(bank, application))
-    except AssertionError:
-        print(json.dumps(bank), json.dumps(application), sep="\n")
-        raise
+def random_seller(ids):
+    """She often has several holdings of what she sells, and sells about all of some of them."""
+    application = random_application(ids)
+    holdings, product = application["customer"]["holdings"], rng.choice(ids)
+    amount = 0
+    for each in holdings:
+        if rng.randrange(4) > 0:
+            each["product"] = product
+            amount += exact(each["amount"]) * rarely(0, 1, one_in=4)
+    amount = rng.choice([amount, amount, amount + CENT, amount * 100 // 3 * CENT])
+    return {**application, "sale": {"product": product, "amount": float(amount)}}
+
+
+def check_sale(bank, application):
+    """Compares the report with the one for her cash and holdings as edited by hand.
+
+    Returns the verdict, or why the sale is refused.
+    """
+    product, amount = application["sale"]["product"], exact(application["sale"]["amount"])
+    customer = application["customer"]
+    kept, held, free = [], 0, 0
+    for each in customer["holdings"]:
+        money = exact(each["amount"])
+        held += money if each["product"] == product else 0
+        if each["product"] == product and free_by(trace(bank, [each]), TODAY) == money:
+            free += money
+        else:
+            kept.append(each)
+
+    done = run(bank, application)
+    if amount > free:
+        assert (done.returncode, done.stdout) == (2, ""), done
+        assert f"only {money_text(free)} of {product} can be sold" in done.stderr, done.stderr
+        return "more than she holds" if amount > held else "locked"
+
+    kept.append({"product": product, "amount": float(free - amount), "locked_until": None})
+    customer = {**customer, "cash": float(exact(customer["cash"]) + amount), "holdings": kept}
+    by_hand = {"date": TODAY, "customer": customer, "purchase": application["purchase"]}
+    check(bank, by_hand)
+    expected = run(bank, by_hand)
+    assert (done.returncode, done.stdout, done.stderr) == (expected.returncode, expected.stdout, "")
+    return json.loads(done.stdout)["verdict"] if amount else "nothing sold"
+
+
+def outcomes(count, application_for, check_one):
+    for _ in range(count):
+        bank = random_bank()
+        application = application_for(list(bank["products"]))
+        try:
+            yield check_one(bank, application)
+        except AssertionError:
+            print(json.dumps(bank), json.dumps(application), sep="\n")
+            raise
+
+
+seen = Counter(each for found in outcomes(1500, random_application, check) for each in found)
 
 # There are 3 verdicts, 11 reasons against, 16 things to clarify and 3 kinds of extra saving, and
 # each has to come up.
 assert len(seen) == 3 + 11 + 16 + 3 and min(seen.values()) >= 10 and seen["suitable"] >= 100, seen
+
+# A sale gets one of 3 verdicts, is of nothing, or is refused for one of 2 causes.
+sales = Counter(outcomes(600, random_seller, check_sale))
+assert len(sales) == 3 + 1 + 2 and min(sales.values()) >= 10, sales
