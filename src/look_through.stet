@@ -9,7 +9,8 @@ import ./parcels {
   sum_of,
 }
 import ./shares {
-  Measure, full_share, is_within, per_millionth, rounding_allowance, roundings_in, share_of, traced,
+  Measure, full_share, is_all_free, is_within, per_millionth, rounding_allowance, roundings_in,
+  share_of, traced,
 }
 
 // Money in one of the catalog's products.
@@ -178,8 +179,19 @@ fn pass_down(catalog: Catalog, fund: Entry, parcels: [Parcel], edit waiting: Wai
 // Returns, for each place in the catalog, whether all the money in its product is free on a day.
 // Tracing could round a tiny locked share down to nothing, so this works up from the assets.
 pub fn wholly_free(catalog: Catalog, day: Date) -> List<Bool> {
+  claim result.size == catalog.entries.size
+  claim every place, entry in catalog.entries {
+    result[place] == is_all_free(catalog, entry.id, day)
+  }
+
   var free = List<Bool>()
-  for entry in catalog.entries {
+  for place, entry in catalog.entries {
+    invariant free.size == place
+    invariant every done in 0..place {
+      free[done] == is_all_free(catalog, catalog.entries[done].id, day)
+    }
+
+    proof free_by_its_parts(catalog, place, day)
     free.push(has_ended(entry.product.locked_until, day) and are_parts_free(entry, free))
   }
 
@@ -187,6 +199,11 @@ pub fn wholly_free(catalog: Catalog, day: Date) -> List<Bool> {
 }
 
 fn are_parts_free(entry: Entry, free: [Bool]) -> Bool {
+  claim result
+    == (entry.product.contents is :asset(_)
+      or every at, place in entry.places { entry.weights.get(at) == 0 or free.get(place) == true })
+
+  if entry.product.contents is :asset(_) { return true }
   for at, place in entry.places {
     if entry.weights[at] > 0 and not free[place] { return false }
   }

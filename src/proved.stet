@@ -16,10 +16,22 @@ import ./portfolio {
 }
 import ./questionnaire { can_save, is_clear }
 import ./review { Customer, Review, Verdict, fits }
+import ./sale { Sale }
 import ./saving { SavingPlan }
-import ./shares { Measure, full_share, is_within, rounding_allowance, traced }
+import ./shares { Measure, full_share, is_all_free, is_within, rounding_allowance, traced }
 import ./stress { free_after, free_and_kept, lost_in }
-import ./suitability { Application, Assessment, assess, portfolio_for }
+import ./suitability { Application, Assessment, after_sale, assess, portfolio_for }
+
+spec fn cents_sold(application: Application) -> Int { (application.sale?.amount else 0).units }
+
+// Her cash and her holdings, after any sale and before the purchase.
+spec fn cents_in_cash(application: Application) -> Int {
+  application.customer.cash.units + cents_sold(application)
+}
+
+spec fn cents_held(application: Application) -> Int {
+  application.customer.holdings.sum(holding => holding.amount.units) - cents_sold(application)
+}
 
 // The reserve is 0 until she says what she spends.
 spec fn cents_in_reserve(bank: Bank, application: Application) -> Int {
@@ -52,7 +64,7 @@ spec fn cents_from_her_money(
 spec fn is_affordable(bank: Bank, application: Application, portfolio: Portfolio) -> Bool {
   customer = application.customer
   amount = application.purchase.amount
-  amount.units + cents_in_reserve(bank, application) <= customer.cash.units
+  amount.units + cents_in_reserve(bank, application) <= cents_in_cash(application)
     and every scenario in bank.scenarios {
       (if customer.questionnaire.bearable_loss is some(bearable) {
         lost_in(portfolio, scenario, amount) <= bearable.units * grains_per_cent
@@ -74,8 +86,7 @@ pub proof fn willingness_never_makes_up_for_inability(bank: Bank, application: A
 }
 
 spec fn adds_up(rows: [Row], application: Application) -> Bool {
-  rows.sum(row => row.held.units)
-      == application.customer.holdings.sum(holding => holding.amount.units)
+  rows.sum(row => row.held.units) == cents_held(application)
     and rows.sum(row => row.added.units) == application.purchase.amount.units
 }
 
@@ -87,9 +98,16 @@ pub proof fn exposures_add_up_to_the_money_invested(bank: Bank, application: App
   }
 }
 
-// What her holdings contain, by the weights in the funds. It's in grains, times `full_share()`.
+// What her holdings contain after any sale, by the weights in the funds. It's in grains, times
+// `full_share()`.
 spec fn in_holdings(bank: Bank, application: Application, measure: Measure) -> Int {
   application.customer.holdings.sum(holding => holding_share(bank.catalog, measure, holding))
+    - in_sale(bank, application, measure)
+}
+
+spec fn in_sale(bank: Bank, application: Application, measure: Measure) -> Int {
+  sale = application.sale else return 0
+  holding_share(bank.catalog, measure, Holding { product: sale.product, amount: sale.amount })
 }
 
 spec fn in_purchase(bank: Bank, application: Application, measure: Measure) -> Int {
@@ -111,7 +129,7 @@ spec fn one_cent() -> Int { grains_per_cent * full_share() }
 // tests ask what's free of her holdings only on her goals' dates.
 spec fn is_her_money(portfolio: Portfolio, bank: Bank, application: Application) -> Bool {
   customer = application.customer
-  portfolio.cash == customer.cash
+  portfolio.cash.units == cents_in_cash(application)
     and portfolio.wealth.units
       == customer.cash.units + customer.holdings.sum(holding => holding.amount.units)
     and every measure: Measure {
@@ -137,9 +155,55 @@ pub proof fn the_traced_money_is_hers(bank: Bank, application: Application) {
     is_her_money(portfolio, bank, application)
   }
 
-  Customer { holdings, goals: her_goals, .. } = application.customer
-  if with_locks_at_goals(holdings, her_goals) returns extended {
-    extending_changes_nothing(bank, her_goals, holdings, extended)
+  what_is_traced(bank, application)
+  if portfolio_for(bank, application) returns portfolio {
+    extended = with_locks_at_goals(after_sale(bank, application).1, application.customer.goals)
+    tracing_gives_her_money(portfolio, bank, application, extended)
+  }
+}
+
+// Rule 12. All her money is the same with a sale as without.
+pub proof fn her_cash_gains_what_her_holdings_lose(bank: Bank, application: Application) {
+  spec customer = application.customer
+  spec held_before = customer.holdings.sum(holding => holding.amount.units)
+
+  claim if portfolio_for(bank, application) returns portfolio {
+    gain = portfolio.cash.units - customer.cash.units
+    gain == cents_sold(application)
+      and gain * grains_per_cent
+        == held_before * grains_per_cent - look_through.sum_exposed(portfolio.held)
+      and portfolio.wealth.units == customer.cash.units + held_before
+  }
+}
+
+// Rule 13. What she has only inside a fund isn't a holding of that product.
+pub proof fn she_never_sells_more_than_she_holds(bank: Bank, application: Application) {
+  claim if assess(bank, application) returns _ and application.sale is some(sale) {
+    sale.amount.units
+      <= application.customer.holdings.sum(holding => if holding.product == sale.product {
+        holding.amount.units
+      } else {
+        0
+      })
+  }
+}
+
+// The harm that a sale could do to rule 3. On any day from today on, her cash and what's free of
+// her holdings come to just what they would without the sale, however small or deep a lock is.
+pub proof fn a_sale_frees_no_locked_money(bank: Bank, application: Application, day: Date) {
+  require day >= application.date
+
+  spec customer = application.customer
+  spec free = Measure { selection: :everything, free_by: day }
+
+  claim if assess(bank, application) returns _ {
+    cents_in_cash(application) * one_cent() + in_holdings(bank, application, free)
+      == customer.cash.units * one_cent()
+        + customer.holdings.sum(holding => holding_share(bank.catalog, free, holding))
+  }
+
+  if assess(bank, application) returns _ and application.sale is some(sale) {
+    what_is_sold_is_free(bank, application.date, sale, customer.holdings, day)
   }
 }
 
@@ -204,8 +268,7 @@ pub proof fn no_scenario_takes_more_than_she_can_bear(
 ) {
   require bank.scenarios.any(each => identical(each, scenario))
 
-  spec invested = application.customer.holdings.sum(holding => holding.amount.units)
-    + application.purchase.amount.units
+  spec invested = cents_held(application) + application.purchase.amount.units
   spec left = at_most(bank, application, Measure { selection: :left_after(scenario) })
 
   claim if assess(bank, application) returns assessment
@@ -234,7 +297,7 @@ pub proof fn no_lock_or_loss_leaves_a_goal_short(
   require bank.scenarios.any(each => identical(each, scenario))
   require application.customer.goals.has(goal), goal.date >= application.date
 
-  spec cash_left = application.customer.cash.units - application.purchase.amount.units
+  spec cash_left = cents_in_cash(application) - application.purchase.amount.units
   spec free =
     at_most(bank, application, Measure { selection: :left_after(scenario), free_by: goal.date })
 
@@ -265,7 +328,7 @@ pub proof fn no_scenario_forces_an_early_sale(
   require application.customer.goals.has(goal)
   require application.customer.questionnaire.invest_until is some(horizon) and goal.date < horizon
 
-  spec cash_left = application.customer.cash.units - application.purchase.amount.units
+  spec cash_left = cents_in_cash(application) - application.purchase.amount.units
   spec measure = Measure { selection: :left_after(scenario), free_by: goal.date }
   spec free = in_holdings(bank, application, measure) + holdings_allowance(bank, application)
 
@@ -317,6 +380,7 @@ pub proof fn little_is_in_classes_that_she_does_not_know(
   }
 }
 
+// This leaves the sale out, since one mustn't add to it.
 spec fn cents_not_locked_beyond(bank: Bank, application: Application, day: Date) -> Int {
   application.customer.cash.units
     - application.purchase.amount.units
@@ -345,8 +409,7 @@ pub proof fn locked_money_never_covers_a_goal(
     portfolio = portfolio_for(bank, application)
     needs = application.customer.needs(bank, application.date)
     purchase = application.purchase
-    Customer { holdings, goals: her_goals, .. } = application.customer
-    extending_changes_nothing(bank, her_goals, holdings, with_locks_at_goals(holdings, her_goals))
+    what_is_traced(bank, application)
     prove ability.is_covered(portfolio, needs, scenario, purchase.amount, goal.date)
     stress.no_gain(portfolio.held, scenario, goal.date)
     prove stress.free_and_kept(portfolio.bought, scenario, goal.date) * purchase.amount.units
@@ -401,7 +464,7 @@ spec fn has_clear_answers(bank: Bank, application: Application, portfolio: Portf
     and every goal in customer.goals {
       goal.date >= horizon or every scenario in bank.scenarios {
         cents_from_her_money(bank, application, scenario, goal.date) * grains_per_cent
-          <= (customer.cash.units - purchase.amount.units) * grains_per_cent
+          <= (cents_in_cash(application) - purchase.amount.units) * grains_per_cent
             + free_and_kept(portfolio.held, scenario, goal.date)
       }
     }

@@ -2,12 +2,47 @@
 import time { Date }
 import ./catalog { Catalog }
 import ./look_through { wholly_free }
-import ./money { Amount }
-import ./parcels { has_ended }
+import ./money { Amount, max_amount }
+import ./parcels { has_ended, is_locked_beyond }
 import ./portfolio { Holding, PortfolioError }
+import ./shares { is_all_free }
 
 // It's at the value that her holdings give, with no fee or tax.
 pub data Sale { product: Text, amount: Amount }
+
+// A holding of the sale's product, with no lock on it or inside it.
+internal spec fn Sale.can_take(self, holding: Holding, catalog: Catalog, today: Date) -> Bool {
+  holding.product == @product
+    and not is_locked_beyond(holding.locked_until, today)
+    and is_all_free(catalog, @product, today)
+}
+
+internal spec fn Sale.is_possible(
+  self,
+  holdings: [Holding],
+  catalog: Catalog,
+  today: Date,
+) -> Bool {
+  catalog.find(@product) is not none
+    and @amount.units
+      <= holdings.sum(each => if @can_take(each, catalog, today) { each.amount.units } else { 0 })
+}
+
+// The holdings differ only by money that the sale can take.
+internal spec fn Sale.only_takes_its_own(
+  self,
+  before: [Holding],
+  after: [Holding],
+  catalog: Catalog,
+  today: Date,
+) -> Bool {
+  before.size == after.size and every at, was in before {
+    now = after[at]
+    now.product == was.product
+      and now.locked_until == was.locked_until
+      and (now.amount == was.amount or (now.amount < was.amount and @can_take(was, catalog, today)))
+  }
+}
 
 // Locked money is never sold, since as cash it would count toward any goal. A fund is sold with all
 // its parts, so a lock on any of them stops the sale. A holding that's sold out stays, at 0.
@@ -18,11 +53,35 @@ pub fn sell(
   edit cash: Amount,
   edit holdings: [Holding],
 ) {
+  claim succeeds
+    == (sale.is_possible(old holdings, catalog, today)
+      and (old cash).units + sale.amount.units <= max_amount.units)
+
+  claim if succeeds {
+    cash.units == (old cash).units + sale.amount.units
+      and holdings.sum(each => each.amount.units)
+        == (old holdings).sum(each => each.amount.units) - sale.amount.units
+      and sale.only_takes_its_own(old holdings, holdings, catalog, today)
+  }
+
   place = catalog.place_of(sale.product) else fail PortfolioError.unknown_product(sale.product)
   is_product_free = wholly_free(catalog, today)[place]
 
   var unsold = sale.amount
-  for edit holding in holdings {
+  for at, edit holding in holdings {
+    invariant sale.only_takes_its_own(old holdings, holdings, catalog, today)
+    invariant holdings[at..] == (old holdings)[at..]
+    invariant holdings.sum(each => each.amount.units) - unsold.units
+      == (old holdings).sum(each => each.amount.units) - sale.amount.units
+    invariant unsold.units == max(
+      0,
+      sale.amount.units - (old holdings)[..at].sum(each => if sale.can_take(each, catalog, today) {
+        each.amount.units
+      } else {
+        0
+      }),
+    )
+
     if is_product_free
         and holding.product == sale.product
         and has_ended(holding.locked_until, today) {

@@ -87,6 +87,12 @@ pub spec fn weighted_shares(
     + last.value.units * share_of(catalog, measure, last.key)
 }
 
+// None of a product's money is locked beyond a day, at any depth. Shares are rounded down, so even
+// the smallest locked part leaves less than the full share.
+pub spec fn is_all_free(catalog: Catalog, id: Str, day: Date) -> Bool {
+  share_of(catalog, Measure { selection: :everything, free_by: day }, id) == full_share()
+}
+
 // The grains of the traced money that a measure counts, times `full_share()`.
 pub spec fn traced(exposures: [Exposure], measure: Measure) -> Int {
   exposures.sum(exposure => {

@@ -49,6 +49,9 @@ spec fn can_be_assessed(bank: Bank, application: Application) -> Bool {
   customer = application.customer
   are_known(customer.holdings, bank.catalog)
     and are_known([application.purchase], bank.catalog)
+    and (if application.sale is some(sale) {
+      sale.is_possible(customer.holdings, bank.catalog, application.date)
+    })
     and customer.cash.units + customer.holdings.sum(holding => holding.amount.units)
       <= max_amount.units
     and customer.goals.sum(goal => goal.amount.units) <= max_amount.units
@@ -111,10 +114,19 @@ fn measure_broken(limits: [Limit], amount: Amount) -> List<Measurement> {
 
 pub fn portfolio_for(bank: Bank, application: Application) -> Portfolio {
   Application { date, customer, purchase, .. } = application
-  var cash: Amount = customer.cash, holdings = customer.holdings
-  if application.sale is some(sale) { sell(bank.catalog, date, sale, edit cash, edit holdings) }
+  (cash, holdings) = after_sale(bank, application)
 
   // This comes after the sale, since it would also extend a lock that has ended.
   extended = with_locks_at_goals(holdings, customer.goals)
   Portfolio.new(bank.catalog, date, cash, extended, Holding { ..purchase, amount: 0.01 })
+}
+
+// Returns her cash and her holdings just before she buys.
+internal fn after_sale(bank: Bank, application: Application) -> (Amount, List<Holding>) {
+  var cash: Amount = application.customer.cash, holdings = application.customer.holdings
+  if application.sale is some(sale) {
+    sell(bank.catalog, application.date, sale, edit cash, edit holdings)
+  }
+
+  (cash, holdings)
 }

@@ -400,3 +400,70 @@ proof fn allowance_grows(catalog: Catalog, place: Int, parcel_count: Int, date_c
       + parcel_count * roundings_in(catalog.entries[place].product)
     <= date_count * roundings_from(catalog, place)
 }
+
+// Of a fund's first `count` parts, each that has some weight is wholly free on a day.
+spec fn has_free_parts(catalog: Catalog, fund: Entry, count: Int, day: Date) -> Bool {
+  every at in 0..count {
+    (fund.weights.get(at) else 0) == 0
+      or (fund.places.get(at) is some(place)
+        and catalog.entries.get(place) is some(part)
+        and is_all_free(catalog, part.id, day))
+  }
+}
+
+proof fn free_by_its_parts(catalog: Catalog, place: Int, day: Date) {
+  require 0 <= place < catalog.entries.size
+
+  spec entry = catalog.entries[place]
+  claim is_all_free(catalog, entry.id, day)
+    == (not is_locked_beyond(entry.product.locked_until, day)
+      and (entry.product.contents is :asset(_)
+        or has_free_parts(catalog, entry, entry.places.size, day)))
+
+  only_its_lock_differs(catalog, Measure { selection: :everything, free_by: day }, place)
+  if entry.product.contents is :fund(parts) {
+    weighted_is_bounded(
+      catalog,
+      Measure { selection: :everything, free_by: day },
+      place,
+      parts.size,
+    )
+    weighted_is_full(catalog, place, parts.size, day)
+  }
+}
+
+proof fn weighted_is_full(catalog: Catalog, place: Int, count: Int, day: Date) {
+  require 0 <= place < catalog.entries.size
+
+  spec fund = catalog.entries[place]
+  spec measure = Measure { selection: :everything, free_by: day }
+
+  require 0 <= count <= fund.places.size, fund.places.size == fund.weights.size
+
+  claim has_free_parts(catalog, fund, count, day)
+    == (weighted(catalog, measure, fund.places, fund.weights, count)
+      == fund.weights[..count].sum() * full_share())
+
+  if count > 0 {
+    weighted_is_full(catalog, place, count - 1, day)
+    weighted_is_bounded(catalog, measure, place, count - 1)
+    share_is_bounded(catalog, measure, fund.places[count - 1])
+  }
+}
+
+pub proof fn stays_free(catalog: Catalog, place: Int, today: Date, day: Date) {
+  require 0 <= place < catalog.entries.size, today <= day
+  decreases place
+
+  spec entry = catalog.entries[place]
+  claim if is_all_free(catalog, entry.id, today) { is_all_free(catalog, entry.id, day) }
+
+  free_by_its_parts(catalog, place, today)
+  free_by_its_parts(catalog, place, day)
+  prove every part in entry.places {
+    id = catalog.entries[part].id
+    if is_all_free(catalog, id, today) { is_all_free(catalog, id, day) }
+  } by {
+    stays_free(catalog, part, today, day)
+  }
+}

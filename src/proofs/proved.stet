@@ -27,6 +27,97 @@ proof fn extending_changes_nothing(
   }
 }
 
+// What leaves her holdings is just some free money in the sale's product.
+proof fn selling_takes_its_share(
+  bank: Bank,
+  today: Date,
+  sale: Sale,
+  before: [Holding],
+  after: [Holding],
+) {
+  require sale.only_takes_its_own(before, after, bank.catalog, today)
+
+  spec sold = before.sum(each => each.amount.units) - after.sum(each => each.amount.units)
+
+  claim every measure: Measure {
+    measure.is_held_back_by(today)
+      or after.sum(holding => holding_share(bank.catalog, measure, holding))
+        == before.sum(holding => holding_share(bank.catalog, measure, holding))
+          - sold * grains_per_cent * shares.share_of(bank.catalog, measure, sale.product)
+  }
+
+  claim every day: Date {
+    day < today
+      or after.sum(holding => unlocked_cents(bank.catalog, holding, day))
+        == before.sum(holding => unlocked_cents(bank.catalog, holding, day)) - sold
+  }
+
+  last = before.size - 1
+  if last >= 0 {
+    selling_takes_its_share(bank, today, sale, before[..last], after[..last])
+  }
+}
+
+// Some holdings are hers less the sale, as far as her goals' dates can tell.
+spec fn stand_for_hers(holdings: [Holding], bank: Bank, application: Application) -> Bool {
+  customer = application.customer
+  holdings.size == customer.holdings.size
+    and (every measure: Measure {
+      if measure.is_for(customer.goals) and not measure.is_held_back_by(application.date) {
+        holdings.sum(holding => holding_share(bank.catalog, measure, holding))
+          == in_holdings(bank, application, measure)
+      }
+    })
+    and every goal in customer.goals {
+      goal.date < application.date
+        or holdings.sum(holding => unlocked_cents(bank.catalog, holding, goal.date))
+          == customer.holdings.sum(holding => unlocked_cents(bank.catalog, holding, goal.date))
+            - cents_sold(application)
+    }
+}
+
+proof fn what_is_traced(bank: Bank, application: Application) {
+  spec customer = application.customer
+
+  claim if after_sale(bank, application) returns left
+      and with_locks_at_goals(left.1, customer.goals) returns extended {
+    stand_for_hers(extended, bank, application)
+  }
+
+  if after_sale(bank, application) returns left
+      and with_locks_at_goals(left.1, customer.goals) returns extended {
+    extending_changes_nothing(bank, customer.goals, left.1, extended)
+    if application.sale is some(sale) {
+      selling_takes_its_share(bank, application.date, sale, customer.holdings, left.1)
+    }
+  }
+}
+
+proof fn tracing_gives_her_money(
+  portfolio: Portfolio,
+  bank: Bank,
+  application: Application,
+  holdings: [Holding],
+) {
+  require stand_for_hers(holdings, bank, application)
+  require portfolio.cash.units == cents_in_cash(application)
+  require portfolio.wealth.units == cents_in_cash(application) + cents_held(application)
+  require are_traced_from(portfolio.held, bank.catalog, application.date, holdings)
+  require are_traced_from(portfolio.bought, bank.catalog, application.date, [
+    Holding { ..application.purchase, amount: 0.01 },
+  ])
+  claim is_her_money(portfolio, bank, application)
+}
+
+proof fn what_is_sold_is_free(bank: Bank, today: Date, sale: Sale, holdings: [Holding], day: Date) {
+  require sale.is_possible(holdings, bank.catalog, today), today <= day
+  claim sale.amount == 0 or is_all_free(bank.catalog, sale.product, day)
+
+  if bank.catalog.place_of(sale.product) is some(place) {
+    look_through.stays_free(bank.catalog, place, today, day)
+  }
+}
+
 proof fn rounded_rows_are_right(
   portfolio: Portfolio,
   grouping: Grouping,
@@ -133,7 +224,7 @@ proof fn review_decides(bank: Bank, application: Application, portfolio: Portfol
   spec customer = application.customer
   spec amount = application.purchase.amount
 
-  require portfolio.cash == customer.cash
+  require portfolio.cash.units == cents_in_cash(application)
   require every scenario in bank.scenarios { stress.applies_to(scenario, portfolio) }
 
   claim if Review.new(
