@@ -410,6 +410,9 @@ pub proof fn locked_money_never_covers_a_goal(
     needs = application.customer.needs(bank, application.date)
     purchase = application.purchase
     what_is_traced(bank, application)
+
+    // Without this, finding that the goal is covered takes a long search.
+    willingness_never_makes_up_for_inability(bank, application)
     prove ability.is_covered(portfolio, needs, scenario, purchase.amount, goal.date)
     stress.no_gain(portfolio.held, scenario, goal.date)
     prove stress.free_and_kept(portfolio.bought, scenario, goal.date) * purchase.amount.units

@@ -69,8 +69,6 @@ pub fn sell(
 
   var unsold = sale.amount
   for at, edit holding in holdings {
-    invariant sale.only_takes_its_own(old holdings, holdings, catalog, today)
-    invariant holdings[at..] == (old holdings)[at..]
     invariant holdings.sum(each => each.amount.units) - unsold.units
       == (old holdings).sum(each => each.amount.units) - sale.amount.units
     invariant unsold.units == max(

@@ -459,7 +459,6 @@ pub proof fn stays_free(catalog: Catalog, place: Int, today: Date, day: Date) {
   claim if is_all_free(catalog, entry.id, today) { is_all_free(catalog, entry.id, day) }
 
   free_by_its_parts(catalog, place, today)
-  free_by_its_parts(catalog, place, day)
   prove every part in entry.places {
     id = catalog.entries[part].id
     if is_all_free(catalog, id, today) { is_all_free(catalog, id, day) }
