@@ -23,8 +23,19 @@ three years. The report begins:
     Against:
     - By "house deposit" you need 39,000.00 for your goals and reserve. After "market crash" you would have 36,950.00 that isn't locked.
 
-It exits with 0 for suitable, 1 for unsuitable, 3 for needs clarification, 2 for bad input, and 4 if
-the output was lost.
+A sale can pay for the purchase. In examples/switch.json, a customer has 50,000 in shares, which is
+more risk than she can bear, and no cash beyond her reserve. She moves some of it to bonds:
+
+    "sale": {"product": "world-shares", "amount": 20000},
+    "purchase": {"product": "treasury", "amount": 20000},
+
+That cures her, so the report from `tmp/main examples/bank.json examples/switch.json` begins:
+
+    Suitable
+    Amounts that would pass: 0.01 to 20,000.00
+
+The command exits with 0 for suitable, 1 for unsuitable, 3 for needs clarification, 2 for bad
+input, and 4 if the output was lost.
 
 ## The library
 
@@ -54,6 +65,11 @@ a percentage has up to four.
 - **An application** gives the `date`, the `purchase`, and the `customer`'s cash, holdings, goals and
   questionnaire (src/questionnaire.stet). Any answer may be left out, and is then asked for.
 - A product, a holding or the purchase may have `locked_until`, the first day on which it's free.
+- An application may give one `sale`, of a `product` and an `amount`. She sells just before she
+  buys, at her holdings' value, with no fee or tax, and the proceeds join her cash. The whole report
+  goes by her cash and holdings after it, and the ranges and `--amount` vary only the purchase.
+- She can sell only what she holds directly, and only if it's free on the application's date. A
+  fund with a lock anywhere inside it can't be sold at all. A larger sale is bad input.
 - The customer may give `saving_plans`, each like
   `{"monthly": 500, "from": "2027-02-01", "until": "2056-12-01"}`. A plan pays on `from`, and on
   that day of each later month or a shorter month's last day, up to and including `until`. Only
@@ -91,13 +107,18 @@ includes those that would need clarification.
 
 `extra_saving` is the least that one more plan could pay each month, from a month after the
 application's date to her last goal, to leave no `goal` or `goal_before_horizon` reason at the
-amount that she asked for. It ignores her income and the other tests. It's 0 if there's no such
-reason, and null if no amount would do.
+amount that she asked for. It ignores her income, the other tests and the largest total that plans
+may have. It's 0 if there's no such reason, and null if no amount would do.
 
 ## What's proved, and what's only tested
 
-Proved of every assessment that the library returns (src/proved.stet):
+Proved of every assessment that the library returns (src/proved.stet). Her cash and holdings are
+those after any sale.
 
+- **The sale.** Her cash gains just the sale's amount, her holdings lose just that, and all her
+  money stays the same. She never sells more than her own holdings of that product.
+- **No lock is escaped.** On every day from the application's, her cash and what's free of her
+  holdings come to the same with the sale as without. That's by the funds' weights, at any depth.
 - **The verdict.** It's unsuitable exactly when the traced money fails one of the seven tests above.
   Otherwise it's suitable exactly when no answer is missing, no date is past and there's none of the
   five contradictions. The tests are stated from her own answers and the bank's terms, with the
@@ -137,8 +158,10 @@ Proved of every assessment that the library returns (src/proved.stet):
 
 Also proved, beside the code:
 
-- `assess` fails only for an unknown product, or if her money, her goals or her payments to come add
-  up to too much.
+- `assess` fails exactly when a product is unknown, the sale is more than her holdings of it that
+  have no lock on or inside them, or her money, her goals or her payments to come add up to too
+  much.
+- A sale takes nothing from a holding of another product, or from one with a lock on or inside it.
 - A `Bank` has the criteria and the scenarios that it was given, and each of its products is as it
   was given. Each scenario has a loss for every asset, so `assess` never finds one missing.
 - If her horizon is too short, the months that she's told she can wait are the most that would pass.
@@ -155,16 +178,17 @@ they say that a call ends.
 
 **Only tested:** which other reasons are given; the reasons' names, other figures and words,
 including the saving that they say is counted; that a limit that's met doesn't look broken; the
-order of the rows; that good terms are accepted and lose no product; refusing other bad input;
-reading JSON; the printed report and the command; and speed and memory.
+order of the rows; that good terms are accepted and lose no product; refusing other bad input, and
+the message for any; reading JSON; the printed report and the command; and speed and memory.
 
 Tracing, verdicts and ranges are also compared with plain models, on generated cases.
 test/reference.py compares the built program's verdicts, reasons, ranges, extra saving and exposures
-with exact fractions, on 1,500 random banks. test/large.py assesses 200 holdings, 50 goals and 30
-scenarios against 50,000 assets in 2,271 funds, which takes about 1 s, and against funds that are
-nested 100,000 deep. It also holds the saver with 120 goals, below, to 1 GB. test/memory.py checks
-that funds that share their parts don't multiply the memory, test/growth.py that thousands of goals,
-plans or locked holdings stay cheap, and test/import.sh calls the library from another project.
+with exact fractions, on 1,500 random banks, and 600 sales with the same money edited by hand.
+test/large.py assesses 200 holdings, 50 goals and 30 scenarios against 50,000 assets in 2,271 funds,
+which takes about 1 s, and against funds that are nested 100,000 deep. It also holds the saver with
+120 goals, below, to 1 GB. test/memory.py checks that funds that share their parts don't multiply
+the memory, test/growth.py that thousands of goals, plans or locked holdings stay cheap, and
+test/import.sh calls the library from another project.
 
 ## What it costs
 

@@ -18,6 +18,7 @@ expect() {
 
 expect 1 '500.00 to 12,931.03' "$examples/application.json"
 expect 0 '"verdict": "suitable"' "$examples/application.json" --amount 12000 --json
+expect 0 '0.01 to 20,000.00' "$examples/switch.json"
 expect 2 'no such file or folder' missing.json
 
 sed 's/adventurous/cautious/' "$examples/application.json" > cautious.json
