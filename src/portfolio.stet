@@ -78,14 +78,15 @@ const last_date = Date { year: 9999, month: 12, day: 31 }
 
 // Each date is traced through the funds by itself, and a savings plan has one for every payment.
 // But only her goals ask when a holding is free, so this extends each lock to the next goal's date.
-pub fn with_locks_at_goals(holdings: [Holding], goals: [Goal]) -> List<Holding> {
-  claim are_alike_for(goals, holdings, result)
+pub fn with_locks_at_goals(take holdings: List<Holding>, goals: [Goal]) -> List<Holding> {
+  claim are_alike_for(goals, old holdings, result)
 
   days = goals.map(goal => goal.date).sorted()
-  holdings.map(holding => Holding {
-    ..holding,
-    locked_until: holding.locked_until.map(end => first_from(end, days)),
-  })
+  for edit holding in holdings {
+    holding.locked_until = holding.locked_until.map(end => first_from(end, days))
+  }
+
+  holdings
 }
 
 // Each pair of holdings is the same money, and is free for the same goals.
