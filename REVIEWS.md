@@ -1,0 +1,59 @@
+# Reviews
+
+## 2027-01-09, after the ticket about sales (4dd9f2c)
+
+One bug was found, in speed. No verdict, range or figure broke the rules in README.md and NOTES.md,
+but two of those rules disagree: see the owner's first question.
+
+### What was tried
+- 40,000 random applications against a new model in exact fractions, which was written from the
+  rules. They had sales, locks at every level, plans, month ends and missing answers. The verdicts,
+  the reasons and their figures, both ranges, `extra_saving` and the exposures all agreed.
+- About 100 odd inputs: repeated, null, unknown and escaped keys, odd numbers and dates, files cut
+  short or swapped, control characters in names, and odd values of `--amount`. Also a full disk.
+- The largest amounts, in the years 0 and 9999. A sale from a million holdings, 100,000 goals on
+  one date, and 50,000 assets with a lock on each, which all took under 2 s.
+- A caller in another project, which used one `Bank` many times, and read back its own JSON.
+
+### Bugs
+1. **Locks on the bank's products are costly, even with no goals.**
+   - *Input:* the bank from `wide_products()` in test/large.py, with `max_issuer_share` 100, no
+     `issuer_exceptions`, and the first two scenarios of examples/bank.json 15 times each. Add 360
+     products like `{"contents": {"fund": {"f4-0": 100}}, "locked_until": "2035-01-01"}`, one for
+     each month from that date, as 30 years of a fixed-term product would give. Take
+     examples/application.json, with no goals, a purchase of `f4-0`, and as its holdings 100 of each
+     new product.
+   - *Right answer:* the report in about 2 s and 0.17 GB. That's what it takes when she holds `f4-0`
+     itself 360 times with those locks, and the two reports are the same to the byte. README.md says
+     that "it takes many goals, with locks between them, to be costly".
+   - *What it did:* 28 s and 1.2 GB. With 1,000 such products it took 69 s and 2.3 GB, or 97 s with
+     the example's one goal, against under 3 s.
+
+### For the owner to decide
+Each of these follows README.md or NOTES.md, and could hurt a customer. The inputs are changes to
+the files in examples/.
+
+1. **Should money that she can't sell count toward a goal?** A goal counts the free part of a partly
+   locked fund, but a sale of any of that fund is refused. If the refusal is right, the verdict goes
+   against the spec's "money locked away beyond a goal's date never counts toward that goal". This
+   bears on the open question in NOTES.md, which doesn't mention it.
+   - Take `locked_until` off her `retirement` holding. It's then **suitable**, with 47,600.00 "that
+     isn't locked" for the 39,000.00 that she needs on 2030-01-09. Of that, 10,650.00 is in
+     `retirement`, and without it she's short. Now date the application 2030-01-09, and sell 1,000
+     of `retirement`: "only 0.00 of retirement can be sold".
+   - The purchase itself can be caught. Set `negligible_share` to 1, and add a fund of 99.5%
+     treasury and 0.5% harbor-offices. With 50,000 in cash, no holdings and a `bearable_loss` of
+     10,000, buying 40,000 of it is **suitable**. On the day of her 33,000 deposit she has 10,000 in
+     cash, and a sale of the fund is refused, as it will be until 2035.
+2. **Should she be asked when she spends more than she earns?** With `monthly_income` 500 beside her
+   spending of 2,000, `--amount 12000` is **suitable**, with no question. At that rate she uses up
+   54,000 before the deposit is due. She's asked only if she has a plan, even one that pays 0.01.
+3. **Should `extra_saving` say when she can't afford it?** With an income that just equals her
+   spending, she's still told to save 56.95 a month. She learns that it won't do only when she
+   applies again with that plan.
+4. **Should a switch that only lowers her risk be refused?** In switch.json, moving 10,000 from
+   shares to treasury is unsuitable, though it cuts her worst loss from 22,500 to 18,500. The
+   ticket's case 4 asks for this, but the report doesn't tell her that a larger sale would pass.
+
+The gaps in rounding that NOTES.md names are real, but too small to hurt. A lock on 10^-24 of a
+purchase was missed, and a range that should end at 5,242.88 ended at 5,242.87.
