@@ -112,56 +112,57 @@ may have. It's 0 if there's no such reason, and null if no amount would do.
 
 ## What's proved, and what's only tested
 
-Proved of every assessment that the library returns (src/proved.stet). Her cash and holdings are
-those after any sale.
+These rules are proved of every assessment that the library returns (src/proved.stet). Throughout:
 
-- **The sale.** Her cash gains just the sale's amount, her holdings lose just that, and all her
-  money stays the same. She never sells more than her own holdings of that product.
-- **No lock is escaped.** On every day from the application's, her cash and what's free of her
-  holdings come to the same with the sale as without. That's by the funds' weights, at any depth.
-- **The verdict.** It's unsuitable exactly when the traced money fails one of the seven tests above.
-  Otherwise it's suitable exactly when no answer is missing, no date is past and there's none of the
-  five contradictions. The tests are stated from her own answers and the bank's terms, with the
-  exceptions in NOTES.md.
-- **Tracing.** The traced money is in the assets, classes and issuers that the funds' weights give,
-  under every lock on its way, at any depth, to within the rounding allowance below. For her
-  holdings, what's free is proved on her goals' dates, the only ones that the verdict depends on.
+- Her cash and holdings are those after any sale.
+- What's inside a fund is worked out from its weights, to within the tiny rounding allowance below.
+- Money is *free* on a day if no lock on it lasts beyond that day. In a partly locked fund, the rest
+  counts as free, even though a `sale` of that fund would be refused.
+- A test that needs a missing answer is skipped, and she's asked for it. So with "needs
+  clarification", her reserve may have been counted as 0, and her loss may not have been tested.
+
+The rules:
+
+- **The sale.** Her cash gains exactly what her holdings lose, which is the sale's amount. She never
+  sells more than she holds of that product, and a sale never frees locked money, however small or
+  deep the lock.
+- **The verdict.** It's unsuitable exactly when it fails one of the seven tests above. Otherwise
+  it's suitable exactly when no answer is missing, no date is past and there's none of the five
+  contradictions. NOTES.md has the tests' exceptions. Above all, the willingness and concentration
+  tests skip any scenario, class or issuer that the purchase adds nothing to, and the horizon test
+  allows a lock on the bank's negligible share of the purchase.
+- **Tracing.** Her money is traced to the right assets, classes and issuers, through funds at any
+  depth, and keeps every lock on its way. How much of her holdings is free is proved on her goals'
+  dates, which are the only days that the verdict depends on.
 - **Ability.** Unless it's unsuitable, her cash covers the purchase and her reserve, and no scenario
-  takes more than she says she can bear, however willing she is to take risks. Her loss is worked
-  out from the funds' weights, to within the allowance.
-- **Goals.** Unless it's unsuitable, each goal that isn't past is covered after each scenario,
-  together with the earlier ones and the reserve, without any money that's locked beyond its date.
-  That includes locks inside funds, to within the allowance. With no allowance at all, her saving
-  and the money that's under no lock of a holding, the purchase or their own product are enough
-  before any loss.
-- **Saving.** The saving that counts in those tests is just the payments to come that are made by
-  the goal's date and that the scenario doesn't stop. Each counts once, toward that goal and the
-  earlier ones together.
-- **Income.** If it's suitable, the payments to come in each calendar month are 0, or are at most
-  her income less her spending.
-- **Extra saving.** It's 0 exactly when there's no `goal` or `goal_before_horizon` reason. If she
-  applies again with one more plan, from a month later through her last goal, and that input is
-  accepted, no such reason is left exactly when the plan pays at least `extra_saving`. If that's
-  null, one is always left.
-- **No forced sale.** If it's suitable, each goal before her `invest_until` is covered in the same
-  way, to within the allowance, without any of the purchase.
+  takes more than she says she can bear, however willing she is to take risks.
+- **Goals.** Unless it's unsuitable, after each scenario her saving and the money that's free on a
+  goal's date cover that goal, the earlier ones and the reserve together. Past goals are left out.
+- **Saving.** A goal counts just the payments to come that are made by its date and that the
+  scenario doesn't stop. No payment counts toward two goals.
+- **Income.** If it's suitable, she plans to save no more in any calendar month than her income
+  leaves after spending. If she has nothing to save, her income isn't checked.
+- **Extra saving.** It's the least that one more plan, from a month later through her last goal,
+  could pay to leave no `goal` or `goal_before_horizon` reason, provided that the plan isn't too
+  large to enter. It's 0 exactly when there's no such reason, and if it's null, no amount would do.
+- **Staying invested.** If it's suitable, each goal before her `invest_until` is covered after each
+  scenario without any of the purchase.
 - **Knowledge.** If it's suitable, the classes that she hasn't said she knows well enough are,
-  together, at most the bank's negligible share of the purchase. That's by the funds' weights, to
-  within the allowance.
+  together, at most the bank's negligible share of the purchase.
 - **Exposures.** The tables by asset, class and issuer each add up, to the cent, to her holdings and
-  to the purchase. No name has two rows, and each amount is within a cent and the allowance of what
-  the funds hold. So is 0, for a name with no row.
+  to the purchase. Each amount is right to within a cent. No name has two rows, and none with more
+  than a cent is left out.
 - **Ranges.** An amount is in `passing` exactly when it would be suitable, and in `not_ruled_out`
   exactly when it wouldn't be unsuitable.
 - **Reasons.** It's unsuitable exactly when it has a reason against, and otherwise needs
-  clarification exactly when it has something to ask. A broken limit's figure is above its bound.
+  clarification exactly when it has something to ask. A limit that's given as a reason never looks
+  met because its two figures were rounded.
 
 Also proved, beside the code:
 
-- `assess` fails exactly when a product is unknown, the sale is more than her holdings of it that
-  have no lock on or inside them, or her money, her goals or her payments to come add up to too
-  much.
-- A sale takes nothing from a holding of another product, or from one with a lock on or inside it.
+- `assess` fails exactly when a product is unknown, she sells more than she's able to, or her money,
+  her goals or her payments to come add up to too much. She's able to sell her own holdings of the
+  product that have no lock on or inside them, and a sale takes nothing from any other holding.
 - A `Bank` has the criteria and the scenarios that it was given, and each of its products is as it
   was given. Each scenario has a loss for every asset, so `assess` never finds one missing.
 - If her horizon is too short, the months that she's told she can wait are the most that would pass.
@@ -170,16 +171,23 @@ Also proved, beside the code:
 **The rounding allowance** (src/shares.stet) is 10^-18 of a cent, times the number of holdings and
 locked products, times the number of funds and their parts. The purchase counts as one holding, and
 its allowance is for each cent. With 1,000 holdings and locks, and a million funds and parts, that's
-a billionth of a cent on her holdings and a billionth of the purchase.
+a billionth of a cent on her holdings and a billionth of the purchase. One rule needs no allowance:
+unless it's unsuitable, her goals are covered, before any loss, without the money in any holding or
+purchase that's locked, or whose own product is.
 
 **Checked at run time:** overflow, indexes, and that the catalog lists each product once, after its
 parts. A failed check is a panic, with no verdict, and the proofs say nothing of such a call. Nor do
 they say that a call ends.
 
-**Only tested:** which other reasons are given; the reasons' names, other figures and words,
-including the saving that they say is counted; that a limit that's met doesn't look broken; the
-order of the rows; that good terms are accepted and lose no product; refusing other bad input, and
-the message for any; reading JSON; the printed report and the command; and speed and memory.
+**Only tested:**
+
+- which reasons are given, beyond the rules above, and their names, figures and words, including
+  the saving that they say is counted
+- that a limit that's met doesn't look broken, and the order of the rows
+- that a bank's valid terms are accepted with all their products, that other bad input is refused,
+  and what each error says
+- reading JSON, the printed report and the command
+- speed and memory
 
 Tracing, verdicts and ranges are also compared with plain models, on generated cases.
 test/reference.py compares the built program's verdicts, reasons, ranges, extra saving and exposures
