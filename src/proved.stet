@@ -380,16 +380,29 @@ pub proof fn little_is_in_classes_that_she_does_not_know(
   }
 }
 
-// This leaves the sale out, since one mustn't add to it.
-spec fn cents_not_locked_beyond(bank: Bank, application: Application, day: Date) -> Int {
-  application.customer.cash.units
-    - application.purchase.amount.units
-    + application.customer.holdings.sum(holding => unlocked_cents(bank.catalog, holding, day))
-    + unlocked_cents(bank.catalog, application.purchase, day)
+// On a day, `sell` would accept a sale of all of a holding.
+spec fn could_sell(bank: Bank, holding: Holding, day: Date) -> Bool {
+  Sale { product: holding.product, amount: holding.amount }.is_possible(
+    [holding],
+    bank.catalog,
+    day,
+  )
 }
 
-// Unless she's refused, the money that isn't locked on a goal's date and what she has saved by then
-// are enough for that goal, every earlier one and her reserve together.
+spec fn cents_she_could_sell(bank: Bank, holding: Holding, day: Date) -> Int {
+  if could_sell(bank, holding, day) { holding.amount.units } else { 0 }
+}
+
+// This leaves the application's sale out, since one mustn't add to it.
+spec fn cents_she_could_raise(bank: Bank, application: Application, day: Date) -> Int {
+  application.customer.cash.units
+    - application.purchase.amount.units
+    + application.customer.holdings.sum(holding => cents_she_could_sell(bank, holding, day))
+    + cents_she_could_sell(bank, application.purchase, day)
+}
+
+// The harm that rule 3 is about. Unless she's refused, her cash, what she could sell on a goal's
+// date and what she has saved by then are enough for that goal, every earlier one and her reserve.
 pub proof fn locked_money_never_covers_a_goal(
   bank: Bank,
   application: Application,
@@ -401,7 +414,7 @@ pub proof fn locked_money_never_covers_a_goal(
 
   claim if assess(bank, application) returns assessment and assessment.verdict is not :unsuitable {
     cents_from_her_money(bank, application, scenario, goal.date)
-      <= cents_not_locked_beyond(bank, application, goal.date)
+      <= cents_she_could_raise(bank, application, goal.date)
   }
 
   // The goal is covered in the scenario, which only ever takes money away.
@@ -418,6 +431,17 @@ pub proof fn locked_money_never_covers_a_goal(
     prove stress.free_and_kept(portfolio.bought, scenario, goal.date) * purchase.amount.units
       <= unlocked_cents(bank.catalog, purchase, goal.date) * grains_per_cent
   }
+}
+
+// If it's suitable, she could sell all of the purchase on the day that she said she could wait for.
+pub proof fn she_could_sell_the_purchase_at_her_horizon(bank: Bank, application: Application) {
+  claim if assess(bank, application) returns assessment and assessment.verdict is :suitable {
+    application.customer.questionnaire.invest_until is some(horizon)
+      and could_sell(bank, application.purchase, horizon)
+  }
+
+  the_tests_decide_the_verdict(bank, application)
+  the_traced_money_is_hers(bank, application)
 }
 
 fn with_amount(application: Application, amount: Amount) -> Application {
