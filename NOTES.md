@@ -1,12 +1,12 @@
 # Notes
 
 ## Open questions for the owner
-- May she ever sell money that's locked on the application's date? The ticket about sales doesn't mention locks, and such a sale would turn locked money into cash that counts toward her goals, against rule 3. For now it's bad input, as too little to sell, whatever her goals are. That includes any amount of a fund with a lock inside it, such as `retirement` in examples/, since she can't sell just its free parts.
+None.
 
 ## Rules that must always hold
 1. Being willing to take risks never gets me an investment whose loss I can't bear.
 2. My exposures, traced through any nesting of funds, add up exactly to the money that I have invested, after any sale.
-3. Money that's locked away beyond a goal's date never counts toward that goal.
+3. Money that's locked away beyond a goal's date never counts toward that goal: it counts only if I could sell it on that date.
 4. The same money is never counted toward two goals, or toward a goal and my emergency reserve.
 5. Every amount in the range that I'm given would pass, and no amount outside it would.
 6. I'm never told "suitable" while my answers are missing or contradict each other, and I'm never refused without a reason.
@@ -16,7 +16,8 @@
 10. I'm never told "suitable" while I plan to save more than my income leaves.
 11. The extra saving that I'm told would cover my goals, and a cent less wouldn't.
 12. A sale never changes how much money I have in all: my cash gains, to the cent, what my holdings lose.
-13. I can never sell more than I hold.
+13. I can never sell more than I hold, nor any money that's locked.
+14. I'm never told "suitable" for a purchase that I couldn't sell on the day that I said I could wait for.
 
 ## Other rules that a user would notice
 - A goal is paid from the money that she has today, and from her plans' payments after the application's date and on or before its own. Payments are cash and earn nothing. Expected returns never count, and nor does income that's in no plan.
@@ -24,8 +25,7 @@
 - What her goals and reserve leave is the least, over every goal that isn't past and every scenario, of all her money plus the payments by that goal's date, less all that she needs by then. It's never more than all her money less the reserve, nor below 0.
 - She's asked about her income only if she has some money yet to save, so a plan that has ended, or that pays 0, raises no question. She's asked once, about the earliest calendar month whose payments to come are more than her income leaves after spending, whatever the scenarios stop.
 - The plan behind `extra_saving` is like any other. If the application is dated January 31, it begins on February 28, and pays on the 28th from then on. She's told the amount even if that plan would be too large to enter.
-- A lock inside a fund binds the fund's owner. If a tenth of a fund is in something that's locked until 2035, so is a tenth of her money, even if the outer fund deals daily.
-- A sale comes only out of holdings that are wholly free on the application's date: no lock on the holding, on its product, or on anything that the product holds at any depth. A lock that ends on that date, or that's on a part with a weight of 0%, doesn't stop it. Her locked holdings of the same product stay as they are.
+- A sale takes from her holdings of that product that are free on the application's date. Her locked holdings of it stay as they are.
 - A sale of 0 is accepted for any product that the bank lists, even one that she doesn't hold or that's locked. She may sell and buy the same product, and `minimum_purchase` and `recommended_months` don't apply to a sale.
 - For now, if a goal is uncovered or her loss is unbearable after any sale and before she buys, no purchase is suitable, not even one that adds no risk.
 - Cash loses nothing in any scenario, and has no issuer. Holdings pay for the purchase, or count toward the reserve, only as far as her `sale` turns them into cash.
@@ -33,12 +33,11 @@
 - The willingness and concentration tests ignore a scenario, class or issuer that the purchase adds nothing to.
 - An answer that's in question doesn't refuse her: there's no willingness test until those three answers agree, no horizon test without a usable date, and no reserve until she gives her spending. Her plans count as she gave them while her income is in question. A past goal is asked about, and not tested.
 - Of the purchase's classes that take some knowledge, one is *short* if her answer is below what it takes, and *unanswered* if she gave none. If the short ones together are more than the bank's `negligible_share`, it's unsuitable, and each is named, however small. If the short and the unanswered together are more than that share, she's asked about each unanswered one. A class that the purchase has 0% of is never named.
-- The part of the purchase that's locked past her horizon has a `negligible_share` of its own. Goals never ignore a lock.
 - For a goal before her horizon, her other free money is the cash that's left, what a scenario leaves of the holdings that are free on its date, and the payments by then that it doesn't stop. If that falls short, she gets one question for the goal. It names the scenario that leaves her least, or the first listed of those that tie, and names none if no scenario takes any of that money. Stopping a payment counts as taking some.
 - A month from the 31st ends on the last day of a shorter month, so January 31 to February 28 is one month.
 - Only the purchased product's own `minimum_purchase` and `recommended_months` apply, and not those of its parts. The smallest purchase is 0.01.
 - Exactly meeting a limit passes, apart from the rounding below. A limit that's a share of her money is rounded down to a cent.
-- Money is traced in units of 10^-18 of a cent, and rounded to cents only to be shown. So a row of exposures may be a cent away from the same money in another table. The tests judge the traced money, in which funds that are nested four or more deep can move a few of those units between assets, or across a lock. A scenario's loss is rounded up to that unit once on her holdings, and once on each cent of the purchase. That's close enough for the rules above, though a lock on less than 10^-18 of a purchase can be missed, and a range can end a cent early.
+- Money is traced in units of 10^-18 of a cent, and rounded to cents only to be shown. So a row of exposures may be a cent away from the same money in another table. The tests judge the traced money, in which funds that are nested four or more deep can move a few of those units between assets. A scenario's loss is rounded up to that unit once on her holdings, and once on each cent of the purchase. That's close enough for the rules above, though a range can end a cent early.
 - Input is refused, with no verdict, for an unknown field, product, class or issuer, a fund that holds itself or whose weights aren't exactly 100%, a scenario that leaves out a class, no scenarios, a negative `months_without_saving`, or a plan whose `until` is before its `from`. Her experience in a class that the bank doesn't list is accepted.
 - Names are compared exactly, so "Acme" and "ACME" are two issuers. There are no negative weights or gains: a bank lists a leveraged product as an asset, in a class of its own.
 - Any one amount, all her money, all her goals together, and all her payments to come may each be at most 10,000,000,000,000, which keeps the arithmetic from overflowing. The number of goals or plans isn't limited, and nor is `months_without_saving`.

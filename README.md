@@ -65,11 +65,16 @@ a percentage has up to four.
 - **An application** gives the `date`, the `purchase`, and the `customer`'s cash, holdings, goals and
   questionnaire (src/questionnaire.stet). Any answer may be left out, and is then asked for.
 - A product, a holding or the purchase may have `locked_until`, the first day on which it's free.
+- A holding or the purchase is wholly locked until the latest of its own lock, its product's, and
+  any lock on what that product holds at any depth. A part with a weight of 0% locks nothing. That
+  one day serves for goals, staying invested, extra saving, the horizon and sales.
+- However small the locked part, it locks the whole fund, and `negligible_share` doesn't excuse it.
+  So a bank whose fund can be sold regardless lists its parts without locks.
 - An application may give one `sale`, of a `product` and an `amount`. She sells just before she
   buys, at her holdings' value, with no fee or tax, and the proceeds join her cash. The whole report
   goes by her cash and holdings after it, and the ranges and `--amount` vary only the purchase.
 - She can sell only what she holds directly, and only if it's free on the application's date. A
-  fund with a lock anywhere inside it can't be sold at all. A larger sale is bad input.
+  larger sale is bad input.
 - The customer may give `saving_plans`, each like
   `{"monthly": 500, "from": "2027-02-01", "until": "2056-12-01"}`. A plan pays on `from`, and on
   that day of each later month or a shorter month's last day, up to and including `until`. Only
@@ -116,8 +121,7 @@ These rules are proved of every assessment that the library returns (src/proved.
 
 - Her cash and holdings are those after any sale.
 - What's inside a fund is worked out from its weights, to within the tiny rounding allowance below.
-- Money is *free* on a day if no lock on it lasts beyond that day. In a partly locked fund, the rest
-  counts as free, even though a `sale` of that fund would be refused.
+- A holding or the purchase is *free* on a day if no lock on it or inside it lasts beyond that day.
 - A test that needs a missing answer is skipped, and she's asked for it. So with "needs
   clarification", her reserve may have been counted as 0, and her loss may not have been tested.
 
@@ -129,15 +133,17 @@ The rules:
 - **The verdict.** It's unsuitable exactly when it fails one of the seven tests above. Otherwise
   it's suitable exactly when no answer is missing, no date is past and there's none of the five
   contradictions. NOTES.md has the tests' exceptions. Above all, the willingness and concentration
-  tests skip any scenario, class or issuer that the purchase adds nothing to, and the horizon test
-  allows a lock on the bank's negligible share of the purchase.
+  tests skip any scenario, class or issuer that the purchase adds nothing to.
 - **Tracing.** Her money is traced to the right assets, classes and issuers, through funds at any
-  depth, and keeps every lock on its way. How much of her holdings is free is proved on her goals'
-  dates, which are the only days that the verdict depends on.
+  depth, and is free just when the holding that it's in is. For her holdings, that's proved on her
+  goals' dates, which are the only days that the verdict depends on.
 - **Ability.** Unless it's unsuitable, her cash covers the purchase and her reserve, and no scenario
   takes more than she says she can bear, however willing she is to take risks.
 - **Goals.** Unless it's unsuitable, after each scenario her saving and the money that's free on a
   goal's date cover that goal, the earlier ones and the reserve together. Past goals are left out.
+- **Locks.** Unless it's unsuitable, her cash, her saving and the money that she could sell on a
+  goal's date cover that goal, the earlier ones and the reserve, before any loss. If it's suitable,
+  she could sell all of the purchase on her `invest_until`.
 - **Saving.** A goal counts just the payments to come that are made by its date and that the
   scenario doesn't stop. No payment counts toward two goals.
 - **Income.** If it's suitable, she plans to save no more in any calendar month than her income
@@ -168,12 +174,10 @@ Also proved, beside the code:
 - If her horizon is too short, the months that she's told she can wait are the most that would pass.
 - A `Report` has the assessment's verdict, ranges, extra saving and exposures, and as many reasons.
 
-**The rounding allowance** (src/shares.stet) is 10^-18 of a cent, times the number of holdings and
-locked products, times the number of funds and their parts. The purchase counts as one holding, and
-its allowance is for each cent. With 1,000 holdings and locks, and a million funds and parts, that's
-a billionth of a cent on her holdings and a billionth of the purchase. One rule needs no allowance:
-unless it's unsuitable, her goals are covered, before any loss, without the money in any holding or
-purchase that's locked, or whose own product is.
+**The rounding allowance** (src/shares.stet) is 10^-18 of a cent, times the number of holdings,
+times the number of funds and their parts. The purchase counts as one holding, and its allowance is
+for each cent. With 1,000 holdings, and a million funds and parts, that's a billionth of a cent on
+her holdings and a trillionth of the purchase. The rule about locks needs no allowance.
 
 **Checked at run time:** overflow, indexes, and that the catalog lists each product once, after its
 parts. A failed check is a panic, with no verdict, and the proofs say nothing of such a call. Nor do

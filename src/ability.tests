@@ -44,7 +44,8 @@ test "goals and the reserve don't share money" {
 test "a locked purchase counts only toward goals on or after the day that it's free" {
   expect most("deposit_2032", with_goals([("2031-12-31", 9000)])) == 1000
   expect most("deposit_2032", with_goals([("2032-01-01", 9000)])) == 10_000
-  expect most("part_locked", with_goals([("2031-12-31", 9000)])) == 4000
+  expect most("part_locked", with_goals([("2031-12-31", 9000)])) == 1000
+  expect most("part_locked", with_goals([("2032-01-01", 9000)])) == 10_000
 }
 
 test "a large locked holding does nothing for an earlier goal" {

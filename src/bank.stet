@@ -38,8 +38,7 @@ pub data Criteria {
   issuer_exceptions: Map<Text, Percent> = Map(),  // in place of max_issuer_share
   trades_for_experience: u16 = 1,
 
-  // This much of a purchase, in all, may be in classes that she doesn't know. As much again may
-  // outlast her horizon.
+  // This much of a purchase, in all, may be in classes that she doesn't know.
   negligible_share: Percent = 0,
 }
 

@@ -17,12 +17,14 @@ const terms_json: [u8] = embed "../examples/bank.json"
 const application_json: [u8] = embed "../examples/application.json"
 
 // She buys 2,000 of a fund that's 45% equity, 30% bond and 25% property, and she knows equity.
+// She can wait until it's free, so it does nothing for her deposit.
 fn buy_retirement(negligible_share: Percent, bond: Knowledge?, property: Knowledge?) -> Assessment {
   var terms = json.decode_strict<Terms>(terms_json)
   terms.criteria.negligible_share = negligible_share
 
   var application = json.decode_strict<Application>(application_json)
   application.purchase = Holding { product: "retirement", amount: 2000 }
+  application.customer.questionnaire.invest_until = date("2035-01-01")
   edit experience = application.customer.questionnaire.experience
   experience.retain((class, _) => class == "equity")
   if bond is some(knowledge) { experience["bond"] = Experience { knowledge } }
@@ -43,7 +45,7 @@ test "classes that she knows too little of are unsuitable if together they're ab
 test "exactly the negligible share may be in classes that she doesn't know" {
   assessment = buy_retirement(55, :unfamiliar, :unfamiliar)
   expect assessment.verdict == :suitable
-  expect assessment.passing == Range { min: 0.01, max: 8021.39 }
+  expect assessment.passing == Range { min: 0.01, max: 3750 }
 }
 
 test "she's asked about a class that could take those that she doesn't know above the share" {
@@ -52,7 +54,7 @@ test "she's asked about a class that could take those that she doesn't know abov
   expect assessment.mismatches == [] and assessment.broken == []
   expect assessment.questions == [:knowledge_unanswered("property")] and assessment.doubts == []
   expect assessment.passing is none
-  expect assessment.not_ruled_out == Range { min: 0.01, max: 8021.39 }
+  expect assessment.not_ruled_out == Range { min: 0.01, max: 3750 }
 
   questions = buy_retirement(30, none, none).questions
   expect questions.size == 2

@@ -5,9 +5,9 @@ import ./ability { Needs, cents_to_find }
 import ./bank { Criteria, Knowledge, Scenario }
 import ./catalog { Product }
 import ./limits { Limit, Line, are_met, is_about_a_goal }
-import ./look_through { Exposure, exposed_free_by, sum_exposed }
+import ./look_through { Exposure, exposed_free_by }
 import ./money { Amount, Grains, Percent, grains_per_cent, whole }
-import ./parcels
+import ./parcels { is_locked_beyond }
 import ./portfolio { Grouping, Portfolio, grains_in_group, grains_in_classes, sum_by_class }
 import ./questionnaire { Question, Questionnaire }
 import ./saving
@@ -138,15 +138,9 @@ pub fn knowledge_questions(
 }
 
 // By her horizon, the purchase is free and has been held for as long as is recommended.
-pub spec fn ends_by(
-  horizon: Date,
-  portfolio: Portfolio,
-  criteria: Criteria,
-  product: Product,
-  today: Date,
-) -> Bool {
-  locked = sum_exposed(portfolio.bought) - exposed_free_by(portfolio.bought, horizon)
-  not is_material(locked, criteria) and lasts_for(product.recommended_months, today, horizon)
+pub spec fn ends_by(horizon: Date, portfolio: Portfolio, product: Product, today: Date) -> Bool {
+  not is_locked_beyond(portfolio.purchase_lock, horizon)
+    and lasts_for(product.recommended_months, today, horizon)
 }
 
 spec fn lasts_for(months: Int, from: Date, to: Date) -> Bool {
@@ -155,12 +149,11 @@ spec fn lasts_for(months: Int, from: Date, to: Date) -> Bool {
 
 pub fn horizon_mismatches(
   portfolio: Portfolio,
-  criteria: Criteria,
   product: Product,
   today: Date,
   horizon: Date,
 ) -> List<Mismatch> {
-  claim result.is_empty() == ends_by(horizon, portfolio, criteria, product, today)
+  claim result.is_empty() == ends_by(horizon, portfolio, product, today)
 
   // She's told the longest holding period that would pass.
   claim every mismatch in result {
@@ -169,16 +162,9 @@ pub fn horizon_mismatches(
     }
   }
 
-  proof look_through.parcels_together(portfolio.bought)
   var mismatches = List<Mismatch>()
-  late = portfolio.bought
-    .flat_map(exposure => exposure.parcels)
-    .filter(parcel => parcel.free_on > horizon)
-  prove parcels.sum_of(late)
-    == sum_exposed(portfolio.bought) - exposed_free_by(portfolio.bought, horizon)
-  if late.max_by(parcel => parcel.free_on) is some(last)
-      and not is_negligible(parcels.total(late), criteria) {
-    mismatches.push(:locked_past_horizon(last.free_on, horizon))
+  if portfolio.purchase_lock is some(free_on) and free_on > horizon {
+    mismatches.push(:locked_past_horizon(free_on, horizon))
   }
 
   months = months_between(today, horizon)

@@ -67,39 +67,31 @@ test "she's asked about an unanswered class even if the others already refuse he
   expect knowledge_questions(buying("mixed"), criteria, answers) == [:knowledge_unanswered("bond")]
 }
 
-test "no more than a negligible part may be locked past her horizon" {
+test "no part of the purchase may be locked past her horizon" {
   portfolio = buying("part_locked")
   product = sample_terms().products["part_locked"]
   free_on = date("2032-01-01")
   before = date("2031-12-31")
-  expect horizon_mismatches(portfolio, criteria, product, today, free_on) == []
-  expect horizon_mismatches(portfolio, criteria, product, today, before)
+  expect horizon_mismatches(portfolio, product, today, free_on) == []
+  expect horizon_mismatches(portfolio, product, today, before)
     == [:locked_past_horizon(free_on, before)]
-  expect horizon_mismatches(
-    portfolio,
-    Criteria { ..criteria, negligible_share: 25 },
-    product,
-    today,
-    before,
-  ) == []
 }
 
 test "her horizon has to last for the recommended holding period" {
   product = Product { ..fund([]), recommended_months: 36 }
   portfolio = buying("shares")
-  expect horizon_mismatches(portfolio, criteria, product, today, date("2030-01-09")) == []
-  expect horizon_mismatches(portfolio, criteria, product, today, date("2030-01-08"))
+  expect horizon_mismatches(portfolio, product, today, date("2030-01-09")) == []
+  expect horizon_mismatches(portfolio, product, today, date("2030-01-08"))
     == [:horizon_too_short(36, 35)]
-  expect horizon_mismatches(portfolio, criteria, product, date("2028-02-29"), date("2031-02-28"))
-    == []
-  expect horizon_mismatches(portfolio, criteria, product, date("9999-01-01"), date("9999-12-31"))
+  expect horizon_mismatches(portfolio, product, date("2028-02-29"), date("2031-02-28")) == []
+  expect horizon_mismatches(portfolio, product, date("9999-01-01"), date("9999-12-31"))
     == [:horizon_too_short(36, 11)]
 }
 
 test "she's told that she can wait for as long as a product that she may buy" {
   product = Product { ..fund([]), recommended_months: 37 }
   from = date("2028-02-29")
-  expect horizon_mismatches(buying("shares"), criteria, product, from, date("2031-02-28"))
+  expect horizon_mismatches(buying("shares"), product, from, date("2031-02-28"))
     == [:horizon_too_short(37, 36)]
 }
 
@@ -108,7 +100,7 @@ test "a goal before her horizon has to be payable from her other free money" {
   needs = Needs { today, goals: [house], reserve: 500, bearable_loss: none }
   portfolio = buying("shares", [Holding { product: "part_locked", amount: 400 }])
   scenarios = sample_terms().scenarios
-  expect most(horizon_limits(portfolio, needs, scenarios, date("2030-01-02"))) == 1800
+  expect most(horizon_limits(portfolio, needs, scenarios, date("2030-01-02"))) == 1500
   expect horizon_limits(portfolio, needs, scenarios, house.date) == []
 }
 

@@ -4,17 +4,17 @@ part proofs/look_through
 import time { Date }
 import ./catalog { Asset, Catalog, Entry }
 import ./money { Grains, whole }
-import ./parcels {
-  Parcel, Pile, after_lock, has_ended, has_rising_dates, is_locked_beyond, merge, sum_free_by,
-  sum_of,
-}
+import ./parcels { Parcel, Pile, has_rising_dates, merge, sum_free_by, sum_of }
 import ./shares {
-  Measure, full_share, is_all_free, is_within, per_millionth, rounding_allowance, roundings_in,
-  share_of, traced,
+  Measure, full_share, is_within, per_millionth, rounding_allowance, roundings_in, share_of, traced,
 }
 
-// Money in one of the catalog's products.
+// Money in one of the catalog's products. Its date allows for every lock on it or inside it.
 pub data Stake { place: Size, parcel: Parcel }
+
+pub spec fn stake_free_by(stake: Stake, day: Date) -> Int {
+  if day < stake.parcel.free_on { 0 } else { stake.parcel.grains }
+}
 
 // All the money that ends up in one asset, by whatever routes.
 pub data Exposure { id: Text, asset: Asset, parcels: List<Parcel> }
@@ -27,26 +27,11 @@ pub spec fn exposed_free_by(exposures: [Exposure], day: Date) -> Int {
   exposures.sum(exposure => sum_free_by(exposure.parcels, day))
 }
 
-pub proof fn parcels_together(exposures: [Exposure]) {
-  spec parcels = exposures.flat_map(exposure => exposure.parcels)
-  claim sum_of(parcels) == sum_exposed(exposures)
-  claim every day: Date { sum_free_by(parcels, day) == exposed_free_by(exposures, day) }
-
-  if exposures.size > 0 { parcels_together(exposures[..exposures.size - 1]) }
-}
-
-// A stake's money, or 0 if the stake or its product is locked beyond a day.
-pub spec fn stake_free_by(catalog: Catalog, stake: Stake, day: Date) -> Int {
-  entry = catalog.entries.get(stake.place) else return 0
-  if day < stake.parcel.free_on or is_locked_beyond(entry.product.locked_until, day) { return 0 }
-  stake.parcel.grains
-}
-
 // The grains of a stake that a measure should count, times `full_share()`.
 pub spec fn stake_share(catalog: Catalog, measure: Measure, stake: Stake) -> Int {
   entry = catalog.entries.get(stake.place) else return 0
   if measure.is_held_back_by(stake.parcel.free_on) { return 0 }
-  stake.parcel.grains * share_of(catalog, measure, entry.id)
+  stake.parcel.grains * share_of(catalog, measure.selection, entry.id)
 }
 
 // Each exposure is to one of the catalog's assets, under that asset's own id.
@@ -68,7 +53,7 @@ pub fn trace_stakes(catalog: Catalog, stakes: [Stake]) -> List<Exposure> {
   claim sum_exposed(result) == stakes.sum(stake => stake.parcel.grains)
   claim are_in_catalog(result, catalog)
 
-  // The money reaches the right assets, under every lock on its way, apart from rounding.
+  // The money reaches the right assets, and keeps its date, apart from rounding.
   claim every measure: Measure {
     is_within(
       rounding_allowance(catalog, stakes.size) * full_share(),
@@ -77,17 +62,17 @@ pub fn trace_stakes(catalog: Catalog, stakes: [Stake]) -> List<Exposure> {
     )
   }
 
-  // Money in a locked stake or a locked product never comes out as free.
+  // Rounding never moves money from one date to another.
   claim every day: Date {
-    exposed_free_by(result, day) <= stakes.sum(stake => stake_free_by(catalog, stake, day))
+    exposed_free_by(result, day) == stakes.sum(stake => stake_free_by(stake, day))
   }
 
-  spec dates = possible_dates(catalog, stakes)
+  spec dates = Dates { list: stakes.map(stake => stake.parcel.free_on) }
   var waiting: Waiting = List.filled(catalog.entries.size, Pile.new())
   for at, stake in stakes {
     invariant sum_waiting(waiting) == stakes[..at].sum(each => each.parcel.grains)
     invariant every day: Date {
-      waiting_free_by(waiting, day) == stakes[..at].sum(each => stake_free_by(catalog, each, day))
+      waiting_free_by(waiting, day) == stakes[..at].sum(each => stake_free_by(each, day))
     }
 
     invariant holds_stakes(catalog, dates, stakes[..at], waiting)
@@ -102,7 +87,7 @@ pub fn trace_stakes(catalog: Catalog, stakes: [Stake]) -> List<Exposure> {
     invariant sum_exposed(exposures) + sum_waiting(waiting) == sum_waiting(invested)
     invariant every day: Date {
       exposed_free_by(exposures, day) + waiting_free_by(waiting, day)
-        <= waiting_free_by(invested, day)
+        == waiting_free_by(invested, day)
     }
 
     invariant is_on_course(catalog, dates, invested, exposures, waiting)
@@ -128,21 +113,19 @@ pub fn trace_stakes(catalog: Catalog, stakes: [Stake]) -> List<Exposure> {
 }
 
 // This is the only way that money enters a product, whether from the customer or from a fund.
+// Only the claims read `catalog`.
 fn deliver(catalog: Catalog, stake: Stake, edit waiting: Waiting) {
+  proved require waiting.size <= catalog.entries.size
   claim sum_waiting(waiting) == sum_waiting(old waiting) + stake.parcel.grains
-
-  // It keeps the locks that it has met so far, and comes under the product's too.
   claim every day: Date {
-    waiting_free_by(waiting, day)
-      == waiting_free_by(old waiting, day) + stake_free_by(catalog, stake, day)
+    waiting_free_by(waiting, day) == waiting_free_by(old waiting, day) + stake_free_by(stake, day)
   }
 
   claim has_gained(catalog, stake, old waiting, waiting)
 
   if stake.parcel.grains == 0 { return }
-  free_on = after_lock(stake.parcel.free_on, catalog.entries[stake.place].product.locked_until)
-  waiting[stake.place].add(Parcel { ..stake.parcel, free_on })
-  proof adding_gains(catalog, stake, free_on, old waiting, waiting)
+  waiting[stake.place].add(stake.parcel)
+  proof adding_gains(catalog, stake, old waiting, waiting)
 }
 
 // Moves all the money in a fund into the fund's parts.
@@ -152,7 +135,7 @@ fn pass_down(catalog: Catalog, fund: Entry, parcels: [Parcel], edit waiting: Wai
   claim has_passed_down(catalog, parcels, old waiting, waiting)
   claim sum_waiting(waiting) == sum_waiting(old waiting) + sum_of(parcels)
   claim every day: Date {
-    waiting_free_by(waiting, day) <= waiting_free_by(old waiting, day) + sum_free_by(parcels, day)
+    waiting_free_by(waiting, day) == waiting_free_by(old waiting, day) + sum_free_by(parcels, day)
   }
 
   for done, parcel in parcels {
@@ -165,7 +148,7 @@ fn pass_down(catalog: Catalog, fund: Entry, parcels: [Parcel], edit waiting: Wai
       invariant sum_waiting(waiting) == sum_waiting(before) + pieces[..at].sum()
       invariant every day: Date {
         waiting_free_by(waiting, day) - waiting_free_by(before, day)
-          <= if day < parcel.free_on { 0 } else { pieces[..at].sum() }
+          == if day < parcel.free_on { 0 } else { pieces[..at].sum() }
       }
 
       piece = Stake { place: fund.places[at], parcel: Parcel { ..parcel, grains } }
@@ -174,39 +157,4 @@ fn pass_down(catalog: Catalog, fund: Entry, parcels: [Parcel], edit waiting: Wai
 
     proof pieces_pass_down(catalog, parcel, pieces, before, waiting)
   }
-}
-
-// Returns, for each place in the catalog, whether all the money in its product is free on a day.
-// Tracing could round a tiny locked share down to nothing, so this works up from the assets.
-pub fn wholly_free(catalog: Catalog, day: Date) -> List<Bool> {
-  claim result.size == catalog.entries.size
-  claim every place, entry in catalog.entries {
-    result[place] == is_all_free(catalog, entry.id, day)
-  }
-
-  var free = List<Bool>()
-  for place, entry in catalog.entries {
-    invariant free.size == place
-    invariant every done in 0..place {
-      free[done] == is_all_free(catalog, catalog.entries[done].id, day)
-    }
-
-    proof free_by_its_parts(catalog, place, day)
-    free.push(has_ended(entry.product.locked_until, day) and are_parts_free(entry, free))
-  }
-
-  free
-}
-
-fn are_parts_free(entry: Entry, free: [Bool]) -> Bool {
-  claim result
-    == (entry.product.contents is :asset(_)
-      or every at, place in entry.places { entry.weights.get(at) == 0 or free.get(place) == true })
-
-  if entry.product.contents is :asset(_) { return true }
-  for at, place in entry.places {
-    if entry.weights[at] > 0 and not free[place] { return false }
-  }
-
-  true
 }

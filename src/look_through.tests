@@ -1,13 +1,13 @@
 import ./catalog { Product }
 import ./money { Grains, Percent }
-import ./parcels { RunningTotals, total }
+import ./parcels { RunningTotals, after_lock, has_ended, total }
 import ./samples { asset, date, fund, today }
 
 fn trace_ids(products: Map<Text, Product>, amounts: [(Text, Grains)]) -> List<Exposure> {
   catalog = Catalog.new(products)
   trace_stakes(catalog, amounts.map(((id, grains)) => Stake {
     place: catalog.place_of(id) else panic("a test's ids are known"),
-    parcel: Parcel { free_on: today, grains },
+    parcel: Parcel { free_on: after_lock(today, catalog.lock_on(id)), grains },
   }))
 }
 
@@ -28,15 +28,17 @@ test "an asset that's held by several routes is one exposure" {
   expect total(parcels_in(exposures, "acme")) == 681 and total(parcels_in(exposures, "bund")) == 420
 }
 
-test "a lock on an inner fund holds back only the money that goes through it" {
-  products: Map<Text, Product> = Map.of_pairs([
+test "money keeps its stake's date, all the way to the assets" {
+  catalog = Catalog.new(Map.of_pairs([
     ("acme", asset("equity", "Acme")),
-    ("closed", fund([("acme", 100)], locked_until: date("2035-01-01"))),
-    ("outer", fund([("closed", 10), ("acme", 90)])),
-  ])
+    ("inner", fund([("acme", 100)])),
+    ("outer", fund([("inner", 10), ("acme", 90)])),
+  ]))
 
-  expect parcels_in(trace_ids(products, [("outer", 1000)]), "acme")
-    == [Parcel { free_on: today, grains: 900 }, Parcel { free_on: date("2035-01-01"), grains: 100 }]
+  free = Parcel { free_on: today, grains: 900 }
+  locked = Parcel { free_on: date("2035-01-01"), grains: 100 }
+  stakes = [Stake { place: 2, parcel: locked }, Stake { place: 1, parcel: free }]
+  expect parcels_in(trace_stakes(catalog, stakes), "acme") == [free, locked]
 }
 
 test "funds that share their parts, with 2^200 routes between them, are traced exactly" {
@@ -49,28 +51,6 @@ test "funds that share their parts, with 2^200 routes between them, are traced e
 
   invested = money.to_grains(money.max_amount)
   expect trace_ids(products, [("a200", invested)]).sum(each => total(each.parcels)) == invested
-}
-
-fn is_wholly_free(products: Map<Text, Product>, id: Str, day: Date) -> Bool {
-  catalog = Catalog.new(products)
-  wholly_free(catalog, day)[catalog.place_of(id) else panic("a test's ids are known")]
-}
-
-test "a fund isn't wholly free while any share of it is locked, however small and deep" {
-  var products: Map<Text, Product> = Map.of_pairs([
-    ("acme", asset("equity", "Acme")),
-    ("0", asset("property", "Harbor", locked_until: date("2035-01-01"))),
-    ("without", fund([("0", 0), ("acme", 100)])),
-  ])
-
-  for level in 0..10 {
-    products["{level + 1}"] = fund([("{level}", 0.0001), ("acme", 99.9999)])
-  }
-
-  id = each("0", "1", "10")
-  expect not is_wholly_free(products, id, date("2034-12-31"))
-  expect is_wholly_free(products, id, date("2035-01-01"))
-  expect is_wholly_free(products, "without", today)
 }
 
 type Year = Int where 2026 <= it <= 2031
@@ -94,7 +74,12 @@ fn model(products: Map<Text, Product>, id: Str, grains: i128, wanted: Str, day: 
   found
 }
 
-test "tracing matches a model that follows every route" (
+fn is_all_free(products: Map<Text, Product>, id: Str, day: Date) -> Bool {
+  cent = money.grains_per_cent
+  ["0", "1", "2"].sum(wanted => model(products, id, cent, wanted, day)) == cent
+}
+
+test "tracing and locks match a model that follows every route" (
   layers: Layers,
   asset_lock: Year,
   picks: [(u8, u16); 3],
@@ -125,17 +110,16 @@ test "tracing matches a model that follows every route" (
   }
 
   exposures = trace_ids(products, amounts)
-  for id in ["0", "1", "2"] {
-    for year in 2028..=2031 {
-      day = new_year(year)
-      expect RunningTotals.new(parcels_in(exposures, id)).by(day)
-        == amounts.sum(((held, grains)) => model(products, held, grains, id, day))
+  catalog = Catalog.new(products)
+  for day in [today, new_year(2028), new_year(2029), new_year(2030), new_year(2031)] {
+    for held, _ in products {
+      expect has_ended(catalog.lock_on(held), day) == is_all_free(products, held, day)
     }
-  }
 
-  cent = money.grains_per_cent
-  for held, _ in products {
-    free = ["0", "1", "2"].sum(id => model(products, held, cent, id, today))
-    expect is_wholly_free(products, held, today) == (free == cent)
+    free = amounts.filter(((held, _)) => is_all_free(products, held, day))
+    for id in ["0", "1", "2"] {
+      expect RunningTotals.new(parcels_in(exposures, id)).by(day)
+        == free.sum(((held, grains)) => model(products, held, grains, id, day))
+    }
   }
 }

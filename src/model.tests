@@ -46,14 +46,13 @@ fn loss_rate(item: Item, shock: Shock) -> Int {
   (item.in_acme + item.in_globex) * shock.equity_loss + item.in_germany * shock.bond_loss
 }
 
-fn free_percent(lot: Lot, year: Int) -> Int {
-  if lot.free_in > year { 0 } else if year < 2032 { 100 - lot.item.until_2032 } else { 100 }
+fn is_free(lot: Lot, year: Int) -> Bool {
+  lot.free_in <= year and (lot.item.until_2032 == 0 or year >= 2032)
 }
 
-// In millionths of a cent. No sample product is both partly locked and at risk, so the two shares
-// can be multiplied.
+// In millionths of a cent.
 fn free_after(lot: Lot, shock: Shock, year: Int) -> Int {
-  lot.cents * free_percent(lot, year) * (10_000 - loss_rate(lot.item, shock))
+  if is_free(lot, year) { lot.cents * 100 * (10_000 - loss_rate(lot.item, shock)) } else { 0 }
 }
 
 fn issuer_percents(item: Item) -> [Int; 4] {
@@ -71,7 +70,7 @@ fn model(case: Case, cents: Int) -> Verdict {
   wealth = cash + lots.sum(lot => lot.cents)
   is_balanced = 5 <= case.tolerated_percent <= 30
 
-  if cents < 1 or cash < 3 * case.spending or free_percent(purchase, case.horizon) < 100 {
+  if cents < 1 or cash < 3 * case.spending or not is_free(purchase, case.horizon) {
     return :unsuitable
   }
 

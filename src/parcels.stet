@@ -23,6 +23,15 @@ pub fn after_lock(free_on: Date, locked_until: Date?) -> Date {
   if locked_until is some(end) and end > free_on { end } else { free_on }
 }
 
+// Returns the lock that ends later.
+pub fn later_lock(first: Date?, second: Date?) -> Date? {
+  claim every day: Date {
+    is_locked_beyond(result, day) == (is_locked_beyond(first, day) or is_locked_beyond(second, day))
+  }
+
+  after_lock(first else return second, second)
+}
+
 pub spec fn has_rising_dates(parcels: [Parcel]) -> Bool {
   every later in 0..parcels.size {
     every earlier in 0..later { parcels[earlier].free_on < parcels[later].free_on }

@@ -8,11 +8,23 @@ import ./look_through {
   trace_stakes,
 }
 import ./money { Amount, Grains, Money, Percent, grains_per_cent, max_amount, to_grains }
-import ./parcels { Parcel, after_lock, is_locked_beyond, sum_of, total }
+import ./parcels { Parcel, after_lock, is_locked_beyond, later_lock, sum_of, total }
 import ./shares { Measure, full_share, group_name, is_within, rounding_allowance, share_of, traced }
 
 // Money in a product, at today's value. `locked_until` is on top of any lock of the product's own.
 pub data Holding { product: Text, amount: Amount, locked_until: Date? = none }
+
+// A holding is wholly locked by its own lock, its product's, or any inside that product.
+internal spec fn Holding.is_locked(self, catalog: Catalog, day: Date) -> Bool {
+  is_locked_beyond(@locked_until, day) or catalog.is_locked(@product, day)
+}
+
+// Returns the latest of those locks. Goals, her horizon and sales all go by this one day.
+internal fn Holding.lock(self, catalog: Catalog) -> Date? {
+  claim every day: Date { is_locked_beyond(result, day) == @is_locked(catalog, day) }
+
+  later_lock(@locked_until, catalog.lock_on(@product))
+}
 
 pub type PortfolioError =
   | unknown_product(id: Text)
@@ -34,23 +46,17 @@ pub data Portfolio {
   wealth: Amount,          // cash and holdings, which a purchase doesn't change
   held: List<Exposure>,    // `assess` extends these locks, so ask only about her goals' dates
   bought: List<Exposure>,  // of each cent of the purchase
+  purchase_lock: Date?,
 }
 
-// The cents in a holding, or 0 if it or its product is locked beyond a day.
 pub spec fn unlocked_cents(catalog: Catalog, holding: Holding, day: Date) -> Int {
-  if is_locked_beyond(holding.locked_until, day) { return 0 }
-  if catalog.find(holding.product) is some(product)
-      and is_locked_beyond(product.locked_until, day) {
-    return 0
-  }
-
-  holding.amount.units
+  if holding.is_locked(catalog, day) { 0 } else { holding.amount.units }
 }
 
 // The grains of a holding that a measure should count, times `full_share()`.
 pub spec fn holding_share(catalog: Catalog, measure: Measure, holding: Holding) -> Int {
-  if measure.is_held_back_by(holding.locked_until) { return 0 }
-  holding.amount.units * grains_per_cent * share_of(catalog, measure, holding.product)
+  if measure.free_by is some(day) and holding.is_locked(catalog, day) { return 0 }
+  holding.amount.units * grains_per_cent * share_of(catalog, measure.selection, holding.product)
 }
 
 // From today on, the exposures are what the holdings contain, apart from rounding.
@@ -141,6 +147,7 @@ pub fn Portfolio.new(
           <= holdings.sum(holding => unlocked_cents(catalog, holding, day)) * grains_per_cent
         and exposed_free_by(result.bought, day)
           <= unlocked_cents(catalog, one_cent, day) * grains_per_cent
+        and is_locked_beyond(result.purchase_lock, day) == one_cent.is_locked(catalog, day)
     }
   }
 
@@ -154,6 +161,7 @@ pub fn Portfolio.new(
     wealth,
     held: trace_holdings(catalog, today, holdings),
     bought: trace_holdings(catalog, today, [one_cent]),
+    purchase_lock: one_cent.lock(catalog),
   }
 }
 
@@ -177,7 +185,7 @@ fn trace_holdings(catalog: Catalog, today: Date, holdings: [Holding]) -> List<Ex
     invariant stakes.sum(stake => stake.parcel.grains)
       == holdings[..at].sum(each => each.amount.units) * grains_per_cent
     invariant every day: Date {
-      stakes.sum(stake => stake_free_by(catalog, stake, day))
+      stakes.sum(stake => stake_free_by(stake, day))
         <= holdings[..at].sum(each => unlocked_cents(catalog, each, day)) * grains_per_cent
     }
 
@@ -189,7 +197,7 @@ fn trace_holdings(catalog: Catalog, today: Date, holdings: [Holding]) -> List<Ex
 
     place =
       catalog.place_of(holding.product) else fail PortfolioError.unknown_product(holding.product)
-    free_on = after_lock(today, holding.locked_until)
+    free_on = after_lock(today, holding.lock(catalog))
     stakes.push(Stake { place, parcel: Parcel { free_on, grains: to_grains(holding.amount) } })
   }
 

@@ -10,6 +10,7 @@ import ./goals { Goal }
 import ./limits { includes }
 import ./look_through { Exposure }
 import ./money { Amount, grains_per_cent, whole }
+import ./parcels { is_locked_beyond }
 import ./portfolio {
   Grouping, Holding, Portfolio, Row, are_alike_for, are_traced_from, grains_in_group, holding_share,
   unlocked_cents, with_locks_at_goals,
@@ -18,7 +19,7 @@ import ./questionnaire { can_save, is_clear }
 import ./review { Customer, Review, Verdict, fits }
 import ./sale { Sale }
 import ./saving { SavingPlan }
-import ./shares { Measure, full_share, is_all_free, is_within, rounding_allowance, traced }
+import ./shares { Measure, full_share, is_within, rounding_allowance, traced }
 import ./stress { free_after, free_and_kept, lost_in }
 import ./suitability { Application, Assessment, after_sale, assess, portfolio_for }
 
@@ -132,6 +133,10 @@ spec fn is_her_money(portfolio: Portfolio, bank: Bank, application: Application)
   portfolio.cash.units == cents_in_cash(application)
     and portfolio.wealth.units
       == customer.cash.units + customer.holdings.sum(holding => holding.amount.units)
+    and (every day: Date {
+      is_locked_beyond(portfolio.purchase_lock, day)
+        == application.purchase.is_locked(bank.catalog, day)
+    })
     and every measure: Measure {
       measure.is_held_back_by(application.date)
         or ((if measure.is_for(customer.goals) {
@@ -204,6 +209,7 @@ pub proof fn a_sale_frees_no_locked_money(bank: Bank, application: Application, 
 
   if assess(bank, application) returns _ and application.sale is some(sale) {
     what_is_sold_is_free(bank, application.date, sale, customer.holdings, day)
+    look_through.shares_make_a_whole(bank.catalog, sale.product)
   }
 }
 
@@ -423,6 +429,8 @@ pub proof fn locked_money_never_covers_a_goal(
     needs = application.customer.needs(bank, application.date)
     purchase = application.purchase
     what_is_traced(bank, application)
+    she_could_sell_what_is_unlocked(bank, application.customer.holdings, goal.date)
+    she_could_sell_what_is_unlocked(bank, [purchase], goal.date)
 
     // Without this, finding that the goal is covered takes a long search.
     willingness_never_makes_up_for_inability(bank, application)

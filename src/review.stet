@@ -64,7 +64,7 @@ pub spec fn fits(
           fit.is_tolerated(portfolio, bank.scenarios, tolerated, amount)
         })
     and (if answers.invest_until is some(horizon) and horizon >= today {
-      fit.ends_by(horizon, portfolio, criteria, product, today)
+      fit.ends_by(horizon, portfolio, product, today)
     })
 }
 
@@ -123,7 +123,7 @@ pub fn Review.new(
 
   var mismatches = fit.knowledge_mismatches(portfolio, criteria, answers), doubts = List<Limit>()
   if answers.horizon(today) is some(horizon) {
-    mismatches.append(fit.horizon_mismatches(portfolio, criteria, product, today, horizon))
+    mismatches.append(fit.horizon_mismatches(portfolio, product, today, horizon))
     doubts = fit.horizon_limits(portfolio, needs, bank.scenarios, horizon)
   }
 

@@ -1,20 +1,16 @@
 // Turns some of a customer's holdings into cash, just before she buys.
 import time { Date }
 import ./catalog { Catalog }
-import ./look_through { wholly_free }
 import ./money { Amount, max_amount }
-import ./parcels { has_ended, is_locked_beyond }
+import ./parcels { has_ended }
 import ./portfolio { Holding, PortfolioError }
-import ./shares { is_all_free }
 
 // It's at the value that her holdings give, with no fee or tax.
 pub data Sale { product: Text, amount: Amount }
 
 // A holding of the sale's product, with no lock on it or inside it.
 internal spec fn Sale.can_take(self, holding: Holding, catalog: Catalog, today: Date) -> Bool {
-  holding.product == @product
-    and not is_locked_beyond(holding.locked_until, today)
-    and is_all_free(catalog, @product, today)
+  holding.product == @product and not holding.is_locked(catalog, today)
 }
 
 internal spec fn Sale.is_possible(
@@ -44,8 +40,8 @@ internal spec fn Sale.only_takes_its_own(
   }
 }
 
-// Locked money is never sold, since as cash it would count toward any goal. A fund is sold with all
-// its parts, so a lock on any of them stops the sale. A holding that's sold out stays, at 0.
+// Locked money is never sold, since as cash it would count toward any goal. A holding that's sold
+// out stays, at 0.
 pub fn sell(
   catalog: Catalog,
   today: Date,
@@ -64,8 +60,7 @@ pub fn sell(
       and sale.only_takes_its_own(old holdings, holdings, catalog, today)
   }
 
-  place = catalog.place_of(sale.product) else fail PortfolioError.unknown_product(sale.product)
-  is_product_free = wholly_free(catalog, today)[place]
+  if catalog.find(sale.product) is none { fail PortfolioError.unknown_product(sale.product) }
 
   var unsold = sale.amount
   for at, edit holding in holdings {
@@ -80,9 +75,7 @@ pub fn sell(
       }),
     )
 
-    if is_product_free
-        and holding.product == sale.product
-        and has_ended(holding.locked_until, today) {
+    if holding.product == sale.product and has_ended(holding.lock(catalog), today) {
       sold = min(holding.amount, unsold)
       holding.amount -= sold
       unsold -= sold

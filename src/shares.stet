@@ -7,7 +7,7 @@ import ./catalog { Asset, Catalog, Product }
 import ./goals { Goal }
 import ./look_through { Exposure }
 import ./money { Percent, whole }
-import ./parcels { Parcel, is_locked_beyond, sum_free_by, sum_of }
+import ./parcels { Parcel, sum_free_by, sum_of }
 import ./portfolio { Grouping }
 
 pub spec type Selection =
@@ -27,10 +27,10 @@ pub spec fn group_name(grouping: Grouping, id: Str, asset: Asset) -> Str {
   }
 }
 
-pub spec fn Measure.millionths_of(self, id: Str, asset: Asset) -> Int {
+pub spec fn Selection.millionths_of(self, id: Str, asset: Asset) -> Int {
   claim 0 <= result <= whole
 
-  match @selection {
+  match self {
     :everything => whole
     :group(grouping, name) => if group_name(grouping, id, asset) == name { whole } else { 0 }
     :in_classes(classes) => if classes.has(asset.class) { whole } else { 0 }
@@ -38,8 +38,8 @@ pub spec fn Measure.millionths_of(self, id: Str, asset: Asset) -> Int {
   }
 }
 
-pub spec fn Measure.is_held_back_by(self, locked_until: Date?) -> Bool {
-  @free_by is some(day) and is_locked_beyond(locked_until, day)
+pub spec fn Measure.is_held_back_by(self, free_on: Date) -> Bool {
+  @free_by is some(day) and day < free_on
 }
 
 // The measure has no day, or has a goal's date.
@@ -56,18 +56,16 @@ pub const per_millionth: i128 = 10_000_000_000_000_000_000_000_000_000_000_000
 
 pub spec fn full_share() -> Int { whole * per_millionth }
 
-// The share of a product that a measure counts, out of `full_share()`. A lock holds back all the
-// money that passes through its product, at any depth.
-pub spec fn share_of(catalog: Catalog, measure: Measure, id: Str) -> Int {
+// The share of a product that's in a selection, out of `full_share()`.
+pub spec fn share_of(catalog: Catalog, selection: Selection, id: Str) -> Int {
   decreases (catalog.rank(id), 1)
 
   product = catalog.find(id) else return 0
-  if measure.is_held_back_by(product.locked_until) { return 0 }
   match product.contents {
-    :asset(asset) => measure.millionths_of(id, asset) * per_millionth
+    :asset(asset) => selection.millionths_of(id, asset) * per_millionth
     :fund(parts) => {
       proof catalog.parts_come_first(id)
-      weighted_shares(catalog, measure, id, parts.entry_list()) / whole
+      weighted_shares(catalog, selection, id, parts.entry_list()) / whole
     }
   }
 }
@@ -75,7 +73,7 @@ pub spec fn share_of(catalog: Catalog, measure: Measure, id: Str) -> Int {
 // Adds up the shares of some of a fund's parts, each times its weight.
 pub spec fn weighted_shares(
   catalog: Catalog,
-  measure: Measure,
+  selection: Selection,
   fund_id: Str,
   parts: [MapEntry<Text, Percent>],
 ) -> Int {
@@ -83,29 +81,22 @@ pub spec fn weighted_shares(
   decreases (catalog.rank(fund_id), 0, parts.size)
 
   last = parts.last() else return 0
-  weighted_shares(catalog, measure, fund_id, parts[..parts.size - 1])
-    + last.value.units * share_of(catalog, measure, last.key)
-}
-
-// None of a product's money is locked beyond a day, at any depth. Shares are rounded down, so even
-// the smallest locked part leaves less than the full share.
-pub spec fn is_all_free(catalog: Catalog, id: Str, day: Date) -> Bool {
-  share_of(catalog, Measure { selection: :everything, free_by: day }, id) == full_share()
+  weighted_shares(catalog, selection, fund_id, parts[..parts.size - 1])
+    + last.value.units * share_of(catalog, selection, last.key)
 }
 
 // The grains of the traced money that a measure counts, times `full_share()`.
 pub spec fn traced(exposures: [Exposure], measure: Measure) -> Int {
   exposures.sum(exposure => {
-    measure.grains_in(exposure.parcels) * measure.millionths_of(exposure.id, exposure.asset)
-      * per_millionth
+    measure.grains_in(exposure.parcels)
+      * measure.selection.millionths_of(exposure.id, exposure.asset) * per_millionth
   })
 }
 
 // The most grains that tracing some holdings can misplace. It rounds each time that it divides the
-// money that's free on one date among a fund's parts, and each holding or lock may add a date.
+// money that's free on one date among a fund's parts, and each holding may add a date.
 pub spec fn rounding_allowance(catalog: Catalog, holding_count: Int) -> Int {
-  lock_count = catalog.entries.count(entry => entry.product.locked_until is not none)
-  (holding_count + lock_count) * catalog.entries.sum(entry => roundings_in(entry.product))
+  holding_count * catalog.entries.sum(entry => roundings_in(entry.product))
 }
 
 // The allowance is in the code's own unit, so a coarser one would loosen every claim that uses it.

@@ -142,10 +142,22 @@ def random_application(ids):
     return {"date": TODAY, "customer": customer, "purchase": holding()}
 
 
+def locks(bank, id):
+    """Yields the lock on a product, and on each thing that it holds some of, at any depth."""
+    product = bank["products"][id]
+    yield product["locked_until"] or TODAY
+    for part, weight in product["contents"].get("fund", {}).items():
+        if weight > 0:
+            yield from locks(bank, part)
+
+
+def free_day(bank, holding):
+    return max(TODAY, holding["locked_until"] or TODAY, *locks(bank, holding["product"]))
+
+
 def routes(bank, id, amount, free_on):
     """Yields the asset, the money and the day that it's free, for each route to an asset."""
     product = bank["products"][id]
-    free_on = max(free_on or TODAY, product["locked_until"] or TODAY)
     if "asset" in product["contents"]:
         yield {"id": id, **product["contents"]["asset"]}, amount, free_on
     for part, weight in product["contents"].get("fund", {}).items():
@@ -156,7 +168,7 @@ def trace(bank, holdings):
     return [
         route
         for each in holdings
-        for route in routes(bank, each["product"], exact(each["amount"]), each["locked_until"])
+        for route in routes(bank, each["product"], exact(each["amount"]), free_day(bank, each))
     ]
 
 
@@ -318,7 +330,7 @@ def reasons(bank, application, amount, extra_plans=()):
     horizon = answers["invest_until"]
     unclear["horizon_is_past"] = bool(horizon and horizon < TODAY)
     if horizon and horizon >= TODAY:
-        against["locked_past_horizon"] = 1 - free_by(unit, horizon) > negligible
+        against["locked_past_horizon"] = free_day(bank, purchase) > horizon
         against["horizon_too_short"] = horizon < plus_months(TODAY, product["recommended_months"])
         for day in (goal["date"] for goal in goals if goal["date"] < horizon):
             unclear["goal_before_horizon"] += any(
@@ -447,7 +459,7 @@ def check_sale(bank, application):
     for each in customer["holdings"]:
         money = exact(each["amount"])
         held += money if each["product"] == product else 0
-        if each["product"] == product and free_by(trace(bank, [each]), TODAY) == money:
+        if each["product"] == product and free_day(bank, each) == TODAY:
             free += money
         else:
             kept.append(each)

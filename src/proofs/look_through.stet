@@ -7,32 +7,15 @@ spec fn waiting_free_by(waiting: [Pile], day: Date) -> Int {
   waiting.sum(pile => sum_free_by(pile.parcels, day))
 }
 
-// Money is only ever free on a stake's date or a lock's, which limits the parcels to be rounded.
+// Money is only ever free on a stake's date, which limits the parcels to be rounded.
 spec data Dates { list: List<Date> }
-
-spec fn possible_dates(catalog: Catalog, stakes: [Stake]) -> Dates {
-  claim result.list.size
-    == stakes.size + catalog.entries.count(entry => entry.product.locked_until is not none)
-  claim result.has_every_lock(catalog)
-  claim every stake in stakes { result.list.has(stake.parcel.free_on) }
-
-  locked = catalog.entries.filter(entry => entry.product.locked_until is not none)
-  locks = locked.map(entry => entry.product.locked_until else never)
-  Dates { list: stakes.map(stake => stake.parcel.free_on) + locks }
-}
-
-spec fn Dates.has_every_lock(self, catalog: Catalog) -> Bool {
-  every entry in catalog.entries {
-    if entry.product.locked_until is some(end) { @list.has(end) }
-  }
-}
 
 spec fn Dates.include(self, parcels: [Parcel]) -> Bool {
   every parcel in parcels { @list.has(parcel.free_on) }
 }
 
-spec fn Dates.cover(self, catalog: Catalog, waiting: [Pile]) -> Bool {
-  @has_every_lock(catalog) and every pile in waiting { @include(pile.parcels) }
+spec fn Dates.cover(self, waiting: [Pile]) -> Bool {
+  every pile in waiting { @include(pile.parcels) }
 }
 
 spec fn roundings_from(catalog: Catalog, place: Int) -> Int {
@@ -43,7 +26,7 @@ spec fn roundings_from(catalog: Catalog, place: Int) -> Int {
 
 spec fn share_at(catalog: Catalog, measure: Measure, place: Int) -> Int {
   entry = catalog.entries.get(place) else return 0
-  share_of(catalog, measure, entry.id)
+  share_of(catalog, measure.selection, entry.id)
 }
 
 // Adds up the first `count` amounts, each times the share of the product at its place.
@@ -59,60 +42,41 @@ spec fn weighted(
     + amounts[count - 1] * share_at(catalog, measure, places[count - 1])
 }
 
-// A product's share without its own lock, which is already on the parcels that have entered it.
-spec fn share_inside(catalog: Catalog, measure: Measure, place: Int) -> Int {
-  entry = catalog.entries.get(place) else return 0
-  match entry.product.contents {
-    :asset(asset) => measure.millionths_of(entry.id, asset) * per_millionth
-    :fund(_) => weighted(catalog, measure, entry.places, entry.weights, entry.places.size) / whole
-  }
-}
-
 // The grains that a measure should count of the money that's still to be traced, times
 // `full_share()`.
 spec fn waiting_share(catalog: Catalog, measure: Measure, waiting: [Pile]) -> Int {
   last = waiting.last() else return 0
   waiting_share(catalog, measure, waiting[..waiting.size - 1])
-    + measure.grains_in(last.parcels) * share_inside(catalog, measure, waiting.size - 1)
+    + measure.grains_in(last.parcels) * share_at(catalog, measure, waiting.size - 1)
 }
 
 // What `trace_stakes` has, once it has delivered some stakes and before it traces them.
 spec fn holds_stakes(catalog: Catalog, dates: Dates, stakes: [Stake], waiting: [Pile]) -> Bool {
-  waiting.size == catalog.entries.size
-    and dates.cover(catalog, waiting)
-    and every measure: Measure {
-      waiting_share(catalog, measure, waiting)
-        == stakes.sum(stake => stake_share(catalog, measure, stake))
-    }
+  waiting.size == catalog.entries.size and dates.cover(waiting) and every measure: Measure {
+    waiting_share(catalog, measure, waiting)
+      == stakes.sum(stake => stake_share(catalog, measure, stake))
+  }
 }
 
 // What `deliver` does to the money that's waiting.
 spec fn has_gained(catalog: Catalog, stake: Stake, before: [Pile], after: [Pile]) -> Bool {
-  adds_only(catalog, stake.parcel.free_on, before, after) and every measure: Measure {
+  adds_only(stake.parcel.free_on, before, after) and every measure: Measure {
     waiting_share(catalog, measure, after)
       == waiting_share(catalog, measure, before) + stake_share(catalog, measure, stake)
   }
 }
 
-// The only dates that are new are this one, and those of locks.
-spec fn adds_only(catalog: Catalog, date: Date, before: [Pile], after: [Pile]) -> Bool {
+// No date is new but this one.
+spec fn adds_only(date: Date, before: [Pile], after: [Pile]) -> Bool {
   after.size == before.size and every dates: Dates {
-    if dates.list.has(date) and dates.cover(catalog, before) { dates.cover(catalog, after) }
+    if dates.list.has(date) and dates.cover(before) { dates.cover(after) }
   }
 }
 
-proof fn adding_gains(
-  catalog: Catalog,
-  stake: Stake,
-  free_on: Date,
-  before: [Pile],
-  after: [Pile],
-) {
+proof fn adding_gains(catalog: Catalog, stake: Stake, before: [Pile], after: [Pile]) {
   require stake.place < before.size, stake.place < catalog.entries.size
-  require free_on
-    == after_lock(stake.parcel.free_on, catalog.entries[stake.place].product.locked_until)
   require after.size == before.size, after == before.with_item_at(stake.place, after[stake.place])
-  require after[stake.place].has_gained(before[stake.place], Parcel { ..stake.parcel, free_on })
+  require after[stake.place].has_gained(before[stake.place], stake.parcel)
   claim has_gained(catalog, stake, before, after)
 
   prove every measure: Measure {
@@ -120,7 +84,6 @@ proof fn adding_gains(
       == waiting_share(catalog, measure, before) + stake_share(catalog, measure, stake)
   } by {
     one_place_changes(catalog, measure, before, after, stake.place)
-    only_its_lock_differs(catalog, measure, stake.place)
   }
 }
 
@@ -135,7 +98,7 @@ proof fn one_place_changes(
   require every other in 0..before.size { other == place or after[other] == before[other] }
   claim waiting_share(catalog, measure, after) - waiting_share(catalog, measure, before)
     == (measure.grains_in(after[place].parcels) - measure.grains_in(before[place].parcels))
-      * share_inside(catalog, measure, place)
+      * share_at(catalog, measure, place)
 
   last = before.size - 1
   if place < last {
@@ -143,22 +106,20 @@ proof fn one_place_changes(
   }
 }
 
-proof fn only_its_lock_differs(catalog: Catalog, measure: Measure, place: Int) {
+proof fn share_is_weighted(catalog: Catalog, measure: Measure, place: Int) {
   require 0 <= place < catalog.entries.size
 
   spec entry = catalog.entries[place]
-  claim share_of(catalog, measure, entry.id)
-    == if measure.is_held_back_by(entry.product.locked_until) {
-      0
-    } else {
-      share_inside(catalog, measure, place)
-    }
+  claim if entry.product.contents is :fund(_) {
+    share_at(catalog, measure, place)
+      == weighted(catalog, measure, entry.places, entry.weights, entry.places.size) / whole
+  }
 
   if entry.product.contents is :fund(parts) {
     prove every count in 0..=parts.size {
       weighted(catalog, measure, entry.places, entry.weights, count)
         == parts.entry_list()[..count]
-          .sum(part => part.value.units * share_of(catalog, measure, part.key))
+          .sum(part => part.value.units * share_of(catalog, measure.selection, part.key))
     }
   }
 }
@@ -167,8 +128,9 @@ proof fn share_is_bounded(catalog: Catalog, measure: Measure, place: Int) {
   require 0 <= place < catalog.entries.size
   decreases (place, 1, 0)
   claim 0 <= share_at(catalog, measure, place) <= full_share()
+  claim if measure.selection is :everything { share_at(catalog, measure, place) == full_share() }
 
-  only_its_lock_differs(catalog, measure, place)
+  share_is_weighted(catalog, measure, place)
   entry = catalog.entries[place]
   if entry.product.contents is :fund(parts) {
     weighted_is_bounded(catalog, measure, place, parts.size)
@@ -186,6 +148,10 @@ proof fn weighted_is_bounded(catalog: Catalog, measure: Measure, place: Int, cou
   claim 0
     <= weighted(catalog, measure, fund.places, fund.weights, count)
     <= fund.weights[..count].sum() * full_share()
+  claim if measure.selection is :everything {
+    weighted(catalog, measure, fund.places, fund.weights, count)
+      == fund.weights[..count].sum() * full_share()
+  }
 
   if count > 0 {
     weighted_is_bounded(catalog, measure, place, count - 1)
@@ -203,13 +169,13 @@ spec fn has_passed_down(
   fund = catalog.entries.get(before.size) else return false
   after.size == before.size
     and (every dates: Dates {
-      if dates.include(parcels) and dates.cover(catalog, before) { dates.cover(catalog, after) }
+      if dates.include(parcels) and dates.cover(before) { dates.cover(after) }
     })
     and every measure: Measure {
       is_within(
         parcels.size * roundings_in(fund.product) * full_share(),
         waiting_share(catalog, measure, after) - waiting_share(catalog, measure, before),
-        measure.grains_in(parcels) * share_inside(catalog, measure, before.size),
+        measure.grains_in(parcels) * share_at(catalog, measure, before.size),
       )
     }
 }
@@ -224,7 +190,7 @@ spec fn has_gained_pieces(
   before: [Pile],
   after: [Pile],
 ) -> Bool {
-  adds_only(catalog, free_on, before, after) and every measure: Measure {
+  adds_only(free_on, before, after) and every measure: Measure {
     gain = weighted(catalog, measure, fund.places, pieces, count)
     waiting_share(catalog, measure, after) - waiting_share(catalog, measure, before)
       == if measure.is_held_back_by(free_on) { 0 } else { gain }
@@ -251,7 +217,7 @@ proof fn pieces_pass_down(
     is_within(
       roundings_in(fund.product) * full_share(),
       weighted(catalog, measure, fund.places, pieces, pieces.size),
-      parcel.grains * share_inside(catalog, measure, before.size),
+      parcel.grains * share_at(catalog, measure, before.size),
     )
   } by {
     split_keeps_the_share(catalog, measure, before.size, parcel.grains, pieces)
@@ -308,10 +274,11 @@ proof fn split_keeps_the_share(
   claim is_within(
     roundings_in(fund.product) * full_share(),
     weighted(catalog, measure, fund.places, pieces, pieces.size),
-    grains * share_inside(catalog, measure, place),
+    grains * share_at(catalog, measure, place),
   )
 
   each_piece_is_close(catalog, measure, fund.places, fund.weights, grains, pieces, pieces.size)
+  share_is_weighted(catalog, measure, place)
   exact = weighted(catalog, measure, fund.places, fund.weights, pieces.size)
   rounding_down_costs_little(grains, exact)
 }
@@ -330,15 +297,13 @@ spec fn is_on_course(
   exposures: [Exposure],
   waiting: [Pile],
 ) -> Bool {
-  waiting.size <= catalog.entries.size
-    and dates.cover(catalog, waiting)
-    and every measure: Measure {
-      is_within(
-        dates.list.size * roundings_from(catalog, waiting.size) * full_share(),
-        traced(exposures, measure) + waiting_share(catalog, measure, waiting),
-        waiting_share(catalog, measure, invested),
-      )
-    }
+  waiting.size <= catalog.entries.size and dates.cover(waiting) and every measure: Measure {
+    is_within(
+      dates.list.size * roundings_from(catalog, waiting.size) * full_share(),
+      traced(exposures, measure) + waiting_share(catalog, measure, waiting),
+      waiting_share(catalog, measure, invested),
+    )
+  }
 }
 
 // What `trace_stakes` has as it takes up the money that has arrived at one place.
@@ -356,8 +321,8 @@ spec fn Step.leads_to(
   waiting.size == @waiting.size
     and has_rising_dates(merged)
     and (every dates: Dates {
-      if dates.include(@arrived.parcels) and dates.cover(catalog, @waiting) {
-        dates.include(merged) and dates.cover(catalog, waiting)
+      if dates.include(@arrived.parcels) and dates.cover(@waiting) {
+        dates.include(merged) and dates.cover(waiting)
       }
     })
     and every measure: Measure {
@@ -366,7 +331,7 @@ spec fn Step.leads_to(
         traced(exposures, measure) + waiting_share(catalog, measure, waiting),
         traced(@exposures, measure)
           + waiting_share(catalog, measure, @waiting)
-          + measure.grains_in(@arrived.parcels) * share_inside(catalog, measure, waiting.size),
+          + measure.grains_in(@arrived.parcels) * share_at(catalog, measure, waiting.size),
       )
     }
 }
@@ -389,7 +354,7 @@ proof fn stays_on_course(
   prove every measure: Measure {
     waiting_share(catalog, measure, step.waiting + [step.arrived])
       == waiting_share(catalog, measure, step.waiting)
-        + measure.grains_in(step.arrived.parcels) * share_inside(catalog, measure, waiting.size)
+        + measure.grains_in(step.arrived.parcels) * share_at(catalog, measure, waiting.size)
   }
 }
 
@@ -401,68 +366,11 @@ proof fn allowance_grows(catalog: Catalog, place: Int, parcel_count: Int, date_c
     <= date_count * roundings_from(catalog, place)
 }
 
-// Of a fund's first `count` parts, each that has some weight is wholly free on a day.
-spec fn has_free_parts(catalog: Catalog, fund: Entry, count: Int, day: Date) -> Bool {
-  every at in 0..count {
-    (fund.weights.get(at) else 0) == 0
-      or (fund.places.get(at) is some(place)
-        and catalog.entries.get(place) is some(part)
-        and is_all_free(catalog, part.id, day))
-  }
-}
+pub proof fn shares_make_a_whole(catalog: Catalog, id: Str) {
+  require catalog.find(id) is not none
+  claim share_of(catalog, :everything, id) == full_share()
 
-proof fn free_by_its_parts(catalog: Catalog, place: Int, day: Date) {
-  require 0 <= place < catalog.entries.size
-
-  spec entry = catalog.entries[place]
-  claim is_all_free(catalog, entry.id, day)
-    == (not is_locked_beyond(entry.product.locked_until, day)
-      and (entry.product.contents is :asset(_)
-        or has_free_parts(catalog, entry, entry.places.size, day)))
-
-  only_its_lock_differs(catalog, Measure { selection: :everything, free_by: day }, place)
-  if entry.product.contents is :fund(parts) {
-    weighted_is_bounded(
-      catalog,
-      Measure { selection: :everything, free_by: day },
-      place,
-      parts.size,
-    )
-    weighted_is_full(catalog, place, parts.size, day)
-  }
-}
-
-proof fn weighted_is_full(catalog: Catalog, place: Int, count: Int, day: Date) {
-  require 0 <= place < catalog.entries.size
-
-  spec fund = catalog.entries[place]
-  spec measure = Measure { selection: :everything, free_by: day }
-
-  require 0 <= count <= fund.places.size, fund.places.size == fund.weights.size
-
-  claim has_free_parts(catalog, fund, count, day)
-    == (weighted(catalog, measure, fund.places, fund.weights, count)
-      == fund.weights[..count].sum() * full_share())
-
-  if count > 0 {
-    weighted_is_full(catalog, place, count - 1, day)
-    weighted_is_bounded(catalog, measure, place, count - 1)
-    share_is_bounded(catalog, measure, fund.places[count - 1])
-  }
-}
-
-pub proof fn stays_free(catalog: Catalog, place: Int, today: Date, day: Date) {
-  require 0 <= place < catalog.entries.size, today <= day
-  decreases place
-
-  spec entry = catalog.entries[place]
-  claim if is_all_free(catalog, entry.id, today) { is_all_free(catalog, entry.id, day) }
-
-  free_by_its_parts(catalog, place, today)
-  prove every part in entry.places {
-    id = catalog.entries[part].id
-    if is_all_free(catalog, id, today) { is_all_free(catalog, id, day) }
-  } by {
-    stays_free(catalog, part, today, day)
+  if catalog.place_of(id) is some(place) {
+    share_is_bounded(catalog, Measure { selection: :everything }, place)
   }
 }

@@ -43,13 +43,21 @@ proof fn selling_takes_its_share(
     measure.is_held_back_by(today)
       or after.sum(holding => holding_share(bank.catalog, measure, holding))
         == before.sum(holding => holding_share(bank.catalog, measure, holding))
-          - sold * grains_per_cent * shares.share_of(bank.catalog, measure, sale.product)
+          - sold * grains_per_cent * shares.share_of(bank.catalog, measure.selection, sale.product)
   }
 
   claim every day: Date {
     day < today
       or after.sum(holding => unlocked_cents(bank.catalog, holding, day))
         == before.sum(holding => unlocked_cents(bank.catalog, holding, day)) - sold
+  }
+
+  prove every day: Date {
+    day < today
+      or bank.catalog.is_locked(sale.product, today)
+      or not bank.catalog.is_locked(sale.product, day)
+  } by {
+    bank.catalog.stays_free(sale.product, today, day)
   }
 
   last = before.size - 1
@@ -106,15 +114,28 @@ proof fn tracing_gives_her_money(
   require are_traced_from(portfolio.bought, bank.catalog, application.date, [
     Holding { ..application.purchase, amount: 0.01 },
   ])
+  require every day: Date {
+    is_locked_beyond(portfolio.purchase_lock, day)
+      == application.purchase.is_locked(bank.catalog, day)
+  }
+
   claim is_her_money(portfolio, bank, application)
 }
 
 proof fn what_is_sold_is_free(bank: Bank, today: Date, sale: Sale, holdings: [Holding], day: Date) {
   require sale.is_possible(holdings, bank.catalog, today), today <= day
-  claim sale.amount == 0 or is_all_free(bank.catalog, sale.product, day)
+  claim sale.amount == 0 or not bank.catalog.is_locked(sale.product, day)
 
-  if bank.catalog.place_of(sale.product) is some(place) {
-    look_through.stays_free(bank.catalog, place, today, day)
+  bank.catalog.stays_free(sale.product, today, day)
+}
+
+proof fn she_could_sell_what_is_unlocked(bank: Bank, holdings: [Holding], day: Date) {
+  require portfolio.are_known(holdings, bank.catalog)
+  claim holdings.sum(holding => cents_she_could_sell(bank, holding, day))
+    == holdings.sum(holding => unlocked_cents(bank.catalog, holding, day))
+
+  if holdings.size > 0 {
+    she_could_sell_what_is_unlocked(bank, holdings[..holdings.size - 1], day)
   }
 }
 
