@@ -1,6 +1,6 @@
 // The owner's cases. Each starts from the files in examples/.
 import json
-import ./bank { Bank, Knowledge, Terms }
+import ./bank { Bank, Knowledge, Terms, TermsError }
 import ./goals { Goal }
 import ./limits { Range }
 import ./money { Amount, Money, Percent }
@@ -8,7 +8,7 @@ import ./portfolio { Holding, PortfolioError }
 import ./questionnaire { Experience }
 import ./report { Report }
 import ./sale { Sale }
-import ./samples { date, fund, plan_of }
+import ./samples { asset, date, fund, plan_of }
 import ./saving { SavingPlan }
 import ./suitability { Application, Assessment, assess }
 import ./wording { Reason }
@@ -460,4 +460,23 @@ test "the negligible share doesn't excuse a lock past her horizon" {
   application.customer.questionnaire.invest_until = date("2035-01-01")
   patient = report_with_offices(0.5, application)
   expect patient.verdict == :suitable and patient.passing == Range { min: 0.01, max: 44_000 }
+}
+
+// The cases about an issuer's name. She buys 10,000 of acme-bond.
+fn terms_with_issuer(id: Str, issuer: Str) -> Terms {
+  var terms = json.decode_strict<Terms>(terms_json)
+  terms.products[id] = asset("bond", issuer)
+  terms
+}
+
+test "a bank that spells Acme in two ways is refused, whether or not she has that asset" {
+  issuer = each("Acme ", "ACME", "Ac me", "Acme\u{a0}")
+  expect Bank.new(terms_with_issuer(each("acme-bond", "unheld"), issuer)) fails TermsError(_)
+}
+
+test "Acme Inc is another issuer" {
+  var application = json.decode_strict<Application>(application_json)
+  application.purchase = Holding { product: "acme-bond", amount: 10_000 }
+  assessment = assess(Bank.new(terms_with_issuer("acme-bond", "Acme Inc")), application)
+  expect assessment.verdict == :suitable and assessment.passing == Range { min: 0.01, max: 15_050 }
 }
