@@ -1,3 +1,4 @@
+import unicode
 import ./samples { asset, sample_terms }
 
 test "an issuer's own loss applies only where it's worse than its class's" {
@@ -39,4 +40,52 @@ test "a misspelled issuer is refused" {
   }
 
   expect Bank.new(terms) fails TermsError.unknown_issuer("ACME")
+}
+
+fn bank_with_issuers(first: Str, second: Str) -> Bank {
+  var terms = sample_terms()
+  terms.products["first"] = asset("equity", first)
+  terms.products["second"] = asset("bond", second)
+  Bank.new(terms)
+}
+
+// All that Unicode calls white space.
+const spaces =
+  "\t\n\u{b}\u{c}\r \u{85}\u{a0}\u{1680}\u{2000}\u{2001}\u{2002}\u{2003}\u{2004}\u{2005}\u{2006}"
+    + "\u{2007}\u{2008}\u{2009}\u{200a}\u{2028}\u{2029}\u{202f}\u{205f}\u{3000}"
+
+type Slip = space(u8) | upper | lower
+
+// Each slip is at a place in the name.
+fn retyped(name: Str, slips: [(u8, Slip)]) -> Text {
+  var pieces = name.char_list().map(char => "{char}") + [""]
+  for (place, slip) in slips {
+    edit piece = pieces[Int(place) % pieces.size]
+    piece = match slip {
+      :space(kind) => "{spaces.char_list()[Int(kind) % spaces.char_count()]}{piece}"
+      :upper => unicode.upper(piece)
+      :lower => unicode.lower(piece)
+    }
+  }
+
+  pieces.join("")
+}
+
+test "however one issuer's name is spaced and capitalized, a bank has just one spelling of it" (
+  ending: Text,
+  first_slips: List<(u8, Slip)>,
+  second_slips: List<(u8, Slip)>,
+) {
+  name = each("Société Générale", "Straße", "Τράπεζας", "Yapı", "İş", "日本") + ending
+  first = retyped(name, first_slips)
+  second = retyped(name, second_slips)
+  if first == second {
+    _ = bank_with_issuers(first, second)
+  } else {
+    expect bank_with_issuers(first, second) fails TermsError(_)
+  }
+}
+
+test "names that differ in any other way are two issuers" {
+  _ = bank_with_issuers("Café", each("Cafe", "Café Inc", "Café.", "Ca-fé", "Cafe\u{301}", ""))
 }
