@@ -18,6 +18,7 @@ None.
 12. A sale never changes how much money I have in all: my cash gains, to the cent, what my holdings lose.
 13. I can never sell more than I hold, nor any money that's locked.
 14. I'm never told "suitable" for a purchase that I couldn't sell on the day that I said I could wait for.
+15. One issuer's risk is never split between names that differ only in spacing or capitals.
 
 ## Other rules that a user would notice
 - A goal is paid from the money that she has today, and from her plans' payments after the application's date and on or before its own. Payments are cash and earn nothing. Expected returns never count, and nor does income that's in no plan.
@@ -39,5 +40,6 @@ None.
 - Exactly meeting a limit passes, apart from the rounding below. A limit that's a share of her money is rounded down to a cent.
 - Money is traced in units of 10^-18 of a cent, and rounded to cents only to be shown. So a row of exposures may be a cent away from the same money in another table. The tests judge the traced money, in which funds that are nested four or more deep can move a few of those units between assets. A scenario's loss is rounded up to that unit once on her holdings, and once on each cent of the purchase. That's close enough for the rules above, though a range can end a cent early.
 - Input is refused, with no verdict, for an unknown field, product, class or issuer, a fund that holds itself or whose weights aren't exactly 100%, a scenario that leaves out a class, no scenarios, a negative `months_without_saving`, or a plan whose `until` is before its `from`. Her experience in a class that the bank doesn't list is accepted.
-- Names are compared exactly, so "Acme" and "ACME" are two issuers. There are no negative weights or gains: a bank lists a leveraged product as an asset, in a class of its own.
+- For issuers that look alike, white space is whatever Unicode calls that, which leaves out the zero-width space. Case is ignored in any alphabet, so ß matches SS, and the Turkish ı and İ match i. Accents count, and so does whether one was typed as a separate character.
+- There are no negative weights or gains: a bank lists a leveraged product as an asset, in a class of its own.
 - Any one amount, all her money, all her goals together, and all her payments to come may each be at most 10,000,000,000,000, which keeps the arithmetic from overflowing. The number of goals or plans isn't limited, and nor is `months_without_saving`.

@@ -62,6 +62,9 @@ a percentage has up to four.
 
 - **The bank** gives its `products` (src/catalog.stet), and its `criteria` and `scenarios`
   (src/bank.stet). A product is an asset with a class and an issuer, or a fund of other products.
+- A bank's terms are bad input if two of its assets' issuers differ only in white space or the case
+  of letters. Names are otherwise compared exactly, so "Acme" and "Acme Inc" are two issuers, each
+  with its own limit and losses.
 - **An application** gives the `date`, the `purchase`, and the `customer`'s cash, holdings, goals and
   questionnaire (src/questionnaire.stet). Any answer may be left out, and is then asked for.
 - A product, a holding or the purchase may have `locked_until`, the first day on which it's free.
@@ -190,6 +193,7 @@ they say that a call ends.
 - that a limit that's met doesn't look broken, and the order of the rows
 - that a bank's valid terms are accepted with all their products, that other bad input is refused,
   and what each error says
+- that a bank with two spellings of one issuer is refused
 - reading JSON, the printed report and the command
 - speed and memory
 

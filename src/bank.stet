@@ -1,6 +1,7 @@
 // The bank's side of a check: its products, its criteria and its loss scenarios.
 import json { Json }
 import time { Date }
+import unicode
 import ./catalog { Asset, Catalog, CatalogError, Product }
 import ./money { Percent, whole }
 
@@ -91,6 +92,7 @@ pub type TermsError =
   | unknown_class(class: Text)
   | unknown_issuer(issuer: Text)
   | missing_loss(scenario: Text, class: Text)
+  | look_alike_issuers(first: Text, second: Text)
 
 TermsError is Shown {
   fn text(self) -> Text {
@@ -99,6 +101,8 @@ TermsError is Shown {
       :unknown_class(class) => "the criteria don't list the class {class}"
       :unknown_issuer(issuer) => "no product has the issuer {issuer}"
       :missing_loss(scenario, class) => "scenario {scenario} gives no loss for the class {class}"
+      :look_alike_issuers(first, second) =>
+        "the issuers \"{first}\" and \"{second}\" differ only in spacing or capitals"
     }
   }
 }
@@ -166,10 +170,19 @@ fn check_classes(terms: Terms) {
   }
 }
 
+// Returns what's left of a name once its white space and the case of its letters are ignored.
+fn spelling_key(name: Str) -> Text {
+  // Folding alone wouldn't pair the Turkish ı with I, or İ with i.
+  unicode.fold_full(unicode.upper(unicode.words(name).join(""))).replace("i\u{307}", "i")
+}
+
 fn check_issuers(terms: Terms) {
-  var known = Set<Text>()
+  var known = Set<Text>(), spellings = Map<Text, Text>()
   for _, product in terms.products {
-    if product.contents is :asset(asset) { known.add(asset.issuer) }
+    :asset(asset) = product.contents else continue
+    if not known.add(asset.issuer) { continue }
+    first = spellings.get_or_insert(spelling_key(asset.issuer), asset.issuer)
+    if first != asset.issuer { fail TermsError.look_alike_issuers(first, asset.issuer) }
   }
 
   named = terms.criteria.issuer_exceptions.keys()

@@ -82,8 +82,13 @@ test "however one issuer's name is spaced and capitalized, a bank has just one s
   if first == second {
     _ = bank_with_issuers(first, second)
   } else {
-    expect bank_with_issuers(first, second) fails TermsError(_)
+    expect bank_with_issuers(first, second) fails TermsError.look_alike_issuers(first, second)
   }
+}
+
+test "Turkish capitals are the same letters" {
+  (first, second) = each(("Yapı", "YAPI"), ("Türkiye", "TÜRKİYE"))
+  expect bank_with_issuers(first, second) fails TermsError.look_alike_issuers(first, second)
 }
 
 test "names that differ in any other way are two issuers" {

@@ -471,7 +471,9 @@ fn terms_with_issuer(id: Str, issuer: Str) -> Terms {
 
 test "a bank that spells Acme in two ways is refused, whether or not she has that asset" {
   issuer = each("Acme ", "ACME", "Ac me", "Acme\u{a0}")
-  expect Bank.new(terms_with_issuer(each("acme-bond", "unheld"), issuer)) fails TermsError(_)
+  expect Bank.new(
+    terms_with_issuer(each("acme-bond", "unheld"), issuer)
+  ) fails TermsError.look_alike_issuers("Acme", issuer)
 }
 
 test "Acme Inc is another issuer" {

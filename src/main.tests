@@ -95,6 +95,15 @@ test "bad terms get no verdict" with scenarios {
   expect_refused(`"bond": 15, `, "", "bank: scenario rates rise gives no loss for the class bond")
 }
 
+test "both spellings of an issuer are given, in quotes" with scenarios {
+  issuer = each("Acme ", "ACME", "Ac me", "Acme\u{a0}")
+  expect_refused(
+    `"bond", "issuer": "Acme"`,
+    "\"bond\", \"issuer\": \"{issuer}\"",
+    "bank: the issuers \"Acme\" and \"{issuer}\" differ only in spacing or capitals",
+  )
+}
+
 test "a bad value in the terms is reported with the product that it's in" with scenarios {
   expect_refused(
     `"treasury": 80`,
