@@ -482,3 +482,34 @@ test "Acme Inc is another issuer" {
   assessment = assess(Bank.new(terms_with_issuer("acme-bond", "Acme Inc")), application)
   expect assessment.verdict == :suitable and assessment.passing == Range { min: 0.01, max: 15_050 }
 }
+
+// The cases about spending. She spends 2,000 a month, and buys 12,000.
+fn earning(income: Amount?, plans: [SavingPlan] = []) -> Report {
+  var application = saver(plans)
+  application.purchase.amount = 12_000
+  application.customer.questionnaire.monthly_income = income
+  example_report(application)
+}
+
+test "she's asked if she spends more than she earns, even by a cent" {
+  report = earning(500)
+  expect report.verdict == :needs_clarification and report.against == []
+  expect report.passing is none and report.not_ruled_out == up_to(12_931.03)
+  expect report.to_clarify == [
+    Reason {
+      code: "spending_above_income",
+      message: "You spend 2,000.00 a month, but your income is 500.00.",
+    },
+  ]
+
+  expect codes(earning(1999.99).to_clarify) == ["spending_above_income"]
+}
+
+test "she may spend all that she earns, and needn't give her income if she has nothing to save" {
+  expect earning(2000).verdict == :suitable and earning(none).verdict == :suitable
+}
+
+test "the question about her spending doesn't replace the one about her saving" {
+  report = earning(500, [plan_of(0.01, "2027-02-01", "2027-02-01")])
+  expect codes(report.to_clarify) == ["spending_above_income", "saving_above_income"]
+}
