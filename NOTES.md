@@ -19,6 +19,7 @@ None.
 13. I can never sell more than I hold, nor any money that's locked.
 14. I'm never told "suitable" for a purchase that I couldn't sell on the day that I said I could wait for.
 15. One issuer's risk is never split between names that differ only in spacing or capitals.
+16. I'm never told "suitable" while I say that I spend more than I earn.
 
 ## Other rules that a user would notice
 - A goal is paid from the money that she has today, and from her plans' payments after the application's date and on or before its own. Payments are cash and earn nothing. Expected returns never count, and nor does income that's in no plan.

@@ -535,6 +535,19 @@ pub proof fn she_never_saves_more_than_her_income_leaves(
   saving.a_month_is_part_of_all(application.customer.saving_plans, application.date, month)
 }
 
+// The harm that rule 16 is about. It holds with or without a plan.
+pub proof fn she_never_spends_more_than_she_earns(bank: Bank, application: Application) {
+  spec answers = application.customer.questionnaire
+
+  claim if assess(bank, application) returns assessment
+      and assessment.verdict is :suitable
+      and answers.monthly_income is some(income) {
+    answers.monthly_spending is some(spending) and spending <= income
+  }
+
+  suitable_takes_clear_answers(bank, application)
+}
+
 spec fn meets_every_test(bank: Bank, application: Application, portfolio: Portfolio) -> Bool {
   Application { date, customer, purchase, .. } = application
   is_affordable(bank, application, portfolio)
