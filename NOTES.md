@@ -25,7 +25,7 @@ None.
 - A goal is paid from the money that she has today, and from her plans' payments after the application's date and on or before its own. Payments are cash and earn nothing. Expected returns never count, and nor does income that's in no plan.
 - Saving never pays for the purchase or the cash reserve, and isn't part of "all her money" for any limit. A missed payment is never made up, and isn't a loss in the ability and willingness tests.
 - What her goals and reserve leave is the least, over every goal that isn't past and every scenario, of all her money plus the payments by that goal's date, less all that she needs by then. It's never more than all her money less the reserve, nor below 0.
-- She's asked about her income only if she has some money yet to save, so a plan that has ended, or that pays 0, raises no question. She's asked once, about the earliest calendar month whose payments to come are more than her income leaves after spending, whatever the scenarios stop.
+- She's asked for her income only if she has some money yet to save, so a plan that has ended, or that pays 0, raises no question. She's asked about her plans once, for the earliest calendar month whose payments to come are more than her income leaves after spending, whatever the scenarios stop.
 - The plan behind `extra_saving` is like any other. If the application is dated January 31, it begins on February 28, and pays on the 28th from then on. She's told the amount even if that plan would be too large to enter.
 - A sale takes from her holdings of that product that are free on the application's date. Her locked holdings of it stay as they are.
 - A sale of 0 is accepted for any product that the bank lists, even one that she doesn't hold or that's locked. She may sell and buy the same product, and `minimum_purchase` and `recommended_months` don't apply to a sale.
@@ -33,7 +33,7 @@ None.
 - Cash loses nothing in any scenario, and has no issuer. Holdings pay for the purchase, or count toward the reserve, only as far as her `sale` turns them into cash.
 - A scenario's whole loss applies to every goal, however near or far, and locked money takes the loss too. An issuer's loss applies only where it's worse than its class's.
 - The willingness and concentration tests ignore a scenario, class or issuer that the purchase adds nothing to.
-- An answer that's in question doesn't refuse her: there's no willingness test until those three answers agree, no horizon test without a usable date, and no reserve until she gives her spending. Her plans count as she gave them while her income is in question. A past goal is asked about, and not tested.
+- An answer that's in question doesn't refuse her: there's no willingness test until those three answers agree, no horizon test without a usable date, and no reserve until she gives her spending. Her plans and her reserve count as she gave them while her income is in question. A past goal is asked about, and not tested.
 - Of the purchase's classes that take some knowledge, one is *short* if her answer is below what it takes, and *unanswered* if she gave none. If the short ones together are more than the bank's `negligible_share`, it's unsuitable, and each is named, however small. If the short and the unanswered together are more than that share, she's asked about each unanswered one. A class that the purchase has 0% of is never named.
 - For a goal before her horizon, her other free money is the cash that's left, what a scenario leaves of the holdings that are free on its date, and the payments by then that it doesn't stop. If that falls short, she gets one question for the goal. It names the scenario that leaves her least, or the first listed of those that tie, and names none if no scenario takes any of that money. Stopping a payment counts as taking some.
 - A month from the 31st ends on the last day of a shorter month, so January 31 to February 28 is one month.

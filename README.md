@@ -83,6 +83,7 @@ a percentage has up to four.
   that day of each later month or a shorter month's last day, up to and including `until`. Only
   payments after the application's date count. If she has some money yet to save, the questionnaire
   needs her `monthly_income`, after tax.
+- Someone who lives on her savings lists those withdrawals as goals, and counts them in her income.
 - A scenario may give `months_without_saving`. Payments up to and including the day that many months
   after the application's date are missed.
 
@@ -105,6 +106,7 @@ past, or she:
 
 - gives an objective or a tolerated loss that's outside the bank's profile for her attitude,
 - says that she can bear to lose more than her goals and reserve leave,
+- spends more than her income, if she gives both,
 - plans to save more in some calendar month than her income leaves after spending,
 - says that she's experienced in a class, with too few trades, or
 - plans to stay invested past a goal that, after one of the scenarios, she couldn't pay for without
@@ -134,7 +136,7 @@ The rules:
   sells more than she holds of that product, and a sale never frees locked money, however small or
   deep the lock.
 - **The verdict.** It's unsuitable exactly when it fails one of the seven tests above. Otherwise
-  it's suitable exactly when no answer is missing, no date is past and there's none of the five
+  it's suitable exactly when no answer is missing, no date is past and there's none of the six
   contradictions. NOTES.md has the tests' exceptions. Above all, the willingness and concentration
   tests skip any scenario, class or issuer that the purchase adds nothing to.
 - **Tracing.** Her money is traced to the right assets, classes and issuers, through funds at any
@@ -149,8 +151,9 @@ The rules:
   she could sell all of the purchase on her `invest_until`.
 - **Saving.** A goal counts just the payments to come that are made by its date and that the
   scenario doesn't stop. No payment counts toward two goals.
-- **Income.** If it's suitable, she plans to save no more in any calendar month than her income
-  leaves after spending. If she has nothing to save, her income isn't checked.
+- **Income.** If it's suitable, she spends no more than her income, and plans to save no more in any
+  calendar month than it leaves after spending. If she has nothing to save, she needn't give her
+  income, and if she doesn't, her spending isn't checked against it.
 - **Extra saving.** It's the least that one more plan, from a month later through her last goal,
   could pay to leave no `goal` or `goal_before_horizon` reason, provided that the plan isn't too
   large to enter. It's 0 exactly when there's no such reason, and if it's null, no amount would do.

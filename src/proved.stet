@@ -486,7 +486,7 @@ spec fn is_spare(bearable: Amount, bank: Bank, application: Application, wealth:
     })
 }
 
-// No answer is missing, and there's none of the five contradictions.
+// No answer is missing, and there's none of the six contradictions.
 spec fn has_clear_answers(bank: Bank, application: Application, portfolio: Portfolio) -> Bool {
   Application { date, customer, purchase, .. } = application
   answers = customer.questionnaire

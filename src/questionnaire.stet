@@ -39,6 +39,7 @@ pub type Question =
   | objective_against_attitude(objective: Objective, attitude: Attitude)
   | loss_against_attitude(tolerated_loss: Percent, attitude: Attitude)
   | bearable_above_spare(bearable_loss: Money, spare: Money)
+  | spending_above_income(spending: Money, income: Money)
   | saving_above_income(saving: Money, month: YearMonth, left: Money)
   | experience_without_trades(class: Text, trades: Int)
   | horizon_is_past(invest_until: Date)
@@ -62,7 +63,8 @@ pub spec fn is_clear(
   is_consistent(answers.willingness, criteria.profiles)
     and answers.invest_until is some(horizon)
     and horizon >= today
-    and answers.monthly_spending is not none
+    and answers.monthly_spending is some(spending)
+    and (if answers.monthly_income is some(income) { spending <= income })
     and answers.bearable_loss is not none
     and (every goal in goals { goal.date >= today })
     and is_experience_supported(answers, criteria)
@@ -88,7 +90,12 @@ internal fn Questionnaire.questions(
       and bearable <= spare)
 
   var questions = @willingness.questions(criteria.profiles)
-  if @monthly_spending is none { questions.push(:unanswered(:monthly_spending)) }
+  match @monthly_spending {
+    none => questions.push(:unanswered(:monthly_spending))
+    some(spending) => if @monthly_income is some(income) and spending > income {
+      questions.push(:spending_above_income(spending, income))
+    }
+  }
 
   match @bearable_loss {
     none => questions.push(:unanswered(:bearable_loss))

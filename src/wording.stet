@@ -108,6 +108,10 @@ pub fn of_question(question: Question) -> Reason {
       "bearable_above_spare",
       "You say that you can bear to lose {money_text(bearable)}, but your goals and reserve leave {money_text(spare)}.",
     )
+    :spending_above_income(spending, income) => reason(
+      "spending_above_income",
+      "You spend {money_text(spending)} a month, but your income is {money_text(income)}.",
+    )
     :saving_above_income(saving, month, left) => reason(
       "saving_above_income",
       "You plan to save {money_text(saving)} in {month}, but your income leaves {money_text(left)} after spending.",

@@ -235,15 +235,20 @@ def income_questions(customer):
     income, spending = answers["monthly_income"], answers["monthly_spending"]
     if income is None and any(months.values()):
         return {"monthly_income_unanswered": "How much do you earn in a month, after tax?"}
+    questions = {}
     if income is not None and spending is not None:
-        left = max(0, exact(income) - exact(spending))
-        for month in sorted(months):
-            if months[month] > left:
-                return {
-                    "saving_above_income": f"You plan to save {money_text(months[month])} in "
-                    f"{month}, but your income leaves {money_text(left)} after spending."
-                }
-    return {}
+        income, spending = exact(income), exact(spending)
+        if spending > income:
+            questions["spending_above_income"] = (
+                f"You spend {money_text(spending)} a month, but your income is {money_text(income)}."
+            )
+        left = max(0, income - spending)
+        if month := min((each for each in months if months[each] > left), default=None):
+            questions["saving_above_income"] = (
+                f"You plan to save {money_text(months[month])} in {month}, "
+                f"but your income leaves {money_text(left)} after spending."
+            )
+    return questions
 
 
 def reasons(bank, application, amount, extra_plans=()):
@@ -412,7 +417,7 @@ def check(bank, application):
             day = customer["goals"][int(quoted[1])]["date"]
             money = saved(customer, bank["scenarios"][int(quoted[3][1:])], day)
             assert message.endswith(f"that isn't locked.{last_sentence(money)}"), each
-        elif code == "saving_above_income":
+        elif code in ["spending_above_income", "saving_above_income"]:
             assert message == income_questions(customer)[code], each
 
     ranges = {"passing": ["suitable"], "not_ruled_out": ["suitable", "needs_clarification"]}
@@ -492,9 +497,9 @@ def outcomes(count, application_for, check_one):
 
 seen = Counter(each for found in outcomes(1500, random_application, check) for each in found)
 
-# There are 3 verdicts, 11 reasons against, 16 things to clarify and 3 kinds of extra saving, and
+# There are 3 verdicts, 11 reasons against, 17 things to clarify and 3 kinds of extra saving, and
 # each has to come up.
-assert len(seen) == 3 + 11 + 16 + 3 and min(seen.values()) >= 10 and seen["suitable"] >= 100, seen
+assert len(seen) == 3 + 11 + 17 + 3 and min(seen.values()) >= 10 and seen["suitable"] >= 100, seen
 
 # A sale gets one of 3 verdicts, is of nothing, or is refused for one of 2 causes.
 sales = Counter(outcomes(600, random_seller, check_sale))
