@@ -1,12 +1,13 @@
 #!/usr/bin/env python3
-"""Runs the built program on a large bank and on very deep nesting, and checks its sums, its range
-and its memory."""
+"""Runs the built program on a large bank and on very deep nesting, and checks its sums, its range,
+its time and its memory."""
 import json
 import os
 import random
 import resource
 import subprocess
 import time
+from collections import Counter
 from decimal import Decimal
 from pathlib import Path
 
@@ -94,15 +95,54 @@ def check(name, products, sale=None):
     assert run("--amount", str(most + Decimal("0.01")))["verdict"] == "unsuitable"
 
 
-def check_saver(products):
-    """She has 120 locked payments into the top fund, with a goal after each."""
+def buying_the_top_fund(products):
+    """Returns a bank with the example's first two scenarios, and the example application."""
     bank = json.loads((EXAMPLES / "bank.json").read_text())
     bank.update(products=products, scenarios=bank["scenarios"][:2])
     bank["criteria"].update(issuer_exceptions={}, max_issuer_share=100)
-
-    months = [f"{2035 + n // 12}-{n % 12 + 1:02}" for n in range(120)]
     application = json.loads((EXAMPLES / "application.json").read_text())
     application["purchase"]["product"] = "f4-0"
+    return bank, application
+
+
+def report_within(seconds, bank, application):
+    """The limit is on processor time, so that a busy machine doesn't matter."""
+    Path("bank.json").write_text(json.dumps(bank))
+    Path("application.json").write_text(json.dumps(application))
+    before = sum(resource.getrusage(resource.RUSAGE_CHILDREN)[:2])
+    report = run()
+    taken = sum(resource.getrusage(resource.RUSAGE_CHILDREN)[:2]) - before
+    assert taken < seconds, f"it took {taken:.1f} s, and has {seconds} s"
+    return report
+
+
+def check_many_scenarios(products):
+    """She has one fund and one goal, and the bank has thousands of scenarios."""
+    bank, application = buying_the_top_fund(products)
+    customer = application["customer"]
+    customer["holdings"] = [{"product": "f4-0", "amount": 25_000}]
+    customer["goals"][0]["date"] = customer["questionnaire"]["invest_until"] = "2035-01-01"
+    report = report_within(10, bank, application)
+    assert [reason["message"] for reason in report["against"]] == [
+        "You would have 14,982.33 in property, and the bank's limit for you is 13,000.00."
+    ]
+
+    acme_fails = json.loads((EXAMPLES / "bank.json").read_text())["scenarios"][2]
+    bank["scenarios"] += [{**acme_fails, "issuer_losses": {f"i{n}": 80}} for n in range(9000)]
+    assert report_within(10, bank, application) == report
+
+    bank["scenarios"] = [
+        {"name": f"s{n}", "class_losses": {"equity": n % 100, "bond": n // 100, "property": 30}}
+        for n in range(10_000)
+    ]
+    codes = Counter(reason["code"] for reason in report_within(10, bank, application)["against"])
+    assert codes == {"bearable_loss": 7505, "goal": 1540, "tolerated_loss": 78, "class_share": 1}
+
+
+def check_saver(products):
+    """She has 120 locked payments into the top fund, with a goal after each."""
+    bank, application = buying_the_top_fund(products)
+    months = [f"{2035 + n // 12}-{n % 12 + 1:02}" for n in range(120)]
     application["customer"].update(
         holdings=[{"product": "f4-0", "amount": 100, "locked_until": f"{m}-01"} for m in months],
         goals=[{"name": m, "date": f"{m}-15", "amount": 100} for m in months],
@@ -128,6 +168,7 @@ def check_saver(products):
 
 
 wide = wide_products()
+check_many_scenarios(wide)
 check_saver(wide)
 check("wide", wide)
 deep = deep_products()
