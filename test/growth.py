@@ -1,5 +1,5 @@
 #!/usr/bin/env python3
-"""Checks that a long application doesn't cost the built program much more than reading it.
+"""Checks that long input doesn't cost the built program much more than reading it.
 
 It compares processor times with each other, so the machine's speed doesn't matter.
 """
@@ -19,14 +19,15 @@ def day(days_from_now):
     return str(date(2027, 1, 9) + timedelta(days_from_now))
 
 
-def bank_with(asset_count):
+def bank_with(asset_count, issuer_count=1):
     """The fund "all" holds the funds "f0" to "f9", which each hold every asset."""
     bank = json.loads((EXAMPLES / "bank.json").read_text())
     ids = [f"a{n}" for n in range(asset_count)]
     funds = {f"f{n}": dict.fromkeys(ids, 100 / asset_count) for n in range(10)}
     funds["all"] = dict.fromkeys(funds, 10)
-    for id in ids:
-        bank["products"][id] = {"contents": {"asset": {"class": "equity", "issuer": "Acme"}}}
+    for n, id in enumerate(ids):
+        issuer = f"i{n % issuer_count}" if n % issuer_count else "Acme"
+        bank["products"][id] = {"contents": {"asset": {"class": "equity", "issuer": issuer}}}
     for id, parts in funds.items():
         bank["products"][id] = {"contents": {"fund": parts}}
     return bank
@@ -141,3 +142,36 @@ expect_similar(
     "endless plans",
     *(seconds(bank_with(1), goals=goals, saving_plans=plans) for plans in [endless, brief]),
 )
+
+
+def with_scenarios(bank, count):
+    """Each has its own losses and months without saving, and some name a few issuers."""
+    contents = [product["contents"] for product in bank["products"].values()]
+    issuers = [each["asset"]["issuer"] for each in contents if "asset" in each]
+    scenarios = [
+        {
+            "name": f"s{n}",
+            "class_losses": {each: rng.randrange(100) for each in bank["criteria"]["classes"]},
+            "issuer_losses": {each: rng.randrange(100) for each in rng.sample(issuers, n % 3)},
+            "months_without_saving": rng.randrange(12),
+        }
+        for n in range(count)
+    ]
+    return {**bank, "scenarios": scenarios}
+
+
+# The costs of many scenarios and of anything else but goals add up, and don't multiply. Her goal is
+# before her horizon and she's short for it, so every use of a scenario comes up.
+short = {"goals": [{"name": "goal", "date": "2029-01-09", "amount": 10**6}]}
+cost_of_scenarios = seconds(with_scenarios(bank_with(1), 2000), **short)
+for name, bank, customer in [
+    ("a broad purchase", LARGE, {}),
+    ("a broad holding", LARGE, {"holdings": plan}),
+    ("a few large issuers", bank_with(5000, issuer_count=4), {"holdings": plan}),
+    ("many issuers", bank_with(5000, issuer_count=5000), {"holdings": plan}),
+    ("many holdings", bank_with(1), {"holdings": cents}),
+    ("many plans", bank_with(1), long_plans(10_000, 1000)),
+]:
+    customer = {**customer, **short}
+    apart = cost_of_scenarios + seconds(bank, **customer)
+    expect_similar(f"scenarios and {name}", seconds(with_scenarios(bank, 2000), **customer), apart)
