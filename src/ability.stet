@@ -150,13 +150,21 @@ pub fn limits_for(portfolio: Portfolio, needs: Needs, scenarios: [Scenario]) -> 
     })
   }
 
-  for scenario in scenarios { found.append(scenario_limits(portfolio, needs, scenario)) }
+  stressed = stress.after_each(portfolio, scenarios)
+  for at, scenario in scenarios {
+    found.append(scenario_limits(portfolio, needs, scenario, stressed[at]))
+  }
 
   found
 }
 
-fn scenario_limits(portfolio: Portfolio, needs: Needs, scenario: Scenario) -> List<Limit> {
-  proved require applies_to(scenario, portfolio)
+fn scenario_limits(
+  portfolio: Portfolio,
+  needs: Needs,
+  scenario: Scenario,
+  stressed: Stressed,
+) -> List<Limit> {
+  proved require stressed.is_of(portfolio, scenario)
   claim every amount: Amount {
     are_met(result, amount) == survives(portfolio, needs, scenario, amount)
   }
@@ -165,7 +173,6 @@ fn scenario_limits(portfolio: Portfolio, needs: Needs, scenario: Scenario) -> Li
     are_met_for_goals(result, amount) == covers_every_goal(portfolio, needs, scenario, amount)
   }
 
-  stressed = Stressed.new(portfolio, scenario)
   needed = needs.totals()
   savings = savings_in(scenario, needs.saving_plans, needs.today)
   var found = List<Limit>()

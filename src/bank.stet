@@ -68,12 +68,19 @@ pub spec fn millionths_lost(scenario: Scenario, asset: Asset) -> Int {
   max(class_loss.units, (scenario.issuer_losses.get(asset.issuer) else 0).units)
 }
 
+internal fn Scenario.class_loss(self, class: Str) -> Percent {
+  proved require @class_losses.has(class)
+  claim never panics
+
+  @class_losses.get(class) else panic("a Bank's scenarios cover every class")
+}
+
 internal fn Scenario.loss_rate(self, asset: Asset) -> Percent {
   proved require @class_losses.has(asset.class)
   claim never panics
   claim result.units == millionths_lost(self, asset)
 
-  class_loss = @class_losses.get(asset.class) else panic("a Bank's scenarios cover every class")
+  class_loss = @class_loss(asset.class)
   if @issuer_losses.get(asset.issuer) is some(issuer_loss) and issuer_loss > class_loss {
     return issuer_loss
   }

@@ -82,8 +82,9 @@ pub fn least_monthly(
   }
 
   var least: Money = 0
-  for scenario in scenarios {
-    least = max(least, try least_in(portfolio, needs, horizon, scenario, amount))
+  stressed = stress.after_each(portfolio, scenarios)
+  for at, scenario in scenarios {
+    least = max(least, try least_in(portfolio, needs, horizon, scenario, stressed[at], amount))
   }
 
   least
@@ -94,9 +95,10 @@ fn least_in(
   needs: Needs,
   horizon: Date?,
   scenario: Scenario,
+  stressed: Stressed,
   amount: Amount,
 ) -> Money? {
-  proved require applies_to(scenario, portfolio)
+  proved require stressed.is_of(portfolio, scenario)
   claim every monthly: Int {
     is_enough(monthly, result)
       == (monthly >= 0 and every goal in needs.goals {
@@ -105,7 +107,6 @@ fn least_in(
       })
   }
 
-  stressed = Stressed.new(portfolio, scenario)
   needed = needs.totals()
   savings = savings_in(scenario, needs.saving_plans, needs.today)
   var least: Money = 0

@@ -11,7 +11,7 @@ import ./parcels { is_locked_beyond }
 import ./portfolio { Grouping, Portfolio, grains_in_group, grains_in_classes, sum_by_class }
 import ./questionnaire { Question, Questionnaire }
 import ./saving
-import ./stress { Stressed, applies_to, free_and_kept, lost_in }
+import ./stress { applies_to, free_and_kept, lost_in }
 
 // What makes a purchase unsuitable at any amount.
 pub type Mismatch =
@@ -279,10 +279,11 @@ pub fn tolerance_limits(
   claim every limit in result { not is_about_a_goal(limit.check) }
 
   bound = Line.constant(portfolio.share_of_wealth(tolerated))
-  scenarios
-    .map(scenario => Limit {
-      check: :tolerated_loss(scenario.name),
-      figure: Stressed.new(portfolio, scenario).loss,
+  stressed = stress.after_each(portfolio, scenarios)
+  List
+    .filled_by(scenarios.size, at => Limit {
+      check: :tolerated_loss(scenarios[at].name),
+      figure: stressed[at].loss,
       bound,
     })
     .filter(is_added_to)

@@ -12,6 +12,11 @@ pub spec fn sum_free_by(parcels: [Parcel], day: Date) -> Int {
   parcels.sum(parcel => if day < parcel.free_on { 0 } else { parcel.grains })
 }
 
+// With a day, it's only what's free by then.
+pub spec fn grains_by(parcels: [Parcel], day: Date?) -> Int {
+  if day is some(date) { sum_free_by(parcels, date) } else { sum_of(parcels) }
+}
+
 pub spec fn is_locked_beyond(locked_until: Date?, day: Date) -> Bool {
   locked_until is some(end) and day < end
 }
@@ -109,6 +114,20 @@ pub fn Pile.add(edit self, parcel: Parcel) {
   if @parcels.size > 2 * @merged_count {
     @parcels = merge(@parcels)
     @merged_count = @parcels.size
+  }
+}
+
+pub fn Pile.add_all(edit self, parcels: [Parcel]) {
+  claim every day: Date? {
+    grains_by(@parcels, day) == grains_by(old @parcels, day) + grains_by(parcels, day)
+  }
+
+  for at, parcel in parcels {
+    invariant every day: Date? {
+      grains_by(@parcels, day) == grains_by(old @parcels, day) + grains_by(parcels[..at], day)
+    }
+
+    @add(parcel)
   }
 }
 

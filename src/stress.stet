@@ -1,10 +1,12 @@
 // What a loss scenario does to a customer's money. Cash loses nothing, and nothing recovers.
 import time { Date }
 import ./bank { Scenario, millionths_lost }
+import ./catalog { Asset }
 import ./limits { Line }
 import ./look_through { Exposure, exposed_free_by, sum_exposed }
-import ./money { Amount, Grains, Millionths, grains_per_cent, to_grains, whole }
-import ./parcels { Parcel, RunningTotals, sum_free_by, sum_of, total }
+import ./money { Amount, Grains, grains_per_cent, to_grains, whole }
+import ./parcels { Parcel, RunningTotals, grains_by }
+import ./pools { Pool, Pools, kept_of_assets, kept_of_pool }
 import ./portfolio { Portfolio }
 import ./saving { SavingPlan, Savings, cents_paid }
 import ./shares { Measure, full_share, per_millionth, traced }
@@ -23,10 +25,6 @@ spec fn millionths_kept(exposures: [Exposure], scenario: Scenario, day: Date?) -
   exposures.sum(exposure => {
     grains_by(exposure.parcels, day) * (whole - millionths_lost(scenario, exposure.asset))
   })
-}
-
-spec fn grains_by(parcels: [Parcel], day: Date?) -> Int {
-  if day is some(date) { sum_free_by(parcels, date) } else { sum_of(parcels) }
 }
 
 // The grains that she would lose, on her holdings and her purchase together.
@@ -99,30 +97,47 @@ pub fn KeptTotals.by(self, day: Date) -> i128 {
 
 pub data Stressed { loss: Line, cash_left: Line, held: KeptTotals, bought: KeptTotals }
 
-pub fn Stressed.new(portfolio: Portfolio, scenario: Scenario) -> Stressed {
+pub spec fn Stressed.is_of(self, portfolio: Portfolio, scenario: Scenario) -> Bool {
+  (every amount: Amount {
+    @loss.fixed + @loss.per_cent * amount.units == lost_in(portfolio, scenario, amount)
+  })
+    and @cash_left == portfolio.cash_left()
+    and every day: Date {
+      @held.sum_by(day) == free_and_kept(portfolio.held, scenario, day)
+        and @bought.sum_by(day) == free_and_kept(portfolio.bought, scenario, day)
+    }
+}
+
+// Returns her money after each scenario.
+pub fn after_each(portfolio: Portfolio, scenarios: [Scenario]) -> List<Stressed> {
+  proved require every scenario in scenarios { applies_to(scenario, portfolio) }
+  claim result.size == scenarios.size
+  claim every at, scenario in scenarios { result[at].is_of(portfolio, scenario) }
+
+  held = Pools.new(portfolio.held, scenarios)
+  bought = Pools.new(portfolio.bought, scenarios)
+  scenarios.map(scenario => Stressed.new(portfolio, held, bought, scenario))
+}
+
+fn Stressed.new(portfolio: Portfolio, held: Pools, bought: Pools, scenario: Scenario) -> Stressed {
   proved require applies_to(scenario, portfolio)
-  claim every amount: Amount {
-    result.loss.fixed + result.loss.per_cent * amount.units == lost_in(portfolio, scenario, amount)
-  }
+  proved require held.exposures == portfolio.held, bought.exposures == portfolio.bought
+  claim result.is_of(portfolio, scenario)
 
-  claim result.cash_left == portfolio.cash_left()
-  claim every day: Date {
-    result.held.sum_by(day) == free_and_kept(portfolio.held, scenario, day)
-      and result.bought.sum_by(day) == free_and_kept(portfolio.bought, scenario, day)
-  }
-
-  held = after_losses(portfolio.held, scenario)
-  bought = after_losses(portfolio.bought, scenario)
+  held_kept = after_losses(held, scenario)
+  bought_kept = after_losses(bought, scenario)
   loss = Line {
-    fixed: portfolio.held.sum(exposure => total(exposure.parcels)) - all_grains_in(held),
-    per_cent: portfolio.bought.sum(exposure => total(exposure.parcels)) - all_grains_in(bought),
+    fixed: held.total - all_grains_in(held_kept),
+    per_cent: bought.total - all_grains_in(bought_kept),
   }
 
+  prove loss.fixed == sum_exposed(portfolio.held) - all_kept(portfolio.held, scenario)
+  prove loss.per_cent == sum_exposed(portfolio.bought) - all_kept(portfolio.bought, scenario)
   Stressed {
     loss,
     cash_left: portfolio.cash_left(),
-    held: KeptTotals.new(held),
-    bought: KeptTotals.new(bought),
+    held: KeptTotals.new(held_kept),
+    bought: KeptTotals.new(bought_kept),
   }
 }
 
@@ -193,30 +208,70 @@ pub fn outlooks(
   var found: List<Outlook> = [
     Outlook { scenario: none, held: KeptTotals.new(intact), saved: Savings.new(plans, today) },
   ]
+  pooled = Pools.new(portfolio.held, scenarios)
   for scenario in scenarios {
-    held = KeptTotals.new(after_losses(portfolio.held, scenario))
+    held = KeptTotals.new(after_losses(pooled, scenario))
     found.push(Outlook { scenario: scenario.name, held, saved: savings_in(scenario, plans, today) })
   }
 
   found
 }
 
-fn after_losses(exposures: [Exposure], scenario: Scenario) -> Kept {
+fn after_losses(pooled: Pools, scenario: Scenario) -> Kept {
+  spec exposures = pooled.exposures
+
   proved require has_losses_for(scenario, exposures)
   claim every day: Date? {
     millionths_in(result, day) == millionths_kept(exposures, scenario, day)
   }
 
   var kept: Kept = Map()
-  for exposure in exposures {
-    keep(exposure.parcels, whole - scenario.loss_rate(exposure.asset).units, edit kept)
+  keep_pool(pooled.all, scenario, none, edit kept)
+
+  issuers = scenario.issuer_losses.keys()
+  for at, issuer in issuers {
+    invariant every day: Date? {
+      millionths_in(kept, day)
+        == kept_of_assets(exposures, scenario, none, day)
+          + issuers[..at].sum(each => kept_of_assets(exposures, scenario, each, day))
+    }
+
+    keep_pool(pooled.issuers[issuer], scenario, issuer, edit kept)
+  }
+
+  prove every day: Date? {
+    millionths_in(kept, day) == millionths_kept(exposures, scenario, day)
+  } by {
+    pools.pools_add_up(exposures, scenario, day)
   }
 
   kept
 }
 
-// Adds a share of each parcel to what's kept.
-fn keep(parcels: [Parcel], share: Millionths, edit kept: Kept) {
+// With no issuer, adds what each class's loss leaves. With one, takes back what it loses beyond
+// that.
+fn keep_pool(pool: Pool, scenario: Scenario, issuer: Text?, edit kept: Kept) {
+  proved require every class, _ in pool { scenario.class_losses.has(class) }
+  claim every day: Date? {
+    millionths_in(kept, day)
+      == millionths_in(old kept, day) + kept_of_pool(pool, scenario, issuer, day)
+  }
+
+  for class, pile in pool {
+    class_loss = scenario.class_loss(class).units
+    share = if issuer is some(name) {
+      class_loss - scenario.loss_rate(Asset { class, issuer: name }).units
+    } else {
+      whole - class_loss
+    }
+
+    keep(pile.parcels, share, edit kept)
+  }
+}
+
+// Adds some millionths of each parcel to what's kept. A negative share takes back part of what an
+// earlier call added.
+fn keep(parcels: [Parcel], share: Int, edit kept: Kept) {
   claim every day: Date? {
     millionths_in(kept, day) == millionths_in(old kept, day) + grains_by(parcels, day) * share
   }
@@ -228,8 +283,9 @@ fn keep(parcels: [Parcel], share: Millionths, edit kept: Kept) {
     }
 
     edit remains = kept.get_or_insert(parcel.free_on, Remains {})
-    remains.grains += parcel.grains / whole * share
-    remains.millionths += parcel.grains % whole * share
+    millionths = remains.millionths + parcel.grains % whole * share
+    remains.grains += parcel.grains / whole * share + millionths.floor_div(whole)
+    remains.millionths = millionths.floor_mod(whole)
   }
 }
 

@@ -1,0 +1,52 @@
+// Adds together the money that scenarios treat alike, so that a scenario's cost doesn't depend on
+// the number of assets. A scenario takes a share of each class, and then more from some issuers.
+part proofs/pools
+
+import time { Date }
+import ./bank { Scenario, millionths_lost }
+import ./look_through { Exposure, sum_exposed }
+import ./money { whole }
+import ./parcels { Pile, grains_by }
+
+// Some money, by its class.
+pub type Pool = Map<Text, Pile>
+
+// `issuers` has the money of just those that a scenario names, which is in `all` as well.
+pub type Pools {
+  pub readonly total: i128,
+  pub readonly all: Pool,
+  pub readonly issuers: Map<Text, Pool>,
+  pub readonly exposures: ProofOnly<List<Exposure>>,
+}
+  claim @total == sum_exposed(@exposures)
+  claim is_pool_of(@all, @exposures, none)
+  claim every issuer, pool in @issuers { is_pool_of(pool, @exposures, issuer) }
+
+pub fn Pools.new(exposures: [Exposure], scenarios: [Scenario]) -> Pools {
+  claim result.exposures == exposures
+
+  var all = Pool(), issuers = Map<Text, Pool>()
+  for issuer in scenarios.flat_map(scenario => scenario.issuer_losses.keys()) {
+    invariant every _, pool in issuers { pool.is_empty() }
+
+    issuers[issuer] = Pool()
+  }
+
+  for at, exposure in exposures {
+    invariant is_pool_of(all, exposures[..at], none)
+    invariant every issuer, pool in issuers { is_pool_of(pool, exposures[..at], issuer) }
+
+    add(exposure, edit all)
+    if edit issuers.get(exposure.asset.issuer) is some(pool) { add(exposure, edit pool) }
+  }
+
+  total = exposures.sum(exposure => parcels.total(exposure.parcels))
+  Pools { total, all, issuers, exposures: proof_only(exposures) }
+}
+
+fn add(exposure: Exposure, edit pool: Pool) {
+  claim has_gained(pool, old pool, exposure)
+
+  edit pile = pool.get_or_insert(exposure.asset.class, Pile.new())
+  pile.add_all(exposure.parcels)
+}
