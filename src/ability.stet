@@ -8,7 +8,7 @@ import ./money { Amount, Money, grains_per_cent, to_grains }
 import ./parcels { Parcel, RunningTotals }
 import ./portfolio { Portfolio }
 import ./saving { SavingPlan }
-import ./stress { Stressed, applies_to, cents_saved, free_after, lost_in, savings_in }
+import ./stress { Saved, Stressed, applies_to, cents_saved, free_after, lost_in, saved_in_each }
 
 // What her money has to provide for, and what she'll add to it.
 pub data Needs {
@@ -107,8 +107,8 @@ pub fn spare(wealth: Amount, needs: Needs, scenarios: [Scenario]) -> Money {
 
   needed = needs.totals()
   var least: Money = wealth - needs.reserve
-  for scenario in scenarios {
-    savings = savings_in(scenario, needs.saving_plans, needs.today)
+  savings = saved_in_each(scenarios, needs.saving_plans, needs.today)
+  for index, scenario in scenarios {
     spec before = least
     for at, goal in needs.goals {
       invariant every cents: Int {
@@ -121,7 +121,7 @@ pub fn spare(wealth: Amount, needs: Needs, scenarios: [Scenario]) -> Money {
 
       if goal.is_past(needs.today) { continue }
       due = Money.units(Int(needed.by(goal.date) / grains_per_cent))
-      least = min(least, wealth + savings.by(goal.date) - due)
+      least = min(least, wealth + savings[index].by(goal.date) - due)
     }
   }
 
@@ -151,8 +151,9 @@ pub fn limits_for(portfolio: Portfolio, needs: Needs, scenarios: [Scenario]) -> 
   }
 
   stressed = stress.after_each(portfolio, scenarios)
+  savings = saved_in_each(scenarios, needs.saving_plans, needs.today)
   for at, scenario in scenarios {
-    found.append(scenario_limits(portfolio, needs, scenario, stressed[at]))
+    found.append(scenario_limits(portfolio, needs, scenario, stressed[at], savings[at]))
   }
 
   found
@@ -163,8 +164,10 @@ fn scenario_limits(
   needs: Needs,
   scenario: Scenario,
   stressed: Stressed,
+  savings: Saved,
 ) -> List<Limit> {
   proved require stressed.is_of(portfolio, scenario)
+  proved require savings.is_of(needs.saving_plans, needs.today, scenario)
   claim every amount: Amount {
     are_met(result, amount) == survives(portfolio, needs, scenario, amount)
   }
@@ -174,7 +177,6 @@ fn scenario_limits(
   }
 
   needed = needs.totals()
-  savings = savings_in(scenario, needs.saving_plans, needs.today)
   var found = List<Limit>()
   if needs.bearable_loss is some(bearable) {
     found.push(Limit {

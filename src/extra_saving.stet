@@ -9,7 +9,7 @@ import ./limits { Line }
 import ./money { Amount, Money, grains_per_cent, to_grains }
 import ./portfolio { Portfolio }
 import ./saving { SavingPlan }
-import ./stress { Stressed, applies_to, free_after, free_and_kept, savings_in }
+import ./stress { Saved, Stressed, applies_to, free_after, free_and_kept, saved_in_each }
 
 // Returns how many payments one more plan would make by a goal's date. It begins a month from
 // today, and runs for at least that long.
@@ -83,8 +83,12 @@ pub fn least_monthly(
 
   var least: Money = 0
   stressed = stress.after_each(portfolio, scenarios)
+  savings = saved_in_each(scenarios, needs.saving_plans, needs.today)
   for at, scenario in scenarios {
-    least = max(least, try least_in(portfolio, needs, horizon, scenario, stressed[at], amount))
+    least = max(
+      least,
+      try least_in(portfolio, needs, horizon, scenario, stressed[at], savings[at], amount),
+    )
   }
 
   least
@@ -96,9 +100,11 @@ fn least_in(
   horizon: Date?,
   scenario: Scenario,
   stressed: Stressed,
+  savings: Saved,
   amount: Amount,
 ) -> Money? {
   proved require stressed.is_of(portfolio, scenario)
+  proved require savings.is_of(needs.saving_plans, needs.today, scenario)
   claim every monthly: Int {
     is_enough(monthly, result)
       == (monthly >= 0 and every goal in needs.goals {
@@ -108,7 +114,6 @@ fn least_in(
   }
 
   needed = needs.totals()
-  savings = savings_in(scenario, needs.saving_plans, needs.today)
   var least: Money = 0
   for goal in needs.goals {
     if goal.is_past(needs.today) { continue }

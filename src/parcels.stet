@@ -4,6 +4,8 @@ import ./money { Grains }
 
 pub data Parcel { free_on: Date, grains: Grains }
 
+pub const last_date = Date { year: 9999, month: 12, day: 31 }
+
 pub fn total(parcels: [Parcel]) -> i128 { parcels.sum(parcel => parcel.grains) }
 
 pub spec fn sum_of(parcels: [Parcel]) -> Int { parcels.sum(parcel => parcel.grains) }

@@ -8,7 +8,7 @@ import ./look_through {
   trace_stakes,
 }
 import ./money { Amount, Grains, Money, Percent, grains_per_cent, max_amount, to_grains }
-import ./parcels { Parcel, after_lock, is_locked_beyond, later_lock, sum_of, total }
+import ./parcels { Parcel, after_lock, is_locked_beyond, last_date, later_lock, sum_of, total }
 import ./shares { Measure, full_share, group_name, is_within, rounding_allowance, share_of, traced }
 
 // Money in a product, at today's value. `locked_until` is on top of any lock of the product's own.
@@ -79,8 +79,6 @@ pub spec fn are_traced_from(
 pub spec fn are_known(holdings: [Holding], catalog: Catalog) -> Bool {
   every holding in holdings { catalog.find(holding.product) is not none }
 }
-
-const last_date = Date { year: 9999, month: 12, day: 31 }
 
 // Each date is traced through the funds by itself, and a savings plan has one for every payment.
 // But only her goals ask when a holding is free, so this extends each lock to the next goal's date.

@@ -4,8 +4,8 @@ import ./bank { Scenario, millionths_lost }
 import ./catalog { Asset }
 import ./limits { Line }
 import ./look_through { Exposure, exposed_free_by, sum_exposed }
-import ./money { Amount, Grains, grains_per_cent, to_grains, whole }
-import ./parcels { Parcel, RunningTotals, grains_by }
+import ./money { Amount, Grains, Money, grains_per_cent, to_grains, whole }
+import ./parcels { Parcel, RunningTotals, grains_by, last_date }
 import ./pools { Pool, Pools, kept_of_assets, kept_of_pool }
 import ./portfolio { Portfolio }
 import ./saving { SavingPlan, Savings, cents_paid }
@@ -151,18 +151,53 @@ pub spec fn cents_saved(plans: [SavingPlan], today: Date, scenario: Scenario, da
   cents_paid(plans, last_missed, day)
 }
 
-pub fn savings_in(scenario: Scenario, plans: [SavingPlan], today: Date) -> Savings {
-  claim every day: Date {
-    result.sum_by(day) == cents_saved(plans, today, scenario, day)
+// What she saves in a scenario: all of her payments to come, less the first ones, which it stops.
+pub data Saved { all: Frozen<Savings>, missed: Money = 0 }
+
+pub spec fn Saved.sum_by(self, day: Date) -> Int { max(0, @all.sum_by(day) - @missed.units) }
+
+pub fn Saved.by(self, day: Date) -> Money {
+  claim result.units == @sum_by(day)
+
+  max(0, @all.by(day) - @missed)
+}
+
+pub spec fn Saved.is_of(self, plans: [SavingPlan], today: Date, scenario: Scenario) -> Bool {
+  every day: Date { @sum_by(day) == cents_saved(plans, today, scenario, day) }
+}
+
+// Returns what she saves in each scenario. Her plans are added up just once.
+pub fn saved_in_each(scenarios: [Scenario], plans: [SavingPlan], today: Date) -> List<Saved> {
+  claim result.size == scenarios.size
+  claim every at, scenario in scenarios { result[at].is_of(plans, today, scenario) }
+
+  all = Frozen.of(Savings.new(plans, today))
+  prove every scenario in scenarios {
+    every day: Date {
+      cents_saved(plans, today, scenario, day) == max(
+        0,
+        all.sum_by(day)
+          - all.sum_by(today.plus_months(scenario.months_without_saving) else last_date),
+      )
+    }
+  } by {
+    saving.paid_in_two_parts(
+      plans,
+      today,
+      today.plus_months(scenario.months_without_saving) else last_date,
+      day,
+    )
   }
 
-  last_missed = scenario.last_day_without_saving(today) else return Savings.new([], today)
-  Savings.new(plans, last_missed)
+  scenarios.map(scenario => Saved {
+    all,
+    missed: all.by(scenario.last_day_without_saving(today) else last_date),
+  })
 }
 
 // What's free of her holdings by each day, and what she has saved by then, after a scenario or,
 // with none, if nothing goes wrong.
-pub data Outlook { scenario: Text?, held: KeptTotals, saved: Savings }
+pub data Outlook { scenario: Text?, held: KeptTotals, saved: Saved }
 
 pub spec fn Outlook.sum_by(self, day: Date) -> Int {
   @held.sum_by(day) + @saved.sum_by(day) * grains_per_cent
@@ -205,13 +240,19 @@ pub fn outlooks(
     keep(exposure.parcels, whole, edit intact)
   }
 
+  prove every day: Date { cents_paid(plans, today, day) >= 0 } by {
+    saving.fewer_from_later(plans, today, today, day)
+  }
+
+  uninterrupted = Saved { all: Frozen.of(Savings.new(plans, today)) }
   var found: List<Outlook> = [
-    Outlook { scenario: none, held: KeptTotals.new(intact), saved: Savings.new(plans, today) },
+    Outlook { scenario: none, held: KeptTotals.new(intact), saved: uninterrupted },
   ]
   pooled = Pools.new(portfolio.held, scenarios)
-  for scenario in scenarios {
+  saved = saved_in_each(scenarios, plans, today)
+  for at, scenario in scenarios {
     held = KeptTotals.new(after_losses(pooled, scenario))
-    found.push(Outlook { scenario: scenario.name, held, saved: savings_in(scenario, plans, today) })
+    found.push(Outlook { scenario: scenario.name, held, saved: saved[at] })
   }
 
   found

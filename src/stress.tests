@@ -57,7 +57,7 @@ test "pooled money loses what its assets would, one by one" (
 
 fn saved_by_next_year(months_without_saving: Int, plan: SavingPlan) -> Int {
   scenario = Scenario { ..crash, months_without_saving }
-  savings_in(scenario, [plan], today).by(date("2028-01-31")).units
+  saved_in_each([scenario], [plan], today)[0].by(date("2028-01-31")).units
 }
 
 test "a scenario stops the payments up to and including the day that many months from now" {

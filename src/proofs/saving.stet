@@ -63,6 +63,31 @@ pub proof fn fewer_from_later(plans: [SavingPlan], earlier: Date, later: Date, t
   }
 }
 
+// The payments after a later day are all that are made by `through`, less those made by that day.
+pub proof fn paid_in_two_parts(plans: [SavingPlan], earlier: Date, later: Date, through: Date) {
+  require earlier <= later
+
+  spec rest = cents_paid(plans, earlier, through) - cents_paid(plans, earlier, later)
+  claim if later <= through {
+    cents_paid(plans, later, through) == rest and rest >= 0
+  } else {
+    cents_paid(plans, later, through) == 0 and rest <= 0
+  }
+
+  if plans.last() is some(last) {
+    paid_in_two_parts(plans[..plans.size - 1], earlier, later, through)
+    counted_by_months(last, earlier, through)
+    counted_by_months(last, earlier, later)
+    counted_by_months(last, later, through)
+    count = payments_between(last, earlier, through) - payments_between(last, earlier, later)
+    prove if later <= through {
+      payments_between(last, later, through) == count and count >= 0
+    } else {
+      payments_between(last, later, through) == 0 and count <= 0
+    }
+  }
+}
+
 proof fn one_plan_in_month(plan: SavingPlan, today: Date, month: YearMonth) {
   spec number = month.year * 12 + month.month
 
