@@ -116,6 +116,12 @@ def report_within(seconds, bank, application):
     return report
 
 
+def expect_memory_below(gigabytes):
+    """This covers every run so far, so the checks with the lowest limits have to come first."""
+    most = resource.getrusage(resource.RUSAGE_CHILDREN).ru_maxrss * 1024 / 10**9
+    assert most < gigabytes, f"it took {most:.2f} GB, and has {gigabytes} GB"
+
+
 def check_many_scenarios(products):
     """She has one fund and one goal, and the bank has thousands of scenarios."""
     bank, application = buying_the_top_fund(products)
@@ -137,6 +143,23 @@ def check_many_scenarios(products):
     ]
     codes = Counter(reason["code"] for reason in report_within(10, bank, application)["against"])
     assert codes == {"bearable_loss": 7505, "goal": 1540, "tolerated_loss": 78, "class_share": 1}
+
+
+def check_fixed_terms(products):
+    """She has no goals, and 360 locks that are either on her holdings or on their products."""
+    bank, application = buying_the_top_fund(products)
+    bank["scenarios"] *= 15
+    days = [f"{2035 + n // 12}-{n % 12 + 1:02}-01" for n in range(360)]
+    series = {day: {"contents": {"fund": {"f4-0": 100}}, "locked_until": day} for day in days}
+    bank["products"] = {**products, **series}
+    customer = application["customer"]
+    customer["goals"] = []
+    customer["holdings"] = [{"product": "f4-0", "amount": 100, "locked_until": day} for day in days]
+    report = report_within(5, bank, application)
+
+    customer["holdings"] = [{"product": day, "amount": 100} for day in days]
+    assert report_within(5, bank, application) == report
+    expect_memory_below(0.4)
 
 
 def check_saver(products):
@@ -162,12 +185,11 @@ def check_saver(products):
         'By "2044-12" you need 18,000.00 for your goals and reserve. '
         'After "market crash" you would have 43,467.79 that isn\'t locked.'
     )
-
-    most_bytes = resource.getrusage(resource.RUSAGE_CHILDREN).ru_maxrss * 1024
-    assert most_bytes < 10**9, f"the saver took {most_bytes / 10**9:.1f} GB"
+    expect_memory_below(1)
 
 
 wide = wide_products()
+check_fixed_terms(wide)
 check_many_scenarios(wide)
 check_saver(wide)
 check("wide", wide)
