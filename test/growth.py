@@ -89,6 +89,37 @@ for first, last in [(-5000, 0), (0, 5000), (5000, 50_000), (-5000, 50_000)]:
     expect_similar(f"locks from {day(first)} to {day(last)}", together, apart)
 
 
+def with_locks_moved(holdings, depths):
+    """Returns a bank and the same money, with each lock one of some depths inside its holding."""
+    products, moved = dict(LARGE["products"]), []
+    for n, holding in enumerate(holdings):
+        product, lock = holding["product"], holding["locked_until"]
+        for level in range(rng.choice(depths)):
+            products[f"s{n}-{level}"] = {"contents": {"fund": {product: 100}}, "locked_until": lock}
+            product, lock = f"s{n}-{level}", None
+        moved.append({**holding, "product": product, "locked_until": lock})
+    return {**LARGE, "products": products}, moved
+
+
+# Locks cost about the same wherever they are: on her holdings, on their products or deeper inside.
+for depths in [[1], [2, 3], [0, 1, 2, 3]]:
+    for goal_count in [0, 3]:
+        holdings = [
+            {"product": "all", "amount": 10, "locked_until": day(rng.randrange(-1000, 10_000))}
+            for _ in range(1000)
+        ]
+        goals = [
+            {"name": "goal", "date": day(rng.randrange(10_000)), "amount": 1000}
+            for _ in range(goal_count)
+        ]
+        bank, moved = with_locks_moved(holdings, depths)
+        expect_similar(
+            f"locks at depths {depths}, with {goal_count} goals",
+            seconds(bank, holdings=moved, goals=goals),
+            seconds(bank, holdings=holdings, goals=goals),
+        )
+
+
 def expect_linear(name, cost_of):
     """A cost that grew with the square of the size would be 32 times what's expected here."""
     expect_similar(name, cost_of(16_000), 32 * cost_of(500))
