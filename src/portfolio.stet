@@ -81,25 +81,34 @@ pub spec fn are_known(holdings: [Holding], catalog: Catalog) -> Bool {
 }
 
 // Each date is traced through the funds by itself, and a savings plan has one for every payment.
-// But only her goals ask when a holding is free, so this extends each lock to the next goal's date.
-pub fn with_locks_at_goals(take holdings: List<Holding>, goals: [Goal]) -> List<Holding> {
-  claim are_alike_for(goals, old holdings, result)
+// But only her goals ask when a holding is free, so this extends each holding's latest lock,
+// wherever that is, to the next goal's date.
+pub fn with_locks_at_goals(
+  catalog: Catalog,
+  take holdings: List<Holding>,
+  goals: [Goal],
+) -> List<Holding> {
+  claim are_alike_for(catalog, goals, old holdings, result)
 
   days = goals.map(goal => goal.date).sorted()
   for edit holding in holdings {
-    holding.locked_until = holding.locked_until.map(end => first_from(end, days))
+    holding.locked_until = holding.lock(catalog).map(end => first_from(end, days))
   }
 
   holdings
 }
 
 // Each pair of holdings is the same money, and is free for the same goals.
-pub spec fn are_alike_for(goals: [Goal], these: [Holding], those: [Holding]) -> Bool {
+pub spec fn are_alike_for(
+  catalog: Catalog,
+  goals: [Goal],
+  these: [Holding],
+  those: [Holding],
+) -> Bool {
   these.size == those.size and every at, this in these {
     that = those[at]
     this.product == that.product and this.amount == that.amount and every goal in goals {
-      is_locked_beyond(this.locked_until, goal.date)
-        == is_locked_beyond(that.locked_until, goal.date)
+      this.is_locked(catalog, goal.date) == that.is_locked(catalog, goal.date)
     }
   }
 }

@@ -162,7 +162,8 @@ pub proof fn the_traced_money_is_hers(bank: Bank, application: Application) {
 
   what_is_traced(bank, application)
   if portfolio_for(bank, application) returns portfolio {
-    extended = with_locks_at_goals(after_sale(bank, application).1, application.customer.goals)
+    extended =
+      with_locks_at_goals(bank.catalog, after_sale(bank, application).1, application.customer.goals)
     tracing_gives_her_money(portfolio, bank, application, extended)
   }
 }

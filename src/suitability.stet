@@ -117,7 +117,7 @@ pub fn portfolio_for(bank: Bank, application: Application) -> Portfolio {
   (cash, holdings) = after_sale(bank, application)
 
   // This comes after the sale, since it would also extend a lock that has ended.
-  extended = with_locks_at_goals(holdings, customer.goals)
+  extended = with_locks_at_goals(bank.catalog, holdings, customer.goals)
   Portfolio.new(bank.catalog, date, cash, extended, Holding { ..purchase, amount: 0.01 })
 }
 

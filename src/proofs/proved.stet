@@ -8,7 +8,7 @@ proof fn extending_changes_nothing(
   given: [Holding],
   extended: [Holding],
 ) {
-  require are_alike_for(goals, given, extended)
+  require are_alike_for(bank.catalog, goals, given, extended)
   claim every measure: Measure {
     if measure.is_for(goals) {
       extended.sum(holding => holding_share(bank.catalog, measure, holding))
@@ -88,12 +88,12 @@ proof fn what_is_traced(bank: Bank, application: Application) {
   spec customer = application.customer
 
   claim if after_sale(bank, application) returns left
-      and with_locks_at_goals(left.1, customer.goals) returns extended {
+      and with_locks_at_goals(bank.catalog, left.1, customer.goals) returns extended {
     stand_for_hers(extended, bank, application)
   }
 
   if after_sale(bank, application) returns left
-      and with_locks_at_goals(left.1, customer.goals) returns extended {
+      and with_locks_at_goals(bank.catalog, left.1, customer.goals) returns extended {
     extending_changes_nothing(bank, customer.goals, left.1, extended)
     if application.sale is some(sale) {
       selling_takes_its_share(bank, application.date, sale, customer.holdings, left.1)
