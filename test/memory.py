@@ -43,7 +43,7 @@ def megabytes(locks, locks_are_hers, shares_funds, route_count):
     else:
         series = {f"s{n}": fund(["all"], end) for n, end in enumerate(locks)}
         products.update(series, ladder=fund(series))
-        customer["holdings"] = [{"product": "ladder", "amount": 100}]
+        customer["holdings"] = [{"product": id, "amount": 100} for id in ["ladder", *series]]
         application["purchase"]["product"] = "ladder"
 
     Path("bank.json").write_text(json.dumps(bank))
