@@ -205,28 +205,30 @@ test/reference.py compares the built program's verdicts, reasons, ranges, extra 
 with exact fractions, on 1,500 random banks, and 600 sales with the same money edited by hand.
 test/large.py assesses 200 holdings, 50 goals and 30 scenarios against 50,000 assets in 2,271 funds,
 which takes about 1 s, and against funds that are nested 100,000 deep. It also holds the saver with
-120 goals, below, to 1 GB. test/memory.py checks that funds that share their parts don't multiply
-the memory, test/growth.py that thousands of goals, plans or locked holdings stay cheap, and
-test/import.sh calls the library from another project.
+120 goals, below, to 1 GB, 10,000 scenarios to 10 s, and 360 fixed-term products to 5 s and 0.4 GB.
+test/memory.py checks that funds that share their parts don't multiply the memory, test/growth.py
+that thousands of goals, plans, scenarios or locks stay cheap, and test/import.sh calls the library
+from another project.
 
 ## What it costs
 
-The memory grows with the products that her money reaches, times the dates on which it comes free.
-The time grows with the parts of funds that it reaches, times those dates. Her holdings' locks count
-as one date if no goal falls between them, so it takes many goals, with locks between them, to be
-costly. Their number isn't limited. For a saver whose fund reaches all 50,000 assets of
-test/large.py's bank, with two scenarios:
+The memory grows with the products that her money reaches, times the dates on which her holdings
+come free. The time grows with the parts of funds that it reaches, times those dates. Locks count as
+one date if no goal falls between them, whether they're on her holdings or on the bank's products, so
+it takes many goals, with locks between them, to be costly. Their number isn't limited. For a saver
+whose fund reaches all 50,000 assets of test/large.py's bank, with two scenarios:
 
 | Goals, with a lock before each | Memory | Time |
 |-|-|-|
-| 0 | 0.16 GB | 0.4 s |
-| 20 | 0.2 GB | 1.4 s |
-| 120 | 0.4 GB | 4 s |
-| 360 | 1.2 GB | 11 s |
-| 1,000 | 2.3 GB | 27 s |
+| 0 | 0.17 GB | 0.3 s |
+| 20 | 0.2 GB | 0.8 s |
+| 120 | 0.4 GB | 3 s |
+| 360 | 1.2 GB | 9 s |
+| 1,000 | 2.3 GB | 21 s |
 
-With 30 scenarios, 120 goals take the same memory and about 10 s. If she's short for a goal, working
-out the extra saving adds about a third to that.
+A scenario's cost grows with her goals, the classes and the issuers that it names, and not with her
+assets or plans. With one goal, 10,000 scenarios take under 1 s on that bank. With 120 goals, a
+scenario for each of its 9,000 issuers takes 0.9 GB and 4 s.
 
 A plan costs the same however many payments it makes. 1,000 plans take a few milliseconds, and
-100,000 plans with 10,000 goals and 30 scenarios take 0.5 GB and 5 s.
+100,000 plans with 10,000 goals and 30 scenarios take 0.25 GB and 3 s.
