@@ -280,6 +280,9 @@ proof fn split_keeps_the_share(
   each_piece_is_close(catalog, measure, fund.places, fund.weights, grains, pieces, pieces.size)
   share_is_weighted(catalog, measure, place)
   exact = weighted(catalog, measure, fund.places, fund.weights, pieces.size)
+
+  // Without this, finding that `exact` isn't negative takes a long search.
+  weighted_is_bounded(catalog, measure, place, pieces.size)
   rounding_down_costs_little(grains, exact)
 }
 
