@@ -348,10 +348,7 @@ pub proof fn no_scenario_forces_an_early_sale(
     portfolio = portfolio_for(bank, application)
     suitable_takes_clear_answers(bank, application)
     the_traced_money_is_hers(bank, application)
-    stress.kept_is_rounded_down(portfolio.held, scenario, goal.date)
-    prove traced(portfolio.held, measure) <= free
-    prove cents_from_her_money(bank, application, scenario, goal.date) * grains_per_cent
-      <= cash_left * grains_per_cent + free_and_kept(portfolio.held, scenario, goal.date)
+    her_other_money_pays(portfolio, bank, application, scenario, goal)
   }
 }
 

@@ -197,6 +197,39 @@ proof fn what_is_left(
   prove bought * full_share() * amount <= traced(portfolio.bought, measure) * amount
 }
 
+proof fn her_other_money_pays(
+  portfolio: Portfolio,
+  bank: Bank,
+  application: Application,
+  scenario: Scenario,
+  goal: Goal,
+) {
+  require is_her_money(portfolio, bank, application),
+    has_clear_answers(bank, application, portfolio)
+  require bank.scenarios.any(each => identical(each, scenario))
+  require application.customer.goals.has(goal)
+  require application.customer.questionnaire.invest_until is some(horizon) and goal.date < horizon
+
+  spec cash_left = cents_in_cash(application) - application.purchase.amount.units
+  spec measure = Measure { selection: :left_after(scenario), free_by: goal.date }
+  spec free = in_holdings(bank, application, measure) + holdings_allowance(bank, application)
+
+  claim cents_from_her_money(bank, application, scenario, goal.date) * one_cent()
+    <= cash_left * one_cent() + free
+
+  // Without these steps, the search is long, and doesn't always succeed.
+  needed = cents_from_her_money(bank, application, scenario, goal.date)
+  kept = free_and_kept(portfolio.held, scenario, goal.date)
+  stress.kept_is_rounded_down(portfolio.held, scenario, goal.date)
+  prove traced(portfolio.held, measure) <= free
+  in_finer_units(needed, cash_left, kept, free)
+}
+
+proof fn in_finer_units(needed: Int, cash: Int, kept: Int, free: Int) {
+  require needed * grains_per_cent <= cash * grains_per_cent + kept, kept * full_share() <= free
+  claim needed * one_cent() <= cash * one_cent() + free
+}
+
 proof fn unknown_is_short_or_unanswered(
   bought: [Exposure],
   bank: Bank,
