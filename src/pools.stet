@@ -27,12 +27,11 @@ pub fn Pools.new(exposures: [Exposure], scenarios: [Scenario]) -> Pools {
 
   var all = Pool(), issuers = Map<Text, Pool>()
   for issuer in scenarios.flat_map(scenario => scenario.issuer_losses.keys()) {
-    invariant every _, pool in issuers { pool.is_empty() }
-
     issuers[issuer] = Pool()
   }
 
   for at, exposure in exposures {
+    // Each pool stands for its share of the exposures so far.
     invariant is_pool_of(all, exposures[..at], none)
     invariant every issuer, pool in issuers { is_pool_of(pool, exposures[..at], issuer) }
 

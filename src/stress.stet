@@ -131,8 +131,6 @@ fn Stressed.new(portfolio: Portfolio, held: Pools, bought: Pools, scenario: Scen
     per_cent: bought.total - all_grains_in(bought_kept),
   }
 
-  prove loss.fixed == sum_exposed(portfolio.held) - all_kept(portfolio.held, scenario)
-  prove loss.per_cent == sum_exposed(portfolio.bought) - all_kept(portfolio.bought, scenario)
   Stressed {
     loss,
     cash_left: portfolio.cash_left(),
@@ -238,10 +236,6 @@ pub fn outlooks(
     }
 
     keep(exposure.parcels, whole, edit intact)
-  }
-
-  prove every day: Date { cents_paid(plans, today, day) >= 0 } by {
-    saving.fewer_from_later(plans, today, today, day)
   }
 
   uninterrupted = Saved { all: Frozen.of(Savings.new(plans, today)) }

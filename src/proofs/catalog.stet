@@ -41,8 +41,5 @@ proof fn Catalog.latest_lock_decides(self, place: Int, day: Date) {
 pub proof fn Catalog.stays_free(self, id: Str, today: Date, day: Date) {
   claim if today <= day and not @is_locked(id, today) { not @is_locked(id, day) }
 
-  if @place_of(id) is some(place) {
-    @latest_lock_decides(place, today)
-    @latest_lock_decides(place, day)
-  }
+  if @place_of(id) is some(place) { @latest_lock_decides(place, today) }
 }

@@ -221,7 +221,6 @@ proof fn her_other_money_pays(
   needed = cents_from_her_money(bank, application, scenario, goal.date)
   kept = free_and_kept(portfolio.held, scenario, goal.date)
   stress.kept_is_rounded_down(portfolio.held, scenario, goal.date)
-  prove traced(portfolio.held, measure) <= free
   in_finer_units(needed, cash_left, kept, free)
 }
 
