@@ -214,9 +214,9 @@ from another project.
 
 The memory grows with the products that her money reaches, times the dates on which her holdings
 come free. The time grows with the parts of funds that it reaches, times those dates. Locks count as
-one date if no goal falls between them, whether they're on her holdings or on the bank's products, so
-it takes many goals, with locks between them, to be costly. Their number isn't limited. For a saver
-whose fund reaches all 50,000 assets of test/large.py's bank, with two scenarios:
+one date if no goal falls between them, whether they're on her holdings or on the bank's products,
+so it takes many goals, with locks between them, to be costly. Their number isn't limited. For a
+saver whose fund reaches all 50,000 assets of test/large.py's bank, with two scenarios:
 
 | Goals, with a lock before each | Memory | Time |
 |-|-|-|

@@ -1,5 +1,9 @@
 # Reviews
 
+Nothing below is still open. Both bugs are fixed. The owner changed the rules about money that she
+can't sell, spending above her income and issuers that look alike, and kept the program's answers to
+the other questions. README.md and NOTES.md have the rules as they are today.
+
 ## 2027-01-09, after the ticket about sales (4dd9f2c)
 
 One bug was found, in speed. No verdict, range or figure broke the rules in README.md and NOTES.md,

@@ -240,7 +240,8 @@ def income_questions(customer):
         income, spending = exact(income), exact(spending)
         if spending > income:
             questions["spending_above_income"] = (
-                f"You spend {money_text(spending)} a month, but your income is {money_text(income)}."
+                f"You spend {money_text(spending)} a month, "
+                f"but your income is {money_text(income)}."
             )
         left = max(0, income - spending)
         if month := min((each for each in months if months[each] > left), default=None):
