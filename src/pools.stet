@@ -35,8 +35,14 @@ pub fn Pools.new(exposures: [Exposure], scenarios: [Scenario]) -> Pools {
     invariant is_pool_of(all, exposures[..at], none)
     invariant every issuer, pool in issuers { is_pool_of(pool, exposures[..at], issuer) }
 
+    spec before = issuers
     add(exposure, edit all)
     if edit issuers.get(exposure.asset.issuer) is some(pool) { add(exposure, edit pool) }
+
+    // Without this, the proof takes a long search.
+    prove every issuer, pool in issuers { is_pool_of(pool, exposures[..at + 1], issuer) } by {
+      still_stands(pool, before.get(issuer) else pool, exposures[..at + 1], issuer)
+    }
   }
 
   total = exposures.sum(exposure => parcels.total(exposure.parcels))

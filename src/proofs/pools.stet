@@ -53,6 +53,22 @@ spec fn has_gained(pool: Pool, before: Pool, exposure: Exposure) -> Bool {
     }
 }
 
+// An issuer's pool gains the last exposure if it's that issuer's, and otherwise stays as it was.
+proof fn still_stands(pool: Pool, before: Pool, exposures: [Exposure], issuer: Text) {
+  require exposures.size > 0
+
+  spec last = exposures[exposures.size - 1]
+
+  require is_pool_of(before, exposures[..exposures.size - 1], issuer)
+  require if last.asset.issuer == issuer {
+    has_gained(pool, before, last)
+  } else {
+    identical(pool, before)
+  }
+
+  claim is_pool_of(pool, exposures, issuer)
+}
+
 // What the classes keep, and the changes for the issuers that are named, come to what each asset
 // keeps.
 pub proof fn pools_add_up(exposures: [Exposure], scenario: Scenario, day: Date?) {
