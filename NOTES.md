@@ -1,39 +1,30 @@
 # Notes
 
-## Open questions for the owner
-None.
-
 ## Rules that must always hold
-1. Being willing to take risks never gets me an investment whose loss I can't bear.
-2. My exposures, traced through any nesting of funds, add up exactly to the money that I have invested, after any sale.
-3. Money that's locked away beyond a goal's date never counts toward that goal: it counts only if I could sell it on that date.
-4. The same money is never counted toward two goals, or toward a goal and my emergency reserve.
-5. Every amount in the range that I'm given would pass, and no amount outside it would.
-6. I'm never told "suitable" while my answers are missing or contradict each other, and I'm never refused without a reason.
-7. I'm never told "suitable" if more than the bank's negligible share of my purchase, all together, is in classes that I haven't said I know well enough.
-8. I'm never told "suitable" if one of the bank's scenarios would make me sell the purchase, to pay for a goal, before the day that I said I could wait for.
-9. No payment counts toward a goal that's due before it, toward two goals, or in a scenario that stops it.
-10. I'm never told "suitable" while I plan to save more than my income leaves.
-11. The extra saving that I'm told would cover my goals, and a cent less wouldn't.
-12. A sale never changes how much money I have in all: my cash gains, to the cent, what my holdings lose.
-13. I can never sell more than I hold, nor any money that's locked.
-14. I'm never told "suitable" for a purchase that I couldn't sell on the day that I said I could wait for.
-15. One issuer's risk is never split between names that differ only in spacing or capitals.
-16. I'm never told "suitable" while I say that I spend more than I earn.
+1. **Ability.** Being willing to take risks never gets me an investment whose loss I can't bear.
+2. **Exposures.** My exposures, traced through any nesting of funds, add up exactly to the money that I have invested, after any sale.
+3. **Locks.** Locked money is never relied on. Money counts toward a goal only if I could sell it on the goal's date, and I'm never told "suitable" for a purchase that I couldn't sell on the day that I said I could wait for.
+4. **Goals.** No money or payment is ever counted toward two goals, or toward a goal and my emergency reserve. No payment counts toward a goal that's due before it, or in a scenario that stops it.
+5. **Ranges.** Every amount in the range that I'm given would pass, and no amount outside it would.
+6. **Verdict.** I'm never told "suitable" while my answers are missing or contradict each other, and I'm never refused without a reason.
+7. **Knowledge.** I'm never told "suitable" if more than the bank's negligible share of my purchase, all together, is in classes that I haven't said I know well enough.
+8. **Staying invested.** I'm never told "suitable" if one of the bank's scenarios would make me sell the purchase, to pay for a goal, before the day that I said I could wait for.
+9. **Income.** I'm never told "suitable" while I say that I spend more than I earn, or plan to save more than my income leaves.
+10. **Extra saving.** The extra saving that I'm told would cover my goals, and a cent less wouldn't.
+11. **Sales.** I can never sell more than I hold, nor any money that's locked, and my cash gains, to the cent, what my holdings lose.
+12. **Issuers.** One issuer's risk is never split between names that differ only in spacing or capitals.
 
 ## Other rules that a user would notice
-- A goal is paid from the money that she has today, and from her plans' payments after the application's date and on or before its own. Payments are cash and earn nothing. Expected returns never count, and nor does income that's in no plan.
+- Payments are cash and earn nothing. Expected returns never count toward a goal, and nor does income that's in no plan.
 - Saving never pays for the purchase or the cash reserve, and isn't part of "all her money" for any limit. A missed payment is never made up, and isn't a loss in the ability and willingness tests.
 - What her goals and reserve leave is the least, over every goal that isn't past and every scenario, of all her money plus the payments by that goal's date, less all that she needs by then. It's never more than all her money less the reserve, nor below 0.
-- She's asked for her income only if she has some money yet to save, so a plan that has ended, or that pays 0, raises no question. She's asked about her plans once, for the earliest calendar month whose payments to come are more than her income leaves after spending, whatever the scenarios stop.
-- The plan behind `extra_saving` is like any other. If the application is dated January 31, it begins on February 28, and pays on the 28th from then on. She's told the amount even if that plan would be too large to enter.
-- A sale takes from her holdings of that product that are free on the application's date. Her locked holdings of it stay as they are.
+- She's asked about her plans once, for the earliest calendar month whose payments to come are more than her income leaves after spending, whatever the scenarios stop.
+- The plan behind `extra_saving` is like any other. If the application is dated January 31, it begins on February 28, and pays on the 28th from then on.
 - A sale of 0 is accepted for any product that the bank lists, even one that she doesn't hold or that's locked. She may sell and buy the same product, and `minimum_purchase` and `recommended_months` don't apply to a sale.
-- For now, if a goal is uncovered or her loss is unbearable after any sale and before she buys, no purchase is suitable, not even one that adds no risk.
+- If a goal is uncovered or her loss is unbearable after any sale and before she buys, no purchase is suitable, not even one that adds no risk.
 - Cash loses nothing in any scenario, and has no issuer. Holdings pay for the purchase, or count toward the reserve, only as far as her `sale` turns them into cash.
 - A scenario's whole loss applies to every goal, however near or far, and locked money takes the loss too. An issuer's loss applies only where it's worse than its class's.
-- The willingness and concentration tests ignore a scenario, class or issuer that the purchase adds nothing to.
-- An answer that's in question doesn't refuse her: there's no willingness test until those three answers agree, no horizon test without a usable date, and no reserve until she gives her spending. Her plans and her reserve count as she gave them while her income is in question. A past goal is asked about, and not tested.
+- An answer that's in question doesn't refuse her: there's no willingness test until those three answers agree, and no horizon test without a usable date. Her plans and her reserve count as she gave them while her income is in question.
 - Of the purchase's classes that take some knowledge, one is *short* if her answer is below what it takes, and *unanswered* if she gave none. If the short ones together are more than the bank's `negligible_share`, it's unsuitable, and each is named, however small. If the short and the unanswered together are more than that share, she's asked about each unanswered one. A class that the purchase has 0% of is never named.
 - For a goal before her horizon, her other free money is the cash that's left, what a scenario leaves of the holdings that are free on its date, and the payments by then that it doesn't stop. If that falls short, she gets one question for the goal. It names the scenario that leaves her least, or the first listed of those that tie, and names none if no scenario takes any of that money. Stopping a payment counts as taking some.
 - A month from the 31st ends on the last day of a shorter month, so January 31 to February 28 is one month.
