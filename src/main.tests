@@ -1,13 +1,9 @@
 // These tests run the real main on a simulated machine, on the files in examples/.
 import server/scenarios { CommandResult, run_command, start_command }
+import ./examples { application_json, bank_json }
 
-const bank_file: [u8] = embed "../examples/bank.json"
-const application_file: [u8] = embed "../examples/application.json"
-
-// Runs a scene with the files `bank` and `application`, after replacing some text in them.
-fn with_edit(before: Str, after: Str, scene: fn()) {
-  bank = bank_file.utf8_lossy().replace(before, after)
-  application = application_file.utf8_lossy().replace(before, after)
+// Runs a scene with the files `bank` and `application`.
+fn with_files(bank: [u8], application: [u8], scene: fn()) {
   scenarios.run(
     main,
     autostart: false,
@@ -16,7 +12,12 @@ fn with_edit(before: Str, after: Str, scene: fn()) {
   )
 }
 
-fn with_examples(scene: fn()) { with_edit("Acme", "Acme", scene) }
+fn with_examples(scene: fn()) { with_files(bank_json, application_json, scene) }
+
+// Replaces some text in both examples.
+fn with_edit(before: Str, after: Str, scene: fn()) {
+  with_files(bank_json.replace(before, after), application_json.replace(before, after), scene)
+}
 
 test "an adventurous customer can't risk the house deposit that she needs in three years"
     with scenarios {
