@@ -1,6 +1,10 @@
 // These tests run the real main on a simulated machine, on the files in examples/.
 import server/scenarios { CommandResult, run_command, start_command }
-import ./examples { application_json, bank_json }
+import ./examples { application_json, bank_json, example_application, example_terms }
+import ./goals { Goal }
+import ./money { max_amount }
+import ./sale { Sale }
+import ./samples { asset, date, fund }
 
 // Runs a scene with the files `bank` and `application`.
 fn with_files(bank: [u8], application: [u8], scene: fn()) {
@@ -79,11 +83,13 @@ test "contradictory answers need clarification" with scenarios {
   })
 }
 
+fn expect_bad_input(message: Str) {
+  expect run_command("bank application")
+    == CommandResult { exit_code: 2, stderr: "suitability: {message}\n" }
+}
+
 fn expect_refused(before: Str, after: Str, message: Str) {
-  with_edit(before, after, () => {
-    expect run_command("bank application")
-      == CommandResult { exit_code: 2, stderr: "suitability: {message}\n" }
-  })
+  with_edit(before, after, () => expect_bad_input(message))
 }
 
 test "bad terms get no verdict" with scenarios {
@@ -113,6 +119,28 @@ test "a bad value in the terms is reported with the product that it's in" with s
   )
 }
 
+fn expect_terms_refused(terms: Terms, message: Str) {
+  with_files(json.encode(terms), application_json, () => expect_bad_input("bank: {message}"))
+}
+
+test "a bank's faults are reported in order: scenarios, classes, issuers and funds" with scenarios {
+  var terms = example_terms()
+  terms.scenarios = []
+  terms.products["bullion"] = asset("gold", "Mint")
+  terms.criteria.issuer_exceptions["Nobody"] = 50
+  terms.products["broken"] = fund([("typo", 100)])
+  expect_terms_refused(terms, "there has to be at least one loss scenario")
+
+  terms.scenarios = example_terms().scenarios
+  expect_terms_refused(terms, "the criteria don't list the class gold")
+
+  _ = terms.products.swap_remove("bullion")
+  expect_terms_refused(terms, "no product has the issuer Nobody")
+
+  _ = terms.criteria.issuer_exceptions.swap_remove("Nobody")
+  expect_terms_refused(terms, "fund broken holds typo, which isn't among the products")
+}
+
 test "a bad application gets no verdict" with scenarios {
   expect_refused(
     `"product": "balanced"`,
@@ -134,6 +162,32 @@ test "a bad application gets no verdict" with scenarios {
     `"locked_until": "2050`,
     `"locked": "2050`,
     `application: "customer.holdings[1].locked": line 8: the name at column 50 isn't allowed here. Did you mean locked_until?`,
+  )
+}
+
+fn expect_application_refused(application: Application, message: Str) {
+  with_files(bank_json, json.encode(application), () => expect_bad_input("application: {message}"))
+}
+
+test "an application's faults are reported in order: goals, sale and money" with scenarios {
+  var application = example_application()
+  application.customer.goals.push(Goal {
+    name: "all",
+    date: date("2040-01-01"),
+    amount: max_amount,
+  })
+
+  application.sale = Sale { product: "gold", amount: 1 }
+  application.customer.cash = max_amount
+  expect_application_refused(application, "the goals add up to more than 10,000,000,000,000.00")
+
+  _ = application.customer.goals.pop()
+  expect_application_refused(application, "gold isn't among the bank's products")
+
+  application.sale = none
+  expect_application_refused(
+    application,
+    "the cash and holdings add up to more than 10,000,000,000,000.00",
   )
 }
 

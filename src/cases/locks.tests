@@ -3,6 +3,7 @@ import /src/examples { codes, example_application, example_terms, messages, repo
 import /src/limits { Range }
 import /src/money { Percent }
 import /src/portfolio { Holding }
+import /src/questionnaire { Experience }
 import /src/report { Report }
 import /src/samples { date, fund }
 import /src/suitability { Application }
@@ -73,4 +74,30 @@ test "the negligible share doesn't excuse a lock past her horizon" {
   application.customer.questionnaire.invest_until = date("2035-01-01")
   patient = report_with_offices(0.5, application)
   expect patient.verdict == :suitable and patient.passing == Range { min: 0.01, max: 44_000 }
+}
+
+test "she's told the later of the purchase's own lock and the one inside it" {
+  (own, latest) = each(("2031-01-01", "2035-01-01"), ("2040-01-01", "2040-01-01"))
+  var application = example_application()
+  application.purchase = Holding { product: "retirement", amount: 2000, locked_until: date(own) }
+  edit customer = application.customer
+  customer.goals = []
+  customer.questionnaire.experience["property"] = Experience { knowledge: :experienced, trades: 5 }
+  report = report_on(application)
+  expect report.verdict == :unsuitable
+  expect messages(report.against + report.to_clarify)
+    == ["Money in the purchase is locked until {latest}, and you may need it on 2030-01-09."]
+}
+
+test "a lock until the calendar's last day frees her money for a goal on that day, and no sooner" {
+  var application = example_application()
+  application.customer.holdings[1].locked_until = date("9999-12-31")
+  application.customer.goals[0].date = date("9999-12-31")
+  report = report_on(application)
+  expect report.verdict == :suitable and report.passing == up_to(23_793.10)
+
+  application.customer.goals[0].date = date("9999-12-30")
+  sooner = report_on(application)
+  expect sooner.verdict == :unsuitable and codes(sooner.against) == ["goal", "goal"]
+  expect sooner.passing == up_to(12_931.03) and sooner.extra_saving == 0.03
 }

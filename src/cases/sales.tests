@@ -1,11 +1,13 @@
 // The owner's cases about a sale that pays for the purchase.
-import /src/examples { codes, example_application, example_switch, messages, report_on, up_to }
+import /src/examples {
+  codes, earner, example_application, example_switch, messages, report_on, stopping_terms, up_to,
+}
 import /src/limits { Range }
 import /src/money { Amount, Money }
 import /src/portfolio { Holding, PortfolioError }
 import /src/report { Report }
 import /src/sale { Sale }
-import /src/samples { date }
+import /src/samples { date, plan_of }
 import /src/suitability { Application }
 import /src/wording { Reason }
 
@@ -89,4 +91,16 @@ test "a switch that's too small to cure her is refused" {
   expect report.verdict == :unsuitable and report.passing is none and report.not_ruled_out is none
   expect messages(report.against + report.to_clarify)
     == [`In "market crash" you would lose 18,500.00, and you can bear 15,000.00.`]
+}
+
+test "her sale and the payments that a crash doesn't stop count toward a goal together" {
+  var application = earner(3000, [plan_of(20)])
+  application.customer.holdings[1].locked_until = none
+  application.sale = Sale { product: "world-shares", amount: 2000 }
+  report = report_on(application, stopping_terms)
+  expect report.verdict == :unsuitable and report.passing == up_to(18_103.44)
+  expect report.extra_saving == 18.34
+  expect messages(report.against + report.to_clarify) == [
+    `By "house deposit" you need 39,000.00 for your goals and reserve. After "market crash" you would have 38,450.00 that isn't locked. That includes 600.00 that you have yet to save.`,
+  ]
 }
