@@ -2,16 +2,13 @@
 """Runs the built program on a large bank and on very deep nesting, and checks its sums, its range,
 its time and its memory."""
 import json
-import os
 import random
-import resource
-import subprocess
-import time
 from collections import Counter
 from decimal import Decimal
-from pathlib import Path
+from math import inf
 
-EXAMPLES = Path(__file__).resolve().parent.parent / "examples"
+from harness import command_for, example_application, example_bank, measure
+
 CLASSES = ["bond", "equity", "property"]
 rng = random.Random(1)
 
@@ -47,26 +44,38 @@ def deep_products():
     return products
 
 
-def run(*options):
-    command = [os.environ["PROGRAM"], "bank.json", "application.json", "--json", *options]
-    done = subprocess.run(command, capture_output=True, text=True, timeout=120)
-    assert done.stderr == "", done.stderr
-    return json.loads(done.stdout, parse_float=Decimal)
-
-
-def check(name, products, sale=None):
-    bank = json.loads((EXAMPLES / "bank.json").read_text())
-    bank["products"] = products
-    bank["criteria"].update(issuer_exceptions={}, max_issuer_share=100)
-    bank["scenarios"] = [
+def random_scenarios():
+    return [
         {"name": f"s{n}", "class_losses": {each: rng.randrange(60) for each in CLASSES}}
         for n in range(30)
     ]
 
+
+def buying_the_top_fund(products):
+    """Returns a bank with the example's first two scenarios, and the example application."""
+    bank, application = example_bank(), example_application()
+    bank.update(products=products, scenarios=bank["scenarios"][:2])
+    bank["criteria"].update(issuer_exceptions={}, max_issuer_share=100)
+    application["purchase"]["product"] = list(products)[-1]
+    return bank, application
+
+
+def report_from(command, seconds=inf, gigabytes=inf):
+    """Returns the report, once it has checked this run against the limits."""
+    done = measure([*command, "--json"])
+    assert done.stderr == "", done.stderr
+    assert done.seconds < seconds, f"it took {done.seconds:.1f} s, and has {seconds} s"
+    assert done.gigabytes < gigabytes, f"it took {done.gigabytes:.2f} GB, and has {gigabytes} GB"
+    return json.loads(done.stdout, parse_float=Decimal)
+
+
+def check_sums_and_range(products, scenarios, sold=0):
+    """She has the top 200 funds and 50 goals, and may sell some of the fund that she buys."""
+    bank, application = buying_the_top_fund(products)
+    bank["scenarios"] = scenarios
     top_funds = list(products)[-200:]
-    application = json.loads((EXAMPLES / "application.json").read_text())
-    application["purchase"] = {"product": top_funds[-1], "amount": 1_000_000_000_000}
-    application["sale"] = sale
+    application["purchase"]["amount"] = 1_000_000_000_000
+    application["sale"] = {"product": top_funds[-1], "amount": sold} if sold else None
     customer = application["customer"]
     customer["cash"] = 8_000_000_000_000
     customer["holdings"] = [{"product": each, "amount": 10_000_000_000} for each in top_funds]
@@ -79,69 +88,41 @@ def check(name, products, sale=None):
         experience={each: {"knowledge": "experienced", "trades": 9} for each in CLASSES},
     )
 
-    Path("bank.json").write_text(json.dumps(bank))
-    Path("application.json").write_text(json.dumps(application))
-    start = time.monotonic()
-    report = run()
-    print(f"{name}: {time.monotonic() - start:.1f} s")
-
-    sold = sale["amount"] if sale else 0
+    command = command_for(bank, application)
+    report = report_from(command)
     for rows in report["exposures"].values():
         assert sum(row["held"] for row in rows) == 2_000_000_000_000 - sold
         assert sum(row["added"] for row in rows) == 1_000_000_000_000
 
     most = report["passing"]["max"]
-    assert run("--amount", str(most))["verdict"] == "suitable"
-    assert run("--amount", str(most + Decimal("0.01")))["verdict"] == "unsuitable"
-
-
-def buying_the_top_fund(products):
-    """Returns a bank with the example's first two scenarios, and the example application."""
-    bank = json.loads((EXAMPLES / "bank.json").read_text())
-    bank.update(products=products, scenarios=bank["scenarios"][:2])
-    bank["criteria"].update(issuer_exceptions={}, max_issuer_share=100)
-    application = json.loads((EXAMPLES / "application.json").read_text())
-    application["purchase"]["product"] = "f4-0"
-    return bank, application
-
-
-def report_within(seconds, bank, application):
-    """The limit is on processor time, so that a busy machine doesn't matter."""
-    Path("bank.json").write_text(json.dumps(bank))
-    Path("application.json").write_text(json.dumps(application))
-    before = sum(resource.getrusage(resource.RUSAGE_CHILDREN)[:2])
-    report = run()
-    taken = sum(resource.getrusage(resource.RUSAGE_CHILDREN)[:2]) - before
-    assert taken < seconds, f"it took {taken:.1f} s, and has {seconds} s"
-    return report
-
-
-def expect_memory_below(gigabytes):
-    """This covers every run so far, so the checks with the lowest limits have to come first."""
-    most = resource.getrusage(resource.RUSAGE_CHILDREN).ru_maxrss * 1024 / 10**9
-    assert most < gigabytes, f"it took {most:.2f} GB, and has {gigabytes} GB"
+    for amount, verdict in [(most, "suitable"), (most + Decimal("0.01"), "unsuitable")]:
+        assert report_from([*command, "--amount", str(amount)])["verdict"] == verdict
 
 
 def check_many_scenarios(products):
     """She has one fund and one goal, and the bank has thousands of scenarios."""
     bank, application = buying_the_top_fund(products)
+
+    def report():
+        return report_from(command_for(bank, application), seconds=10, gigabytes=1)
+
     customer = application["customer"]
     customer["holdings"] = [{"product": "f4-0", "amount": 25_000}]
     customer["goals"][0]["date"] = customer["questionnaire"]["invest_until"] = "2035-01-01"
-    report = report_within(10, bank, application)
-    assert [reason["message"] for reason in report["against"]] == [
+    with_two = report()
+    assert [reason["message"] for reason in with_two["against"]] == [
         "You would have 14,982.33 in property, and the bank's limit for you is 13,000.00."
     ]
 
-    acme_fails = json.loads((EXAMPLES / "bank.json").read_text())["scenarios"][2]
+    acme_fails = example_bank()["scenarios"][2]
     bank["scenarios"] += [{**acme_fails, "issuer_losses": {f"i{n}": 80}} for n in range(9000)]
-    assert report_within(10, bank, application) == report
+    assert report() == with_two
 
     bank["scenarios"] = [
         {"name": f"s{n}", "class_losses": {"equity": n % 100, "bond": n // 100, "property": 30}}
         for n in range(10_000)
     ]
-    codes = Counter(reason["code"] for reason in report_within(10, bank, application)["against"])
+    codes = Counter(reason["code"] for reason in report()["against"])
     assert codes == {"bearable_loss": 7505, "goal": 1540, "tolerated_loss": 78, "class_share": 1}
 
 
@@ -152,18 +133,18 @@ def check_fixed_terms(products):
     days = [f"{2035 + n // 12}-{n % 12 + 1:02}-01" for n in range(360)]
     series = {day: {"contents": {"fund": {"f4-0": 100}}, "locked_until": day} for day in days}
     bank["products"] = {**products, **series}
-    customer = application["customer"]
-    customer["goals"] = []
-    customer["holdings"] = [{"product": "f4-0", "amount": 100, "locked_until": day} for day in days]
-    report = report_within(5, bank, application)
 
-    customer["holdings"] = [{"product": day, "amount": 100} for day in days]
-    assert report_within(5, bank, application) == report
-    expect_memory_below(0.4)
+    def report_with(holdings):
+        application["customer"].update(goals=[], holdings=holdings)
+        return report_from(command_for(bank, application), seconds=5, gigabytes=0.4)
+
+    on_holdings = [{"product": "f4-0", "amount": 100, "locked_until": day} for day in days]
+    on_products = [{"product": day, "amount": 100} for day in days]
+    assert report_with(on_holdings) == report_with(on_products)
 
 
-def check_saver(products):
-    """She has 120 locked payments into the top fund, with a goal after each."""
+def check_a_goal_after_each_lock(products):
+    """She has 120 locked holdings of the top fund, with a goal after each."""
     bank, application = buying_the_top_fund(products)
     months = [f"{2035 + n // 12}-{n % 12 + 1:02}" for n in range(120)]
     application["customer"].update(
@@ -171,9 +152,7 @@ def check_saver(products):
         goals=[{"name": m, "date": f"{m}-15", "amount": 100} for m in months],
     )
 
-    Path("bank.json").write_text(json.dumps(bank))
-    Path("application.json").write_text(json.dumps(application))
-    report = run()
+    report = report_from(command_for(bank, application), gigabytes=1)
     assert report["verdict"] == "unsuitable"
     assert report["passing"] is None and report["not_ruled_out"] is None
     assert [reason["message"] for reason in report["against"] + report["to_clarify"]] == [
@@ -185,14 +164,15 @@ def check_saver(products):
         'By "2044-12" you need 18,000.00 for your goals and reserve. '
         'After "market crash" you would have 43,467.79 that isn\'t locked.'
     )
-    expect_memory_below(1)
 
 
-wide = wide_products()
-check_fixed_terms(wide)
+# The figures above depend on what's drawn. It's all drawn first, so the checks run in any order.
+wide, wide_scenarios = wide_products(), random_scenarios()
+deep, deep_scenarios, sale_scenarios = deep_products(), random_scenarios(), random_scenarios()
+
+check_sums_and_range(wide, wide_scenarios)
+check_sums_and_range(deep, deep_scenarios)
+check_sums_and_range(deep, sale_scenarios, sold=9_000_000_000)
 check_many_scenarios(wide)
-check_saver(wide)
-check("wide", wide)
-deep = deep_products()
-check("deep", deep)
-check("deep, with a sale", deep, {"product": list(deep)[-1], "amount": 9_000_000_000})
+check_fixed_terms(wide)
+check_a_goal_after_each_lock(wide)

@@ -5,19 +5,11 @@ It draws banks in which many funds share their parts, and several ways for money
 many dates. Each is compared with the sum of two smaller jobs: the same funds with no locks, and the
 same locks with one route to each product.
 """
-import json
-import os
 import random
-import subprocess
-from datetime import date, timedelta
-from pathlib import Path
 
-EXAMPLES = Path(__file__).resolve().parent.parent / "examples"
+from harness import command_for, day, example_application, example_bank, measure
+
 rng = random.Random(1)
-
-
-def day(days_from_now):
-    return str(date(2027, 1, 9) + timedelta(days_from_now))
 
 
 def fund(parts, locked_until=None):
@@ -27,7 +19,7 @@ def fund(parts, locked_until=None):
 
 def megabytes(locks, locks_are_hers, shares_funds, route_count):
     """Returns the peak memory for money that reaches each of 1,000 products by some routes."""
-    bank = json.loads((EXAMPLES / "bank.json").read_text())
+    bank = example_bank()
     products = bank["products"]
     parts = [f"p{n}" for n in range(1000)]
     products.update(dict.fromkeys(parts, fund(["acme"]) if shares_funds else products["acme"]))
@@ -35,23 +27,22 @@ def megabytes(locks, locks_are_hers, shares_funds, route_count):
     products.update({id: fund(rng.sample(parts, len(parts))) for id in routes})
     products["all"] = fund(routes)
 
-    application = json.loads((EXAMPLES / "application.json").read_text())
+    application = example_application()
     customer = application["customer"]
     customer["goals"] = [{"name": "goal", "date": day(2 * n), "amount": 1} for n in range(200)]
     if locks_are_hers:
-        customer["holdings"] = [{"product": "all", "amount": 1, "locked_until": end} for end in locks]
+        customer["holdings"] = [
+            {"product": "all", "amount": 1, "locked_until": end} for end in locks
+        ]
     else:
         series = {f"s{n}": fund(["all"], end) for n, end in enumerate(locks)}
         products.update(series, ladder=fund(series))
         customer["holdings"] = [{"product": id, "amount": 100} for id in ["ladder", *series]]
         application["purchase"]["product"] = "ladder"
 
-    Path("bank.json").write_text(json.dumps(bank))
-    Path("application.json").write_text(json.dumps(application))
-    command = [os.environ["PROGRAM"], "bank.json", "application.json"]
-    with subprocess.Popen(command, stdout=subprocess.PIPE) as child:
-        assert b"Amounts that would pass" in child.stdout.read()
-        return os.wait4(child.pid, 0)[2].ru_maxrss / 1024
+    done = measure(command_for(bank, application))
+    assert "Amounts that would pass" in done.stdout, done.stderr
+    return done.gigabytes * 1000
 
 
 failures = []
@@ -63,6 +54,7 @@ for locks_are_hers in [True, False]:
         apart = megabytes([None], *shape, route_count) + megabytes(locks, *shape, 1)
         together = megabytes(locks, *shape, route_count)
         if together > 2 * apart:
-            failures.append(f"{shape}, {route_count} routes: {together:.0f} MB, against {apart:.0f}")
+            name = f"{shape}, {route_count} routes"
+            failures.append(f"{name}: {together:.0f} MB, against {apart:.0f}")
 
 assert not failures, "\n".join(failures)

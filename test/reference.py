@@ -7,14 +7,13 @@ too.
 """
 import calendar
 import json
-import os
 import random
-import subprocess
 from bisect import bisect_right
 from collections import Counter
 from fractions import Fraction
 from functools import cache
-from pathlib import Path
+
+from harness import command_for, run
 
 TODAY = "2027-01-31"
 DATES = ["2027-01-30", TODAY, "2028-02-29", "2030-01-31", "2030-02-01", "2035-01-01", "9999-12-31"]
@@ -388,16 +387,13 @@ def verdict(against, unclear):
     return "unsuitable" if against else "needs_clarification" if unclear else "suitable"
 
 
-def run(bank, application):
-    Path("bank.json").write_text(json.dumps(bank))
-    Path("application.json").write_text(json.dumps(application))
-    command = [os.environ["PROGRAM"], "bank.json", "application.json", "--json"]
-    return subprocess.run(command, capture_output=True, text=True, timeout=60)
+def assess(bank, application):
+    return run(command_for(bank, application, "--json"), timeout=60)
 
 
 def check(bank, application):
     """Returns the verdict, the reasons' codes and the kind of extra saving, once checked."""
-    done = run(bank, application)
+    done = assess(bank, application)
     assert done.stderr == "", done.stderr
     report = json.loads(done.stdout, parse_float=Fraction)
 
@@ -470,7 +466,7 @@ def check_sale(bank, application):
         else:
             kept.append(each)
 
-    done = run(bank, application)
+    done = assess(bank, application)
     if amount > free:
         assert (done.returncode, done.stdout) == (2, ""), done
         assert f"only {money_text(free)} of {product} can be sold" in done.stderr, done.stderr
@@ -480,7 +476,7 @@ def check_sale(bank, application):
     customer = {**customer, "cash": float(exact(customer["cash"]) + amount), "holdings": kept}
     by_hand = {"date": TODAY, "customer": customer, "purchase": application["purchase"]}
     check(bank, by_hand)
-    expected = run(bank, by_hand)
+    expected = assess(bank, by_hand)
     assert (done.returncode, done.stdout, done.stderr) == (expected.returncode, expected.stdout, "")
     return json.loads(done.stdout)["verdict"] if amount else "nothing sold"
 
