@@ -6,9 +6,9 @@ pub module
 
 import ./src/bank as banks
 import ./src/catalog
-import ./src/fit
 import ./src/goals
 import ./src/limits
+import ./src/mismatch
 import ./src/money
 import ./src/portfolio
 import ./src/questionnaire
@@ -64,7 +64,7 @@ pub type Knowledge = banks.Knowledge
 // What she's told.
 pub type Assessment = suitability.Assessment
 pub type Verdict = review.Verdict
-pub type Mismatch = fit.Mismatch
+pub type Mismatch = mismatch.Mismatch
 pub type Measurement = limits.Measurement
 pub type Check = limits.Check
 pub type Question = questionnaire.Question

@@ -4,7 +4,7 @@ part proofs/extra_saving
 import time { Date }
 import ./ability { Needs, cents_to_find }
 import ./bank { Scenario }
-import ./fit
+import ./horizon { can_wait_until }
 import ./limits { Line }
 import ./money { Amount, Money, grains_per_cent, to_grains }
 import ./portfolio { Portfolio }

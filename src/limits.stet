@@ -57,6 +57,10 @@ pub fn Limit.holds(self, amount: Amount) -> Bool {
   @figure.at(amount) <= @bound.at(amount)
 }
 
+// A purchase isn't blamed for an excess that it doesn't add to. Otherwise someone who holds too
+// much of one company could buy nothing else.
+pub fn is_added_to(limit: Limit) -> Bool { limit.figure.per_cent > 0 }
+
 // A limit's two sides for one amount, in cents, and the part of the bound that she has yet to save.
 pub data Measurement { check: Check, figure: Money, bound: Money, saved: Money = 0 }
 

@@ -6,7 +6,7 @@ import ./catalog { Asset, Catalog, Entry }
 import ./money { Grains, whole }
 import ./parcels { Parcel, Pile, has_rising_dates, merge, sum_free_by, sum_of }
 import ./shares {
-  Measure, full_share, is_within, per_millionth, rounding_allowance, roundings_in, share_of, traced,
+  Measure, full_share, is_within, rounding_allowance, roundings_in, share_of, traced,
 }
 
 // Money in one of the catalog's products. Its date allows for every lock on it or inside it.

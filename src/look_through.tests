@@ -1,5 +1,5 @@
 import ./catalog { Product }
-import ./money { Grains, Percent }
+import ./money { Percent }
 import ./parcels { RunningTotals, after_lock, has_ended, total }
 import ./samples { asset, date, fund, today }
 

@@ -7,7 +7,7 @@ import ./look_through {
   Exposure, Stake, are_in_catalog, exposed_free_by, stake_free_by, stake_share, sum_exposed,
   trace_stakes,
 }
-import ./money { Amount, Grains, Money, Percent, grains_per_cent, max_amount, to_grains }
+import ./money { Amount, Grains, Money, Percent, grains_per_cent, max_amount, to_grains, whole }
 import ./parcels { Parcel, after_lock, is_locked_beyond, last_date, later_lock, sum_of, total }
 import ./shares { Measure, full_share, group_name, is_within, rounding_allowance, share_of, traced }
 
@@ -212,6 +212,10 @@ fn trace_holdings(catalog: Catalog, today: Date, holdings: [Holding]) -> List<Ex
 }
 
 pub fn Portfolio.cash_left(self) -> Line { Line.constant(@cash).minus(purchase_amount) }
+
+pub spec fn is_at_most(grains: Int, share: Percent, portfolio: Portfolio) -> Bool {
+  grains <= portfolio.wealth.units * share.units / whole * grains_per_cent
+}
 
 // Returns a share of all her money, rounded down to a cent.
 pub fn Portfolio.share_of_wealth(self, share: Percent) -> Money {

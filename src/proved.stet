@@ -7,8 +7,8 @@ import time { Date, YearMonth }
 import ./ability
 import ./bank { Bank, Scenario }
 import ./extra_saving
-import ./fit
 import ./goals { Goal }
+import ./knowledge
 import ./limits { includes }
 import ./look_through { Exposure }
 import ./money { Amount, grains_per_cent, whole }

@@ -212,7 +212,7 @@ spec fn has_clear_answers(bank: Bank, application: Application, portfolio: Portf
     and answers.bearable_loss is some(bearable)
     and is_spare(bearable, bank, application, portfolio.wealth)
     and can_save(answers, customer.saving_plans, date)
-    and fit.has_stated_knowledge(portfolio, bank.criteria, answers)
+    and knowledge.has_stated_knowledge(portfolio, bank.criteria, answers)
     and answers.invest_until is some(horizon)
     and every goal in customer.goals {
       goal.date >= horizon or every scenario in bank.scenarios {

@@ -3,17 +3,21 @@
 import time { Date }
 import ./ability { Needs, can_bear, can_spare, covers_every_goal }
 import ./bank { Bank }
-import ./fit { Mismatch }
+import ./concentration { concentration_limits, is_diversified }
 import ./goals { Goal }
+import ./horizon { can_wait_until, ends_by, horizon_limits, horizon_mismatches }
+import ./knowledge { has_stated_knowledge, knowledge_mismatches, knowledge_questions, knows_enough }
 import ./limits {
   Limit, Line, Range, are_met, are_met_for_goals, includes, is_about_a_goal, purchase_amount,
   range_meeting,
 }
+import ./mismatch { Mismatch }
 import ./money { Amount }
 import ./portfolio { Holding, Portfolio }
 import ./questionnaire { Question, Questionnaire, can_save, is_clear, is_consistent }
 import ./saving { SavingPlan }
 import ./stress { applies_to }
+import ./willingness { is_tolerated, tolerance_limits }
 
 // Her holdings and goals have no defaults, since one that was forgotten would let too much pass.
 pub data Customer {
@@ -57,14 +61,14 @@ pub spec fn fits(
   product = bank.catalog.find(product_id) else return false
   amount > 0
     and amount >= product.minimum_purchase
-    and fit.is_diversified(portfolio, criteria, amount)
-    and fit.knows_enough(portfolio, criteria, answers)
+    and is_diversified(portfolio, criteria, amount)
+    and knows_enough(portfolio, criteria, answers)
     and (if is_consistent(answers.willingness, criteria.profiles)
         and answers.willingness.tolerated_loss is some(tolerated) {
-          fit.is_tolerated(portfolio, bank.scenarios, tolerated, amount)
+          is_tolerated(portfolio, bank.scenarios, tolerated, amount)
         })
     and (if answers.invest_until is some(horizon) and horizon >= today {
-      fit.ends_by(horizon, portfolio, product, today)
+      ends_by(horizon, portfolio, product, today)
     })
 }
 
@@ -88,12 +92,12 @@ pub fn Review.new(
       and (bearable == 0
         or can_spare(bearable.units, portfolio.wealth, customer.needs(bank, today), bank.scenarios))
       and can_save(customer.questionnaire, customer.saving_plans, today)
-      and fit.has_stated_knowledge(portfolio, bank.criteria, customer.questionnaire))
+      and has_stated_knowledge(portfolio, bank.criteria, customer.questionnaire))
 
   claim every amount: Amount {
     are_met(result.doubts, amount)
       == if customer.questionnaire.invest_until is some(horizon) {
-        fit.can_wait_until(horizon, portfolio, customer.needs(bank, today), bank.scenarios, amount)
+        can_wait_until(horizon, portfolio, customer.needs(bank, today), bank.scenarios, amount)
       } else {
         true
       }
@@ -116,15 +120,15 @@ pub fn Review.new(
     Limit { check: :minimum_purchase, figure: minimum, bound: purchase_amount },
   ]
   if answers.willingness.settled_loss(criteria.profiles) is some(tolerated) {
-    others.append(fit.tolerance_limits(portfolio, bank.scenarios, tolerated))
+    others.append(tolerance_limits(portfolio, bank.scenarios, tolerated))
   }
 
-  others.append(fit.concentration_limits(portfolio, criteria))
+  others.append(concentration_limits(portfolio, criteria))
 
-  var mismatches = fit.knowledge_mismatches(portfolio, criteria, answers), doubts = List<Limit>()
+  var mismatches = knowledge_mismatches(portfolio, criteria, answers), doubts = List<Limit>()
   if answers.horizon(today) is some(horizon) {
-    mismatches.append(fit.horizon_mismatches(portfolio, product, today, horizon))
-    doubts = fit.horizon_limits(portfolio, needs, bank.scenarios, horizon)
+    mismatches.append(horizon_mismatches(portfolio, product, today, horizon))
+    doubts = horizon_limits(portfolio, needs, bank.scenarios, horizon)
   }
 
   spare = ability.spare(portfolio.wealth, needs, bank.scenarios)
@@ -133,7 +137,7 @@ pub fn Review.new(
     limits: ability.limits_for(portfolio, needs, bank.scenarios) + others,
     questions: answers.questions(criteria, today, customer.goals, spare)
       + answers.saving_questions(customer.saving_plans, today)
-      + fit.knowledge_questions(portfolio, criteria, answers),
+      + knowledge_questions(portfolio, criteria, answers),
     doubts,
   }
 }

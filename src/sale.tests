@@ -1,5 +1,4 @@
 import ./bank { Bank }
-import ./money { max_amount }
 import ./samples { date, sample_terms, today }
 
 fn after_selling(sale: Sale, cash: Amount, holdings: [Holding]) -> (Amount, List<Amount>) {

@@ -2,6 +2,7 @@
 import time { Date }
 import ./bank { Bank, ClassCriteria, Criteria, Profile, Profiles, Scenario, Terms }
 import ./catalog { Asset, Product }
+import ./limits { Limit, range_meeting }
 import ./money { Amount, Percent }
 import ./portfolio { Holding, Portfolio }
 import ./questionnaire { Experience, Questionnaire, Willingness }
@@ -70,6 +71,13 @@ pub fn sample_portfolio(cash: Amount, holdings: [Holding], product: Str) -> Port
   catalog = Bank.new(sample_terms()).catalog
   Portfolio.new(catalog, today, cash, holdings, Holding { product, amount: 0.01 })
 }
+
+// The same, with 10,000 in cash.
+pub fn buying(product: Str, holdings: [Holding] = []) -> Portfolio {
+  sample_portfolio(10_000, holdings, product)
+}
+
+pub fn most_allowed(found: [Limit]) -> Amount? { range_meeting(found)?.max }
 
 // Answers that raise no question for a customer with 10,000 and no goals.
 pub fn sample_answers() -> Questionnaire {

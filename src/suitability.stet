@@ -3,9 +3,9 @@ import json { Json }
 import time { Date }
 import ./bank { Bank }
 import ./extra_saving
-import ./fit { Mismatch }
 import ./goals
 import ./limits { Limit, Measurement, Range, are_met, are_met_for_goals, is_about_a_goal }
+import ./mismatch { Mismatch }
 import ./money { Amount, Money, max_amount }
 import ./portfolio { Holding, Portfolio, Row, are_known, with_locks_at_goals }
 import ./questionnaire { Question }

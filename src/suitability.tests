@@ -1,6 +1,6 @@
 import ./bank { ClassCriteria, MonthCount }
 import ./goals { Goal }
-import ./money { Money, Percent }
+import ./money { Percent }
 import ./questionnaire { Experience }
 import ./samples { asset, date, fund, plan_of, sample_customer, sample_terms, today }
 

@@ -1,6 +1,6 @@
 // Puts each reason into words for the customer, with a code for programs.
-import ./fit { Mismatch }
 import ./limits { Measurement }
+import ./mismatch { Mismatch }
 import ./money { Money, Percent }
 import ./questionnaire { Question, Topic }
 

@@ -12,7 +12,7 @@ pub proof fn none_is_needed(
   claim would_cover(0, portfolio, needs, horizon, scenarios, amount)
     == ((every scenario in scenarios {
       ability.covers_every_goal(portfolio, needs, scenario, amount)
-    }) and if horizon is some(end) { fit.can_wait_until(end, portfolio, needs, scenarios, amount) })
+    }) and if horizon is some(end) { can_wait_until(end, portfolio, needs, scenarios, amount) })
 
   claim every monthly: Int {
     if monthly >= 0 and would_cover(0, portfolio, needs, horizon, scenarios, amount) {

@@ -241,8 +241,8 @@ proof fn unknown_is_short_or_unanswered(
 
   claim traced(bought, Measure { selection: :in_classes(classes) })
     <= (
-      fit.grains_short(bought, bank.criteria, answers)
-        + fit.grains_unanswered(bought, bank.criteria, answers)
+      knowledge.grains_short(bought, bank.criteria, answers)
+        + knowledge.grains_unanswered(bought, bank.criteria, answers)
     ) * full_share()
 
   if bought.size > 0 {
@@ -263,8 +263,8 @@ proof fn unknown_classes_are_negligible(
 
   require is_her_money(portfolio, bank, application)
   require every class in classes { not has_said_she_knows(bank, application, class) }
-  require fit.knows_enough(portfolio, bank.criteria, answers)
-  require fit.has_stated_knowledge(portfolio, bank.criteria, answers)
+  require knowledge.knows_enough(portfolio, bank.criteria, answers)
+  require knowledge.has_stated_knowledge(portfolio, bank.criteria, answers)
 
   claim (in_purchase(bank, application, measure) - purchase_allowance(bank, application)) * whole
     <= amount * one_cent() * share

@@ -1,0 +1,42 @@
+// Whether a purchase keeps a customer's losses within what she's willing to take.
+import ./bank { Scenario }
+import ./limits { Limit, Line, are_met, is_about_a_goal, is_added_to }
+import ./money { Amount, Percent }
+import ./portfolio { Portfolio, is_at_most }
+import ./stress { applies_to, lost_in }
+
+// She's willing to take her loss in each scenario where the purchase adds to it.
+pub spec fn is_tolerated(
+  portfolio: Portfolio,
+  scenarios: [Scenario],
+  tolerated: Percent,
+  amount: Amount,
+) -> Bool {
+  every scenario in scenarios {
+    lost_in(portfolio, scenario, 0.01) <= lost_in(portfolio, scenario, 0)
+      or is_at_most(lost_in(portfolio, scenario, amount), tolerated, portfolio)
+  }
+}
+
+pub fn tolerance_limits(
+  portfolio: Portfolio,
+  scenarios: [Scenario],
+  tolerated: Percent,
+) -> List<Limit> {
+  proved require every scenario in scenarios { applies_to(scenario, portfolio) }
+  claim every amount: Amount {
+    are_met(result, amount) == is_tolerated(portfolio, scenarios, tolerated, amount)
+  }
+
+  claim every limit in result { not is_about_a_goal(limit.check) }
+
+  bound = Line.constant(portfolio.share_of_wealth(tolerated))
+  stressed = stress.after_each(portfolio, scenarios)
+  List
+    .filled_by(scenarios.size, at => Limit {
+      check: :tolerated_loss(scenarios[at].name),
+      figure: stressed[at].loss,
+      bound,
+    })
+    .filter(is_added_to)
+}
