@@ -14,6 +14,7 @@ import ./src/portfolio
 import ./src/questionnaire
 import ./src/report
 import ./src/review
+import ./src/rows
 import ./src/sale
 import ./src/saving
 import ./src/suitability
@@ -71,7 +72,7 @@ pub type Question = questionnaire.Question
 pub type Topic = questionnaire.Topic
 pub type Range = limits.Range
 pub type Exposures = suitability.Exposures
-pub type Row = portfolio.Row
+pub type Row = rows.Row
 pub type Report = report.Report
 pub type Reason = wording.Reason
 

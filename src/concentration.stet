@@ -1,8 +1,9 @@
 // Whether a purchase keeps each class and issuer within the bank's share of all her money.
 import ./bank { Criteria }
+import ./groups { Grouping, grains_in_group, groups_by }
 import ./limits { Limit, Line, are_met, is_about_a_goal, is_added_to }
 import ./money { Amount, Percent }
-import ./portfolio { Grouping, Portfolio, grains_in_group, is_at_most }
+import ./portfolio { Portfolio, is_at_most }
 
 // The purchase adds nothing to a group, or leaves it within a share of all her money.
 spec fn keeps_within(
@@ -38,13 +39,13 @@ pub fn concentration_limits(portfolio: Portfolio, criteria: Criteria) -> List<Li
 
   claim every limit in result { not is_about_a_goal(limit.check) }
 
-  classes = portfolio.groups(:class).map((class, group) => Limit {
+  classes = groups_by(portfolio, :class).map((class, group) => Limit {
     check: :class_share(class),
     figure: group.line(),
     bound: Line.constant(portfolio.share_of_wealth(criteria.classes[class].max_share)),
   })
 
-  issuers = portfolio.groups(:issuer).map((issuer, group) => Limit {
+  issuers = groups_by(portfolio, :issuer).map((issuer, group) => Limit {
     check: :issuer_share(issuer),
     figure: group.line(),
     bound: Line.constant(

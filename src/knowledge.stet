@@ -1,9 +1,10 @@
 // Whether a customer knows enough about the classes of assets that a purchase holds.
 import ./bank { Criteria, Knowledge }
+import ./groups { grains_in_classes, groups_by, sum_by_class }
 import ./look_through { Exposure }
 import ./mismatch { Mismatch }
 import ./money { Grains, grains_per_cent, whole }
-import ./portfolio { Portfolio, grains_in_classes, sum_by_class }
+import ./portfolio { Portfolio }
 import ./questionnaire { Question, Questionnaire }
 
 // This much of each cent of the purchase is more than the bank's negligible share.
@@ -73,7 +74,7 @@ fn knowledge_gaps(portfolio: Portfolio, criteria: Criteria, answers: Questionnai
   claim result.sum(gap => if gap.stated is none { gap.per_cent } else { 0 })
     == grains_unanswered(portfolio.bought, criteria, answers)
 
-  groups = portfolio.groups(:class)
+  groups = groups_by(portfolio, :class)
   proof sum_by_class(
     groups,
     portfolio.held,

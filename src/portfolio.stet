@@ -7,9 +7,9 @@ import ./look_through {
   Exposure, Stake, are_in_catalog, exposed_free_by, stake_free_by, stake_share, sum_exposed,
   trace_stakes,
 }
-import ./money { Amount, Grains, Money, Percent, grains_per_cent, max_amount, to_grains, whole }
-import ./parcels { Parcel, after_lock, is_locked_beyond, last_date, later_lock, sum_of, total }
-import ./shares { Measure, full_share, group_name, is_within, rounding_allowance, share_of, traced }
+import ./money { Amount, Money, Percent, grains_per_cent, max_amount, to_grains, whole }
+import ./parcels { Parcel, after_lock, is_locked_beyond, last_date, later_lock }
+import ./shares { Measure, full_share, is_within, rounding_allowance, share_of, traced }
 
 // Money in a product, at today's value. `locked_until` is on top of any lock of the product's own.
 pub data Holding { product: Text, amount: Amount, locked_until: Date? = none }
@@ -222,166 +222,4 @@ pub fn Portfolio.share_of_wealth(self, share: Percent) -> Money {
   claim result.units == @wealth.units * share.units / money.whole
 
   @wealth.mul_div(share.units, money.whole, :floor) else panic("a share is at most the whole")
-}
-
-// The ways of adding exposures together.
-pub type Grouping = asset | class | issuer
-
-fn Grouping.name_for(self, exposure: Exposure) -> Str {
-  match self {
-    :asset => exposure.id
-    :class => exposure.asset.class
-    :issuer => exposure.asset.issuer
-  }
-}
-
-pub spec fn grains_in_group(exposures: [Exposure], grouping: Grouping, name: Str) -> Int {
-  exposures.sum(exposure => {
-    if group_name(grouping, exposure.id, exposure.asset) == name {
-      sum_of(exposure.parcels)
-    } else {
-      0
-    }
-  })
-}
-
-pub spec fn has_group(exposures: [Exposure], grouping: Grouping, name: Str) -> Bool {
-  exposures.any(exposure => group_name(grouping, exposure.id, exposure.asset) == name)
-}
-
-// The money in one asset, class or issuer.
-pub data Group { held: Grains = 0, bought_per_cent: Grains = 0 }
-
-pub fn Group.line(self) -> Line { Line { fixed: @held, per_cent: @bought_per_cent } }
-
-// There's a group for each name among the exposures, with just the money under that name.
-pub spec fn are_groups_of(
-  groups: Map<Text, Group>,
-  grouping: Grouping,
-  held: [Exposure],
-  bought: [Exposure],
-) -> Bool {
-  every name: Text {
-    group = groups.get(name) else Group {}
-    groups.has(name) == (has_group(held, grouping, name) or has_group(bought, grouping, name))
-      and group.held == grains_in_group(held, grouping, name)
-      and group.bought_per_cent == grains_in_group(bought, grouping, name)
-  }
-}
-
-pub fn Portfolio.groups(self, grouping: Grouping) -> Map<Text, Group> {
-  claim result.values().sum(group => group.held) == sum_exposed(@held)
-  claim result.values().sum(group => group.bought_per_cent) == sum_exposed(@bought)
-  claim are_groups_of(result, grouping, @held, @bought)
-
-  var groups = Map<Text, Group>()
-  for at, exposure in @held {
-    invariant groups.values().sum(group => group.held) == sum_exposed(@held[..at])
-    invariant groups.values().sum(group => group.bought_per_cent) == 0
-    invariant are_groups_of(groups, grouping, @held[..at], [])
-
-    groups.get_or_insert(grouping.name_for(exposure), Group {}).held += total(exposure.parcels)
-  }
-
-  for at, exposure in @bought {
-    invariant groups.values().sum(group => group.held) == sum_exposed(@held)
-    invariant groups.values().sum(group => group.bought_per_cent) == sum_exposed(@bought[..at])
-    invariant are_groups_of(groups, grouping, @held, @bought[..at])
-
-    groups.get_or_insert(grouping.name_for(exposure), Group {}).bought_per_cent += total(
-      exposure.parcels
-    )
-  }
-
-  groups
-}
-
-pub spec fn grains_in_classes(exposures: [Exposure], is_counted: fn(Str) -> Bool) -> Int {
-  exposures.sum(exposure => if is_counted(exposure.asset.class) {
-    sum_of(exposure.parcels)
-  } else {
-    0
-  })
-}
-
-// The purchase's money in some classes can be added up by their groups.
-pub proof fn sum_by_class(
-  groups: Map<Text, Group>,
-  held: [Exposure],
-  bought: [Exposure],
-  is_counted: fn(Str) -> Bool,
-) {
-  require are_groups_of(groups, :class, held, bought)
-  claim groups.entry_list()
-      .sum(entry => if is_counted(entry.key) { entry.value.bought_per_cent } else { 0 })
-    == grains_in_classes(bought, is_counted)
-
-  sum_by_names(groups.keys(), bought, is_counted)
-  prove every exposure in bought { has_group(bought, :class, exposure.asset.class) }
-  prove every exposure in bought { groups.keys().has(exposure.asset.class) }
-  prove grains_in_classes(bought, class => groups.keys().has(class) and is_counted(class))
-    == grains_in_classes(bought, is_counted)
-  prove every entry in groups.entry_list() {
-    entry.value.bought_per_cent == grains_in_group(bought, :class, entry.key)
-  }
-
-  prove groups.entry_list()
-      .sum(entry => if is_counted(entry.key) { entry.value.bought_per_cent } else { 0 })
-    == groups.entry_list().sum(entry => if is_counted(entry.key) {
-      grains_in_group(bought, :class, entry.key)
-    } else {
-      0
-    })
-}
-
-proof fn sum_by_names(classes: [Text], exposures: [Exposure], is_counted: fn(Str) -> Bool) {
-  require classes.all_distinct(class => class)
-  claim classes.sum(class => if is_counted(class) {
-    grains_in_group(exposures, :class, class)
-  } else {
-    0
-  }) == grains_in_classes(exposures, class => classes.has(class) and is_counted(class))
-
-  if classes.size > 0 {
-    sum_by_names(classes[..classes.size - 1], exposures, is_counted)
-  }
-}
-
-// A group in cents: what she has in it already, and what the purchase adds.
-pub data Row { name: Text, held: Money, added: Money }
-
-// Both of a row's amounts are less than a cent from the traced money.
-pub spec fn Portfolio.rounds_to(self, row: Row, grouping: Grouping, amount: Amount) -> Bool {
-  is_within(
-    grains_per_cent - 1,
-    row.held.units * grains_per_cent,
-    grains_in_group(@held, grouping, row.name),
-  )
-    and is_within(
-      grains_per_cent - 1,
-      row.added.units * grains_per_cent,
-      grains_in_group(@bought, grouping, row.name) * amount.units,
-    )
-}
-
-// Returns the groups for one amount, largest first.
-pub fn Portfolio.rows(self, grouping: Grouping, amount: Amount) -> List<Row> {
-  claim result.sum(row => row.held.units) == sum_exposed(@held) / grains_per_cent
-  claim result.sum(row => row.added.units) == sum_exposed(@bought) * amount.units / grains_per_cent
-
-  // Each name has one row, or else has no money.
-  claim result.all_distinct(row => row.name)
-  claim every row in result { @rounds_to(row, grouping, amount) }
-  claim every name: Text {
-    result.any(row => row.name == name)
-      or (grains_in_group(@held, grouping, name) == 0
-        and grains_in_group(@bought, grouping, name) == 0)
-  }
-
-  groups = @groups(grouping)
-  names = groups.keys()
-  held = money.round_together(groups.values().map(group => group.held))
-  added = money.round_together(groups.values().map(group => group.bought_per_cent * amount.units))
-  rows = List.filled_by(names.size, i => Row { name: names[i], held: held[i], added: added[i] })
-  rows.sorted_by(row => (-(row.held + row.added).units, row.name[..]))
 }

@@ -8,17 +8,19 @@ import ./ability
 import ./bank { Bank, Scenario }
 import ./extra_saving
 import ./goals { Goal }
+import ./groups { Grouping, grains_in_group }
 import ./knowledge
 import ./limits { includes }
 import ./look_through { Exposure }
 import ./money { Amount, grains_per_cent, whole }
 import ./parcels { is_locked_beyond }
 import ./portfolio {
-  Grouping, Holding, Portfolio, Row, are_alike_for, are_traced_from, grains_in_group, holding_share,
-  unlocked_cents, with_locks_at_goals,
+  Holding, Portfolio, are_alike_for, are_traced_from, holding_share, unlocked_cents,
+  with_locks_at_goals,
 }
 import ./questionnaire { can_save, is_clear }
 import ./review { Customer, Review, Verdict, fits }
+import ./rows { Row, rounds_to }
 import ./sale { Sale }
 import ./saving { SavingPlan }
 import ./shares { Measure, full_share, is_within, rounding_allowance, traced }
@@ -87,7 +89,7 @@ pub proof fn each_exposure_is_what_the_funds_hold(bank: Bank, application: Appli
     the_traced_money_is_hers(bank, application)
     prove every grouping: Grouping {
       every row: Row {
-        if portfolio.rounds_to(row, grouping, application.purchase.amount) {
+        if rounds_to(portfolio, row, grouping, application.purchase.amount) {
           is_right(row, grouping, bank, application)
         }
       }

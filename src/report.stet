@@ -4,8 +4,8 @@ import printf
 import unicode
 import ./limits { Measurement, Range }
 import ./money { Money }
-import ./portfolio { Row }
 import ./review { Verdict }
+import ./rows { Row }
 import ./suitability { Assessment, Exposures }
 import ./wording { Reason, money_text }
 

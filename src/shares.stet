@@ -5,10 +5,10 @@ import time { Date }
 import ./bank { Scenario, millionths_lost }
 import ./catalog { Asset, Catalog, Product }
 import ./goals { Goal }
+import ./groups { Grouping }
 import ./look_through { Exposure }
 import ./money { Percent, whole }
 import ./parcels { Parcel, sum_free_by, sum_of }
-import ./portfolio { Grouping }
 
 pub spec type Selection =
   | everything

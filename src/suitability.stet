@@ -7,9 +7,10 @@ import ./goals
 import ./limits { Limit, Measurement, Range, are_met, are_met_for_goals, is_about_a_goal }
 import ./mismatch { Mismatch }
 import ./money { Amount, Money, max_amount }
-import ./portfolio { Holding, Portfolio, Row, are_known, with_locks_at_goals }
+import ./portfolio { Holding, Portfolio, are_known, with_locks_at_goals }
 import ./questionnaire { Question }
 import ./review { Customer, Review, Verdict }
+import ./rows { Row, rows_by }
 import ./sale { Sale, sell }
 import ./saving
 
@@ -93,9 +94,9 @@ pub fn assess(bank: Bank, application: Application) -> Assessment {
     not_ruled_out: review.not_ruled_out(),
     extra_saving: extra,
     exposures: Exposures {
-      assets: portfolio.rows(:asset, amount),
-      classes: portfolio.rows(:class, amount),
-      issuers: portfolio.rows(:issuer, amount),
+      assets: rows_by(portfolio, :asset, amount),
+      classes: rows_by(portfolio, :class, amount),
+      issuers: rows_by(portfolio, :issuer, amount),
     },
   }
 }

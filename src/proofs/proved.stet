@@ -147,7 +147,7 @@ proof fn rounded_rows_are_right(
 ) {
   require is_her_money(portfolio, bank, application)
   claim every row: Row {
-    if portfolio.rounds_to(row, grouping, application.purchase.amount) {
+    if rounds_to(portfolio, row, grouping, application.purchase.amount) {
       is_right(row, grouping, bank, application)
     }
   } by {
