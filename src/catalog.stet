@@ -159,12 +159,6 @@ pub spec fn Catalog.rank(self, id: Str) -> Int {
   @place_of(id) else 0
 }
 
-pub proof fn Catalog.parts_come_first(self, id: Str) {
-  claim if @find(id) is some(product) and product.contents is :fund(parts) {
-    every part in parts.entry_list() { @rank(part.key) < @rank(id) }
-  }
-}
-
 // Orders the ids so that each fund comes after its parts.
 fn parts_first(products: Map<Text, Product>) -> List<Text> {
   var edges = List<(Text, Text)>()

@@ -1,4 +1,4 @@
-// The terms and lemmas for the proof of `Catalog.lock_on`.
+// The terms and lemmas for the proofs in catalog.stet.
 part of catalog
 
 // One of an entry's first `count` parts has some weight, and is locked beyond a day.
@@ -42,4 +42,10 @@ pub proof fn Catalog.stays_free(self, id: Str, today: Date, day: Date) {
   claim if today <= day and not @is_locked(id, today) { not @is_locked(id, day) }
 
   if @place_of(id) is some(place) { @latest_lock_decides(place, today) }
+}
+
+pub proof fn Catalog.parts_come_first(self, id: Str) {
+  claim if @find(id) is some(product) and product.contents is :fund(parts) {
+    every part in parts.entry_list() { @rank(part.key) < @rank(id) }
+  }
 }
