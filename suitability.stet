@@ -7,6 +7,7 @@ pub module
 import ./src/bank as banks
 import ./src/catalog
 import ./src/goals
+import ./src/holdings
 import ./src/limits
 import ./src/mismatch
 import ./src/money
@@ -51,7 +52,7 @@ pub type Scenario = banks.Scenario
 // What the customer gives.
 pub type Application = suitability.Application
 pub type Customer = review.Customer
-pub type Holding = portfolio.Holding
+pub type Holding = holdings.Holding
 pub type Sale = sale.Sale
 pub type Goal = goals.Goal
 pub type SavingPlan = saving.SavingPlan

@@ -1,5 +1,5 @@
+import ./holdings { Holding }
 import ./limits { range_meeting }
-import ./portfolio { Holding }
 import ./samples { date, plan_of, sample_portfolio, sample_terms, today }
 
 const no_needs = Needs { today, goals: [], reserve: 0, bearable_loss: none }

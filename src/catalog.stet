@@ -4,8 +4,8 @@ part proofs/catalog
 import graph
 import json { Json }
 import time { Date }
+import ./locks { are_latest_locks, latest_locks }
 import ./money { Amount, Millionths, Percent }
-import ./parcels { is_locked_beyond, later_lock }
 
 // Something that holds nothing else, such as a share or a bond.
 pub data Asset { class: Text, issuer: Text }
@@ -44,7 +44,7 @@ pub data Entry { id: Text, product: Product, places: List<Size>, weights: List<M
 pub type Catalog {
   pub readonly entries: List<Entry>,
   places: Map<Text, Size>,
-  locks: List<Date?>,  // the latest on or inside each entry
+  pub readonly locks: List<Date?>,  // the latest on or inside each entry, for locks.stet
 } where every place, entry in entries { entry.places.all(part => part < place) }
   // Each entry is found by its own id, and by no other.
   claim every place, entry in @entries { @places.get(entry.id) == place }
@@ -98,23 +98,6 @@ fn Entry.new(id: Str, product: Product, places: Map<Text, Size>) -> Entry {
   Entry { id, product, places: parts.map((part_id, _) => places[part_id]), weights }
 }
 
-// Tracing could round a tiny locked share down to nothing, so this works up from the assets.
-fn latest_locks(entries: [Entry]) -> List<Date?> {
-  claim are_latest_locks(result, entries)
-
-  var locks = List<Date?>()
-  for entry in entries {
-    var latest = entry.product.locked_until
-    for at, place in entry.places {
-      if entry.weights[at] > 0 { latest = later_lock(latest, locks[place]) }
-    }
-
-    locks.push(latest)
-  }
-
-  locks
-}
-
 pub fn Catalog.place_of(self, id: Str) -> Size? { @places.get(id) }
 
 pub fn Catalog.find(self, id: Str) -> read Product? {
@@ -125,29 +108,6 @@ pub fn Catalog.find(self, id: Str) -> read Product? {
   }
 
   (try @entries.get(try @place_of(id))).product
-}
-
-// A product is wholly locked while it has a lock, or holds any share of something that's locked.
-pub spec fn Catalog.is_locked(self, id: Str, day: Date) -> Bool {
-  decreases @rank(id)
-
-  product = @find(id) else return false
-  if is_locked_beyond(product.locked_until, day) { return true }
-  :fund(parts) = product.contents else return false
-  proof @parts_come_first(id)
-  any part in parts.entry_list() { part.value > 0 and @is_locked(part.key, day) }
-}
-
-// Returns the first day on which a product is free, if there's any lock on it or inside it.
-pub fn Catalog.lock_on(self, id: Str) -> Date? {
-  claim every day: Date { is_locked_beyond(result, day) == @is_locked(id, day) }
-
-  place = try @place_of(id)
-  prove every day: Date { is_locked_beyond(@locks[place], day) == @is_locked(id, day) } by {
-    @latest_lock_decides(place, day)
-  }
-
-  @locks[place]
 }
 
 // A fund has a higher rank than its parts, so a recursion through them ends.

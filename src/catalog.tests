@@ -1,5 +1,5 @@
 import random
-import ./samples { asset, date, fund }
+import ./samples { asset, fund }
 
 fn catalog_of(products: [(Text, Product)]) -> Catalog { Catalog.new(Map.of_pairs(products)) }
 
@@ -33,22 +33,6 @@ test "a fund's parts have to be known" {
 test "a fund can't hold itself, even through another" {
   expect catalog_of([("f", fund([("f", 100)]))]) fails :cycle(["f"])
   expect catalog_of([("f", fund([("g", 100)])), ("g", fund([("f", 100)]))]) fails :cycle([_, _])
-}
-
-test "a fund is locked while any share of it is, however small and deep" {
-  var products: List<(Text, Product)> = [
-    ("acme", asset("equity", "Acme")),
-    ("0", asset("property", "Harbor", locked_until: date("2035-01-01"))),
-    ("without", fund([("0", 0), ("acme", 100)])),
-  ]
-
-  for level in 0..10 {
-    products.push(("{level + 1}", fund([("{level}", 0.0001), ("acme", 99.9999)])))
-  }
-
-  catalog = catalog_of(products)
-  expect catalog.lock_on(each("0", "1", "10")) == date("2035-01-01")
-  expect catalog.lock_on("without") is none
 }
 
 // The order comes from the graph library, so no proof says that it has every product.

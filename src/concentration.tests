@@ -1,4 +1,4 @@
-import ./portfolio { Holding }
+import ./holdings { Holding }
 import ./samples { buying, most_allowed, sample_terms }
 
 const criteria = sample_terms().criteria

@@ -1,5 +1,5 @@
 import ./goals { Goal }
-import ./portfolio { Holding }
+import ./holdings { Holding }
 import ./samples { date, sample_portfolio, sample_terms, today }
 
 const crash = sample_terms().scenarios[0]

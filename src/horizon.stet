@@ -4,10 +4,10 @@ import ./ability { Needs, cents_to_find }
 import ./bank { Scenario }
 import ./catalog { Product }
 import ./limits { Limit, Line, are_met, is_about_a_goal }
+import ./locks { has_ended, is_locked_beyond }
 import ./look_through { exposed_free_by }
 import ./mismatch { Mismatch }
 import ./money { Amount, grains_per_cent }
-import ./parcels { is_locked_beyond }
 import ./portfolio { Portfolio }
 import ./saving
 import ./stress { applies_to, free_and_kept }
@@ -38,7 +38,7 @@ pub fn horizon_mismatches(
   }
 
   var mismatches = List<Mismatch>()
-  if portfolio.purchase_lock is some(free_on) and free_on > horizon {
+  if portfolio.purchase_lock is some(free_on) and not has_ended(free_on, horizon) {
     mismatches.push(:locked_past_horizon(free_on, horizon))
   }
 

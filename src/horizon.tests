@@ -1,5 +1,5 @@
 import ./goals { Goal }
-import ./portfolio { Holding }
+import ./holdings { Holding }
 import ./samples { buying, date, fund, most_allowed, plan_of, sample_terms, today }
 
 test "no part of the purchase may be locked past her horizon" {

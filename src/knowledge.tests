@@ -1,5 +1,5 @@
 import ./catalog { Catalog }
-import ./portfolio { Holding }
+import ./holdings { Holding }
 import ./questionnaire { Experience }
 import ./samples { buying, fund, sample_answers, sample_terms, today }
 

@@ -1,13 +1,19 @@
 import ./catalog { Product }
+import ./holdings { Holding }
+import ./locks { has_ended, lock_on }
 import ./money { Percent }
-import ./parcels { RunningTotals, after_lock, has_ended, total }
+import ./parcels { RunningTotals, total }
 import ./samples { asset, date, fund, today }
+
+fn lock_of(catalog: Catalog, product: Str) -> Date? {
+  lock_on(catalog, Holding { product, amount: 0 })
+}
 
 fn trace_ids(products: Map<Text, Product>, amounts: [(Text, Grains)]) -> List<Exposure> {
   catalog = Catalog.new(products)
   trace_stakes(catalog, amounts.map(((id, grains)) => Stake {
     place: catalog.place_of(id) else panic("a test's ids are known"),
-    parcel: Parcel { free_on: after_lock(today, catalog.lock_on(id)), grains },
+    parcel: Parcel { free_on: max(today, lock_of(catalog, id) else today), grains },
   }))
 }
 
@@ -113,7 +119,7 @@ test "tracing and locks match a model that follows every route" (
   catalog = Catalog.new(products)
   for day in [today, new_year(2028), new_year(2029), new_year(2030), new_year(2031)] {
     for held, _ in products {
-      expect has_ended(catalog.lock_on(held), day) == is_all_free(products, held, day)
+      expect has_ended(lock_of(catalog, held), day) == is_all_free(products, held, day)
     }
 
     free = amounts.filter(((held, _)) => is_all_free(products, held, day))

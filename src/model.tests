@@ -3,9 +3,9 @@
 import random { Rng }
 import ./bank { Bank }
 import ./goals { Goal }
+import ./holdings { Holding }
 import ./limits { Range }
 import ./money { Money, Percent }
-import ./portfolio { Holding }
 import ./review { Customer, Verdict }
 import ./samples { date, sample_answers, sample_terms }
 import ./suitability { Application, assess }

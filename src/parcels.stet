@@ -4,8 +4,6 @@ import ./money { Grains }
 
 pub data Parcel { free_on: Date, grains: Grains }
 
-pub const last_date = Date { year: 9999, month: 12, day: 31 }
-
 pub fn total(parcels: [Parcel]) -> i128 { parcels.sum(parcel => parcel.grains) }
 
 pub spec fn sum_of(parcels: [Parcel]) -> Int { parcels.sum(parcel => parcel.grains) }
@@ -17,26 +15,6 @@ pub spec fn sum_free_by(parcels: [Parcel], day: Date) -> Int {
 // With a day, it's only what's free by then.
 pub spec fn grains_by(parcels: [Parcel], day: Date?) -> Int {
   if day is some(date) { sum_free_by(parcels, date) } else { sum_of(parcels) }
-}
-
-pub spec fn is_locked_beyond(locked_until: Date?, day: Date) -> Bool {
-  locked_until is some(end) and day < end
-}
-
-pub fn has_ended(lock: Date?, day: Date) -> Bool { (lock else day) <= day }
-
-// Returns when money is free, if it's also under this lock.
-pub fn after_lock(free_on: Date, locked_until: Date?) -> Date {
-  if locked_until is some(end) and end > free_on { end } else { free_on }
-}
-
-// Returns the lock that ends later.
-pub fn later_lock(first: Date?, second: Date?) -> Date? {
-  claim every day: Date {
-    is_locked_beyond(result, day) == (is_locked_beyond(first, day) or is_locked_beyond(second, day))
-  }
-
-  after_lock(first else return second, second)
 }
 
 pub spec fn has_rising_dates(parcels: [Parcel]) -> Bool {

@@ -1,30 +1,16 @@
 // All of a customer's money as it would be after a purchase, for any amount that she might buy.
 import time { Date }
 import ./catalog { Catalog }
-import ./goals { Goal }
+import ./holdings { Holding, are_known }
 import ./limits { Line, purchase_amount }
+import ./locks { is_locked, is_locked_beyond, lock_on, unlocked_cents }
 import ./look_through {
   Exposure, Stake, are_in_catalog, exposed_free_by, stake_free_by, stake_share, sum_exposed,
   trace_stakes,
 }
 import ./money { Amount, Money, Percent, grains_per_cent, max_amount, to_grains, whole }
-import ./parcels { Parcel, after_lock, is_locked_beyond, last_date, later_lock }
+import ./parcels { Parcel }
 import ./shares { Measure, full_share, is_within, rounding_allowance, share_of, traced }
-
-// Money in a product, at today's value. `locked_until` is on top of any lock of the product's own.
-pub data Holding { product: Text, amount: Amount, locked_until: Date? = none }
-
-// A holding is wholly locked by its own lock, its product's, or any inside that product.
-internal spec fn Holding.is_locked(self, catalog: Catalog, day: Date) -> Bool {
-  is_locked_beyond(@locked_until, day) or catalog.is_locked(@product, day)
-}
-
-// Returns the latest of those locks. Goals, her horizon and sales all go by this one day.
-internal fn Holding.lock(self, catalog: Catalog) -> Date? {
-  claim every day: Date { is_locked_beyond(result, day) == @is_locked(catalog, day) }
-
-  later_lock(@locked_until, catalog.lock_on(@product))
-}
 
 pub type PortfolioError =
   | unknown_product(id: Text)
@@ -49,13 +35,9 @@ pub data Portfolio {
   purchase_lock: Date?,
 }
 
-pub spec fn unlocked_cents(catalog: Catalog, holding: Holding, day: Date) -> Int {
-  if holding.is_locked(catalog, day) { 0 } else { holding.amount.units }
-}
-
 // The grains of a holding that a measure should count, times `full_share()`.
 pub spec fn holding_share(catalog: Catalog, measure: Measure, holding: Holding) -> Int {
-  if measure.free_by is some(day) and holding.is_locked(catalog, day) { return 0 }
+  if measure.free_by is some(day) and is_locked(catalog, holding, day) { return 0 }
   holding.amount.units * grains_per_cent * share_of(catalog, measure.selection, holding.product)
 }
 
@@ -74,51 +56,6 @@ pub spec fn are_traced_from(
         holdings.sum(holding => holding_share(catalog, measure, holding)),
       )
   }
-}
-
-pub spec fn are_known(holdings: [Holding], catalog: Catalog) -> Bool {
-  every holding in holdings { catalog.find(holding.product) is not none }
-}
-
-// Each date is traced through the funds by itself, and a savings plan has one for every payment.
-// But only her goals ask when a holding is free, so this extends each holding's latest lock,
-// wherever that is, to the next goal's date.
-pub fn with_locks_at_goals(
-  catalog: Catalog,
-  take holdings: List<Holding>,
-  goals: [Goal],
-) -> List<Holding> {
-  claim are_alike_for(catalog, goals, old holdings, result)
-
-  days = goals.map(goal => goal.date).sorted()
-  for edit holding in holdings {
-    holding.locked_until = holding.lock(catalog).map(end => first_from(end, days))
-  }
-
-  holdings
-}
-
-// Each pair of holdings is the same money, and is free for the same goals.
-pub spec fn are_alike_for(
-  catalog: Catalog,
-  goals: [Goal],
-  these: [Holding],
-  those: [Holding],
-) -> Bool {
-  these.size == those.size and every at, this in these {
-    that = those[at]
-    this.product == that.product and this.amount == that.amount and every goal in goals {
-      this.is_locked(catalog, goal.date) == that.is_locked(catalog, goal.date)
-    }
-  }
-}
-
-// Returns the first of some days that isn't before `start`, or else the last date that there is.
-fn first_from(start: Date, days: [Date]) -> Date {
-  proved require days.is_sorted()
-  claim every day in days { (day < result) == (day < start) }
-
-  days.get(days.partition_point(day => day < start)) else last_date
 }
 
 // `one_cent` is the purchase, for an amount of 0.01.
@@ -154,7 +91,7 @@ pub fn Portfolio.new(
           <= holdings.sum(holding => unlocked_cents(catalog, holding, day)) * grains_per_cent
         and exposed_free_by(result.bought, day)
           <= unlocked_cents(catalog, one_cent, day) * grains_per_cent
-        and is_locked_beyond(result.purchase_lock, day) == one_cent.is_locked(catalog, day)
+        and is_locked_beyond(result.purchase_lock, day) == is_locked(catalog, one_cent, day)
     }
   }
 
@@ -168,7 +105,7 @@ pub fn Portfolio.new(
     wealth,
     held: trace_holdings(catalog, today, holdings),
     bought: trace_holdings(catalog, today, [one_cent]),
-    purchase_lock: one_cent.lock(catalog),
+    purchase_lock: lock_on(catalog, one_cent),
   }
 }
 
@@ -204,7 +141,7 @@ fn trace_holdings(catalog: Catalog, today: Date, holdings: [Holding]) -> List<Ex
 
     place =
       catalog.place_of(holding.product) else fail PortfolioError.unknown_product(holding.product)
-    free_on = after_lock(today, holding.lock(catalog))
+    free_on = max(today, lock_on(catalog, holding) else today)
     stakes.push(Stake { place, parcel: Parcel { free_on, grains: to_grains(holding.amount) } })
   }
 

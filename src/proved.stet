@@ -9,15 +9,16 @@ import ./bank { Bank, Scenario }
 import ./extra_saving
 import ./goals { Goal }
 import ./groups { Grouping, grains_in_group }
+import ./holdings { Holding, are_known }
 import ./knowledge
 import ./limits { includes }
-import ./look_through { Exposure }
-import ./money { Amount, grains_per_cent, whole }
-import ./parcels { is_locked_beyond }
-import ./portfolio {
-  Holding, Portfolio, are_alike_for, are_traced_from, holding_share, unlocked_cents,
+import ./locks {
+  are_alike_for, is_locked, is_locked_beyond, is_product_locked, unlocked_cents,
   with_locks_at_goals,
 }
+import ./look_through { Exposure }
+import ./money { Amount, grains_per_cent, whole }
+import ./portfolio { Portfolio, are_traced_from, holding_share }
 import ./questionnaire { can_save, is_clear }
 import ./review { Customer, Review, Verdict, fits }
 import ./rows { Row, rounds_to }

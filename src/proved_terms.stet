@@ -109,7 +109,7 @@ spec fn is_her_money(portfolio: Portfolio, bank: Bank, application: Application)
       == customer.cash.units + customer.holdings.sum(holding => holding.amount.units)
     and (every day: Date {
       is_locked_beyond(portfolio.purchase_lock, day)
-        == application.purchase.is_locked(bank.catalog, day)
+        == is_locked(bank.catalog, application.purchase, day)
     })
     and every measure: Measure {
       measure.is_held_back_by(application.date)

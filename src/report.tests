@@ -1,7 +1,7 @@
 import ./bank { Bank }
 import ./goals { Goal }
+import ./holdings { Holding }
 import ./money { Amount }
-import ./portfolio { Holding }
 import ./review { Customer }
 import ./samples { date, sample_customer, sample_terms, today }
 import ./suitability { Application, assess }

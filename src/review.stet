@@ -5,6 +5,7 @@ import ./ability { Needs, can_bear, can_spare, covers_every_goal }
 import ./bank { Bank }
 import ./concentration { concentration_limits, is_diversified }
 import ./goals { Goal }
+import ./holdings { Holding }
 import ./horizon { can_wait_until, ends_by, horizon_limits, horizon_mismatches }
 import ./knowledge { has_stated_knowledge, knowledge_mismatches, knowledge_questions, knows_enough }
 import ./limits {
@@ -13,7 +14,7 @@ import ./limits {
 }
 import ./mismatch { Mismatch }
 import ./money { Amount }
-import ./portfolio { Holding, Portfolio }
+import ./portfolio { Portfolio }
 import ./questionnaire { Question, Questionnaire, can_save, is_clear, is_consistent }
 import ./saving { SavingPlan }
 import ./stress { applies_to }

@@ -1,4 +1,4 @@
-import ./portfolio { Holding }
+import ./holdings { Holding }
 import ./samples { sample_portfolio }
 
 test "exposures hidden in different funds are combined" {

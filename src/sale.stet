@@ -1,16 +1,17 @@
 // Turns some of a customer's holdings into cash, just before she buys.
 import time { Date }
 import ./catalog { Catalog }
+import ./holdings { Holding }
+import ./locks { has_ended, is_locked, lock_on }
 import ./money { Amount, max_amount }
-import ./parcels { has_ended }
-import ./portfolio { Holding, PortfolioError }
+import ./portfolio { PortfolioError }
 
 // It's at the value that her holdings give, with no fee or tax.
 pub data Sale { product: Text, amount: Amount }
 
 // A holding of the sale's product, with no lock on it or inside it.
 internal spec fn Sale.can_take(self, holding: Holding, catalog: Catalog, today: Date) -> Bool {
-  holding.product == @product and not holding.is_locked(catalog, today)
+  holding.product == @product and not is_locked(catalog, holding, today)
 }
 
 internal spec fn Sale.is_possible(
@@ -75,7 +76,7 @@ pub fn sell(
       }),
     )
 
-    if holding.product == sale.product and has_ended(holding.lock(catalog), today) {
+    if holding.product == sale.product and has_ended(lock_on(catalog, holding), today) {
       sold = min(holding.amount, unsold)
       holding.amount -= sold
       unsold -= sold

@@ -2,9 +2,10 @@
 import time { Date }
 import ./bank { Bank, ClassCriteria, Criteria, Profile, Profiles, Scenario, Terms }
 import ./catalog { Asset, Product }
+import ./holdings { Holding }
 import ./limits { Limit, range_meeting }
 import ./money { Amount, Percent }
-import ./portfolio { Holding, Portfolio }
+import ./portfolio { Portfolio }
 import ./questionnaire { Experience, Questionnaire, Willingness }
 import ./review { Customer }
 import ./saving { SavingPlan }

@@ -7,7 +7,7 @@ import ./catalog { Asset }
 import ./limits { Line }
 import ./look_through { Exposure, exposed_free_by, sum_exposed }
 import ./money { Amount, Grains, Money, grains_per_cent, to_grains, whole }
-import ./parcels { Parcel, RunningTotals, grains_by, last_date }
+import ./parcels { Parcel, RunningTotals, grains_by }
 import ./pools { Pool, Pools, kept_of_assets, kept_of_pool }
 import ./portfolio { Portfolio }
 import ./saving { SavingPlan, Savings, cents_paid }
@@ -152,14 +152,21 @@ pub spec fn cents_saved(plans: [SavingPlan], today: Date, scenario: Scenario, da
 }
 
 // What she saves in a scenario: all of her payments to come, less the first ones, which it stops.
-pub data Saved { all: Frozen<Savings>, missed: Money = 0 }
+pub data Saved {
+  all: Frozen<Savings>,
+  missed: Money?,  // none if it stops them all
+}
 
-pub spec fn Saved.sum_by(self, day: Date) -> Int { max(0, @all.sum_by(day) - @missed.units) }
+pub spec fn Saved.sum_by(self, day: Date) -> Int {
+  missed = @missed else return 0
+  max(0, @all.sum_by(day) - missed.units)
+}
 
 pub fn Saved.by(self, day: Date) -> Money {
   claim result.units == @sum_by(day)
 
-  max(0, @all.by(day) - @missed)
+  missed = @missed else return 0
+  max(0, @all.by(day) - missed)
 }
 
 pub spec fn Saved.is_of(self, plans: [SavingPlan], today: Date, scenario: Scenario) -> Bool {
@@ -172,27 +179,21 @@ pub fn saved_in_each(scenarios: [Scenario], plans: [SavingPlan], today: Date) ->
   claim every at, scenario in scenarios { result[at].is_of(plans, today, scenario) }
 
   all = Frozen.of(Savings.new(plans, today))
-  prove every scenario in scenarios {
-    every day: Date {
-      cents_saved(plans, today, scenario, day) == max(
-        0,
-        all.sum_by(day)
-          - all.sum_by(today.plus_months(scenario.months_without_saving) else last_date),
-      )
-    }
+  scenarios.map(scenario => Saved.new(all, plans, today, scenario))
+}
+
+fn Saved.new(all: Frozen<Savings>, plans: [SavingPlan], today: Date, scenario: Scenario) -> Saved {
+  proved require every day: Date { all.sum_by(day) == cents_paid(plans, today, day) }
+  claim result.is_of(plans, today, scenario)
+
+  last_missed = scenario.last_day_without_saving(today) else return Saved { all, missed: none }
+  prove every day: Date {
+    cents_paid(plans, last_missed, day) == max(0, all.sum_by(day) - all.sum_by(last_missed))
   } by {
-    saving.paid_in_two_parts(
-      plans,
-      today,
-      today.plus_months(scenario.months_without_saving) else last_date,
-      day,
-    )
+    saving.paid_in_two_parts(plans, today, last_missed, day)
   }
 
-  scenarios.map(scenario => Saved {
-    all,
-    missed: all.by(scenario.last_day_without_saving(today) else last_date),
-  })
+  Saved { all, missed: all.by(last_missed) }
 }
 
 // What's free of her holdings by each day, and what she has saved by then, after a scenario or,
@@ -240,7 +241,7 @@ pub fn outlooks(
     keep(exposure.parcels, whole, edit intact)
   }
 
-  uninterrupted = Saved { all: Frozen.of(Savings.new(plans, today)) }
+  uninterrupted = Saved { all: Frozen.of(Savings.new(plans, today)), missed: 0 }
   var found: List<Outlook> = [
     Outlook { scenario: none, held: KeptTotals.new(intact), saved: uninterrupted },
   ]

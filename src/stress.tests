@@ -1,6 +1,6 @@
 import ./catalog { Catalog, Product }
+import ./holdings { Holding }
 import ./money { Percent }
-import ./portfolio { Holding }
 import ./samples { asset, date, plan_of, sample_portfolio, sample_terms, today }
 
 const crash = sample_terms().scenarios[0]

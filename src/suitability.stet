@@ -4,10 +4,12 @@ import time { Date }
 import ./bank { Bank }
 import ./extra_saving
 import ./goals
+import ./holdings { Holding, are_known }
 import ./limits { Limit, Measurement, Range, are_met, are_met_for_goals, is_about_a_goal }
+import ./locks { with_locks_at_goals }
 import ./mismatch { Mismatch }
 import ./money { Amount, Money, max_amount }
-import ./portfolio { Holding, Portfolio, are_known, with_locks_at_goals }
+import ./portfolio { Portfolio }
 import ./questionnaire { Question }
 import ./review { Customer, Review, Verdict }
 import ./rows { Row, rows_by }

@@ -1,4 +1,4 @@
-import ./portfolio { Holding }
+import ./holdings { Holding }
 import ./samples { buying, most_allowed, sample_terms }
 
 test "the tolerated loss is a share of all her money" {

@@ -1,8 +1,8 @@
 // The owner's cases about an issuer's name.
 import /src/bank { Bank, Terms, TermsError }
 import /src/examples { example_application, example_terms, report_on }
+import /src/holdings { Holding }
 import /src/limits { Range }
-import /src/portfolio { Holding }
 import /src/samples { asset }
 
 fn terms_with_issuer(id: Str, issuer: Str) -> Terms {

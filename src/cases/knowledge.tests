@@ -1,9 +1,9 @@
 // The owner's cases about classes that she may not know.
 import /src/bank { Bank, Knowledge }
 import /src/examples { example_application, example_terms }
+import /src/holdings { Holding }
 import /src/limits { Range }
 import /src/money { Percent }
-import /src/portfolio { Holding }
 import /src/questionnaire { Experience }
 import /src/samples { date }
 import /src/suitability { Assessment, assess }

@@ -1,8 +1,8 @@
 // The owner's cases about locks.
 import /src/examples { codes, example_application, example_terms, messages, report_on, up_to }
+import /src/holdings { Holding }
 import /src/limits { Range }
 import /src/money { Percent }
-import /src/portfolio { Holding }
 import /src/questionnaire { Experience }
 import /src/report { Report }
 import /src/samples { date, fund }

@@ -2,9 +2,10 @@
 import /src/examples {
   codes, earner, example_application, example_switch, messages, report_on, stopping_terms, up_to,
 }
+import /src/holdings { Holding }
 import /src/limits { Range }
 import /src/money { Amount, Money }
-import /src/portfolio { Holding, PortfolioError }
+import /src/portfolio { PortfolioError }
 import /src/report { Report }
 import /src/sale { Sale }
 import /src/samples { date, plan_of }

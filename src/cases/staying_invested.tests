@@ -1,8 +1,8 @@
 // The owner's cases about a goal that's due before she plans to sell.
 import /src/examples { example_application, example_terms, report_on, up_to }
 import /src/goals { Goal }
+import /src/holdings { Holding }
 import /src/money { Amount }
-import /src/portfolio { Holding }
 import /src/report { Report }
 import /src/samples { date }
 import /src/wording { Reason }

@@ -54,10 +54,10 @@ proof fn selling_takes_its_share(
 
   prove every day: Date {
     day < today
-      or bank.catalog.is_locked(sale.product, today)
-      or not bank.catalog.is_locked(sale.product, day)
+      or is_product_locked(bank.catalog, sale.product, today)
+      or not is_product_locked(bank.catalog, sale.product, day)
   } by {
-    bank.catalog.stays_free(sale.product, today, day)
+    locks.stays_free(bank.catalog, sale.product, today, day)
   }
 
   last = before.size - 1
@@ -116,7 +116,7 @@ proof fn tracing_gives_her_money(
   ])
   require every day: Date {
     is_locked_beyond(portfolio.purchase_lock, day)
-      == application.purchase.is_locked(bank.catalog, day)
+      == is_locked(bank.catalog, application.purchase, day)
   }
 
   claim is_her_money(portfolio, bank, application)
@@ -124,13 +124,13 @@ proof fn tracing_gives_her_money(
 
 proof fn what_is_sold_is_free(bank: Bank, today: Date, sale: Sale, holdings: [Holding], day: Date) {
   require sale.is_possible(holdings, bank.catalog, today), today <= day
-  claim sale.amount == 0 or not bank.catalog.is_locked(sale.product, day)
+  claim sale.amount == 0 or not is_product_locked(bank.catalog, sale.product, day)
 
-  bank.catalog.stays_free(sale.product, today, day)
+  locks.stays_free(bank.catalog, sale.product, today, day)
 }
 
 proof fn she_could_sell_what_is_unlocked(bank: Bank, holdings: [Holding], day: Date) {
-  require portfolio.are_known(holdings, bank.catalog)
+  require are_known(holdings, bank.catalog)
   claim holdings.sum(holding => cents_she_could_sell(bank, holding, day))
     == holdings.sum(holding => unlocked_cents(bank.catalog, holding, day))
 
