@@ -12,23 +12,20 @@ import ./portfolio { Portfolio }
 import ./saving
 import ./stress { applies_to, free_and_kept }
 
-// By her horizon, the purchase is free and has been held for as long as is recommended.
-pub spec fn ends_by(horizon: Date, portfolio: Portfolio, product: Product, today: Date) -> Bool {
-  not is_locked_beyond(portfolio.purchase_lock, horizon)
-    and lasts_for(product.recommended_months, today, horizon)
-}
-
-spec fn lasts_for(months: Int, from: Date, to: Date) -> Bool {
+pub spec fn lasts_for(months: Int, from: Date, to: Date) -> Bool {
   from.plus_months(months) is some(end) and end <= to
 }
 
+// By her horizon, the purchase has to be free, and to have been held for as long as is recommended.
 pub fn horizon_mismatches(
-  portfolio: Portfolio,
+  lock: Date?,
   product: Product,
   today: Date,
   horizon: Date,
 ) -> List<Mismatch> {
-  claim result.is_empty() == ends_by(horizon, portfolio, product, today)
+  claim result.is_empty()
+    == (not is_locked_beyond(lock, horizon)
+      and lasts_for(product.recommended_months, today, horizon))
 
   // She's told the longest holding period that would pass.
   claim every mismatch in result {
@@ -38,7 +35,7 @@ pub fn horizon_mismatches(
   }
 
   var mismatches = List<Mismatch>()
-  if portfolio.purchase_lock is some(free_on) and not has_ended(free_on, horizon) {
+  if not has_ended(lock, horizon) and lock is some(free_on) {
     mismatches.push(:locked_past_horizon(free_on, horizon))
   }
 

@@ -1,33 +1,33 @@
+import ./catalog { Catalog }
 import ./goals { Goal }
 import ./holdings { Holding }
+import ./locks { lock_on }
 import ./samples { buying, date, fund, most_allowed, plan_of, sample_terms, today }
 
 test "no part of the purchase may be locked past her horizon" {
-  portfolio = buying("part_locked")
+  lock =
+    lock_on(Catalog.new(sample_terms().products), Holding { product: "part_locked", amount: 1 })
   product = sample_terms().products["part_locked"]
   free_on = date("2032-01-01")
   before = date("2031-12-31")
-  expect horizon_mismatches(portfolio, product, today, free_on) == []
-  expect horizon_mismatches(portfolio, product, today, before)
-    == [:locked_past_horizon(free_on, before)]
+  expect horizon_mismatches(lock, product, today, free_on) == []
+  expect horizon_mismatches(lock, product, today, before) == [:locked_past_horizon(free_on, before)]
 }
 
 test "her horizon has to last for the recommended holding period" {
   product = Product { ..fund([]), recommended_months: 36 }
-  portfolio = buying("shares")
-  expect horizon_mismatches(portfolio, product, today, date("2030-01-09")) == []
-  expect horizon_mismatches(portfolio, product, today, date("2030-01-08"))
+  expect horizon_mismatches(none, product, today, date("2030-01-09")) == []
+  expect horizon_mismatches(none, product, today, date("2030-01-08"))
     == [:horizon_too_short(36, 35)]
-  expect horizon_mismatches(portfolio, product, date("2028-02-29"), date("2031-02-28")) == []
-  expect horizon_mismatches(portfolio, product, date("9999-01-01"), date("9999-12-31"))
+  expect horizon_mismatches(none, product, date("2028-02-29"), date("2031-02-28")) == []
+  expect horizon_mismatches(none, product, date("9999-01-01"), date("9999-12-31"))
     == [:horizon_too_short(36, 11)]
 }
 
 test "she's told that she can wait for as long as a product that she may buy" {
   product = Product { ..fund([]), recommended_months: 37 }
   from = date("2028-02-29")
-  expect horizon_mismatches(buying("shares"), product, from, date("2031-02-28"))
-    == [:horizon_too_short(37, 36)]
+  expect horizon_mismatches(none, product, from, date("2031-02-28")) == [:horizon_too_short(37, 36)]
 }
 
 test "a goal before her horizon has to be payable from her other free money" {

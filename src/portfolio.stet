@@ -3,7 +3,7 @@ import time { Date }
 import ./catalog { Catalog }
 import ./holdings { Holding, are_known }
 import ./limits { Line, purchase_amount }
-import ./locks { is_locked, is_locked_beyond, lock_on, unlocked_cents }
+import ./locks { is_locked, lock_on, unlocked_cents }
 import ./look_through {
   Exposure, Stake, are_in_catalog, exposed_free_by, stake_free_by, stake_share, sum_exposed,
   trace_stakes,
@@ -32,7 +32,6 @@ pub data Portfolio {
   wealth: Amount,          // cash and holdings, which a purchase doesn't change
   held: List<Exposure>,    // `assess` extends these locks, so ask only about her goals' dates
   bought: List<Exposure>,  // of each cent of the purchase
-  purchase_lock: Date?,
 }
 
 // The grains of a holding that a measure should count, times `full_share()`.
@@ -91,7 +90,6 @@ pub fn Portfolio.new(
           <= holdings.sum(holding => unlocked_cents(catalog, holding, day)) * grains_per_cent
         and exposed_free_by(result.bought, day)
           <= unlocked_cents(catalog, one_cent, day) * grains_per_cent
-        and is_locked_beyond(result.purchase_lock, day) == is_locked(catalog, one_cent, day)
     }
   }
 
@@ -105,7 +103,6 @@ pub fn Portfolio.new(
     wealth,
     held: trace_holdings(catalog, today, holdings),
     bought: trace_holdings(catalog, today, [one_cent]),
-    purchase_lock: lock_on(catalog, one_cent),
   }
 }
 

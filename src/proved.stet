@@ -12,10 +12,7 @@ import ./groups { Grouping, grains_in_group }
 import ./holdings { Holding, are_known }
 import ./knowledge
 import ./limits { includes }
-import ./locks {
-  are_alike_for, is_locked, is_locked_beyond, is_product_locked, unlocked_cents,
-  with_locks_at_goals,
-}
+import ./locks { are_alike_for, is_product_locked, unlocked_cents, with_locks_at_goals }
 import ./look_through { Exposure }
 import ./money { Amount, grains_per_cent, whole }
 import ./portfolio { Portfolio, are_traced_from, holding_share }
@@ -159,7 +156,6 @@ pub proof fn she_could_sell_the_purchase_at_her_horizon(bank: Bank, application:
   }
 
   the_tests_decide_the_verdict(bank, application)
-  the_traced_money_is_hers(bank, application)
 }
 
 // A sale is no way around a lock. On any day from today on, her cash and what's free of her
@@ -229,9 +225,9 @@ pub proof fn the_ranges_are_exact(bank: Bank, application: Application, amount: 
   // Both assessments come from the same Review, since that doesn't depend on the amount.
   if assess(bank, application) returns first
       and assess(bank, with_amount(application, amount)) returns second {
-    Application { date, customer, purchase, .. } = application
+    Application { date, customer, .. } = application
     portfolio = portfolio_for(bank, application)
-    review = Review.new(bank, date, customer, portfolio, purchase.product)
+    review = Review.new(bank, date, customer, portfolio, application.one_cent())
     prove first.passing == review.passing() and first.not_ruled_out == review.not_ruled_out()
     prove second.verdict == review.verdict(amount)
   }

@@ -107,10 +107,6 @@ spec fn is_her_money(portfolio: Portfolio, bank: Bank, application: Application)
   portfolio.cash.units == cents_in_cash(application)
     and portfolio.wealth.units
       == customer.cash.units + customer.holdings.sum(holding => holding.amount.units)
-    and (every day: Date {
-      is_locked_beyond(portfolio.purchase_lock, day)
-        == is_locked(bank.catalog, application.purchase, day)
-    })
     and every measure: Measure {
       measure.is_held_back_by(application.date)
         or ((if measure.is_for(customer.goals) {
@@ -182,7 +178,7 @@ spec fn is_affordable(bank: Bank, application: Application, portfolio: Portfolio
 spec fn meets_every_test(bank: Bank, application: Application, portfolio: Portfolio) -> Bool {
   Application { date, customer, purchase, .. } = application
   is_affordable(bank, application, portfolio)
-    and fits(bank, date, customer.questionnaire, portfolio, purchase.product, purchase.amount)
+    and fits(bank, date, customer.questionnaire, portfolio, purchase, purchase.amount)
 }
 
 // A class that she gave no answer for is one that she hasn't said she knows at all.

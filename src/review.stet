@@ -6,12 +6,13 @@ import ./bank { Bank }
 import ./concentration { concentration_limits, is_diversified }
 import ./goals { Goal }
 import ./holdings { Holding }
-import ./horizon { can_wait_until, ends_by, horizon_limits, horizon_mismatches }
+import ./horizon { can_wait_until, horizon_limits, horizon_mismatches, lasts_for }
 import ./knowledge { has_stated_knowledge, knowledge_mismatches, knowledge_questions, knows_enough }
 import ./limits {
   Limit, Line, Range, are_met, are_met_for_goals, includes, is_about_a_goal, purchase_amount,
   range_meeting,
 }
+import ./locks { is_locked, lock_on }
 import ./mismatch { Mismatch }
 import ./money { Amount }
 import ./portfolio { Portfolio }
@@ -55,11 +56,11 @@ pub spec fn fits(
   today: Date,
   answers: Questionnaire,
   portfolio: Portfolio,
-  product_id: Str,
+  purchase: Holding,
   amount: Amount,
 ) -> Bool {
   criteria = bank.criteria
-  product = bank.catalog.find(product_id) else return false
+  product = bank.catalog.find(purchase.product) else return false
   amount > 0
     and amount >= product.minimum_purchase
     and is_diversified(portfolio, criteria, amount)
@@ -69,22 +70,24 @@ pub spec fn fits(
           is_tolerated(portfolio, bank.scenarios, tolerated, amount)
         })
     and (if answers.invest_until is some(horizon) and horizon >= today {
-      ends_by(horizon, portfolio, product, today)
+      not is_locked(bank.catalog, purchase, horizon)
+        and lasts_for(product.recommended_months, today, horizon)
     })
 }
 
+// `one_cent` is the purchase, for an amount of 0.01.
 pub fn Review.new(
   bank: Bank,
   today: Date,
   customer: Customer,
   portfolio: Portfolio,
-  product_id: Str,
+  one_cent: Holding,
 ) -> Review {
   proved require every scenario in bank.scenarios { applies_to(scenario, portfolio) }
   claim every amount: Amount {
     (result.mismatches.is_empty() and are_met(result.limits, amount))
       == (can_bear(portfolio, customer.needs(bank, today), bank.scenarios, amount)
-        and fits(bank, today, customer.questionnaire, portfolio, product_id, amount))
+        and fits(bank, today, customer.questionnaire, portfolio, one_cent, amount))
   }
 
   claim result.questions.is_empty()
@@ -114,7 +117,8 @@ pub fn Review.new(
   answers = customer.questionnaire
   criteria = bank.criteria
   needs = customer.needs(bank, today)
-  product = bank.catalog.find(product_id) else panic("the portfolio was made with this product")
+  product =
+    bank.catalog.find(one_cent.product) else panic("the portfolio was made with this product")
 
   minimum = Line.constant(max(product.minimum_purchase, 0.01))
   var others: List<Limit> = [
@@ -128,7 +132,7 @@ pub fn Review.new(
 
   var mismatches = knowledge_mismatches(portfolio, criteria, answers), doubts = List<Limit>()
   if answers.horizon(today) is some(horizon) {
-    mismatches.append(horizon_mismatches(portfolio, product, today, horizon))
+    mismatches.append(horizon_mismatches(lock_on(bank.catalog, one_cent), product, today, horizon))
     doubts = horizon_limits(portfolio, needs, bank.scenarios, horizon)
   }
 

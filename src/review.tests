@@ -6,7 +6,7 @@ fn review_of(customer: Customer, product: Str, minimum: Amount = 0) -> Review {
   var terms = sample_terms()
   terms.products[product].minimum_purchase = minimum
   portfolio = sample_portfolio(customer.cash, customer.holdings, product)
-  Review.new(Bank.new(terms), today, customer, portfolio, product)
+  Review.new(Bank.new(terms), today, customer, portfolio, Holding { product, amount: 0.01 })
 }
 
 test "the range runs from the product's minimum to the tightest limit" {

@@ -22,6 +22,9 @@ pub data Application { date: Date, customer: Customer, purchase: Holding, sale: 
 
 pub Application is Json
 
+// The purchase, for an amount of 0.01. All that's worked out from this holds for any amount.
+internal fn Application.one_cent(self) -> Holding { Holding { ..@purchase, amount: 0.01 } }
+
 // Each list covers all of her holdings after any sale, and the purchase, but not her cash.
 pub data Exposures { assets: List<Row>, classes: List<Row>, issuers: List<Row> }
 
@@ -70,7 +73,7 @@ pub fn assess(bank: Bank, application: Application) -> Assessment {
   goals.check_total(customer.goals)
   saving.check_total(customer.saving_plans, date)
   portfolio = portfolio_for(bank, application)
-  review = Review.new(bank, date, customer, portfolio, purchase.product)
+  review = Review.new(bank, date, customer, portfolio, application.one_cent())
 
   amount = purchase.amount
   broken = measure_broken(review.limits, amount)
@@ -116,12 +119,12 @@ fn measure_broken(limits: [Limit], amount: Amount) -> List<Measurement> {
 }
 
 pub fn portfolio_for(bank: Bank, application: Application) -> Portfolio {
-  Application { date, customer, purchase, .. } = application
+  Application { date, customer, .. } = application
   (cash, holdings) = after_sale(bank, application)
 
   // This comes after the sale, since it would also extend a lock that has ended.
   extended = with_locks_at_goals(bank.catalog, holdings, customer.goals)
-  Portfolio.new(bank.catalog, date, cash, extended, Holding { ..purchase, amount: 0.01 })
+  Portfolio.new(bank.catalog, date, cash, extended, application.one_cent())
 }
 
 // Returns her cash and her holdings just before she buys.

@@ -114,10 +114,6 @@ proof fn tracing_gives_her_money(
   require are_traced_from(portfolio.bought, bank.catalog, application.date, [
     Holding { ..application.purchase, amount: 0.01 },
   ])
-  require every day: Date {
-    is_locked_beyond(portfolio.purchase_lock, day)
-      == is_locked(bank.catalog, application.purchase, day)
-  }
 
   claim is_her_money(portfolio, bank, application)
 }
@@ -281,7 +277,11 @@ proof fn review_decides(bank: Bank, application: Application, portfolio: Portfol
   require every scenario in bank.scenarios { stress.applies_to(scenario, portfolio) }
 
   claim if Review.new(
-    bank, application.date, customer, portfolio, application.purchase.product,
+    bank,
+    application.date,
+    customer,
+    portfolio,
+    application.one_cent(),
   ) returns review and review.verdict(amount) returns verdict {
     verdict == verdict_due(bank, application, portfolio)
   }
@@ -320,7 +320,7 @@ proof fn what_is_enough(bank: Bank, application: Application) {
   if assess(bank, application) returns assessment {
     Application { date, customer, purchase, .. } = application
     portfolio = portfolio_for(bank, application)
-    review = Review.new(bank, date, customer, portfolio, purchase.product)
+    review = Review.new(bank, date, customer, portfolio, application.one_cent())
     prove has_goal_reason(assessment)
       == not (limits.are_met_for_goals(review.limits, purchase.amount)
         and limits.are_met(review.doubts, purchase.amount))
