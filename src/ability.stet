@@ -2,42 +2,11 @@
 // to take risks, so that can't make up for anything.
 import time { Date }
 import ./bank { Scenario }
-import ./goals { Goal, cents_due, upcoming }
 import ./limits { Limit, Line, are_met, are_met_for_goals, purchase_amount }
-import ./money { Amount, Money, grains_per_cent, to_grains }
-import ./parcels { Parcel, RunningTotals }
+import ./money { Amount, Money, grains_per_cent }
+import ./needs { Needed, Needs, cents_to_find }
 import ./portfolio { Portfolio }
-import ./saving { SavingPlan }
-import ./stress { Saved, Stressed, applies_to, cents_saved, free_after, lost_in, saved_in_each }
-
-// What her money has to provide for, and what she'll add to it.
-pub data Needs {
-  today: Date,
-  goals: List<Goal>,
-  reserve: Money,
-  bearable_loss: Amount?,  // none until she has answered
-  saving_plans: List<SavingPlan> = [],
-}
-
-// Returns all that she needs by each day. Earlier goals and the reserve are part of it, so that no
-// money is counted twice.
-pub fn Needs.totals(self) -> RunningTotals {
-  claim every day: Date {
-    day < @today or result.sum_by(day) == cents_needed(self, day) * grains_per_cent
-  }
-
-  reserve = Parcel { free_on: @today, grains: to_grains(@reserve) }
-  RunningTotals.new(upcoming(@goals, @today) + [reserve])
-}
-
-pub spec fn cents_needed(needs: Needs, day: Date) -> Int {
-  needs.reserve.units + cents_due(needs.goals, needs.today, day)
-}
-
-// The part of what she needs by a day that her saving doesn't provide in a scenario.
-pub spec fn cents_to_find(needs: Needs, scenario: Scenario, day: Date) -> Int {
-  cents_needed(needs, day) - cents_saved(needs.saving_plans, needs.today, scenario, day)
-}
+import ./stress { Saved, Stressed, applies_to, free_after, lost_in, saved_in_each }
 
 pub spec fn can_bear(
   portfolio: Portfolio,
@@ -105,7 +74,7 @@ pub fn spare(wealth: Amount, needs: Needs, scenarios: [Scenario]) -> Money {
     (cents <= result.units) == (cents <= 0 or can_spare(cents, wealth, needs, scenarios))
   }
 
-  needed = needs.totals()
+  needed = Needed.new(needs)
   var least: Money = wealth - needs.reserve
   savings = saved_in_each(scenarios, needs.saving_plans, needs.today)
   for index, scenario in scenarios {
@@ -120,8 +89,7 @@ pub fn spare(wealth: Amount, needs: Needs, scenarios: [Scenario]) -> Money {
       }
 
       if goal.is_past(needs.today) { continue }
-      due = Money.units(Int(needed.by(goal.date) / grains_per_cent))
-      least = min(least, wealth + savings[index].by(goal.date) - due)
+      least = min(least, wealth + savings[index].by(goal.date) - needed.by(goal.date))
     }
   }
 
@@ -176,7 +144,7 @@ fn scenario_limits(
     are_met_for_goals(result, amount) == covers_every_goal(portfolio, needs, scenario, amount)
   }
 
-  needed = needs.totals()
+  needed = Needed.new(needs)
   var found = List<Limit>()
   if needs.bearable_loss is some(bearable) {
     found.push(Limit {
@@ -197,7 +165,7 @@ fn scenario_limits(
     saved = savings.by(goal.date)
     found.push(Limit {
       check: :goal(goal.name, scenario.name),
-      figure: Line { fixed: needed.by(goal.date) },
+      figure: Line.constant(needed.by(goal.date)),
       bound: stressed.free_by(goal.date).plus(Line.constant(saved)),
       saved,
     })

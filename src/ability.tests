@@ -1,3 +1,4 @@
+import ./goals { Goal }
 import ./holdings { Holding }
 import ./limits { range_meeting }
 import ./samples { date, plan_of, sample_portfolio, sample_terms, today }

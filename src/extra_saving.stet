@@ -2,11 +2,12 @@
 part proofs/extra_saving
 
 import time { Date }
-import ./ability { Needs, cents_to_find }
+import ./ability
 import ./bank { Scenario }
 import ./horizon { can_wait_until }
 import ./limits { Line }
 import ./money { Amount, Money, grains_per_cent, to_grains }
+import ./needs { Needed, Needs, cents_to_find }
 import ./portfolio { Portfolio }
 import ./saving { SavingPlan }
 import ./stress { Saved, Stressed, applies_to, free_after, free_and_kept, saved_in_each }
@@ -113,7 +114,7 @@ fn least_in(
       })
   }
 
-  needed = needs.totals()
+  needed = Needed.new(needs)
   var least: Money = 0
   for goal in needs.goals {
     if goal.is_past(needs.today) { continue }
@@ -123,7 +124,7 @@ fn least_in(
       stressed.free_by(goal.date)
     }
 
-    lacking = needed.by(goal.date) - to_grains(savings.by(goal.date)) - free.at(amount)
+    lacking = to_grains(needed.by(goal.date) - savings.by(goal.date)) - free.at(amount)
     least = max(least, try installment(lacking, extra_payments(needs.today, scenario, goal.date)))
   }
 

@@ -1,7 +1,7 @@
 // What a customer needs money for, and when.
 import time { Date }
-import ./money { Amount, grains_per_cent, max_amount, to_grains }
-import ./parcels { Parcel, sum_free_by }
+import ./money { Amount, max_amount }
+import ./running_totals { Addition, RunningTotals, added_by }
 
 // `amount` is what she needs out of the money that she has today, and what she'll save by then.
 pub data Goal { name: Text, date: Date, amount: Amount }
@@ -25,21 +25,17 @@ pub spec fn cents_due(goals: [Goal], from: Date, through: Date) -> Int {
   goals.sum(goal => if from <= goal.date and goal.date <= through { goal.amount.units } else { 0 })
 }
 
-// Returns what the goals from today on need, each on its own date.
-pub fn upcoming(goals: [Goal], today: Date) -> List<Parcel> {
-  claim every day: Date {
-    sum_free_by(result, day) == cents_due(goals, today, day) * grains_per_cent
-  }
+// Returns the cents that her goals need by each day, without those that are past.
+pub fn cents_due_by_day(goals: [Goal], today: Date) -> RunningTotals {
+  claim every day: Date { result.sum_by(day) == cents_due(goals, today, day) }
 
-  var due = List<Parcel>()
+  var due = List<Addition>()
   for at, goal in goals {
-    invariant every day: Date {
-      sum_free_by(due, day) == cents_due(goals[..at], today, day) * grains_per_cent
-    }
+    invariant every day: Date { added_by(due, day) == cents_due(goals[..at], today, day) }
 
     if goal.is_past(today) { continue }
-    due.push(Parcel { free_on: goal.date, grains: to_grains(goal.amount) })
+    due.push(Addition { date: goal.date, amount: goal.amount.units })
   }
 
-  due
+  RunningTotals.new(due)
 }

@@ -1,4 +1,3 @@
-import ./parcels { RunningTotals }
 import ./samples { date, today }
 
 test "goals add up in any order, with today's and without past ones" {
@@ -10,10 +9,10 @@ test "goals add up in any order, with today's and without past ones" {
     Goal { name: "now", date: today, amount: 50_000 },
   ]
 
-  due = RunningTotals.new(upcoming(goals, today))
-  expect due.by(date("2029-12-31")) == to_grains(50_000)
-  expect due.by(date("2030-01-01")) == to_grains(54_020)
-  expect due.by(date("9999-12-31")) == to_grains(54_021)
+  due = cents_due_by_day(goals, today)
+  expect due.by(date("2029-12-31")) == 5_000_000
+  expect due.by(date("2030-01-01")) == 5_402_000
+  expect due.by(date("9999-12-31")) == 5_402_100
 }
 
 test "goals can add up to the largest amount, and no more" {

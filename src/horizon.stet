@@ -1,6 +1,5 @@
 // Whether a customer can wait for as long as a purchase takes. Her horizon is her `invest_until`.
 import time { Date }
-import ./ability { Needs, cents_to_find }
 import ./bank { Scenario }
 import ./catalog { Product }
 import ./limits { Limit, Line, are_met, is_about_a_goal }
@@ -8,6 +7,7 @@ import ./locks { has_ended, is_locked_beyond }
 import ./look_through { exposed_free_by }
 import ./mismatch { Mismatch }
 import ./money { Amount, grains_per_cent }
+import ./needs { Needed, Needs, cents_to_find }
 import ./portfolio { Portfolio }
 import ./saving
 import ./stress { applies_to, free_and_kept }
@@ -108,13 +108,13 @@ pub fn horizon_limits(
   if goals.is_empty() { return [] }
 
   outlooks = stress.outlooks(portfolio, needs.saving_plans, needs.today, scenarios)
-  needed = needs.totals()
+  needed = Needed.new(needs)
   goals.map(goal => {
     // The first of a tie is chosen, so no scenario is named unless it takes some of this money.
     worst = outlooks.min_by(outlook => outlook.by(goal.date)) else panic("there's always today's")
     Limit {
       check: :goal_before_horizon(goal.name, worst.scenario),
-      figure: Line { fixed: needed.by(goal.date) },
+      figure: Line.constant(needed.by(goal.date)),
       bound: portfolio.cash_left().plus(Line { fixed: worst.by(goal.date) }),
       saved: worst.saved.by(goal.date),
     }

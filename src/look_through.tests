@@ -2,7 +2,7 @@ import ./catalog { Product }
 import ./holdings { Holding }
 import ./locks { has_ended, lock_on }
 import ./money { Percent }
-import ./parcels { RunningTotals, total }
+import ./parcels { total }
 import ./samples { asset, date, fund, today }
 
 fn lock_of(catalog: Catalog, product: Str) -> Date? {
@@ -124,7 +124,7 @@ test "tracing and locks match a model that follows every route" (
 
     free = amounts.filter(((held, _)) => is_all_free(products, held, day))
     for id in ["0", "1", "2"] {
-      expect RunningTotals.new(parcels_in(exposures, id)).by(day)
+      expect total(parcels_in(exposures, id).filter(parcel => parcel.free_on <= day))
         == free.sum(((held, grains)) => model(products, held, grains, id, day))
     }
   }

@@ -117,27 +117,3 @@ fn Pile.place_of(self, day: Date) -> Size? {
   at = @parcels[..@merged_count].partition_point(parcel => parcel.free_on < day)
   if @parcels.get(at)?.free_on == day { at } else { none }
 }
-
-// Says how much of some parcels has come by any day, without adding them up again for each goal.
-pub type RunningTotals { parcels: List<Parcel>, totals: List<Grains> }
-  claim has_rising_dates(@parcels) and @totals.size == @parcels.size + 1
-  claim every count, grains in @totals { grains == sum_of(@parcels[..count]) }
-
-pub spec fn RunningTotals.sum_by(self, day: Date) -> Int { sum_free_by(@parcels, day) }
-
-pub fn RunningTotals.new(parcels: [Parcel]) -> RunningTotals {
-  claim every day: Date { result.sum_by(day) == sum_free_by(parcels, day) }
-
-  merged = merge(parcels)
-  var totals: List<Grains> = [0]
-  for at, parcel in merged { totals.push(totals[at] + parcel.grains) }
-
-  RunningTotals { parcels: merged, totals }
-}
-
-pub fn RunningTotals.by(self, day: Date) -> Grains {
-  claim result == @sum_by(day)
-
-  count = @parcels.partition_point(parcel => parcel.free_on <= day)
-  @totals[count]
-}

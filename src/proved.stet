@@ -15,6 +15,7 @@ import ./limits { includes }
 import ./locks { are_alike_for, is_product_locked, unlocked_cents, with_locks_at_goals }
 import ./look_through { Exposure }
 import ./money { Amount, grains_per_cent, whole }
+import ./needs { cents_needed }
 import ./portfolio { Portfolio, are_traced_from, holding_share }
 import ./questionnaire { can_save, is_clear }
 import ./review { Customer, Review, Verdict, fits }

@@ -1,5 +1,6 @@
-import ./ability { Needs }
+import ./ability
 import ./bank { Terms }
+import ./needs { Needs }
 import ./samples { date, plan_of, sample_answers, sample_terms, today }
 
 fn ask(answers: Questionnaire, goals: [Goal] = []) -> List<Question> {

@@ -1,7 +1,7 @@
 // Everything that can be said about buying a product before the amount is known. The verdict on an
 // amount, and the range of amounts that pass, both come from one Review.
 import time { Date }
-import ./ability { Needs, can_bear, can_spare, covers_every_goal }
+import ./ability { can_bear, can_spare, covers_every_goal }
 import ./bank { Bank }
 import ./concentration { concentration_limits, is_diversified }
 import ./goals { Goal }
@@ -15,6 +15,7 @@ import ./limits {
 import ./locks { is_locked, lock_on }
 import ./mismatch { Mismatch }
 import ./money { Amount }
+import ./needs { Needs }
 import ./portfolio { Portfolio }
 import ./questionnaire { Question, Questionnaire, can_save, is_clear, is_consistent }
 import ./saving { SavingPlan }

@@ -7,9 +7,10 @@ import ./catalog { Asset }
 import ./limits { Line }
 import ./look_through { Exposure, exposed_free_by, sum_exposed }
 import ./money { Amount, Grains, Money, grains_per_cent, to_grains, whole }
-import ./parcels { Parcel, RunningTotals, grains_by }
+import ./parcels { Parcel, grains_by }
 import ./pools { Pool, Pools, kept_of_assets, kept_of_pool }
 import ./portfolio { Portfolio }
+import ./running_totals { Addition, RunningTotals }
 import ./saving { SavingPlan, Savings, cents_paid }
 import ./shares { Measure, full_share, per_millionth, traced }
 
@@ -86,8 +87,8 @@ pub spec fn KeptTotals.sum_by(self, day: Date) -> Int {
 fn KeptTotals.new(kept: Kept) -> KeptTotals {
   claim every day: Date { result.sum_by(day) == millionths_in(kept, day) / whole }
 
-  grains = kept.map((free_on, remains) => Parcel { free_on, grains: remains.grains })
-  millionths = kept.map((free_on, remains) => Parcel { free_on, grains: remains.millionths })
+  grains = kept.map((date, remains) => Addition { date, amount: remains.grains })
+  millionths = kept.map((date, remains) => Addition { date, amount: remains.millionths })
   KeptTotals { grains: RunningTotals.new(grains), millionths: RunningTotals.new(millionths) }
 }
 

@@ -288,7 +288,7 @@ proof fn review_decides(bank: Bank, application: Application, portfolio: Portfol
 
   needs = customer.needs(bank, application.date)
   prove every day: Date {
-    ability.cents_needed(needs, day) == cents_spoken_for(bank, application, day)
+    cents_needed(needs, day) == cents_spoken_for(bank, application, day)
   }
 
   prove ability.can_bear(portfolio, needs, bank.scenarios, amount)
