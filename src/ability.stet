@@ -6,7 +6,8 @@ import ./limits { Limit, Line, are_met, are_met_for_goals, purchase_amount }
 import ./money { Amount, Money, grains_per_cent }
 import ./needs { Needed, Needs, cents_to_find }
 import ./portfolio { Portfolio }
-import ./stress { Saved, Stressed, applies_to, free_after, lost_in, saved_in_each }
+import ./stopped_saving { Saved, saved_in_each }
+import ./stress { Stressed, applies_to, free_after, lost_in }
 
 pub spec fn can_bear(
   portfolio: Portfolio,

@@ -10,7 +10,8 @@ import ./money { Amount, Money, grains_per_cent, to_grains }
 import ./needs { Needed, Needs, cents_to_find }
 import ./portfolio { Portfolio }
 import ./saving { SavingPlan }
-import ./stress { Saved, Stressed, applies_to, free_after, free_and_kept, saved_in_each }
+import ./stopped_saving { Saved, saved_in_each }
+import ./stress { Stressed, applies_to, free_after, free_and_kept }
 
 // Returns how many payments one more plan would make by a goal's date. It begins a month from
 // today, and runs for at least that long.

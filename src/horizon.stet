@@ -10,6 +10,7 @@ import ./money { Amount, grains_per_cent }
 import ./needs { Needed, Needs, cents_to_find }
 import ./portfolio { Portfolio }
 import ./saving
+import ./stopped_saving
 import ./stress { applies_to, free_and_kept }
 
 pub spec fn lasts_for(months: Int, from: Date, to: Date) -> Bool {
@@ -97,11 +98,11 @@ pub fn horizon_limits(
   // A scenario never leaves her more than today's outlook does, so including that changes no limit.
   prove every day: Date {
     free_and_kept(portfolio.held, scenarios[0], day) <= exposed_free_by(portfolio.held, day)
-      and stress.cents_saved(needs.saving_plans, needs.today, scenarios[0], day)
+      and stopped_saving.cents_saved(needs.saving_plans, needs.today, scenarios[0], day)
         <= saving.cents_paid(needs.saving_plans, needs.today, day)
   } by {
     stress.no_gain(portfolio.held, scenarios[0], day)
-    stress.no_more_saved(needs.saving_plans, needs.today, scenarios[0], day)
+    stopped_saving.no_more_saved(needs.saving_plans, needs.today, scenarios[0], day)
   }
 
   goals = needs.goals.filter(goal => not goal.is_past(needs.today) and goal.date < horizon)

@@ -5,7 +5,7 @@ import ./goals { Goal, cents_due, cents_due_by_day }
 import ./money { Amount, Money }
 import ./running_totals { RunningTotals }
 import ./saving { SavingPlan }
-import ./stress { cents_saved }
+import ./stopped_saving { cents_saved }
 
 pub data Needs {
   today: Date,

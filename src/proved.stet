@@ -23,6 +23,7 @@ import ./rows { Row, rounds_to }
 import ./sale { Sale }
 import ./saving { SavingPlan }
 import ./shares { Measure, full_share, is_within, rounding_allowance, traced }
+import ./stopped_saving
 import ./stress { free_after, free_and_kept, lost_in }
 import ./suitability { Application, Assessment, after_sale, assess, portfolio_for }
 

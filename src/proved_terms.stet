@@ -26,7 +26,7 @@ spec fn cents_spoken_for(bank: Bank, application: Application, day: Date) -> Int
 
 // Her plans' payments that are to come by a day, and that a scenario doesn't stop.
 spec fn cents_saved(application: Application, scenario: Scenario, day: Date) -> Int {
-  stress.cents_saved(application.customer.saving_plans, application.date, scenario, day)
+  stopped_saving.cents_saved(application.customer.saving_plans, application.date, scenario, day)
 }
 
 // What her reserve and her goals up to a day need from the money that she has today. A payment is

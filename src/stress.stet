@@ -6,13 +6,14 @@ import ./bank { Scenario, millionths_lost }
 import ./catalog { Asset }
 import ./limits { Line }
 import ./look_through { Exposure, exposed_free_by, sum_exposed }
-import ./money { Amount, Grains, Money, grains_per_cent, to_grains, whole }
+import ./money { Amount, Grains, grains_per_cent, to_grains, whole }
 import ./parcels { Parcel, grains_by }
 import ./pools { Pool, Pools, kept_of_assets, kept_of_pool }
 import ./portfolio { Portfolio }
 import ./running_totals { Addition, RunningTotals }
 import ./saving { SavingPlan, Savings, cents_paid }
 import ./shares { Measure, full_share, per_millionth, traced }
+import ./stopped_saving { Saved, cents_saved, saved_in_each }
 
 // The grains that a scenario leaves. Only the total is rounded, and it's rounded down.
 pub spec fn all_kept(exposures: [Exposure], scenario: Scenario) -> Int {
@@ -144,57 +145,6 @@ fn Stressed.new(portfolio: Portfolio, held: Pools, bought: Pools, scenario: Scen
 
 pub fn Stressed.free_by(self, day: Date) -> Line {
   @cash_left.plus(Line { fixed: @held.by(day), per_cent: @bought.by(day) })
-}
-
-// The payments that she makes by a day, without those that the scenario stops.
-pub spec fn cents_saved(plans: [SavingPlan], today: Date, scenario: Scenario, day: Date) -> Int {
-  last_missed = today.plus_months(scenario.months_without_saving) else return 0
-  cents_paid(plans, last_missed, day)
-}
-
-// What she saves in a scenario: all of her payments to come, less the first ones, which it stops.
-pub data Saved {
-  all: Frozen<Savings>,
-  missed: Money?,  // none if it stops them all
-}
-
-pub spec fn Saved.sum_by(self, day: Date) -> Int {
-  missed = @missed else return 0
-  max(0, @all.sum_by(day) - missed.units)
-}
-
-pub fn Saved.by(self, day: Date) -> Money {
-  claim result.units == @sum_by(day)
-
-  missed = @missed else return 0
-  max(0, @all.by(day) - missed)
-}
-
-pub spec fn Saved.is_of(self, plans: [SavingPlan], today: Date, scenario: Scenario) -> Bool {
-  every day: Date { @sum_by(day) == cents_saved(plans, today, scenario, day) }
-}
-
-// Returns what she saves in each scenario. Her plans are added up just once.
-pub fn saved_in_each(scenarios: [Scenario], plans: [SavingPlan], today: Date) -> List<Saved> {
-  claim result.size == scenarios.size
-  claim every at, scenario in scenarios { result[at].is_of(plans, today, scenario) }
-
-  all = Frozen.of(Savings.new(plans, today))
-  scenarios.map(scenario => Saved.new(all, plans, today, scenario))
-}
-
-fn Saved.new(all: Frozen<Savings>, plans: [SavingPlan], today: Date, scenario: Scenario) -> Saved {
-  proved require every day: Date { all.sum_by(day) == cents_paid(plans, today, day) }
-  claim result.is_of(plans, today, scenario)
-
-  last_missed = scenario.last_day_without_saving(today) else return Saved { all, missed: none }
-  prove every day: Date {
-    cents_paid(plans, last_missed, day) == max(0, all.sum_by(day) - all.sum_by(last_missed))
-  } by {
-    saving.paid_in_two_parts(plans, today, last_missed, day)
-  }
-
-  Saved { all, missed: all.by(last_missed) }
 }
 
 // What's free of her holdings by each day, and what she has saved by then, after a scenario or,

@@ -1,7 +1,7 @@
 import ./catalog { Catalog, Product }
 import ./holdings { Holding }
 import ./money { Percent }
-import ./samples { asset, date, plan_of, sample_portfolio, sample_terms, today }
+import ./samples { asset, date, sample_portfolio, sample_terms, today }
 
 const crash = sample_terms().scenarios[0]
 
@@ -53,16 +53,4 @@ test "pooled money loses what its assets would, one by one" (
 
     expect stressed[at].loss.at(0) == lost and stressed[at].free_by(today).at(0) == free
   }
-}
-
-fn saved_by_next_year(months_without_saving: Int, plan: SavingPlan) -> Int {
-  scenario = Scenario { ..crash, months_without_saving }
-  saved_in_each([scenario], [plan], today)[0].by(date("2028-01-31")).units
-}
-
-test "a scenario stops the payments up to and including the day that many months from now" {
-  expect saved_by_next_year(0, plan_of(0.01, "2027-01-09")) == 12
-  expect saved_by_next_year(6, plan_of(0.01, "2027-01-09")) == 6
-  expect saved_by_next_year(6, plan_of(0.01, "2027-01-10")) == 7
-  expect saved_by_next_year(each(13, 120_000, Int.max_value()), plan_of(0.01)) == 0
 }

@@ -29,8 +29,8 @@ pub proof fn payments_are_the_plans(
   day: Date,
 ) {
   require today.plus_months(1) == plan.from, day <= plan.until
-  claim stress.cents_saved(plans + [plan], today, scenario, day)
-    == stress.cents_saved(plans, today, scenario, day)
+  claim stopped_saving.cents_saved(plans + [plan], today, scenario, day)
+    == stopped_saving.cents_saved(plans, today, scenario, day)
       + plan.monthly.units * extra_payments(today, scenario, day)
 
   if today.plus_months(scenario.months_without_saving) is some(last_missed) {

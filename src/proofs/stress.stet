@@ -6,18 +6,6 @@ pub proof fn no_gain(exposures: [Exposure], scenario: Scenario, day: Date) {
   claim free_and_kept(exposures, scenario, day) <= exposed_free_by(exposures, day)
 }
 
-// Nor does it add a payment.
-pub proof fn no_more_saved(plans: [SavingPlan], today: Date, scenario: Scenario, day: Date) {
-  claim cents_saved(plans, today, scenario, day) <= cents_paid(plans, today, day)
-
-  saving.fewer_from_later(
-    plans,
-    today,
-    today.plus_months(scenario.months_without_saving) else today,
-    day,
-  )
-}
-
 // Losses are rounded up, so what's kept is never more than the traced money's exact share.
 pub proof fn kept_is_rounded_down(exposures: [Exposure], scenario: Scenario, day: Date?) {
   spec left = if day is some(date) {
