@@ -215,7 +215,7 @@ fn after_losses(pooled: Pools, scenario: Scenario) -> Kept {
   }
 
   var kept: Kept = Map()
-  keep_pool(pooled.all, scenario, none, edit kept)
+  keep_after_class_losses(pooled.all, scenario, edit kept)
 
   issuers = scenario.issuer_losses.keys()
   for at, issuer in issuers {
@@ -225,7 +225,7 @@ fn after_losses(pooled: Pools, scenario: Scenario) -> Kept {
           + issuers[..at].sum(each => kept_of_assets(exposures, scenario, each, day))
     }
 
-    keep_pool(pooled.issuers[issuer], scenario, issuer, edit kept)
+    take_issuer_loss(pooled.issuers[issuer], scenario, issuer, edit kept)
   }
 
   prove every day: Date? {
@@ -237,9 +237,21 @@ fn after_losses(pooled: Pools, scenario: Scenario) -> Kept {
   kept
 }
 
-// With no issuer, adds what each class's loss leaves. With one, takes back what it loses beyond
-// that.
-fn keep_pool(pool: Pool, scenario: Scenario, issuer: Text?, edit kept: Kept) {
+// Adds what each class's loss leaves of a pool.
+fn keep_after_class_losses(pool: Pool, scenario: Scenario, edit kept: Kept) {
+  proved require every class, _ in pool { scenario.class_losses.has(class) }
+  claim every day: Date? {
+    millionths_in(kept, day)
+      == millionths_in(old kept, day) + kept_of_pool(pool, scenario, none, day)
+  }
+
+  for class, pile in pool {
+    keep(pile.parcels, whole - scenario.class_loss(class).units, edit kept)
+  }
+}
+
+// Takes back what an issuer's pool loses beyond each class's loss.
+fn take_issuer_loss(pool: Pool, scenario: Scenario, issuer: Text, edit kept: Kept) {
   proved require every class, _ in pool { scenario.class_losses.has(class) }
   claim every day: Date? {
     millionths_in(kept, day)
@@ -247,14 +259,8 @@ fn keep_pool(pool: Pool, scenario: Scenario, issuer: Text?, edit kept: Kept) {
   }
 
   for class, pile in pool {
-    class_loss = scenario.class_loss(class).units
-    share = if issuer is some(name) {
-      class_loss - scenario.loss_rate(Asset { class, issuer: name }).units
-    } else {
-      whole - class_loss
-    }
-
-    keep(pile.parcels, share, edit kept)
+    beyond = scenario.loss_rate(Asset { class, issuer }).units - scenario.class_loss(class).units
+    keep(pile.parcels, -beyond, edit kept)
   }
 }
 
