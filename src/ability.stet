@@ -2,12 +2,12 @@
 // to take risks, so that can't make up for anything.
 import time { Date }
 import ./bank { Scenario }
+import ./forecast { Forecast, Outlook }
 import ./limits { Limit, Line, are_met, are_met_for_goals, purchase_amount }
 import ./money { Amount, Money, grains_per_cent }
-import ./needs { Needed, Needs, cents_to_find }
+import ./needs { Needs, cents_to_find }
 import ./portfolio { Portfolio }
-import ./stopped_saving { Saved, saved_in_each }
-import ./stress { Stressed, applies_to, free_after, lost_in }
+import ./stress { free_after, lost_in }
 
 pub spec fn can_bear(
   portfolio: Portfolio,
@@ -70,44 +70,48 @@ pub spec fn can_spare(cents: Int, wealth: Amount, needs: Needs, scenarios: [Scen
 }
 
 // Returns what her goals and reserve leave of all her money.
-pub fn spare(wealth: Amount, needs: Needs, scenarios: [Scenario]) -> Money {
+pub fn spare(forecast: Forecast) -> Money {
   claim every cents: Int {
-    (cents <= result.units) == (cents <= 0 or can_spare(cents, wealth, needs, scenarios))
+    (cents <= result.units)
+      == (cents <= 0
+        or can_spare(cents, forecast.portfolio.wealth, forecast.needs, forecast.scenarios))
   }
 
-  needed = Needed.new(needs)
+  needs = forecast.needs
+  wealth = forecast.portfolio.wealth
   var least: Money = wealth - needs.reserve
-  savings = saved_in_each(scenarios, needs.saving_plans, needs.today)
-  for index, scenario in scenarios {
+  for outlook in forecast.outlooks {
     spec before = least
     for at, goal in needs.goals {
       invariant every cents: Int {
         (cents <= least.units)
           == (cents <= before.units and every earlier in needs.goals[..at] {
             earlier.date < needs.today
-              or cents <= wealth.units - cents_to_find(needs, scenario, earlier.date)
+              or cents <= wealth.units - cents_to_find(needs, outlook.scenario, earlier.date)
           })
       }
 
       if goal.is_past(needs.today) { continue }
-      least = min(least, wealth + savings[index].by(goal.date) - needed.by(goal.date))
+      least = min(least, wealth + outlook.saved.by(goal.date) - forecast.needed.by(goal.date))
     }
   }
 
   max(least, 0)
 }
 
-pub fn limits_for(portfolio: Portfolio, needs: Needs, scenarios: [Scenario]) -> List<Limit> {
-  proved require every scenario in scenarios { applies_to(scenario, portfolio) }
+pub fn limits_for(forecast: Forecast) -> List<Limit> {
   claim every amount: Amount {
-    are_met(result, amount) == can_bear(portfolio, needs, scenarios, amount)
+    are_met(result, amount)
+      == can_bear(forecast.portfolio, forecast.needs, forecast.scenarios, amount)
   }
 
   claim every amount: Amount {
-    are_met_for_goals(result, amount)
-      == every scenario in scenarios { covers_every_goal(portfolio, needs, scenario, amount) }
+    are_met_for_goals(result, amount) == every scenario in forecast.scenarios {
+      covers_every_goal(forecast.portfolio, forecast.needs, scenario, amount)
+    }
   }
 
+  Forecast { portfolio, needs, .. } = forecast
   var found: List<Limit> = [
     Limit { check: :cash, figure: purchase_amount, bound: Line.constant(portfolio.cash) },
   ]
@@ -119,38 +123,29 @@ pub fn limits_for(portfolio: Portfolio, needs: Needs, scenarios: [Scenario]) -> 
     })
   }
 
-  stressed = stress.after_each(portfolio, scenarios)
-  savings = saved_in_each(scenarios, needs.saving_plans, needs.today)
-  for at, scenario in scenarios {
-    found.append(scenario_limits(portfolio, needs, scenario, stressed[at], savings[at]))
-  }
+  for outlook in forecast.outlooks { found.append(scenario_limits(forecast, outlook)) }
 
   found
 }
 
-fn scenario_limits(
-  portfolio: Portfolio,
-  needs: Needs,
-  scenario: Scenario,
-  stressed: Stressed,
-  savings: Saved,
-) -> List<Limit> {
-  proved require stressed.is_of(portfolio, scenario)
-  proved require savings.is_of(needs.saving_plans, needs.today, scenario)
+fn scenario_limits(forecast: Forecast, outlook: Outlook) -> List<Limit> {
+  proved require outlook.is_of(forecast.portfolio, forecast.needs)
   claim every amount: Amount {
-    are_met(result, amount) == survives(portfolio, needs, scenario, amount)
+    are_met(result, amount)
+      == survives(forecast.portfolio, forecast.needs, outlook.scenario, amount)
   }
 
   claim every amount: Amount {
-    are_met_for_goals(result, amount) == covers_every_goal(portfolio, needs, scenario, amount)
+    are_met_for_goals(result, amount)
+      == covers_every_goal(forecast.portfolio, forecast.needs, outlook.scenario, amount)
   }
 
-  needed = Needed.new(needs)
+  needs = forecast.needs
   var found = List<Limit>()
   if needs.bearable_loss is some(bearable) {
     found.push(Limit {
-      check: :bearable_loss(scenario.name),
-      figure: stressed.loss,
+      check: :bearable_loss(outlook.scenario.name),
+      figure: outlook.loss,
       bound: Line.constant(bearable),
     })
   }
@@ -158,17 +153,17 @@ fn scenario_limits(
   for at, goal in needs.goals {
     invariant every amount: Amount {
       are_met_for_goals(found, amount) == every earlier in needs.goals[..at] {
-        is_covered(portfolio, needs, scenario, amount, earlier.date)
+        is_covered(forecast.portfolio, needs, outlook.scenario, amount, earlier.date)
       }
     }
 
     if goal.is_past(needs.today) { continue }
-    saved = savings.by(goal.date)
+    means = outlook.on(goal.date)
     found.push(Limit {
-      check: :goal(goal.name, scenario.name),
-      figure: Line.constant(needed.by(goal.date)),
-      bound: stressed.free_by(goal.date).plus(Line.constant(saved)),
-      saved,
+      check: :goal(goal.name, outlook.scenario.name),
+      figure: Line.constant(forecast.needed.by(goal.date)),
+      bound: means.with_purchase,
+      saved: means.saved,
     })
   }
 

@@ -1,14 +1,11 @@
 import ./goals { Goal }
 import ./holdings { Holding }
-import ./limits { range_meeting }
-import ./samples { date, plan_of, sample_portfolio, sample_terms, today }
-
-const no_needs = Needs { today, goals: [], reserve: 0, bearable_loss: none }
+import ./samples { date, most_allowed, no_needs, plan_of, sample_portfolio, sample_terms }
 
 // Returns the most that she can buy, with 10,000 in cash.
 fn most(product: Str, needs: Needs, holdings: [Holding] = []) -> Amount? {
   portfolio = sample_portfolio(10_000, holdings, product)
-  range_meeting(limits_for(portfolio, needs, sample_terms().scenarios))?.max
+  most_allowed(limits_for(Forecast.new(portfolio, needs, sample_terms().scenarios)))
 }
 
 fn with_goals(goals: [(Str, Amount)]) -> Needs {
@@ -55,6 +52,10 @@ test "a large locked holding does nothing for an earlier goal" {
     == 2500
 }
 
+fn spare_of(wealth: Amount, needs: Needs, scenarios: [Scenario]) -> Money {
+  spare(Forecast.new(sample_portfolio(wealth, [], "deposit"), needs, scenarios))
+}
+
 test "what's spare is the least at any goal, in the scenario that stops her saving for longest" {
   var scenarios = sample_terms().scenarios
   scenarios[1].months_without_saving = 2
@@ -63,9 +64,9 @@ test "what's spare is the least at any goal, in the scenario that stops her savi
   var needs = with_goals([("2029-01-09", 100), ("2028-01-09", 5000), ("2020-01-01", 9000)])
   needs.reserve = 1000
   needs.saving_plans = [plan_of(100)]
-  expect spare(10_000, needs, scenarios) == 5000
-  expect spare(4999, needs, scenarios) == 0
+  expect spare_of(10_000, needs, scenarios) == 5000
+  expect spare_of(4999, needs, scenarios) == 0
 
   needs.saving_plans = [plan_of(1000)]
-  expect spare(10_000, needs, scenarios) == 9000
+  expect spare_of(10_000, needs, scenarios) == 9000
 }

@@ -4,14 +4,14 @@ part proofs/extra_saving
 import time { Date }
 import ./ability
 import ./bank { Scenario }
+import ./forecast { Forecast, Outlook }
 import ./horizon { can_wait_until }
-import ./limits { Line }
 import ./money { Amount, Money, grains_per_cent, to_grains }
-import ./needs { Needed, Needs, cents_to_find }
+import ./needs { Needs, cents_to_find }
 import ./portfolio { Portfolio }
 import ./saving { SavingPlan }
-import ./stopped_saving { Saved, saved_in_each }
-import ./stress { Stressed, applies_to, free_after, free_and_kept }
+import ./stopped_saving
+import ./stress { free_after, free_and_kept }
 
 // Returns how many payments one more plan would make by a goal's date. It begins a month from
 // today, and runs for at least that long.
@@ -70,63 +70,44 @@ pub spec fn is_enough(monthly: Int, least: Money?) -> Bool {
 
 // Returns the least that one more plan could pay each month, so that she lacks nothing for any goal
 // in any scenario. It's none if she lacks something before any of its payments would count.
-pub fn least_monthly(
-  portfolio: Portfolio,
-  needs: Needs,
-  horizon: Date?,
-  scenarios: [Scenario],
-  amount: Amount,
-) -> Money? {
-  proved require every scenario in scenarios { applies_to(scenario, portfolio) }
+pub fn least_monthly(forecast: Forecast, horizon: Date?, amount: Amount) -> Money? {
   claim every monthly: Int {
     is_enough(monthly, result)
-      == (monthly >= 0 and would_cover(monthly, portfolio, needs, horizon, scenarios, amount))
+      == (monthly >= 0
+        and would_cover(
+          monthly, forecast.portfolio, forecast.needs, horizon, forecast.scenarios, amount,
+        ))
   }
 
   var least: Money = 0
-  stressed = stress.after_each(portfolio, scenarios)
-  savings = saved_in_each(scenarios, needs.saving_plans, needs.today)
-  for at, scenario in scenarios {
-    least = max(
-      least,
-      try least_in(portfolio, needs, horizon, scenario, stressed[at], savings[at], amount),
-    )
+  for outlook in forecast.outlooks {
+    least = max(least, try least_in(forecast, outlook, horizon, amount))
   }
 
   least
 }
 
-fn least_in(
-  portfolio: Portfolio,
-  needs: Needs,
-  horizon: Date?,
-  scenario: Scenario,
-  stressed: Stressed,
-  savings: Saved,
-  amount: Amount,
-) -> Money? {
-  proved require stressed.is_of(portfolio, scenario)
-  proved require savings.is_of(needs.saving_plans, needs.today, scenario)
+fn least_in(forecast: Forecast, outlook: Outlook, horizon: Date?, amount: Amount) -> Money? {
+  proved require outlook.is_of(forecast.portfolio, forecast.needs)
   claim every monthly: Int {
     is_enough(monthly, result)
-      == (monthly >= 0 and every goal in needs.goals {
-        lacking = grains_lacking(portfolio, needs, horizon, scenario, amount, goal.date)
-        makes_up(monthly, lacking, needs.today, scenario, goal.date)
+      == (monthly >= 0 and every goal in forecast.needs.goals {
+        lacking = grains_lacking(
+          forecast.portfolio, forecast.needs, horizon, outlook.scenario, amount, goal.date,
+        )
+        makes_up(monthly, lacking, forecast.needs.today, outlook.scenario, goal.date)
       })
   }
 
-  needed = Needed.new(needs)
+  today = forecast.needs.today
   var least: Money = 0
-  for goal in needs.goals {
-    if goal.is_past(needs.today) { continue }
-    free = if horizon is some(end) and goal.date < end {
-      stressed.cash_left.plus(Line { fixed: stressed.held.by(goal.date) })
-    } else {
-      stressed.free_by(goal.date)
-    }
-
-    lacking = to_grains(needed.by(goal.date) - savings.by(goal.date)) - free.at(amount)
-    least = max(least, try installment(lacking, extra_payments(needs.today, scenario, goal.date)))
+  for goal in forecast.needs.goals {
+    if goal.is_past(today) { continue }
+    means = outlook.on(goal.date)
+    is_before_horizon = horizon is some(end) and goal.date < end
+    free = if is_before_horizon { means.without_purchase } else { means.with_purchase }
+    lacking = to_grains(forecast.needed.by(goal.date)) - free.at(amount)
+    least = max(least, try installment(lacking, extra_payments(today, outlook.scenario, goal.date)))
   }
 
   least

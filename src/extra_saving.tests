@@ -24,7 +24,7 @@ fn least_for(goals: [(Str, Amount)], horizon: Date? = none) -> Money? {
     bearable_loss: none,
   }
 
-  least_monthly(portfolio, needs, horizon, scenarios, 1000)
+  least_monthly(Forecast.new(portfolio, needs, scenarios), horizon, 1000)
 }
 
 test "the scenario that takes the most isn't always the one that needs the most saving" {

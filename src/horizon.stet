@@ -2,16 +2,15 @@
 import time { Date }
 import ./bank { Scenario }
 import ./catalog { Product }
-import ./limits { Limit, Line, are_met, is_about_a_goal }
+import ./forecast { Forecast }
+import ./goals { Goal }
+import ./limits { Limit, Line, are_met, is_about_a_goal, is_met }
 import ./locks { has_ended, is_locked_beyond }
-import ./look_through { exposed_free_by }
 import ./mismatch { Mismatch }
 import ./money { Amount, grains_per_cent }
-import ./needs { Needed, Needs, cents_to_find }
+import ./needs { Needs, cents_to_find }
 import ./portfolio { Portfolio }
-import ./saving
-import ./stopped_saving
-import ./stress { applies_to, free_and_kept }
+import ./stress { free_and_kept }
 
 pub spec fn lasts_for(months: Int, from: Date, to: Date) -> Bool {
   from.plus_months(months) is some(end) and end <= to
@@ -71,53 +70,58 @@ pub spec fn can_wait_until(
   every goal in needs.goals {
     if needs.today <= goal.date and goal.date < horizon {
       every scenario in scenarios {
-        cents_to_find(needs, scenario, goal.date) * grains_per_cent
-          <= (portfolio.cash.units - amount.units) * grains_per_cent
-            + free_and_kept(portfolio.held, scenario, goal.date)
+        is_payable_without_purchase(portfolio, needs, scenario, amount, goal.date)
       }
     }
   }
 }
 
-// She says that she won't need the purchase's money before her horizon. An amount that breaks one
-// of these limits contradicts that, since an earlier goal might not be payable without it.
-pub fn horizon_limits(
+spec fn is_payable_without_purchase(
   portfolio: Portfolio,
   needs: Needs,
-  scenarios: [Scenario],
-  horizon: Date,
-) -> List<Limit> {
-  proved require scenarios.size > 0
-  proved require every scenario in scenarios { applies_to(scenario, portfolio) }
+  scenario: Scenario,
+  amount: Amount,
+  day: Date,
+) -> Bool {
+  cents_to_find(needs, scenario, day) * grains_per_cent
+    <= (portfolio.cash.units - amount.units) * grains_per_cent
+      + free_and_kept(portfolio.held, scenario, day)
+}
+
+// She says that she won't need the purchase's money before her horizon. An amount that breaks one
+// of these limits contradicts that, since an earlier goal might not be payable without it.
+pub fn horizon_limits(forecast: Forecast, horizon: Date) -> List<Limit> {
+  proved require forecast.scenarios.size > 0
   claim every amount: Amount {
-    are_met(result, amount) == can_wait_until(horizon, portfolio, needs, scenarios, amount)
+    are_met(result, amount)
+      == can_wait_until(horizon, forecast.portfolio, forecast.needs, forecast.scenarios, amount)
   }
 
   claim every limit in result { is_about_a_goal(limit.check) }
 
-  // A scenario never leaves her more than today's outlook does, so including that changes no limit.
-  prove every day: Date {
-    free_and_kept(portfolio.held, scenarios[0], day) <= exposed_free_by(portfolio.held, day)
-      and stopped_saving.cents_saved(needs.saving_plans, needs.today, scenarios[0], day)
-        <= saving.cents_paid(needs.saving_plans, needs.today, day)
-  } by {
-    stress.no_gain(portfolio.held, scenarios[0], day)
-    stopped_saving.no_more_saved(needs.saving_plans, needs.today, scenarios[0], day)
+  forecast.needs.goals
+    .filter(goal => not goal.is_past(forecast.needs.today) and goal.date < horizon)
+    .map(goal => limit_without_purchase(forecast, goal))
+}
+
+// Only the scenario that leaves her least is tested, or the first of those that tie.
+fn limit_without_purchase(forecast: Forecast, goal: Goal) -> Limit {
+  proved require forecast.scenarios.size > 0
+  claim is_about_a_goal(result.check)
+  claim every amount: Amount {
+    is_met(result, amount) == every scenario in forecast.scenarios {
+      is_payable_without_purchase(forecast.portfolio, forecast.needs, scenario, amount, goal.date)
+    }
   }
 
-  goals = needs.goals.filter(goal => not goal.is_past(needs.today) and goal.date < horizon)
-  if goals.is_empty() { return [] }
-
-  outlooks = stress.outlooks(portfolio, needs.saving_plans, needs.today, scenarios)
-  needed = Needed.new(needs)
-  goals.map(goal => {
-    // The first of a tie is chosen, so no scenario is named unless it takes some of this money.
-    worst = outlooks.min_by(outlook => outlook.by(goal.date)) else panic("there's always today's")
-    Limit {
-      check: :goal_before_horizon(goal.name, worst.scenario),
-      figure: Line.constant(needed.by(goal.date)),
-      bound: portfolio.cash_left().plus(Line { fixed: worst.by(goal.date) }),
-      saved: worst.saved.by(goal.date),
-    }
-  })
+  worst = forecast.outlooks.min_by(outlook => outlook.on(goal.date).without_purchase.fixed)
+    else panic("there's at least one scenario")
+  named: Text? = if forecast.takes_some(worst, goal.date) { worst.scenario.name } else { none }
+  means = worst.on(goal.date)
+  Limit {
+    check: :goal_before_horizon(goal.name, named),
+    figure: Line.constant(forecast.needed.by(goal.date)),
+    bound: means.without_purchase,
+    saved: means.saved,
+  }
 }

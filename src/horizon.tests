@@ -1,5 +1,4 @@
 import ./catalog { Catalog }
-import ./goals { Goal }
 import ./holdings { Holding }
 import ./locks { lock_on }
 import ./samples { buying, date, fund, most_allowed, plan_of, sample_terms, today }
@@ -35,8 +34,9 @@ test "a goal before her horizon has to be payable from her other free money" {
   needs = Needs { today, goals: [house], reserve: 500, bearable_loss: none }
   portfolio = buying("shares", [Holding { product: "part_locked", amount: 400 }])
   scenarios = sample_terms().scenarios
-  expect most_allowed(horizon_limits(portfolio, needs, scenarios, date("2030-01-02"))) == 1500
-  expect horizon_limits(portfolio, needs, scenarios, house.date) == []
+  forecast = Forecast.new(portfolio, needs, scenarios)
+  expect most_allowed(horizon_limits(forecast, date("2030-01-02"))) == 1500
+  expect horizon_limits(forecast, house.date) == []
 }
 
 test "each goal names the scenario that leaves her least by its date, or the first of a tie" {
@@ -54,7 +54,8 @@ test "each goal names the scenario that leaves her least by its date, or the fir
   ])
 
   needs = Needs { today, goals, reserve: 0, bearable_loss: none }
-  found = horizon_limits(portfolio, needs, sample_terms().scenarios, date("2040-01-01"))
+  found =
+    horizon_limits(Forecast.new(portfolio, needs, sample_terms().scenarios), date("2040-01-01"))
   expect found.map(limit => limit.check) == [
     :goal_before_horizon("2028", none),
     :goal_before_horizon("2029", "rates"),
@@ -79,7 +80,7 @@ test "the scenario that leaves her least is chosen with her saving, and may only
   portfolio =
     buying("shares", [Holding { product: "acme", amount: 300, locked_until: goals[2].date }])
   needs = Needs { today, goals, reserve: 0, bearable_loss: none, saving_plans: [plan_of(40)] }
-  found = horizon_limits(portfolio, needs, scenarios, date("2040-01-01"))
+  found = horizon_limits(Forecast.new(portfolio, needs, scenarios), date("2040-01-01"))
   expect found.map(limit => limit.measure(10_000)).map(each => (each.check, each.bound, each.saved))
     == [
       (:goal_before_horizon("2027-01-31", none), 0, 0),

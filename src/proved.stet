@@ -7,6 +7,7 @@ import time { Date, YearMonth }
 import ./ability
 import ./bank { Bank, Scenario }
 import ./extra_saving
+import ./forecast { Forecast }
 import ./goals { Goal }
 import ./groups { Grouping, grains_in_group }
 import ./holdings { Holding, are_known }
@@ -229,7 +230,8 @@ pub proof fn the_ranges_are_exact(bank: Bank, application: Application, amount: 
       and assess(bank, with_amount(application, amount)) returns second {
     Application { date, customer, .. } = application
     portfolio = portfolio_for(bank, application)
-    review = Review.new(bank, date, customer, portfolio, application.one_cent())
+    forecast = Forecast.new(portfolio, customer.needs(bank, date), bank.scenarios)
+    review = Review.new(bank, customer.questionnaire, forecast, application.one_cent())
     prove first.passing == review.passing() and first.not_ruled_out == review.not_ruled_out()
     prove second.verdict == review.verdict(amount)
   }

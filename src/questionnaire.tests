@@ -1,12 +1,14 @@
 import ./ability
 import ./bank { Terms }
+import ./forecast { Forecast }
 import ./needs { Needs }
-import ./samples { date, plan_of, sample_answers, sample_terms, today }
+import ./samples { buying, date, plan_of, sample_answers, sample_terms, today }
 
 fn ask(answers: Questionnaire, goals: [Goal] = []) -> List<Question> {
   Terms { criteria, scenarios, .. } = sample_terms()
   needs = Needs { today, goals, reserve: answers.reserve(criteria), bearable_loss: none }
-  answers.questions(criteria, today, goals, ability.spare(10_000, needs, scenarios))
+  spare = ability.spare(Forecast.new(buying("deposit"), needs, scenarios))
+  answers.questions(criteria, today, goals, spare)
 }
 
 fn ask_willing(

@@ -4,6 +4,7 @@ import time { Date }
 import ./ability { can_bear, can_spare, covers_every_goal }
 import ./bank { Bank }
 import ./concentration { concentration_limits, is_diversified }
+import ./forecast { Forecast }
 import ./goals { Goal }
 import ./holdings { Holding }
 import ./horizon { can_wait_until, horizon_limits, horizon_mismatches, lasts_for }
@@ -19,7 +20,6 @@ import ./needs { Needs }
 import ./portfolio { Portfolio }
 import ./questionnaire { Question, Questionnaire, can_save, is_clear, is_consistent }
 import ./saving { SavingPlan }
-import ./stress { applies_to }
 import ./willingness { is_tolerated, tolerance_limits }
 
 // Her holdings and goals have no defaults, since one that was forgotten would let too much pass.
@@ -79,30 +79,31 @@ pub spec fn fits(
 // `one_cent` is the purchase, for an amount of 0.01.
 pub fn Review.new(
   bank: Bank,
-  today: Date,
-  customer: Customer,
-  portfolio: Portfolio,
+  answers: Questionnaire,
+  forecast: Forecast,
   one_cent: Holding,
 ) -> Review {
-  proved require every scenario in bank.scenarios { applies_to(scenario, portfolio) }
+  spec portfolio = forecast.portfolio
+  spec needs = forecast.needs
+
+  proved require identical(forecast.scenarios, bank.scenarios)
   claim every amount: Amount {
     (result.mismatches.is_empty() and are_met(result.limits, amount))
-      == (can_bear(portfolio, customer.needs(bank, today), bank.scenarios, amount)
-        and fits(bank, today, customer.questionnaire, portfolio, one_cent, amount))
+      == (can_bear(portfolio, needs, bank.scenarios, amount)
+        and fits(bank, needs.today, answers, portfolio, one_cent, amount))
   }
 
   claim result.questions.is_empty()
-    == (is_clear(customer.questionnaire, bank.criteria, today, customer.goals)
-      and customer.questionnaire.bearable_loss is some(bearable)
-      and (bearable == 0
-        or can_spare(bearable.units, portfolio.wealth, customer.needs(bank, today), bank.scenarios))
-      and can_save(customer.questionnaire, customer.saving_plans, today)
-      and has_stated_knowledge(portfolio, bank.criteria, customer.questionnaire))
+    == (is_clear(answers, bank.criteria, needs.today, needs.goals)
+      and answers.bearable_loss is some(bearable)
+      and (bearable == 0 or can_spare(bearable.units, portfolio.wealth, needs, bank.scenarios))
+      and can_save(answers, needs.saving_plans, needs.today)
+      and has_stated_knowledge(portfolio, bank.criteria, answers))
 
   claim every amount: Amount {
     are_met(result.doubts, amount)
-      == if customer.questionnaire.invest_until is some(horizon) {
-        can_wait_until(horizon, portfolio, customer.needs(bank, today), bank.scenarios, amount)
+      == if answers.invest_until is some(horizon) {
+        can_wait_until(horizon, portfolio, needs, bank.scenarios, amount)
       } else {
         true
       }
@@ -110,14 +111,12 @@ pub fn Review.new(
 
   claim every limit in result.doubts { is_about_a_goal(limit.check) }
   claim every amount: Amount {
-    are_met_for_goals(result.limits, amount) == every scenario in bank.scenarios {
-      covers_every_goal(portfolio, customer.needs(bank, today), scenario, amount)
-    }
+    are_met_for_goals(result.limits, amount)
+      == every scenario in bank.scenarios { covers_every_goal(portfolio, needs, scenario, amount) }
   }
 
-  answers = customer.questionnaire
+  Needs { today, goals, saving_plans, .. } = forecast.needs
   criteria = bank.criteria
-  needs = customer.needs(bank, today)
   product =
     bank.catalog.find(one_cent.product) else panic("the portfolio was made with this product")
 
@@ -126,24 +125,24 @@ pub fn Review.new(
     Limit { check: :minimum_purchase, figure: minimum, bound: purchase_amount },
   ]
   if answers.willingness.settled_loss(criteria.profiles) is some(tolerated) {
-    others.append(tolerance_limits(portfolio, bank.scenarios, tolerated))
+    others.append(tolerance_limits(forecast, tolerated))
   }
 
-  others.append(concentration_limits(portfolio, criteria))
+  others.append(concentration_limits(forecast.portfolio, criteria))
 
-  var mismatches = knowledge_mismatches(portfolio, criteria, answers), doubts = List<Limit>()
+  var mismatches = knowledge_mismatches(forecast.portfolio, criteria, answers)
+  var doubts = List<Limit>()
   if answers.horizon(today) is some(horizon) {
     mismatches.append(horizon_mismatches(lock_on(bank.catalog, one_cent), product, today, horizon))
-    doubts = horizon_limits(portfolio, needs, bank.scenarios, horizon)
+    doubts = horizon_limits(forecast, horizon)
   }
 
-  spare = ability.spare(portfolio.wealth, needs, bank.scenarios)
   Review {
     mismatches,
-    limits: ability.limits_for(portfolio, needs, bank.scenarios) + others,
-    questions: answers.questions(criteria, today, customer.goals, spare)
-      + answers.saving_questions(customer.saving_plans, today)
-      + knowledge_questions(portfolio, criteria, answers),
+    limits: ability.limits_for(forecast) + others,
+    questions: answers.questions(criteria, today, goals, ability.spare(forecast))
+      + answers.saving_questions(saving_plans, today)
+      + knowledge_questions(forecast.portfolio, criteria, answers),
     doubts,
   }
 }

@@ -6,7 +6,9 @@ fn review_of(customer: Customer, product: Str, minimum: Amount = 0) -> Review {
   var terms = sample_terms()
   terms.products[product].minimum_purchase = minimum
   portfolio = sample_portfolio(customer.cash, customer.holdings, product)
-  Review.new(Bank.new(terms), today, customer, portfolio, Holding { product, amount: 0.01 })
+  bank = Bank.new(terms)
+  forecast = Forecast.new(portfolio, customer.needs(bank, today), bank.scenarios)
+  Review.new(bank, customer.questionnaire, forecast, Holding { product, amount: 0.01 })
 }
 
 test "the range runs from the product's minimum to the tightest limit" {

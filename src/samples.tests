@@ -5,6 +5,7 @@ import ./catalog { Asset, Product }
 import ./holdings { Holding }
 import ./limits { Limit, range_meeting }
 import ./money { Amount, Percent }
+import ./needs { Needs }
 import ./portfolio { Portfolio }
 import ./questionnaire { Experience, Questionnaire, Willingness }
 import ./review { Customer }
@@ -79,6 +80,8 @@ pub fn buying(product: Str, holdings: [Holding] = []) -> Portfolio {
 }
 
 pub fn most_allowed(found: [Limit]) -> Amount? { range_meeting(found)?.max }
+
+pub const no_needs = Needs { today, goals: [], reserve: 0, bearable_loss: none }
 
 // Answers that raise no question for a customer with 10,000 and no goals.
 pub fn sample_answers() -> Questionnaire {

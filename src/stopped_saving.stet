@@ -53,12 +53,3 @@ pub fn Saved.by(self, day: Date) -> Money {
   missed = @missed else return 0
   max(0, @all.by(day) - missed)
 }
-
-// Returns what she saves in each scenario. Her plans are added up just once.
-pub fn saved_in_each(scenarios: [Scenario], plans: [SavingPlan], today: Date) -> List<Saved> {
-  claim result.size == scenarios.size
-  claim every at, scenario in scenarios { result[at].is_of(plans, today, scenario) }
-
-  all = Frozen.of(Savings.new(plans, today))
-  scenarios.map(scenario => Saved.new(all, plans, today, scenario))
-}

@@ -4,16 +4,13 @@ part proofs/stress
 import time { Date }
 import ./bank { Scenario, millionths_lost }
 import ./catalog { Asset }
-import ./limits { Line }
 import ./look_through { Exposure, exposed_free_by, sum_exposed }
-import ./money { Amount, Grains, grains_per_cent, to_grains, whole }
+import ./money { Amount, Grains, grains_per_cent, whole }
 import ./parcels { Parcel, grains_by }
 import ./pools { Pool, Pools, kept_of_assets, kept_of_pool }
 import ./portfolio { Portfolio }
 import ./running_totals { Addition, RunningTotals }
-import ./saving { SavingPlan, Savings, cents_paid }
 import ./shares { Measure, full_share, per_millionth, traced }
-import ./stopped_saving { Saved, cents_saved, saved_in_each }
 
 // The grains that a scenario leaves. Only the total is rounded, and it's rounded down.
 pub spec fn all_kept(exposures: [Exposure], scenario: Scenario) -> Int {
@@ -45,7 +42,7 @@ pub spec fn free_after(portfolio: Portfolio, scenario: Scenario, amount: Amount,
     + free_and_kept(portfolio.bought, scenario, day) * amount.units
 }
 
-spec fn has_losses_for(scenario: Scenario, exposures: [Exposure]) -> Bool {
+pub spec fn has_losses_for(scenario: Scenario, exposures: [Exposure]) -> Bool {
   every exposure in exposures { scenario.class_losses.has(exposure.asset.class) }
 }
 
@@ -71,26 +68,24 @@ spec fn millionths_in(kept: Kept, day: Date?) -> Int {
   })
 }
 
-fn all_grains_in(kept: Kept) -> i128 {
-  claim result == millionths_in(kept, none) / whole
-
-  entries = kept.entry_list()
-  entries.sum(entry => entry.value.grains) + entries.sum(entry => entry.value.millionths) / whole
-}
-
-// What's kept, ready to be asked about each goal's date.
-pub data KeptTotals { grains: RunningTotals, millionths: RunningTotals }
+// What's kept in all, and ready to be asked about each goal's date.
+pub data KeptTotals { total: i128, grains: RunningTotals, millionths: RunningTotals }
 
 pub spec fn KeptTotals.sum_by(self, day: Date) -> Int {
   @grains.sum_by(day) + @millionths.sum_by(day) / whole
 }
 
 fn KeptTotals.new(kept: Kept) -> KeptTotals {
+  claim result.total == millionths_in(kept, none) / whole
   claim every day: Date { result.sum_by(day) == millionths_in(kept, day) / whole }
 
   grains = kept.map((date, remains) => Addition { date, amount: remains.grains })
   millionths = kept.map((date, remains) => Addition { date, amount: remains.millionths })
-  KeptTotals { grains: RunningTotals.new(grains), millionths: RunningTotals.new(millionths) }
+  KeptTotals {
+    total: grains.sum(each => each.amount) + millionths.sum(each => each.amount) / whole,
+    grains: RunningTotals.new(grains),
+    millionths: RunningTotals.new(millionths),
+  }
 }
 
 pub fn KeptTotals.by(self, day: Date) -> i128 {
@@ -99,119 +94,13 @@ pub fn KeptTotals.by(self, day: Date) -> i128 {
   @grains.by(day) + @millionths.by(day) / whole
 }
 
-pub data Stressed { loss: Line, cash_left: Line, held: KeptTotals, bought: KeptTotals }
-
-pub spec fn Stressed.is_of(self, portfolio: Portfolio, scenario: Scenario) -> Bool {
-  (every amount: Amount {
-    @loss.fixed + @loss.per_cent * amount.units == lost_in(portfolio, scenario, amount)
-  })
-    and @cash_left == portfolio.cash_left()
-    and every day: Date {
-      @held.sum_by(day) == free_and_kept(portfolio.held, scenario, day)
-        and @bought.sum_by(day) == free_and_kept(portfolio.bought, scenario, day)
-    }
-}
-
-// Returns her money after each scenario.
-pub fn after_each(portfolio: Portfolio, scenarios: [Scenario]) -> List<Stressed> {
-  proved require every scenario in scenarios { applies_to(scenario, portfolio) }
-  claim result.size == scenarios.size
-  claim every at, scenario in scenarios { result[at].is_of(portfolio, scenario) }
-
-  held = Pools.new(portfolio.held, scenarios)
-  bought = Pools.new(portfolio.bought, scenarios)
-  scenarios.map(scenario => Stressed.new(portfolio, held, bought, scenario))
-}
-
-fn Stressed.new(portfolio: Portfolio, held: Pools, bought: Pools, scenario: Scenario) -> Stressed {
-  proved require applies_to(scenario, portfolio)
-  proved require held.exposures == portfolio.held, bought.exposures == portfolio.bought
-  claim result.is_of(portfolio, scenario)
-
-  held_kept = after_losses(held, scenario)
-  bought_kept = after_losses(bought, scenario)
-  loss = Line {
-    fixed: held.total - all_grains_in(held_kept),
-    per_cent: bought.total - all_grains_in(bought_kept),
-  }
-
-  Stressed {
-    loss,
-    cash_left: portfolio.cash_left(),
-    held: KeptTotals.new(held_kept),
-    bought: KeptTotals.new(bought_kept),
-  }
-}
-
-pub fn Stressed.free_by(self, day: Date) -> Line {
-  @cash_left.plus(Line { fixed: @held.by(day), per_cent: @bought.by(day) })
-}
-
-// What's free of her holdings by each day, and what she has saved by then, after a scenario or,
-// with none, if nothing goes wrong.
-pub data Outlook { scenario: Text?, held: KeptTotals, saved: Saved }
-
-pub spec fn Outlook.sum_by(self, day: Date) -> Int {
-  @held.sum_by(day) + @saved.sum_by(day) * grains_per_cent
-}
-
-pub fn Outlook.by(self, day: Date) -> i128 {
-  claim result == @sum_by(day)
-
-  @held.by(day) + to_grains(@saved.by(day))
-}
-
-// Returns today's outlook, and then each scenario's.
-pub fn outlooks(
-  portfolio: Portfolio,
-  plans: [SavingPlan],
-  today: Date,
-  scenarios: [Scenario],
-) -> List<Outlook> {
-  proved require every scenario in scenarios { applies_to(scenario, portfolio) }
-  claim result.size == scenarios.size + 1
-  claim every day: Date {
-    result[0].sum_by(day)
-      == exposed_free_by(portfolio.held, day) + cents_paid(plans, today, day) * grains_per_cent
-  }
-
-  claim every at, scenario in scenarios {
-    every day: Date {
-      result[at + 1].sum_by(day)
-        == free_and_kept(portfolio.held, scenario, day)
-          + cents_saved(plans, today, scenario, day) * grains_per_cent
-    }
-  }
-
-  var intact: Kept = Map()
-  for at, exposure in portfolio.held {
-    invariant every day: Date {
-      millionths_in(intact, day) == exposed_free_by(portfolio.held[..at], day) * whole
-    }
-
-    keep(exposure.parcels, whole, edit intact)
-  }
-
-  uninterrupted = Saved { all: Frozen.of(Savings.new(plans, today)), missed: 0 }
-  var found: List<Outlook> = [
-    Outlook { scenario: none, held: KeptTotals.new(intact), saved: uninterrupted },
-  ]
-  pooled = Pools.new(portfolio.held, scenarios)
-  saved = saved_in_each(scenarios, plans, today)
-  for at, scenario in scenarios {
-    held = KeptTotals.new(after_losses(pooled, scenario))
-    found.push(Outlook { scenario: scenario.name, held, saved: saved[at] })
-  }
-
-  found
-}
-
-fn after_losses(pooled: Pools, scenario: Scenario) -> Kept {
+pub fn after_losses(pooled: Pools, scenario: Scenario) -> KeptTotals {
   spec exposures = pooled.exposures
 
   proved require has_losses_for(scenario, exposures)
-  claim every day: Date? {
-    millionths_in(result, day) == millionths_kept(exposures, scenario, day)
+  claim result.total == all_kept(exposures, scenario)
+  claim every day: Date {
+    result.sum_by(day) == free_and_kept(exposures, scenario, day)
   }
 
   var kept: Kept = Map()
@@ -234,7 +123,7 @@ fn after_losses(pooled: Pools, scenario: Scenario) -> Kept {
     pools.pools_add_up(exposures, scenario, day)
   }
 
-  kept
+  KeptTotals.new(kept)
 }
 
 // Adds what each class's loss leaves of a pool.

@@ -3,6 +3,7 @@ import json { Json }
 import time { Date }
 import ./bank { Bank }
 import ./extra_saving
+import ./forecast { Forecast }
 import ./goals
 import ./holdings { Holding, are_known }
 import ./limits { Limit, Measurement, Range, are_met, are_met_for_goals, is_about_a_goal }
@@ -73,17 +74,16 @@ pub fn assess(bank: Bank, application: Application) -> Assessment {
   goals.check_total(customer.goals)
   saving.check_total(customer.saving_plans, date)
   portfolio = portfolio_for(bank, application)
-  review = Review.new(bank, date, customer, portfolio, application.one_cent())
+  forecast = Forecast.new(portfolio, customer.needs(bank, date), bank.scenarios)
+  review = Review.new(bank, customer.questionnaire, forecast, application.one_cent())
 
   amount = purchase.amount
   broken = measure_broken(review.limits, amount)
   doubts = measure_broken(review.doubts, amount)
 
-  // This takes another pass over her money for each scenario, so it's skipped if it would give 0.
+  // This takes another pass over her goals for each scenario, so it's skipped if it would give 0.
   extra: Money? = if any_about_a_goal(broken) or any_about_a_goal(doubts) {
-    needs = customer.needs(bank, date)
-    horizon = customer.questionnaire.invest_until
-    extra_saving.least_monthly(portfolio, needs, horizon, bank.scenarios, amount)
+    extra_saving.least_monthly(forecast, customer.questionnaire.invest_until, amount)
   } else {
     0
   }

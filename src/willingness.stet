@@ -1,9 +1,10 @@
 // Whether a purchase keeps a customer's losses within what she's willing to take.
 import ./bank { Scenario }
+import ./forecast { Forecast }
 import ./limits { Limit, Line, are_met, is_about_a_goal, is_added_to }
 import ./money { Amount, Percent }
 import ./portfolio { Portfolio, is_at_most }
-import ./stress { applies_to, lost_in }
+import ./stress { lost_in }
 
 // She's willing to take her loss in each scenario where the purchase adds to it.
 pub spec fn is_tolerated(
@@ -18,24 +19,19 @@ pub spec fn is_tolerated(
   }
 }
 
-pub fn tolerance_limits(
-  portfolio: Portfolio,
-  scenarios: [Scenario],
-  tolerated: Percent,
-) -> List<Limit> {
-  proved require every scenario in scenarios { applies_to(scenario, portfolio) }
+pub fn tolerance_limits(forecast: Forecast, tolerated: Percent) -> List<Limit> {
   claim every amount: Amount {
-    are_met(result, amount) == is_tolerated(portfolio, scenarios, tolerated, amount)
+    are_met(result, amount)
+      == is_tolerated(forecast.portfolio, forecast.scenarios, tolerated, amount)
   }
 
   claim every limit in result { not is_about_a_goal(limit.check) }
 
-  bound = Line.constant(portfolio.share_of_wealth(tolerated))
-  stressed = stress.after_each(portfolio, scenarios)
-  List
-    .filled_by(scenarios.size, at => Limit {
-      check: :tolerated_loss(scenarios[at].name),
-      figure: stressed[at].loss,
+  bound = Line.constant(forecast.portfolio.share_of_wealth(tolerated))
+  forecast.outlooks
+    .map(outlook => Limit {
+      check: :tolerated_loss(outlook.scenario.name),
+      figure: outlook.loss,
       bound,
     })
     .filter(is_added_to)

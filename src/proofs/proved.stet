@@ -276,13 +276,13 @@ proof fn review_decides(bank: Bank, application: Application, portfolio: Portfol
   require portfolio.cash.units == cents_in_cash(application)
   require every scenario in bank.scenarios { stress.applies_to(scenario, portfolio) }
 
-  claim if Review.new(
-    bank,
-    application.date,
-    customer,
+  claim if Forecast.new(
     portfolio,
-    application.one_cent(),
-  ) returns review and review.verdict(amount) returns verdict {
+    customer.needs(bank, application.date),
+    bank.scenarios,
+  ) returns forecast
+      and Review.new(bank, customer.questionnaire, forecast, application.one_cent()) returns review
+      and review.verdict(amount) returns verdict {
     verdict == verdict_due(bank, application, portfolio)
   }
 
@@ -320,7 +320,8 @@ proof fn what_is_enough(bank: Bank, application: Application) {
   if assess(bank, application) returns assessment {
     Application { date, customer, purchase, .. } = application
     portfolio = portfolio_for(bank, application)
-    review = Review.new(bank, date, customer, portfolio, application.one_cent())
+    forecast = Forecast.new(portfolio, customer.needs(bank, date), bank.scenarios)
+    review = Review.new(bank, customer.questionnaire, forecast, application.one_cent())
     prove has_goal_reason(assessment)
       == not (limits.are_met_for_goals(review.limits, purchase.amount)
         and limits.are_met(review.doubts, purchase.amount))

@@ -1,21 +1,23 @@
 import ./catalog { Catalog, Product }
 import ./holdings { Holding }
-import ./money { Percent }
-import ./samples { asset, date, sample_portfolio, sample_terms, today }
+import ./money { Percent, grains_per_cent, whole }
+import ./samples { asset, date, no_needs, sample_portfolio, sample_terms, today }
 
-const crash = sample_terms().scenarios[0]
+const crash: List<Scenario> = [sample_terms().scenarios[0]]
 
 test "a loss falls on what the funds hold, in both the holdings and the purchase" {
   portfolio = sample_portfolio(5000, [Holding { product: "mixed", amount: 1000 }], "shares")
-  expect after_each(portfolio, [crash])[0].loss.at(100) == to_grains(240)
+  expect Forecast.new(portfolio, no_needs, crash).outlooks[0].loss.at(100) == to_grains(240)
 }
 
 test "what's free is the cash that's left, and the unlocked money after its loss" {
   locked = Holding { product: "acme", amount: 1000, locked_until: date("2030-01-01") }
-  stressed = after_each(sample_portfolio(5000, [locked], "part_locked"), [crash])[0]
-  expect stressed.free_by(date("2029-12-31")).at(400) == to_grains(4600)
-  expect stressed.free_by(date("2030-01-01")).at(400) == to_grains(5200)
-  expect stressed.free_by(date("2032-01-01")).at(400) == to_grains(5600)
+  portfolio = sample_portfolio(5000, [locked], "part_locked")
+  forecast = Forecast.new(portfolio, no_needs, crash)
+  outlook = forecast.outlooks[0]
+  expect outlook.on(date("2029-12-31")).with_purchase.at(400) == to_grains(4600)
+  expect outlook.on(date("2030-01-01")).with_purchase.at(400) == to_grains(5200)
+  expect outlook.on(date("2032-01-01")).with_purchase.at(400) == to_grains(5600)
 }
 
 type Pick = Int where 0 <= it <= 2
@@ -41,8 +43,8 @@ test "pooled money loses what its assets would, one by one" (
   }
 
   one_cent = Holding { product: "bought", amount: 0.01 }
-  stressed =
-    after_each(Portfolio.new(Catalog.new(products), today, 0, holdings, one_cent), scenarios)
+  portfolio = Portfolio.new(Catalog.new(products), today, 0, holdings, one_cent)
+  forecast = Forecast.new(portfolio, no_needs, scenarios)
   for at, (of_classes, of_issuers) in losses {
     var lost: i128 = 0, free: i128 = 0
     for lot in lots {
@@ -51,6 +53,7 @@ test "pooled money loses what its assets would, one by one" (
       if not lot.is_locked { free += grains_per_cent / whole * lot.cents * (whole - rate) }
     }
 
-    expect stressed[at].loss.at(0) == lost and stressed[at].free_by(today).at(0) == free
+    outlook = forecast.outlooks[at]
+    expect outlook.loss.at(0) == lost and outlook.on(today).with_purchase.at(0) == free
   }
 }
