@@ -3,13 +3,12 @@
 import time { Date }
 import ./bank { Scenario }
 import ./limits { Line }
-import ./look_through { Exposure, exposed_free_by }
+import ./look_through { exposed_free_by }
 import ./money { Amount, Money, to_grains }
 import ./needs { Needed, Needs, cents_needed }
-import ./parcels { Pile, grains_by }
 import ./pools { Pools }
 import ./portfolio { Portfolio }
-import ./running_totals { Addition, RunningTotals }
+import ./running_totals { RunningTotals }
 import ./saving { Savings, cents_paid }
 import ./stopped_saving { Saved, cents_saved }
 import ./stress { KeptTotals, after_losses, applies_to, free_and_kept, lost_in }
@@ -101,7 +100,7 @@ pub fn Forecast.new(portfolio: Portfolio, take needs: Needs, scenarios: [Scenari
     needed: Needed.new(needs),
     needs,
     outlooks,
-    held_without_loss: free_by_day(portfolio.held),
+    held_without_loss: held.without_loss(),
     savings,
   }
 }
@@ -120,22 +119,4 @@ pub fn Forecast.takes_some(self, outlook: Outlook, day: Date) -> Bool {
   proof stress.no_gain(@portfolio.held, outlook.scenario, day)
   proof stopped_saving.no_more_saved(@needs.saving_plans, @needs.today, outlook.scenario, day)
   outlook.held.by(day) < @held_without_loss.by(day) or outlook.saved.by(day) < @savings.by(day)
-}
-
-fn free_by_day(exposures: [Exposure]) -> RunningTotals {
-  claim every day: Date { result.sum_by(day) == exposed_free_by(exposures, day) }
-
-  var pile = Pile.new()
-  for at, exposure in exposures {
-    invariant every day: Date {
-      grains_by(pile.parcels, day) == exposed_free_by(exposures[..at], day)
-    }
-
-    pile.add_all(exposure.parcels)
-  }
-
-  RunningTotals.new(pile.parcels.map(parcel => Addition {
-    date: parcel.free_on,
-    amount: parcel.grains,
-  }))
 }

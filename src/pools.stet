@@ -4,9 +4,10 @@ part proofs/pools
 
 import time { Date }
 import ./bank { Scenario, millionths_lost }
-import ./look_through { Exposure, sum_exposed }
+import ./look_through { Exposure, exposed_free_by, sum_exposed }
 import ./money { whole }
-import ./parcels { Pile, grains_by }
+import ./parcels { Parcel, Pile, grains_by, sum_free_by }
+import ./running_totals { Addition, RunningTotals, added_by }
 
 // Some money, by its class.
 pub type Pool = Map<Text, Pile>
@@ -20,6 +21,9 @@ pub type Pools {
 }
   claim @total == sum_exposed(@exposures)
   claim is_pool_of(@all, @exposures, none)
+  claim every day: Date {
+    pooled_free_by(@all, day) == exposed_free_by(@exposures, day)
+  }
   claim every issuer, pool in @issuers { is_pool_of(pool, @exposures, issuer) }
 
 pub fn Pools.new(exposures: [Exposure], scenarios: [Scenario]) -> Pools {
@@ -34,6 +38,9 @@ pub fn Pools.new(exposures: [Exposure], scenarios: [Scenario]) -> Pools {
     // Each pool stands for its share of the exposures so far.
     invariant is_pool_of(all, exposures[..at], none)
     invariant every issuer, pool in issuers { is_pool_of(pool, exposures[..at], issuer) }
+    invariant every day: Date {
+      pooled_free_by(all, day) == exposed_free_by(exposures[..at], day)
+    }
 
     spec before = issuers
     add(exposure, edit all)
@@ -51,7 +58,33 @@ pub fn Pools.new(exposures: [Exposure], scenarios: [Scenario]) -> Pools {
 
 fn add(exposure: Exposure, edit pool: Pool) {
   claim has_gained(pool, old pool, exposure)
+  claim every day: Date {
+    pooled_free_by(pool, day) == pooled_free_by(old pool, day) + sum_free_by(exposure.parcels, day)
+  }
 
   edit pile = pool.get_or_insert(exposure.asset.class, Pile.new())
   pile.add_all(exposure.parcels)
+}
+
+// Returns the grains that are free by each day, if nothing is lost.
+pub fn Pools.without_loss(self) -> RunningTotals {
+  claim every day: Date { result.sum_by(day) == exposed_free_by(@exposures, day) }
+
+  piles = @all.entry_list()
+  var additions = List<Addition>()
+  for at, pile in piles {
+    invariant every day: Date {
+      added_by(additions, day) == piles[..at].sum(each => sum_free_by(each.value.parcels, day))
+    }
+
+    additions.append(as_additions(pile.value.parcels))
+  }
+
+  RunningTotals.new(additions)
+}
+
+fn as_additions(parcels: [Parcel]) -> List<Addition> {
+  claim every day: Date { added_by(result, day) == sum_free_by(parcels, day) }
+
+  parcels.map(parcel => Addition { date: parcel.free_on, amount: parcel.grains })
 }

@@ -7,7 +7,7 @@ import ./catalog { Asset }
 import ./look_through { Exposure, exposed_free_by, sum_exposed }
 import ./money { Amount, Grains, grains_per_cent, whole }
 import ./parcels { Parcel, grains_by }
-import ./pools { Pool, Pools, kept_of_assets, kept_of_pool }
+import ./pools { Pool, Pools, kept_of_assets, kept_of_pool, share_kept }
 import ./portfolio { Portfolio }
 import ./running_totals { Addition, RunningTotals }
 import ./shares { Measure, full_share, per_millionth, traced }
@@ -148,8 +148,14 @@ fn take_issuer_loss(pool: Pool, scenario: Scenario, issuer: Text, edit kept: Kep
   }
 
   for class, pile in pool {
+    spec before = kept
     beyond = scenario.loss_rate(Asset { class, issuer }).units - scenario.class_loss(class).units
     keep(pile.parcels, -beyond, edit kept)
+    prove every day: Date? {
+      millionths_in(kept, day)
+        == millionths_in(before, day)
+          + grains_by(pile.parcels, day) * share_kept(scenario, issuer, class)
+    }
   }
 }
 

@@ -27,6 +27,10 @@ pub spec fn kept_of_assets(
   })
 }
 
+pub spec fn pooled_free_by(pool: Pool, day: Date) -> Int {
+  pool.entry_list().sum(entry => sum_free_by(entry.value.parcels, day))
+}
+
 // A pool stands for an issuer's exposures, or with none for all of them, in any scenario.
 pub spec fn is_pool_of(pool: Pool, exposures: [Exposure], issuer: Text?) -> Bool {
   (every class, _ in pool { exposures.any(exposure => exposure.asset.class == class) })
