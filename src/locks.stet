@@ -109,6 +109,7 @@ pub fn with_locks_at_goals(
   goals: [Goal],
 ) -> List<Holding> {
   claim are_alike_for(catalog, goals, old holdings, result)
+  claim result.sum(each => each.amount.units) == (old holdings).sum(each => each.amount.units)
 
   days = goals.map(goal => goal.date).sorted()
   for edit holding in holdings {

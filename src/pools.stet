@@ -58,8 +58,8 @@ pub fn Pools.new(exposures: [Exposure], scenarios: [Scenario]) -> Pools {
 
 fn add(exposure: Exposure, edit pool: Pool) {
   claim has_gained(pool, old pool, exposure)
-  claim every day: Date {
-    pooled_free_by(pool, day) == pooled_free_by(old pool, day) + sum_free_by(exposure.parcels, day)
+  claim every day: Date? {
+    pooled_free_by(pool, day) == pooled_free_by(old pool, day) + grains_by(exposure.parcels, day)
   }
 
   edit pile = pool.get_or_insert(exposure.asset.class, Pile.new())

@@ -27,8 +27,8 @@ pub spec fn kept_of_assets(
   })
 }
 
-pub spec fn pooled_free_by(pool: Pool, day: Date) -> Int {
-  pool.entry_list().sum(entry => sum_free_by(entry.value.parcels, day))
+pub spec fn pooled_free_by(pool: Pool, day: Date?) -> Int {
+  pool.entry_list().sum(entry => grains_by(entry.value.parcels, day))
 }
 
 // A pool stands for an issuer's exposures, or with none for all of them, in any scenario.
