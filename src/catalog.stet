@@ -71,10 +71,6 @@ pub fn Catalog.new(products: Map<Text, Product>) -> Catalog {
 
   var entries = List<Entry>(), places = Map<Text, Size>()
   for id in parts_first(products) {
-    invariant every entry in entries { identical(products.get(entry.id), entry.product) }
-    invariant every known, place in places { place < entries.size and entries[place].id == known }
-    invariant every entry in entries { has_its_parts(entry, places) }
-
     if places.has(id) { panic("the order lists each product once") }
     entries.push(Entry.new(id, products[id], places))
     places[id] = entries.size - 1

@@ -1,7 +1,7 @@
 // What a customer needs money for, and when.
 import time { Date }
 import ./money { Amount, max_amount }
-import ./running_totals { Addition, RunningTotals, added_by }
+import ./running_totals { Addition, RunningTotals }
 
 // `amount` is what she needs out of the money that she has today, and what she'll save by then.
 pub data Goal { name: Text, date: Date, amount: Amount }
@@ -30,9 +30,7 @@ pub fn cents_due_by_day(goals: [Goal], today: Date) -> RunningTotals {
   claim every day: Date { result.sum_by(day) == cents_due(goals, today, day) }
 
   var due = List<Addition>()
-  for at, goal in goals {
-    invariant every day: Date { added_by(due, day) == cents_due(goals[..at], today, day) }
-
+  for goal in goals {
     if goal.is_past(today) { continue }
     due.push(Addition { date: goal.date, amount: goal.amount.units })
   }

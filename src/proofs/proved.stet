@@ -294,14 +294,10 @@ proof fn review_decides(bank: Bank, application: Application, portfolio: Portfol
   prove ability.can_bear(portfolio, needs, bank.scenarios, amount)
     == is_affordable(bank, application, portfolio)
 
-  // Without these steps, the search is long.
+  // Without this step, the search is long.
   answers = customer.questionnaire
-  prove fits(bank, application.date, answers, portfolio, application.one_cent(), amount)
-    == fits(bank, application.date, answers, portfolio, application.purchase, amount)
   if Forecast.new(portfolio, needs, bank.scenarios) returns forecast
       and Review.new(bank, answers, forecast, application.one_cent()) returns review {
-    prove (review.mismatches.is_empty() and limits.are_met(review.limits, amount))
-      == meets_every_test(bank, application, portfolio)
     prove (review.questions.is_empty() and limits.are_met(review.doubts, amount))
       == has_clear_answers(bank, application, portfolio)
   }

@@ -58,6 +58,8 @@ pub proof fn fewer_from_later(plans: [SavingPlan], earlier: Date, later: Date, t
 
   if plans.last() is some(last) {
     fewer_from_later(plans[..plans.size - 1], earlier, later, through)
+
+    // Counted by months, a later start plainly leaves no more payments.
     counted_by_months(last, later, through)
     prove 0 <= payments_between(last, later, through) <= payments_between(last, earlier, through)
   }
@@ -127,6 +129,7 @@ proof fn rate_is_from_a_change(changes: [Change], month: Int) {
 
   if changes.filter(change => change.month <= month).max_by(change => change.month)
       is some(latest) {
+    // Both rates are sums of the same changes.
     rate_is_sum_of_changes(changes, latest.month)
     sum_same(
       changes,
