@@ -1,20 +1,21 @@
 # Investment suitability check
 
-A library, and a small command, that judge whether a proposed purchase suits a bank's customer. It
-traces her holdings and the purchase through nested funds, runs the bank's loss scenarios against
-her goals, and looks for contradictions in her answers. It returns **suitable**, **unsuitable** or
-**needs clarification**, with the reasons, the range of amounts that would pass, and how much more
-she'd have to save each month to cover her goals.
+This is a library, with a small command, that a bank can use to judge whether a purchase suits a
+customer. It looks through nested funds to see what she would really hold, tests her goals against
+the bank's loss scenarios, and looks for contradictions in her answers. It returns **suitable**,
+**unsuitable** or **needs clarification**, with the reasons, the range of amounts that would pass,
+and how much more she'd have to save each month to cover her goals.
 
-## The command
+## Running the command
 
-Build it with `stet build`, and then:
+The command takes two JSON files, one from the bank and one about the customer. From this folder,
+build it and try the examples:
 
+    stet build
     tmp/main examples/bank.json examples/application.json
-    tmp/main examples/bank.json examples/application.json --amount 12000 --json
 
-In the first, an adventurous customer wants to put 20,000 in a fund, but needs a house deposit in
-three years. The report begins:
+Here an adventurous customer wants to put 20,000 in a fund, but needs a house deposit in three
+years. The report begins:
 
     Unsuitable
     Amounts that would pass: 500.00 to 12,931.03
@@ -23,69 +24,145 @@ three years. The report begins:
     Against:
     - By "house deposit" you need 39,000.00 for your goals and reserve. After "market crash" you would have 36,950.00 that isn't locked.
 
-A sale can pay for the purchase. In examples/switch.json, a customer has 50,000 in shares, which is
-more risk than she can bear, and no cash beyond her reserve. She moves some of it to bonds:
+You can try another amount with `--amount`, and get the report as JSON with `--json`:
 
-    "sale": {"product": "world-shares", "amount": 20000},
-    "purchase": {"product": "treasury", "amount": 20000},
+    tmp/main examples/bank.json examples/application.json --amount 12000 --json
 
-That cures her, so the report from `tmp/main examples/bank.json examples/switch.json` begins:
+That report begins:
+
+    {
+      "verdict": "suitable",
+
+A sale can pay for the purchase. The next customer has 50,000 in shares, which is more risk than she
+can bear, and no cash beyond her reserve. She sells 20,000 of them to buy bonds:
+
+    tmp/main examples/bank.json examples/switch.json
+
+That cures her, so the report begins:
 
     Suitable
     Amounts that would pass: 0.01 to 20,000.00
 
-The command exits with 0 for suitable, 1 for unsuitable, 3 for needs clarification, 2 for bad
-input, and 4 if the output was lost.
+The command exits with 0 for suitable, 1 for unsuitable, 3 for needs clarification, 2 for bad input,
+and 4 if the output was lost.
 
-## The library
+## Calling the library
 
-Add it to another project with `stet add DIR bank/suitability`, where DIR is this folder.
-suitability.stet lists all that a caller can use.
+These commands make a project that uses the library, with a copy of the examples. Run them in
+another folder, with `LIBRARY` set to this folder's full path.
+
+```sh
+stet new caller tool empty
+cd caller
+stet add "$LIBRARY" bank/suitability
+cp "$LIBRARY"/examples/*.json src/
+```
+
+Then put this in src/main.stet:
 
 ```stet
 import json
-import bank/suitability { Amount, Application, Bank, Terms, assess }
+import bank/suitability { Application, Bank, Terms, assess }
 
-pub fn most_she_may_buy(terms_json: Str, application_json: Str) -> Amount? {
+const terms_json: [u8] = embed "bank.json"
+const application_json: [u8] = embed "application.json"
+
+fn main() {
   bank = Bank.new(json.decode_strict<Terms>(terms_json))
-  assess(bank, json.decode_strict<Application>(application_json)).passing?.max
+  assessment = assess(bank, json.decode_strict<Application>(application_json))
+  Console.print("It's {assessment.verdict}.")
+  if assessment.passing is some(range) { Console.print("She may buy up to {range.max}.") }
 }
 ```
 
-It reads no files and no clock, and one `Bank` can serve any number of applications. An
-`Assessment` (src/suitability.stet) has each reason as data, and `Report.new` puts it into words.
+Now `stet run src/main.stet` prints:
+
+```text
+It's unsuitable.
+She may buy up to 12931.03.
+```
+
+The library reads no files and no clock, and one `Bank` can serve any number of applications. An
+`Assessment` has each reason as data, and `Report.new(assessment)` puts it into words. The file
+suitability.stet lists all that a caller can use.
 
 ## The input
 
-The files in examples/ show the format. Money is in one currency, with up to two decimal places, and
-a percentage has up to four.
+Money is in one currency, with up to two decimal places. A percentage is from 0 to 100, with up to
+four. A date is written like `"2027-01-09"`. A field has to be given unless it's called optional or
+has a default, which is shown in brackets.
 
-- **The bank** gives its `products` (src/catalog.stet), and its `criteria` and `scenarios`
-  (src/bank.stet). A product is an asset with a class and an issuer, or a fund of other products.
-- A bank's terms are bad input if two of its assets' issuers differ only in white space or the case
-  of letters. Names are otherwise compared exactly, so "Acme" and "Acme Inc" are two issuers, each
-  with its own limit and losses.
-- **An application** gives the `date`, the `purchase`, and the `customer`'s cash, holdings, goals and
-  questionnaire (src/questionnaire.stet). Any answer may be left out, and is then asked for.
-- A product, a holding or the purchase may have `locked_until`, the first day on which it's free.
-- A holding or the purchase is wholly locked until the latest of its own lock, its product's, and
-  any lock on what that product holds at any depth. A part with a weight of 0% locks nothing. That
-  one day serves for goals, staying invested, extra saving, the horizon and sales.
-- However small the locked part, it locks the whole fund, and `negligible_share` doesn't excuse it.
-  So a bank whose fund can be sold regardless lists its parts without locks.
-- An application may give one `sale`, of a `product` and an `amount`. She sells just before she
-  buys, at her holdings' value, with no fee or tax, and the proceeds join her cash. The whole report
-  goes by her cash and holdings after it, and the ranges and `--amount` vary only the purchase.
-- She can sell only what she holds directly, and only if it's free on the application's date. A
-  larger sale is bad input.
-- The customer may give `saving_plans`, each like
-  `{"monthly": 500, "from": "2027-02-01", "until": "2056-12-01"}`. A plan pays on `from`, and on
-  that day of each later month or a shorter month's last day, up to and including `until`. Only
-  payments after the application's date count. If she has some money yet to save, the questionnaire
-  needs her `monthly_income`, after tax.
-- Someone who lives on her savings lists those withdrawals as goals, and counts them in her income.
-- A scenario may give `months_without_saving`. Payments up to and including the day that many months
-  after the application's date are missed.
+### The bank's file
+
+The bank gives its `products`, `criteria` and `scenarios`, as in examples/bank.json. Each product is
+listed under its id.
+
+| Field of a product | What it is |
+|-|-|
+| `contents` | An asset is like `{"asset": {"class": "bond", "issuer": "Acme"}}`. A fund gives each product in it a percentage, like `{"fund": {"acme": 40, "bonds": 60}}`. |
+| `locked_until` (optional) | This is the first day on which the product can be sold. |
+| `minimum_purchase` (0) | This is the least that may be bought. |
+| `recommended_months` (0) | A buyer should be able to hold it for this long. |
+
+| Field of the criteria | What it is |
+|-|-|
+| `classes` | Each class of assets has the `knowledge` that it takes, which is `unfamiliar`, `informed` or `experienced`. It also has a `max_share` (100), the percentage of all her money that may be in it. |
+| `profiles` | Each of `cautious`, `balanced` and `adventurous` lists the `objectives` that go with that attitude, and a `min_loss` and a `max_loss` for her `tolerated_loss`. |
+| `reserve_months` | She has to keep this many months of spending in cash, as her emergency reserve. |
+| `max_issuer_share` | This percentage of all her money may be with one issuer. |
+| `issuer_exceptions` (none) | These issuers have their own percentages, like `{"Treasury": 100}`. |
+| `trades_for_experience` (1) | It takes this many trades to call herself experienced in a class. |
+| `negligible_share` (0) | This percentage of a purchase may be in classes that she doesn't know. |
+
+| Field of a scenario | What it is |
+|-|-|
+| `name` | The report calls the scenario by this name. |
+| `class_losses` | Every class has the percentage that it loses. |
+| `issuer_losses` (none) | These issuers have their own losses, like `{"Acme": 80}`. |
+| `months_without_saving` (0) | She misses her payments up to and including the day that's this many months after the application's date. |
+
+The file is bad input if two of its assets' issuers differ only in white space or the case of
+letters. Names are otherwise compared exactly, so "Acme" and "Acme Inc" are two issuers, each with
+its own limit and losses.
+
+### The application
+
+An application gives its `date`, the `purchase`, the `customer` and an optional `sale`, as in
+examples/application.json and examples/switch.json. The purchase has a `product`, an `amount` and an
+optional `locked_until`.
+
+| Field of the customer | What it is |
+|-|-|
+| `cash` | This is the money that she has in no product. |
+| `holdings` | Each has the same fields as the purchase, and its `amount` is today's value. |
+| `goals` | Each has a `name`, a `date` and the `amount` that she needs then. |
+| `saving_plans` (none) | Each is like `{"monthly": 500, "from": "2027-02-01", "until": "2056-12-01"}`. |
+| `questionnaire` (optional) | Any of the answers below may be left out, and she's asked for it if it's needed. |
+
+| Field of the questionnaire | What it is |
+|-|-|
+| `willingness` | Her `attitude` is `cautious`, `balanced` or `adventurous`. Her `objective` is `preservation`, `income`, `growth` or `speculation`. Her `tolerated_loss` is the percentage of all her money that she's willing to lose. |
+| `bearable_loss` | She could lose this amount without changing how she lives. |
+| `monthly_spending` | She spends this much in a month. |
+| `monthly_income` | She earns this much in a month, after tax. She's asked for it only if she has some money yet to save. |
+| `invest_until` | This is her horizon, the first day on which she may need the purchase's money. |
+| `experience` | Each class has her `knowledge` and her number of `trades` (0), like `{"bond": {"knowledge": "informed"}}`. |
+
+**Locks.** A holding or the purchase is wholly locked until the latest of its own lock, its
+product's, and any lock on what that product holds at any depth. From that day on it's *free*, for
+goals, staying invested, extra saving, the horizon and sales alike. A part with a weight of 0% locks
+nothing, but any other locked part locks the whole fund, and `negligible_share` doesn't excuse it.
+So a bank whose fund can be sold regardless lists its parts without locks.
+
+**Sales.** A sale has a `product` and an `amount`. She sells just before she buys, at her holdings'
+value, with no fee or tax, and the proceeds join her cash. She can sell only what she holds
+directly, and only from holdings that are free on the application's date. A larger sale is bad
+input. The whole report goes by her cash and holdings after the sale, and the ranges and `--amount`
+vary only the purchase.
+
+**Saving.** A plan pays on `from`, and on that day of each later month or a shorter month's last
+day, up to and including `until`. Only payments after the application's date count. Someone who
+lives on her savings lists those withdrawals as goals, and counts them in her income.
 
 ## The verdict
 
@@ -101,6 +178,10 @@ A purchase is **unsuitable** if it fails any of these tests.
 | Knowledge | the classes that she knows less well than the bank requires are, together, at most its `negligible_share` of the purchase |
 | Horizon | the purchase is free by her `invest_until`, which also allows for its `recommended_months` |
 
+The willingness and concentration tests skip any scenario, class or issuer that the purchase adds
+nothing to. A past goal isn't tested. Nor is anything that needs a missing answer, so her reserve is
+0 until she gives her spending.
+
 Otherwise it **needs clarification** if an answer is missing, a goal or `invest_until` is in the
 past, or she:
 
@@ -112,111 +193,60 @@ past, or she:
 - plans to stay invested past a goal that, after one of the scenarios, she couldn't pay for without
   the purchase's money.
 
-Otherwise it's **suitable**. `passing` is the range of suitable amounts, and `not_ruled_out` also
-includes those that would need clarification.
+Otherwise it's **suitable**. NOTES.md has the finer points of these rules.
 
-`extra_saving` is the least that one more plan could pay each month, from a month after the
-application's date to her last goal, to leave no `goal` or `goal_before_horizon` reason at the
-amount that she asked for. It ignores her income, the other tests and the largest total that plans
-may have. It's 0 if there's no such reason, and null if no amount would do.
+In the JSON report, `passing` is the range of suitable amounts, and `not_ruled_out` also includes
+those that would need clarification. The `extra_saving` is the least that one more plan could pay
+each month, from a month after the application's date to her last goal, to leave no `goal` or
+`goal_before_horizon` reason at the amount that she asked for. It ignores her income, the other
+tests and the largest total that plans may have. It's 0 if there's no such reason, and null if no
+amount would do.
 
 ## What's proved, and what's only tested
 
-These rules are proved of every assessment that the library returns (src/proved.stet). Throughout:
+SPEC.md has three rules, and each is proved for every assessment that the library returns.
 
-- Her cash and holdings are those after any sale.
-- What's inside a fund is worked out from its weights, to within the tiny rounding allowance below.
-- A holding or the purchase is *free* on a day if no lock on it or inside it lasts beyond that day.
-- A test that needs a missing answer is skipped, and she's asked for it. So with "needs
-  clarification", her reserve may have been counted as 0, and her loss may not have been tested.
+1. **Willingness never makes up for an inability to bear the loss.** Unless she's refused, no
+   scenario takes more than the `bearable_loss` that she gave, however willing she is.
+2. **Exposures add up exactly to the money invested.** The tables by asset, class and issuer each
+   add up, to the cent, to her holdings and to the purchase. Each amount is within a cent of what
+   the funds' weights give.
+3. **Money that's locked beyond a goal's date never counts toward that goal.** Unless she's refused,
+   her cash, her saving and what she could sell on that date cover the goal, the earlier ones and
+   the reserve.
 
-The rules:
+It's also proved that the verdict, both ranges and the extra saving are just as described above,
+though the proof of the extra saving leaves out a plan that's too large to enter. So are the other
+rules that NOTES.md says must always hold, apart from the one about issuers. In src/proved.stet,
+each rule's claims are under its name. Smaller claims are beside the code, such as the one that says
+exactly when `assess` fails.
 
-- **The sale.** Her cash gains exactly what her holdings lose, which is the sale's amount. She never
-  sells more than she holds of that product, and a sale never frees locked money, however small or
-  deep the lock.
-- **The verdict.** It's unsuitable exactly when it fails one of the seven tests above. Otherwise
-  it's suitable exactly when no answer is missing, no date is past and there's none of the six
-  contradictions. NOTES.md has the tests' exceptions. Above all, the willingness and concentration
-  tests skip any scenario, class or issuer that the purchase adds nothing to.
-- **Tracing.** Her money is traced to the right assets, classes and issuers, through funds at any
-  depth, and is free just when the holding that it's in is. For her holdings, that's proved on her
-  goals' dates, which are the only days that the verdict depends on.
-- **Ability.** Unless it's unsuitable, her cash covers the purchase and her reserve, and no scenario
-  takes more than she says she can bear, however willing she is to take risks.
-- **Goals.** Unless it's unsuitable, after each scenario her saving and the money that's free on a
-  goal's date cover that goal, the earlier ones and the reserve together. Past goals are left out.
-- **Locks.** Unless it's unsuitable, her cash, her saving and the money that she could sell on a
-  goal's date cover that goal, the earlier ones and the reserve, before any loss. If it's suitable,
-  she could sell all of the purchase on her `invest_until`.
-- **Saving.** A goal counts just the payments to come that are made by its date and that the
-  scenario doesn't stop. No payment counts toward two goals.
-- **Income.** If it's suitable, she spends no more than her income, and plans to save no more in any
-  calendar month than it leaves after spending. If she has nothing to save, she needn't give her
-  income, and if she doesn't, her spending isn't checked against it.
-- **Extra saving.** It's the least that one more plan, from a month later through her last goal,
-  could pay to leave no `goal` or `goal_before_horizon` reason, provided that the plan isn't too
-  large to enter. It's 0 exactly when there's no such reason, and if it's null, no amount would do.
-- **Staying invested.** If it's suitable, each goal before her `invest_until` is covered after each
-  scenario without any of the purchase.
-- **Knowledge.** If it's suitable, the classes that she hasn't said she knows well enough are,
-  together, at most the bank's negligible share of the purchase.
-- **Exposures.** The tables by asset, class and issuer each add up, to the cent, to her holdings and
-  to the purchase. Each amount is right to within a cent. No name has two rows, and none with more
-  than a cent is left out.
-- **Ranges.** An amount is in `passing` exactly when it would be suitable, and in `not_ruled_out`
-  exactly when it wouldn't be unsuitable.
-- **Reasons.** It's unsuitable exactly when it has a reason against, and otherwise needs
-  clarification exactly when it has something to ask. A limit that's given as a reason never looks
-  met because its two figures were rounded.
+The proofs have two limits. Where they speak of what's inside a fund, they allow for rounding. That
+allowance grows with the input, but with 1,000 holdings and a million funds and parts, it's only a
+billionth of a cent on her holdings and a trillionth of the purchase. And they say nothing of a call
+that never ends, or that panics because a check at run time found an overflow, a bad index or
+products out of order.
 
-Also proved, beside the code:
+These things are only tested:
 
-- `assess` fails exactly when a product is unknown, she sells more than she's able to, or her money,
-  her goals or her payments to come add up to too much. She's able to sell her own holdings of the
-  product that have no lock on or inside them, and a sale takes nothing from any other holding.
-- A `Bank` has the criteria and the scenarios that it was given, and each of its products is as it
-  was given. Each scenario has a loss for every asset, so `assess` never finds one missing.
-- If her horizon is too short, the months that she's told she can wait are the most that would pass.
-- A `Report` has the assessment's verdict, ranges, extra saving and exposures, and as many reasons.
+- A bank with two spellings of one issuer is refused, and so is other bad input, while a valid bank
+  is accepted.
+- She's given the right reasons and errors, with the right figures and words, and the rows are in
+  order.
+- The command reads its JSON, prints its report and exits as described.
+- The program is as fast and as small as it should be.
 
-**The rounding allowance** (src/shares.stet) is 10^-18 of a cent, times the number of holdings,
-times the number of funds and their parts. The purchase counts as one holding, and its allowance is
-for each cent. With 1,000 holdings, and a million funds and parts, that's a billionth of a cent on
-her holdings and a trillionth of the purchase. The rule about locks needs no allowance.
-
-**Checked at run time:** overflow, indexes, and that the catalog lists each product once, after its
-parts. A failed check is a panic, with no verdict, and the proofs say nothing of such a call. Nor do
-they say that a call ends.
-
-**Only tested:**
-
-- which reasons are given, beyond the rules above, and their names, figures and words, including
-  the saving that they say is counted
-- that a limit that's met doesn't look broken, and the order of the rows
-- that a bank's valid terms are accepted with all their products, that other bad input is refused,
-  and what each error says
-- that a bank with two spellings of one issuer is refused
-- reading JSON, the printed report and the command
-- speed and memory
-
-Tracing, verdicts and ranges are also compared with plain models, on generated cases.
-test/reference.py compares the built program's verdicts, reasons, ranges, extra saving and exposures
-with exact fractions, on 1,500 random banks, and 600 sales with the same money edited by hand.
-test/large.py assesses 200 holdings, 50 goals and 30 scenarios against 50,000 assets in 2,271 funds,
-which takes about 1 s, and against funds that are nested 100,000 deep. It also holds the saver with
-120 goals, below, to 1 GB, 10,000 scenarios to 10 s, and 360 fixed-term products to 5 s and 0.4 GB.
-test/memory.py checks that funds that share their parts don't multiply the memory, test/growth.py
-that thousands of goals, plans, scenarios or locks stay cheap, and test/import.sh calls the library
-from another project.
+The tests also compare the program with plain models, one of which works in exact fractions on 2,100
+random banks, and they run this page's examples. To check everything, run `stet prove --thorough`
+and then `stet test --thorough --scripts`.
 
 ## What it costs
 
-The memory grows with the products that her money reaches, times the dates on which her holdings
-come free. The time grows with the parts of funds that it reaches, times those dates. Locks count as
-one date if no goal falls between them, whether they're on her holdings or on the bank's products,
-so it takes many goals, with locks between them, to be costly. Their number isn't limited. For a
-saver whose fund reaches all 50,000 assets of test/large.py's bank, with two scenarios:
+On a bank with 50,000 assets in 2,271 funds, an application with 200 holdings, 50 goals and 30
+scenarios takes about 1 s. The cost grows with the products that her money reaches, times the dates
+on which her holdings come free. Locks count as one date if no goal falls between them, so it takes
+many goals, with locks between them, to be costly. This table is for a customer whose fund reaches
+all of that bank's assets, with two scenarios.
 
 | Goals, with a lock before each | Memory | Time |
 |-|-|-|
@@ -230,5 +260,5 @@ A scenario's cost grows with her goals, the classes and the issuers that it name
 assets or plans. With one goal, 10,000 scenarios take under 1 s on that bank. With 120 goals, a
 scenario for each of its 9,000 issuers takes 0.9 GB and 4 s.
 
-A plan costs the same however many payments it makes. 1,000 plans take a few milliseconds, and
+A plan costs the same however many payments it makes. A thousand plans take a few milliseconds, and
 100,000 plans with 10,000 goals and 30 scenarios take 0.25 GB and 3 s.
