@@ -147,13 +147,14 @@ fn trace_holdings(catalog: Catalog, today: Date, holdings: [Holding]) -> List<Ex
 
 pub fn Portfolio.cash_left(self) -> Line { Line.constant(@cash).minus(purchase_amount) }
 
+// Some grains are no more than a share of all her money, once that is rounded down to a cent.
 pub spec fn is_at_most(grains: Int, share: Percent, portfolio: Portfolio) -> Bool {
   grains <= portfolio.wealth.units * share.units / whole * grains_per_cent
 }
 
 // Returns a share of all her money, rounded down to a cent.
 pub fn Portfolio.share_of_wealth(self, share: Percent) -> Money {
-  claim result.units == @wealth.units * share.units / money.whole
+  claim result.units == @wealth.units * share.units / whole
 
-  @wealth.mul_div(share.units, money.whole, :floor) else panic("a share is at most the whole")
+  @wealth.mul_div(share.units, whole, :floor) else panic("a share is at most the whole")
 }

@@ -68,7 +68,7 @@ spec fn millionths_in(kept: Kept, day: Date?) -> Int {
   })
 }
 
-// What's kept in all, and ready to be asked about each goal's date.
+// The grains that are kept, in all and by any goal's date.
 pub data KeptTotals { total: i128, grains: RunningTotals, millionths: RunningTotals }
 
 pub spec fn KeptTotals.sum_by(self, day: Date) -> Int {
